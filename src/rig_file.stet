@@ -1,0 +1,168 @@
+// Reads a rig's description. README.md gives the format.
+import ./lines { Mistake, number, problem }
+import ./rig { Byte, Channel, Color, Control, Footprint, Kind, Lamp, Rig, Slot, universe_size }
+
+// A kind of lamp. Its controls' channels are those of a lamp at the start of the frame.
+data Model { size: Footprint, controls: List<Control> = [] }
+
+// `open_model` is the one that a control on the next line would belong to.
+type Reader {
+  rig: Rig,
+  models: Map<Text, Model> = Map(),
+  open_model: Text? = none,
+  lamp_names: Set<Text> = Set(),
+}
+
+const start_message = "a rig has to start with 'universes COUNT'"
+
+pub fn parse(file: [u8]) -> Rig {
+  var reader: Reader? = none
+  lines.each_line(file, words => {
+    if edit reader is some(started) {
+      started.read_line(words)
+    } else {
+      ["universes", count] = words else fail problem(start_message)
+      reader = Reader { rig: Rig.new(number(count, "the count", 1, rig.max_universes)) }
+    }
+  })
+
+  finished = take reader else fail Mistake { line: 1, message: start_message }
+  finished.rig
+}
+
+fn Reader.read_line(edit self, words: [Str]) {
+  match words {
+    ["model", name, size] => @add_model(name, size)
+    ["dimmer", channels, ..] => @model().add_control("dimmer", :dimmer, channels, words[2..])
+    ["level", name, channels, ..] => @model().add_control(name, :level(false), channels, words[3..])
+    ["wheel", name, channel, ..] => @model().add_control(name, :wheel([]), channel, words[3..])
+    ["slot", name, values] => @model().add_slot(name, values, none)
+    ["slot", name, values, color] => @model().add_slot(name, values, parse_color(color))
+    ["lamp", name, model, address] => @add_lamp(name, model, address, [])
+    ["lamp", name, model, address, "reversed", _, ..] => @add_lamp(name, model, address, words[5..])
+    else => fail problem("expected {usage(words[0])}")
+  }
+}
+
+table usage(keyword: Str) -> Str {
+  "model"  => "'model NAME CHANNELS'"
+  "dimmer" => "'dimmer COARSE[+FINE] [rest VALUE]'"
+  "level"  => "'level NAME COARSE[+FINE] [rest VALUE]'"
+  "wheel"  => "'wheel NAME CHANNEL [rest VALUE]'"
+  "slot"   => "'slot NAME LOW[-HIGH] [#RRGGBB]'"
+  "lamp"   => "'lamp NAME MODEL UNIVERSE/ADDRESS [reversed LEVEL...]'"
+  else     => "model, dimmer, level, wheel, slot or lamp"
+}
+
+fn Reader.add_model(edit self, name: Str, size: Str) {
+  if @models.has(name) { fail problem("there's already a model named {name}") }
+  @models[name] = Model { size: number(size, "the count of channels", 1, universe_size) }
+  @open_model = name
+}
+
+fn Reader.model(self) -> edit Model fails lines.Problem {
+  name = @open_model else fail problem("this line has to be part of a model")
+  @models.get(name) else panic("the open model was added")
+}
+
+fn Model.add_control(edit self, name: Str, kind: Kind, channels: Str, options: [Str]) {
+  if name == "dimmer" and kind is not :dimmer { fail problem("only a dimmer can be named dimmer") }
+  if @controls.any(control => control.name == name) { fail problem("the model already has {name}") }
+
+  (coarse_word, fine_word) = channels.cut('+')
+  coarse = @free_channel(coarse_word)
+  if fine_word is some(word) {
+    if kind is :wheel(_) { fail problem("a wheel can't have a fine channel") }
+    fine = @free_channel(word)
+    if fine == coarse { fail problem("the coarse and fine channels are the same") }
+    rest = parse_rest(options, 65_535)
+    @controls.push(Control {
+      name,
+      kind,
+      coarse: Byte { channel: coarse, rest: u8(rest / 256) },
+      fine: Byte { channel: fine, rest: u8(rest % 256) },
+    })
+  } else {
+    rest = parse_rest(options, 255)
+    @controls.push(Control { name, kind, coarse: Byte { channel: coarse, rest: u8(rest) } })
+  }
+}
+
+fn Model.free_channel(self, word: Str) -> Channel {
+  channel = number(word, "the channel", 1, @size) - 1
+  if @controls.first_where(control => control.uses(channel)) is some(other) {
+    fail problem("channel {word} already belongs to {other.name}")
+  }
+
+  channel
+}
+
+fn parse_rest(options: [Str], full: Int) -> Int {
+  match options {
+    [] => 0
+    ["rest", value] => number(value, "the resting value", 0, full)
+    else => fail problem("only 'rest VALUE' can follow a control's channels")
+  }
+}
+
+fn Model.add_slot(edit self, name: Str, values: Str, color: Color?) {
+  (low_word, high_word) = values.cut('-')
+  low = u8(number(low_word, "the slot's first value", 0, 255))
+  high = u8(number(high_word else low_word, "the slot's last value", low, 255))
+
+  misplaced = problem("a slot has to follow its wheel")
+  edit control = @controls.get(@controls.size - 1) else fail misplaced
+  :wheel(slots) = edit control.kind else fail misplaced
+  for other in slots {
+    if other.name == name { fail problem("the wheel already has a slot named {name}") }
+    if other.low <= high and low <= other.high { fail problem("{name} overlaps {other.name}") }
+  }
+
+  slots.push(Slot { name, low, high, color })
+}
+
+fn parse_color(word: Str) -> Color {
+  if word.strip_prefix("#") is some(hex) and hex.size == 6 and hex.parse_digits(16) is some(rgb) {
+    return Color { red: u8(rgb >> 16), green: u8((rgb >> 8) & 255), blue: u8(rgb & 255) }
+  }
+
+  fail problem("a color has to look like #ff8000, not '{word}'")
+}
+
+fn Reader.add_lamp(edit self, name: Str, model_name: Str, address: Str, reversed: [Str]) {
+  @open_model = none
+  if @lamp_names.has(name) { fail problem("there's already a lamp named {name}") }
+  model = @models.get(model_name) else fail problem("no model above is named {model_name}")
+  start = parse_address(address, @rig.frame_size() / universe_size)
+  if start % universe_size + model.size > universe_size {
+    fail problem("{name} runs past the end of its universe")
+  }
+
+  var lamp = Lamp { name, start, size: model.size, controls: model.controls }
+  for edit control in lamp.controls {
+    control.coarse.channel += start
+    if edit control.fine is some(fine) { fine.channel += start }
+  }
+
+  for level in reversed { reverse_level(edit lamp, level) }
+  @rig.add(lamp) catch e {
+    fail problem("{name} overlaps {e.other} at {rig.address(e.channel)}")
+  }
+
+  @lamp_names.add(name)
+}
+
+fn parse_address(word: Str, universes: Int) -> Channel {
+  (universe, some(address)) =
+    word.cut('/') else fail problem("an address has to look like 1/17, not '{word}'")
+
+  universes_before = number(universe, "the universe", 1, universes) - 1
+  universes_before * universe_size + number(address, "the address", 1, universe_size) - 1
+}
+
+fn reverse_level(edit lamp: Lamp, name: Str) {
+  at = lamp.controls.find_where(control => control.name == name and control.kind is :level(_))
+    else fail problem("only a level can be reversed, and {lamp.name} has no level named {name}")
+
+  lamp.controls[at].kind = :level(true)
+}

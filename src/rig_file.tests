@@ -1,0 +1,86 @@
+const spot = """
+  universes 2
+  model Spot 8
+    dimmer 1 rest 7
+    level pan 3+2 rest 32769
+    wheel color 8 rest 4
+      slot open 0-9 #ffFE01
+      slot spin 200
+  """
+
+test "a lamp gets its model's controls at its own address" {
+  parsed = parse("{spot}\nlamp A Spot 2/505 reversed pan\nlamp B Spot 1/1")
+  expect parsed.frame_size() == 1024
+  expect parsed.lamps[0] == Lamp {
+    name: "A",
+    start: 1016,
+    size: 8,
+    controls: [
+      Control { name: "dimmer", kind: :dimmer, coarse: Byte { channel: 1016, rest: 7 } },
+      Control {
+        name: "pan",
+        kind: :level(true),
+        coarse: Byte { channel: 1018, rest: 128 },
+        fine: Byte { channel: 1017, rest: 1 },
+      },
+      Control {
+        name: "color",
+        kind: :wheel([
+          Slot { name: "open", low: 0, high: 9, color: Color { red: 255, green: 254, blue: 1 } },
+          Slot { name: "spin", low: 200, high: 200 },
+        ]),
+        coarse: Byte { channel: 1023, rest: 4 },
+      },
+    ],
+  }
+
+  expect parsed.lamps[1].controls[1].kind == :level(false)
+}
+
+// What's said about the last of these lines, when they follow the Spot model.
+fn refusal(more: Str) -> Text {
+  _ = parse("{spot}\n{more}") catch e {
+    expect e.line == 7 + more.lines().size
+    return e.message
+  }
+
+  "accepted"
+}
+
+test refusal {
+  "lamp A Spot 1/1\nlamp B Spot 1/8" => "B overlaps A at 1/8"
+  "lamp A Spot 1/1\nlamp B Spot 1/9\nlamp C Spot 2/1" => "accepted"
+  "lamp A Spot 1/1\nlamp A Spot 1/9" => "there's already a lamp named A"
+  "lamp A Spot 1/506"                => "A runs past the end of its universe"
+  "lamp A Spot 3/1"                  => "the universe has to be a number from 1 to 2, not '3'"
+  "lamp A Spot 1/0"                  => "the address has to be a number from 1 to 512, not '0'"
+  "lamp A Spot 17"                   => "an address has to look like 1/17, not '17'"
+  "lamp A Wash 1/1"                  => "no model above is named Wash"
+  "lamp A Spot 1/1 reversed dimmer"  => "only a level can be reversed, and A has no level named dimmer"
+  "lamp A Spot 1/1 reversed"         => "expected 'lamp NAME MODEL UNIVERSE/ADDRESS [reversed LEVEL...]'"
+  "lamp A Spot 1/1\nlevel zoom 4"    => "this line has to be part of a model"
+  "model Spot 4"                     => "there's already a model named Spot"
+  "model Big 513"                    => "the count of channels has to be a number from 1 to 512, not '513'"
+  "level zoom 9"                     => "the channel has to be a number from 1 to 8, not '9'"
+  "level zoom 4+2"                   => "channel 2 already belongs to pan"
+  "level zoom 4+4"                   => "the coarse and fine channels are the same"
+  "level zoom 4 rest 256"            => "the resting value has to be a number from 0 to 255, not '256'"
+  "level zoom 4 reversed"            => "only 'rest VALUE' can follow a control's channels"
+  "level dimmer 4"                   => "only a dimmer can be named dimmer"
+  "dimmer 4"                         => "the model already has dimmer"
+  "wheel gobo 4+5"                   => "a wheel can't have a fine channel"
+  "slot red 9-12"                    => "red overlaps open"
+  "slot open 10"                     => "the wheel already has a slot named open"
+  "slot red 20-10"                   => "the slot's last value has to be a number from 20 to 255, not '10'"
+  "slot red 10 #f00"                 => "a color has to look like #ff8000, not '#f00'"
+  "level zoom 4\nslot red 10"        => "a slot has to follow its wheel"
+  "model Par 1\nslot red 10"         => "a slot has to follow its wheel"
+  "universes 3"                      => "expected model, dimmer, level, wheel, slot or lamp"
+}
+
+test "a rig starts with its count of universes" {
+  expect parse(each("", "model Par 1", "universes 0", "universes 64000")) fails Mistake {
+    line: 1,
+    ..,
+  }
+}
