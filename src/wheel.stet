@@ -1,0 +1,100 @@
+// Moves a wheel's values onto another wheel, which may have other slots.
+import ./rig { Color, Slot }
+
+// What the venue's wheel shows for a touring slot. With `missing`, it goes to rest.
+pub type Choice = same(Slot) | substitute(Slot) | missing
+
+// A slot with the same name is the same slot, and failing that, so is one with the same color.
+pub fn choose(wanted: Slot, slots: [Slot]) -> Choice {
+  claim match result {
+    :same(slot) => slots.has(slot) and is_alike(slot, wanted)
+    :substitute(slot) => slots.has(slot) and is_nearest(slot, wanted, slots)
+    :missing => wanted.color is none or every slot in slots { slot.color is none }
+  }
+
+  claim (result is :same(_)) == any slot in slots { is_alike(slot, wanted) }
+
+  if slots.first_where(slot => slot.name == wanted.name) is some(named) { return :same(named) }
+
+  color = wanted.color else return :missing
+  var nearest: Slot? = none, least = Int.max_value()
+  for at, slot in slots {
+    invariant match nearest {
+      some(best) => slots.has(best) and best.color is some(shown) and least == gap(color, shown)
+      none => least == Int.max_value()
+    }
+
+    invariant every earlier in slots[..at] {
+      if earlier.color is some(shown) { 0 < least <= gap(color, shown) }
+    }
+
+    apart = distance(color, slot.color else continue)
+    if apart == 0 { return :same(slot) }
+    if apart < least { (nearest, least) = (slot, apart) }
+  }
+
+  :substitute(nearest else return :missing)
+}
+
+spec fn is_alike(a: Slot, b: Slot) -> Bool {
+  a.name == b.name or (a.color is not none and a.color == b.color)
+}
+
+spec fn is_nearest(chosen: Slot, wanted: Slot, slots: [Slot]) -> Bool {
+  color = wanted.color else return false
+  chosen_color = chosen.color else return false
+  every slot in slots {
+    if slot.color is some(other) { gap(color, chosen_color) <= gap(color, other) }
+  }
+}
+
+// The square of the straight line between two colors.
+spec fn gap(a: Color, b: Color) -> Int {
+  square(a.red - b.red) + square(a.green - b.green) + square(a.blue - b.blue)
+}
+
+spec fn square(n: Int) -> Int { n * n }
+
+fn distance(a: Color, b: Color) -> Int {
+  claim result == gap(a, b) and 0 <= result <= 3 * 255 * 255
+  claim (result == 0) == (a == b)
+
+  red = Int(a.red) - b.red
+  green = Int(a.green) - b.green
+  blue = Int(a.blue) - b.blue
+  red * red + green * green + blue * blue
+}
+
+// The value to send to the venue's wheel for each of the touring wheel's 256.
+pub fn value_table(touring: [Slot], venue: [Slot], venue_rest: u8) -> List<u8> {
+  claim result.size == 256
+
+  var values = List.filled(256, venue_rest)
+  for slot in touring {
+    choice = choose(slot, venue)
+    for value in Int(slot.low)..=Int(slot.high) {
+      match choice {
+        :same(same) => values[value] = rescale(u8(value), slot, same)
+        :substitute(substitute) => values[value] = middle(substitute)
+        :missing => {}
+      }
+    }
+  }
+
+  values
+}
+
+// Keeps a value's place within its slot, since that may be a speed.
+fn rescale(value: u8, from: Slot, to: Slot) -> u8 {
+  require from.has(value)
+  claim to.low <= result <= to.high
+
+  if from.low == from.high { return middle(to) }
+  to.low + u8(Int(value - from.low) * (to.high - to.low) / (from.high - from.low))
+}
+
+fn middle(slot: Slot) -> u8 {
+  claim slot.low <= result <= slot.high
+
+  slot.low + (slot.high - slot.low) / 2
+}
