@@ -36,6 +36,15 @@ pub fn Lamp.end(self) -> Size { @start + @size }
 
 pub fn Lamp.dimmer(self) -> read Control? { @controls.first_where(c => c.kind is :dimmer) }
 
+// Returns the control of this lamp that does the same job as `other`, which is another lamp's.
+pub fn Lamp.counterpart(self, other: Control) -> read Control? {
+  @controls.first_where(control => match (control.kind, other.kind) {
+    (:dimmer, :dimmer) => true
+    (:level(_), :level(_)) | (:wheel(_), :wheel(_)) => control.name == other.name
+    else => false
+  })
+}
+
 spec fn overlap(a: Lamp, b: Lamp) -> Bool {
   a.start < b.start + b.size and b.start < a.start + a.size
 }

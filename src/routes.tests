@@ -1,0 +1,40 @@
+import random
+import ./patch
+import ./plain
+import ./rig_file
+
+fn routes_for(touring: Str, venue: Str, swaps: Str) -> List<Route> {
+  plan(patch.parse(rig_file.parse(touring), rig_file.parse(venue), swaps))
+}
+
+test "the routes match a plain translation" (seed: u32) {
+  var rng = random.new(seed)
+  tour = plain.any_tour(edit rng)
+  routes = routes_for(tour.touring.text(), tour.venue.text(), tour.swaps_text())
+  for _ in 0..8 {
+    frame = plain.any_frame(edit rng, tour.touring)
+    expect routes.map(route => route.value(frame)) == tour.translate(frame)
+  }
+}
+
+// Sends two bytes from a lamp with the control `from` to one with the control `to`.
+fn sent(from: Str, to: Str, options: Str, bytes: [u8]) -> List<u8> {
+  routes = routes_for(
+    "universes 1\nmodel M 2\n{from}\nlamp A M 1/1",
+    "universes 1\nmodel M 2\n{to}\nlamp B M 1/1 {options}",
+    "B replaces A",
+  )
+  routes[..2].map(route => route.value(bytes))
+}
+
+test sent {
+  "dimmer 1", "dimmer 1+2", "", [255, 7]                                => [255, 255]
+  "dimmer 1", "dimmer 1+2 rest 999", "", [0, 7]                         => [0, 0]
+  "dimmer 1+2", "dimmer 2", "", [255, 255]                              => [0, 255]
+  "dimmer 1+2", "dimmer 1", "", [0, 255]                                => [0, 0]
+  "level pan 1+2", "level pan 2+1", "", [10, 20]                        => [20, 10]
+  "level pan 1+2", "level pan 1+2", "reversed pan", [10, 20]            => [245, 235]
+  "level pan 1", "level pan 1+2", "reversed pan", [0, 20]               => [255, 255]
+  "level pan 1", "level tilt 1+2 rest 32769", "reversed tilt", [10, 20] => [128, 1]
+  "level color 1", "wheel color 1 rest 5", "", [10, 20]                 => [5, 0]
+}
