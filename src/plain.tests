@@ -212,3 +212,46 @@ pub fn Tour.translate(self, frame: [u8]) -> List<u8> {
 
   out
 }
+
+fn Knob.is_resting(self, frame: [u8]) -> Bool {
+  value = @read(frame)
+  value == @rest or @gels.any(gel => gel.low <= value <= gel.high and gel.low <= @rest <= gel.high)
+}
+
+// What's lost when the knob `from` is moved to the lamp `unit`.
+fn knob_loss(from: Knob, unit: Unit, frame: [u8]) -> Text? {
+  is_resting = from.is_resting(frame)
+  to = unit.like(from) else return if is_resting { none } else { "is lost" }
+  if from.keyword != "wheel" { return none }
+  gel = from.gel_at(from.read(frame)) else return if is_resting { none } else { "is between slots" }
+  if to.same_gel(gel) is not none { return none }
+  if to.nearest_gel(gel) is some(shown) { return "{gel.name} becomes {shown.name}" }
+  if is_resting { none } else { "{gel.name} is lost" }
+}
+
+pub fn Tour.lost(self, frame: [u8]) -> List<Text> {
+  var messages = List<Text>()
+  for at, unit in @touring.units {
+    is_in_use = match unit.dimmer() {
+      some(dimmer) => dimmer.read(frame) > 0
+      none => unit.knobs.any(knob => not knob.is_resting(frame))
+    }
+
+    if unit.dimmer() is not none and not is_in_use { continue }
+    replacements = @swaps.filter(swap => swap.1 == at).map(swap => @venue.units[swap.0])
+    if replacements.is_empty() and is_in_use { messages.push("{unit.name} has no replacement") }
+    for other in replacements {
+      pair = "{unit.name} on {other.name}"
+      if unit.dimmer() is none and other.dimmer()?.rest == 0 {
+        if is_in_use { messages.push("{pair}: nothing raises the dimmer") }
+        continue
+      }
+
+      for knob in unit.knobs {
+        if knob_loss(knob, other, frame) is some(how) { messages.push("{pair}: {knob.name} {how}") }
+      }
+    }
+  }
+
+  messages
+}

@@ -26,6 +26,10 @@ pub data Byte { channel: Channel, rest: u8 = 0 }
 
 pub data Control { name: Text, kind: Kind, coarse: Byte, fine: Byte? = none }
 
+pub fn Control.bytes(self) -> List<Byte> {
+  if @fine is some(fine) { [@coarse, fine] } else { [@coarse] }
+}
+
 pub fn Control.uses(self, channel: Channel) -> Bool {
   @coarse.channel == channel or (@fine is some(fine) and fine.channel == channel)
 }
