@@ -2,15 +2,19 @@
 import cli
 import io
 import system
+import ./cues { Report }
 import ./lines { Mistake }
+import ./losses
 import ./patch { Patch }
 import ./rig_file
 import ./routes
 import ./shuffles
 
-// Moves a recorded lighting show onto another venue's lamps.
+// Moves a recorded lighting show onto another venue's lamps, and lists the cues that lose an
+// effect.
 data Options {
   show: cli.File,   // the recording: frames of 512 bytes for each universe
+  cues: cli.File,   // the frame at which each cue starts
   from: cli.File,   // the touring rig
   to: cli.File,     // the venue's rig
   swaps: cli.File,  // which lamp replaces which
@@ -63,18 +67,32 @@ fn run(options: Options) {
   claim never uses files except [files.read, io.save_with]
 
   swaps = read_patch(options)
+  sheet = parse_file(options.cues, text => cues.parse(text))
   out = options.out.path()
-  for input in [options.show, options.from, options.to, options.swaps] {
+  for input in [options.show, options.cues, options.from, options.to, options.swaps] {
     refuse_overwriting(input, out)
   }
 
-  program = shuffles.compile(routes.plan(swaps), swaps.touring.frame_size())
+  frame_size = swaps.touring.frame_size()
+  program = shuffles.compile(routes.plan(swaps), frame_size)
   var translated = List.filled(program.output_size(), u8(0))
-  io.save_with(out, add => each_frame(options.show, program.input_size, frame => {
-    program.run(frame, edit translated)
-    add(translated)
-  })) catch io.Error(e) {
+  var report = Report.new(sheet, losses.possible(swaps), frame_size)
+  io.save_with(out, add => {
+    each_frame(options.show, frame_size, frame => {
+      program.run(frame, edit translated)
+      report.add_frame(frame)
+      add(translated)
+    })
+
+    if report.unreached() is some(cue) {
+      fail Failure.refused("{options.show} ends before the cue {cue.name}, at frame {cue.start}")
+    }
+  }) catch io.Error(e) {
     fail Failure.write_failed(e.unquoted())
+  }
+
+  io.write_stdout(report.finish()) catch e {
+    fail Failure.write_failed("the show was written, but the list of cues wasn't: {e.unquoted()}")
   }
 }
 

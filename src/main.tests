@@ -23,7 +23,7 @@ const venue_rig = """
   lamp Head Head 1/2 reversed pan
   """
 
-const command = "show --from tour --to venue --swaps swaps -o out"
+const command = "show --cues cues --from tour --to venue --swaps swaps -o out"
 
 fn frame(start: [u8]) -> List<u8> { concat([start, List.filled(512 - start.size, u8(0))]) }
 
@@ -35,6 +35,7 @@ fn with_tool(scene: fn()) {
     write_file("venue", venue_rig)
     write_file("swaps", "Head replaces Spot")
     write_file("show", recording)
+    write_file("cues", "0 Preset\n1 Blackout\n2 Close-up")
     write_file("out", "last night's show")
     scene()
   })
@@ -44,9 +45,17 @@ fn failure(exit_code: u8, message: Str) -> CommandResult {
   CommandResult { exit_code, stderr: "relight: {message}\n" }
 }
 
-test "a show is translated" with scenarios {
+test "a show is translated, and the cues that lose an effect are listed" with scenarios {
   with_tool(() => {
-    expect run_command(command) == CommandResult {}
+    expect run_command(command) == CommandResult {
+      stdout: """
+        Close-up, frame 2
+          Spot on Head: zoom is lost
+        Translated 3 frames. 1 cue loses an effect.
+
+        """,
+    }
+
     expect read_file_bytes("out") == concat([
       frame([0, 245, 245, 255, 255, 77]),
       frame([0, 255, 255, 0, 0, 77]),
@@ -55,13 +64,18 @@ test "a show is translated" with scenarios {
   })
 }
 
-test "any show matches a plain translation" (seed: u32) with scenarios {
+test "any show and its listed cues match the plain version's" (seed: u32) with scenarios {
   var rng = random.new(seed), show = List<u8>(), expected = List<u8>()
+  var sheet = "", lossy_cues = List<Text>()
   tour = plain.any_tour(edit rng)
-  for _ in 0..rng.below(20) {
-    recorded = plain.any_frame(edit rng, tour.touring)
-    show.extend(recorded)
-    expected.extend(tour.translate(recorded))
+  for cue in 0..rng.below(10) {
+    sheet.add("{show.size / (512 * tour.touring.universes)} Q{cue}\n")
+    for _ in 0..1 + rng.below(3) {
+      recorded = plain.any_frame(edit rng, tour.touring)
+      show.extend(recorded)
+      expected.extend(tour.translate(recorded))
+      if not tour.lost(recorded).is_empty() { lossy_cues.push_unique("Q{cue}") }
+    }
   }
 
   with_tool(() => {
@@ -69,8 +83,12 @@ test "any show matches a plain translation" (seed: u32) with scenarios {
     write_file("venue", tour.venue.text())
     write_file("swaps", tour.swaps_text())
     write_file("show", show)
-    expect run_command(command) == CommandResult {}
+    write_file("cues", sheet)
+    ran = run_command(command)
+    expect ran.exit_code == 0 and ran.stderr == ""
     expect read_file_bytes("out") == expected
+    headings = ran.stdout.lines().filter(line => line.starts_with("Q"))
+    expect headings.map(line => "{line.cut(',').0}") == lossy_cues
   })
 }
 
@@ -79,6 +97,8 @@ test "a refused run leaves the output as it was" with scenarios {
     ("tour", "{touring_rig}\nlamp Two Spot 1/3", "tour:7: Two overlaps Spot at 1/3"),
     ("venue", "{venue_rig}\nlamp Two Head 1/1", "venue:7: Two overlaps Head at 1/2"),
     ("swaps", "Spot replaces Head", "swaps:1: the venue has no lamp named Spot"),
+    ("cues", "Preset", "cues:1: expected 'FRAME NAME'"),
+    ("cues", "3 Bows", "show ends before the cue Bows, at frame 3"),
     ("show", "x".repeat(515), "show: the last frame has only 3 of its 512 bytes"),
   )
   with_tool(() => {
@@ -89,7 +109,7 @@ test "a refused run leaves the output as it was" with scenarios {
 }
 
 test "an input is never overwritten" with scenarios {
-  name = each("show", "tour", "venue", "swaps")
+  name = each("show", "cues", "tour", "venue", "swaps")
   with_tool(() => {
     before = read_file_bytes(name)
     expect run_command(command.replace("-o out", "-o ./{name}"))

@@ -7,7 +7,7 @@ expect_exit() {
   expected_code=$1
   shift
   code=0
-  "$PROGRAM" --from tour --to venue --swaps swaps "$@" > out 2> err || code=$?
+  "$PROGRAM" --cues cues --from tour --to venue --swaps swaps "$@" > out 2> err || code=$?
   if [ "$code" != "$expected_code" ]; then
     echo "$*: expected exit code $expected_code, but got $code: $(cat err)"
     exit 1
@@ -21,11 +21,13 @@ expect_text() {
 printf 'universes 1\nmodel Par 1\ndimmer 1\nlamp A Par 1/1\n' > tour
 printf 'universes 1\nmodel Led 2\ndimmer 1+2\nlamp B Led 1/511\n' > venue
 echo 'B replaces A' > swaps
+echo '0 Full' > cues
 { printf '\377'; head -c 511 /dev/zero; } > show
 { head -c 510 /dev/zero; printf '\377\377'; } > expected
 
 expect_exit 0 show -o translated
 cmp expected translated
+expect_text out 'Translated 1 frame. No cue loses an effect.'
 
 # The show can come through a pipe.
 cat show | expect_exit 0 /dev/stdin -o piped

@@ -1,0 +1,34 @@
+import ./lines { Mistake }
+import ./losses { Trigger }
+
+test "a cue sheet has rising frames, and names of any words" {
+  expect parse("# Act 1\n0 Preset\n90  Song #2")
+    == [Cue { start: 0, name: "Preset" }, Cue { start: 90, name: "Song #2" }]
+  expect parse("7") fails Mistake { line: 1, message: "expected 'FRAME NAME'" }
+  expect parse(each("-1 A", "A 1", "9223372036854775808 A")) fails Mistake { line: 1, .. }
+  expect parse(each("5 A\n5 B", "5 A\n4 B")) fails Mistake {
+    line: 2,
+    message: "this cue has to start after A, which is at frame 5",
+  }
+}
+
+// The show has a frame for each letter, and an x is a frame that loses the fog.
+fn report_for(sheet: Str, show: Str) -> Text {
+  trigger = Trigger { channel: 0, low: 'x', high: 'x' }
+  var report =
+    Report.new(parse(sheet), [Loss { message: "fog", dimmer: [], triggers: [trigger] }], 16)
+  for byte in show.bytes { report.add_frame([byte; 16]) }
+  if report.unreached() is some(cue) { return "never reached {cue.name}" }
+  report.finish()
+}
+
+test report_for {
+  "", ""                 => "Translated 0 frames. No cue loses an effect.\n"
+  "0 A\n2 B", "...."     => "Translated 4 frames. No cue loses an effect.\n"
+  "0 A\n2 B", ".x.."     => "A, frames 0-1\n  fog\nTranslated 4 frames. 1 cue loses an effect.\n"
+  "0 A\n2 B", "..xx"     => "B, frames 2-3\n  fog\nTranslated 4 frames. 1 cue loses an effect.\n"
+  "0 A\n1 B\n2 C", "x.x" => "A, frame 0\n  fog\nC, frame 2\n  fog\nTranslated 3 frames. 2 cues lose an effect.\n"
+  "1 A", "x."            => "(no cue), frame 0\n  fog\nTranslated 2 frames. 1 cue loses an effect.\n"
+  "0 \u{1b}c", "x"       => "\u{fffd}c, frame 0\n  fog\nTranslated 1 frame. 1 cue loses an effect.\n"
+  "0 A\n2 B", ".."       => "never reached B"
+}
