@@ -1,6 +1,6 @@
 // A patch is the two rigs, and which of the venue's lamps replaces which touring lamp.
 import ./lines { problem }
-import ./rig { Lamp, Rig }
+import ./rig { Lamp, Rig, has_dimmer }
 
 // For each of the venue's lamps, `replaced` has the position of the touring lamp that it replaces.
 pub type Patch {
@@ -22,10 +22,6 @@ fn can_replace(replacement: Lamp, original: Lamp) -> Bool {
   claim result == (has_dimmer(replacement) or not has_dimmer(original))
 
   replacement.dimmer() is not none or original.dimmer() is none
-}
-
-spec fn has_dimmer(lamp: Lamp) -> Bool {
-  any control in lamp.controls { control.kind is :dimmer }
 }
 
 // Reads lines such as "House3 replaces Spot1".

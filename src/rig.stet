@@ -49,6 +49,27 @@ pub fn Lamp.counterpart(self, other: Control) -> read Control? {
   })
 }
 
+// Whether its controls are within its own channels, and no two of their bytes share one.
+pub fn Lamp.is_sound(self) -> Bool {
+  every i, control in @controls {
+    @fits(control.coarse, i)
+      and (if control.fine is some(fine) {
+        @fits(fine, i) and fine.channel != control.coarse.channel
+      } else {
+        true
+      })
+  }
+}
+
+fn Lamp.fits(self, byte: Byte, owner: Int) -> Bool {
+  @start <= byte.channel < @end()
+    and every i, control in @controls { i == owner or not control.uses(byte.channel) }
+}
+
+pub spec fn has_dimmer(lamp: Lamp) -> Bool {
+  any control in lamp.controls { control.kind is :dimmer }
+}
+
 spec fn overlap(a: Lamp, b: Lamp) -> Bool {
   a.start < b.start + b.size and b.start < a.start + a.size
 }
@@ -60,7 +81,7 @@ pub type Rig { pub readonly lamps: List<Lamp>, pub readonly owners: List<Size?> 
     every j, b in @lamps { i == j or not overlap(a, b) }
   }
   claim universe_size <= @owners.size <= max_universes * universe_size
-  claim every lamp in @lamps { lamp.end() <= @owners.size }
+  claim every lamp in @lamps { lamp.end() <= @owners.size and lamp.is_sound() }
   claim every channel, owner in @owners {
     if owner is some(i) {
       i < @lamps.size and @lamps[i].start <= channel < @lamps[i].end()
@@ -82,7 +103,7 @@ pub fn Rig.frame_size(self) -> Size { @owners.size }
 pub data Overlap { other: Text, channel: Channel }
 
 pub fn Rig.add(edit self, lamp: Lamp) {
-  require lamp.end() <= @frame_size()
+  require lamp.end() <= @frame_size(), lamp.is_sound()
   claim fails == any other in old @lamps { overlap(lamp, other) }
   claim @lamps == if succeeds { old @lamps + [lamp] } else { old @lamps }
   claim @frame_size() == old @frame_size()

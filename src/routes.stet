@@ -1,6 +1,6 @@
 // Works out where each of the venue's channels gets its value.
 import ./patch { Patch }
-import ./rig { Channel, Control, Lamp }
+import ./rig { Byte, Channel, Control, Lamp, has_dimmer }
 import ./wheel
 
 // A route reads at most one byte of the touring frame. Widening sends the coarse byte to both of
@@ -23,11 +23,17 @@ pub fn Route.value(self, frame: [u8]) -> u8 {
 
 // Returns a route for each channel of the venue's frame.
 pub fn plan(swaps: Patch) -> List<Route> {
+  claim result.size == swaps.venue.frame_size()
+  claim every channel, route in result { keeps_dimmers(swaps, channel, route) }
+  claim every channel, route in result { keeps_rests(swaps, channel, route) }
+
   List.filled_by(swaps.venue.frame_size(), channel => route_to(swaps, channel))
 }
 
 fn route_to(swaps: Patch, channel: Channel) -> Route {
   require channel < swaps.venue.frame_size()
+  claim keeps_dimmers(swaps, channel, result)
+  claim keeps_rests(swaps, channel, result)
 
   owner = swaps.venue.owners[channel] else return :hold(0)
   controls = swaps.venue.lamps[owner].controls
@@ -43,5 +49,53 @@ fn route_to(swaps: Patch, channel: Channel) -> Route {
     (:level(was_reversed), :level(is_reversed)) if was_reversed != is_reversed =>
       :invert(from.channel)
     else => :move(from.channel)
+  }
+}
+
+// Each byte of a replacement's dimmer is an unchanged byte of the touring lamp's dimmer. Zero is 0
+// in every byte and full is 255 in every byte, so at any width they stay zero and full.
+spec fn keeps_dimmers(swaps: Patch, channel: Channel, route: Route) -> Bool {
+  every at, lamp in swaps.venue.lamps {
+    if is_dimmer_byte(lamp, channel) and swaps.replaced[at] is some(original) {
+      if has_dimmer(swaps.touring.lamps[original]) {
+        route is :move(from) and is_dimmer_byte(swaps.touring.lamps[original], from)
+      }
+    }
+  }
+}
+
+spec fn is_dimmer_byte(lamp: Lamp, channel: Channel) -> Bool {
+  any control in lamp.controls { control.kind is :dimmer and control.uses(channel) }
+}
+
+// A control that no touring control drives holds its resting value, and a channel that belongs to
+// no control holds 0.
+spec fn keeps_rests(swaps: Patch, channel: Channel, route: Route) -> Bool {
+  is_used = any lamp in swaps.venue.lamps {
+    any control in lamp.controls { control.uses(channel) }
+  }
+
+  (is_used or route is :hold(0)) and every at, lamp in swaps.venue.lamps {
+    every control in lamp.controls {
+      if not is_driven(swaps, at, control) {
+        (control.coarse.channel != channel or route == :hold(control.coarse.rest))
+          and (if control.fine is some(fine) and fine.channel == channel {
+            route == :hold(fine.rest)
+          } else {
+            true
+          })
+      }
+    }
+  }
+}
+
+spec fn is_driven(swaps: Patch, lamp: Int, control: Control) -> Bool {
+  original = (swaps.replaced.get(lamp) else none) else return false
+  any other in swaps.touring.lamps[original].controls {
+    match (control.kind, other.kind) {
+      (:dimmer, :dimmer) => true
+      (:level(_), :level(_)) | (:wheel(_), :wheel(_)) => control.name == other.name
+      else => false
+    }
   }
 }
