@@ -13,3 +13,18 @@
 5. A color that the venue lacks becomes the nearest one that it has.
 6. Every cue that loses an effect is listed, and no other cue is.
 7. A run that fails never leaves half a show, and no run overwrites my recording.
+
+## Other rules
+- A touring lamp with no dimmer always counts as lit. If it has no replacement, it's listed only in cues where one of its controls is away from rest.
+- If such a lamp's replacement has a dimmer that rests at 0, it stays dark, and those cues say "nothing raises the dimmer".
+- A wheel is at rest anywhere in the slot that has its resting value.
+- A slot of a single value moves to the middle of the venue's slot. Values within a slot are rounded down.
+- A resting value is sent as it's written, even on a reversed level.
+- Levels keep their share of full. Pan and tilt aren't rescaled for lamps that turn through different angles, and a wheel's colors aren't mixed on a lamp's red, green and blue levels.
+- Recorded channels that no touring control declares are dropped, and aren't listed.
+- Frames before the first cue are listed as "(no cue)", so an empty cue sheet treats the show as one cue.
+- A show is refused if it ends partway through a frame or before its last cue. An empty show with no cues is accepted.
+- A venue lamp replaces at most one touring lamp. A lamp can't run past the end of its universe, and a rig has at most 63,999 universes, as in sACN.
+- Names are single words, and case matters. A rig's models, its lamps, a model's controls and a wheel's slots each need different names, and slots can't overlap. A model has at most one dimmer, which can't be reversed.
+- The output has to be a file, and not a pipe, so that it can be replaced whole. The show may come through a pipe.
+- Only the first mistake is reported.

@@ -131,3 +131,29 @@ test "files that can't be read or written have their own exit codes" with scenar
 test "whatever fails, the output is the old show or the new one" with scenarios {
   with_tool(() => check_all_or_nothing(command))
 }
+
+const demo = embed "../demo/"
+
+test "the demo gives what README.md shows" with scenarios {
+  with_tool(() => {
+    for (name, contents) in demo { write_file(name, contents) }
+    ran = run_command(
+      "show.dmx --cues cues.txt --from tour.rig --to venue.rig --swaps swaps.txt -o out"
+    )
+    expect ran.stdout.lines() == [
+      "Storm at sea, frames 3-4",
+      "  Spot1 on Head1: color congo becomes blue",
+      "  Spot1 on Head1: prism is lost",
+      "  Haze has no replacement",
+      "Translated 6 frames. 1 cue loses an effect.",
+    ]
+    expect read_file_bytes("out") == concat([
+      frame([64, 64, 127, 128, 128, 0, 100, 0, 0, 0]),
+      frame([128, 128, 191, 100, 100, 32, 100, 0, 128, 128]),
+      frame([255, 255, 223, 90, 90, 32, 100, 0, 255, 255]),
+      frame([0, 0, 55, 60, 60, 23, 100, 0, 255, 255]),
+      frame([0, 0, 35, 60, 60, 23, 100, 0, 255, 255]),
+      frame([0, 0, 127, 128, 128, 23, 100, 0, 0, 0]),
+    ])
+  })
+}

@@ -1,0 +1,3 @@
+Head1 replaces Spot1
+FrontLeft replaces Front
+FrontRight replaces Front
