@@ -10,6 +10,10 @@ import ./rig_file
 import ./routes
 import ./shuffles
 
+// Nothing is written until both rigs and the swaps have been accepted.
+claim before io.save_with(_, _, _) { read_patch returned _ }
+claim never uses files except [files.read, io.save_with]
+
 // Moves a recorded lighting show onto another venue's lamps, and lists the cues that lose an
 // effect.
 data Options {
@@ -62,10 +66,6 @@ fn each_frame<E>(show: cli.File, size: Size, handle: fn([u8]) fails E) {
 }
 
 fn run(options: Options) {
-  // Nothing is written until both rigs have been accepted, and then only the output is.
-  claim before io.save_with(_, _, _) { read_patch returned _ }
-  claim never uses files except [files.read, io.save_with]
-
   swaps = read_patch(options)
   sheet = parse_file(options.cues, text => cues.parse(text))
   out = options.out.path()

@@ -145,6 +145,8 @@ fn Reader.add_lamp(edit self, name: Str, model_name: Str, address: Str, reversed
   }
 
   for level in reversed { reverse_level(edit lamp, level) }
+
+  // allow(slow-guard): It checks one lamp's controls, once.
   @rig.add(lamp) catch e {
     fail problem("{name} overlaps {e.other} at {rig.address(e.channel)}")
   }

@@ -11,7 +11,7 @@ pub type Route =
   | invert(from: Channel)
   | look_up(from: Channel, values: List<u8>)
 
-// What a route sends for a touring frame.
+// What a route sends for a touring frame. The shuffles are tested against this.
 pub fn Route.value(self, frame: [u8]) -> u8 {
   match self {
     :hold(value) => value

@@ -50,6 +50,8 @@ pub fn compile(plan: [Route], input_size: Size) -> Program {
     }
 
     picks.sort_by(pick => pick.from)
+
+    // allow(slow-guard): A block has at most 16 picks.
     program.add_shuffles(block, picks)
   }
 

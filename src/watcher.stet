@@ -1,4 +1,4 @@
-// Watches frames for losses, testing 16 triggers at a time.
+// Watches frames for losses, testing a vector of triggers at a time.
 import ./losses { Loss }
 import ./routes { Route }
 import ./shuffles { Program, lanes }

@@ -33,6 +33,13 @@ expect_text out 'Translated 1 frame. No cue loses an effect.'
 cat show | expect_exit 0 /dev/stdin -o piped
 cmp expected piped
 
+# A list of cues that's lost is a failure, though the show has been written.
+code=0
+"$PROGRAM" show --cues cues --from tour --to venue --swaps swaps -o kept > /dev/full 2> err || code=$?
+test "$code" = 3
+expect_text err "the list of cues wasn't"
+cmp expected kept
+
 ln -s show link
 expect_exit 1 show -o link
 expect_text err 'show is an input'
