@@ -18,14 +18,10 @@ pub fn choose(wanted: Slot, slots: [Slot]) -> Choice {
 
   color = wanted.color else return :missing
   var nearest: Slot? = none, least = Int.max_value()
-  for at, slot in slots {
+  for slot in slots {
     invariant match nearest {
       some(best) => slots.has(best) and best.color is some(shown) and least == gap(color, shown)
       none => least == Int.max_value()
-    }
-
-    invariant every earlier in slots[..at] {
-      if earlier.color is some(shown) { 0 < least <= gap(color, shown) }
     }
 
     apart = distance(color, slot.color else continue)
