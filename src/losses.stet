@@ -31,9 +31,14 @@ pub fn possible(swaps: Patch) -> List<Loss> {
   found
 }
 
+// The channels of `triggers` are counted from the lamp's first.
 fn loss(lamp: Lamp, message: Str, triggers: [Trigger]) -> Loss {
-  dimmer = if lamp.dimmer() is some(control) { control.bytes().map(b => b.channel) } else { [] }
-  Loss { message, dimmer, triggers }
+  dimmer = if lamp.dimmer() is some(control) { control.bytes() } else { [] }
+  Loss {
+    message,
+    dimmer: dimmer.map(byte => lamp.start + byte.offset),
+    triggers: triggers.map(trigger => Trigger { ..trigger, channel: lamp.start + trigger.channel }),
+  }
 }
 
 fn swap_losses(original: Lamp, replacement: Lamp) -> List<Loss> {
@@ -57,7 +62,7 @@ fn swap_losses(original: Lamp, replacement: Lamp) -> List<Loss> {
       match wheel.choose(slot, venue_slots) {
         :same(_) => {}
         :substitute(shown) => {
-          trigger = Trigger { channel: control.coarse.channel, low: slot.low, high: slot.high }
+          trigger = Trigger { channel: control.coarse.offset, low: slot.low, high: slot.high }
           found.push(loss(original, "{prefix} {slot.name} becomes {shown.name}", [trigger]))
         }
         :missing => {
@@ -79,7 +84,7 @@ fn in_use(lamp: Lamp) -> List<Trigger> {
     return lamp.controls.flat_map(c => away_from_rest(c, 0, 255))
   }
 
-  [Trigger { channel: lamp.start, low: 0, high: 255 }]
+  [Trigger { channel: 0, low: 0, high: 255 }]
 }
 
 // The values from `low` to `high`, in each of a control's bytes, at which it isn't at rest. A wheel
@@ -94,7 +99,7 @@ fn away_from_rest(control: Control, low: Int, high: Int) -> List<Trigger> {
 
     for (from, to) in [(low, min(high, first - 1)), (max(low, last + 1), high)] {
       if from <= to {
-        triggers.push(Trigger { channel: byte.channel, low: u8(from), high: u8(to) })
+        triggers.push(Trigger { channel: byte.offset, low: u8(from), high: u8(to) })
       }
     }
   }

@@ -8,6 +8,9 @@ pub type Universes = Int where 1 <= it <= max_universes
 // A byte's position in a frame, counted from 0 across all the universes.
 pub type Channel = Int where 0 <= it < max_universes * universe_size
 
+// A byte's position in a lamp, counted from 0.
+pub type Offset = Int where 0 <= it < universe_size
+
 // How many channels a lamp takes up.
 pub type Footprint = Int where 1 <= it <= universe_size
 
@@ -22,7 +25,7 @@ pub fn Slot.has(self, value: u8) -> Bool { @low <= value <= @high }
 pub type Kind = dimmer | level(is_reversed: Bool) | wheel(slots: List<Slot>)
 
 // One byte of a control, and the value that it holds when nothing drives it.
-pub data Byte { channel: Channel, rest: u8 = 0 }
+pub data Byte { offset: Offset, rest: u8 = 0 }
 
 pub data Control { name: Text, kind: Kind, coarse: Byte, fine: Byte? = none }
 
@@ -30,11 +33,12 @@ pub fn Control.bytes(self) -> List<Byte> {
   if @fine is some(fine) { [@coarse, fine] } else { [@coarse] }
 }
 
-pub fn Control.uses(self, channel: Channel) -> Bool {
-  @coarse.channel == channel or (@fine is some(fine) and fine.channel == channel)
+pub fn Control.uses(self, offset: Int) -> Bool {
+  @coarse.offset == offset or (@fine is some(fine) and fine.offset == offset)
 }
 
-pub data Lamp { name: Text, start: Channel, size: Footprint, controls: List<Control> = [] }
+// Lamps of one model share their controls, if they have the same levels reversed.
+pub data Lamp { name: Text, start: Channel, size: Footprint, controls: Frozen<List<Control>> }
 
 pub fn Lamp.end(self) -> Size { @start + @size }
 
@@ -54,7 +58,7 @@ pub fn Lamp.is_sound(self) -> Bool {
   every i, control in @controls {
     @fits(control.coarse, i)
       and (if control.fine is some(fine) {
-        @fits(fine, i) and fine.channel != control.coarse.channel
+        @fits(fine, i) and fine.offset != control.coarse.offset
       } else {
         true
       })
@@ -62,8 +66,8 @@ pub fn Lamp.is_sound(self) -> Bool {
 }
 
 fn Lamp.fits(self, byte: Byte, owner: Int) -> Bool {
-  @start <= byte.channel < @end()
-    and every i, control in @controls { i == owner or not control.uses(byte.channel) }
+  byte.offset < @size
+    and every i, control in @controls { i == owner or not control.uses(byte.offset) }
 }
 
 pub spec fn has_dimmer(lamp: Lamp) -> Bool {
@@ -74,8 +78,8 @@ spec fn overlap(a: Lamp, b: Lamp) -> Bool {
   a.start < b.start + b.size and b.start < a.start + a.size
 }
 
-// `owners` has the position in `lamps` of the lamp that's on each channel.
-pub type Rig { pub readonly lamps: List<Lamp>, pub readonly owners: List<Size?> }
+// For each channel, `owners` has the number of the lamp that's on it, counted from 1, or else 0.
+pub type Rig { pub readonly lamps: List<Lamp>, pub readonly owners: List<u32> }
   // No two lamps share a channel.
   claim every i, a in @lamps {
     every j, b in @lamps { i == j or not overlap(a, b) }
@@ -83,41 +87,48 @@ pub type Rig { pub readonly lamps: List<Lamp>, pub readonly owners: List<Size?> 
   claim universe_size <= @owners.size <= max_universes * universe_size
   claim every lamp in @lamps { lamp.end() <= @owners.size and lamp.is_sound() }
   claim every channel, owner in @owners {
-    if owner is some(i) {
-      i < @lamps.size and @lamps[i].start <= channel < @lamps[i].end()
+    if owner > 0 {
+      owner <= @lamps.size and @lamps[owner - 1].start <= channel < @lamps[owner - 1].end()
     }
   }
   claim every i, lamp in @lamps {
-    every channel in lamp.start..lamp.end() { @owners[channel] == i }
+    every channel in lamp.start..lamp.end() { @owners[channel] == i + 1 }
   }
 
 pub fn Rig.new(universes: Universes) -> Rig {
-  claim result.lamps.is_empty() and result.frame_size() == universes * universe_size
+  tested claim result.lamps.is_empty() and result.frame_size() == universes * universe_size
 
-  Rig { lamps: [], owners: List<Size?>.filled(universes * universe_size, none) }
+  Rig { lamps: [], owners: List.filled(universes * universe_size, u32(0)) }
 }
 
 pub fn Rig.frame_size(self) -> Size { @owners.size }
+
+// Returns the position in `lamps` of the lamp that's on a channel.
+pub fn Rig.owner(self, channel: Channel) -> Size? {
+  require channel < @frame_size()
+
+  if @owners[channel] == 0 { none } else { Int(@owners[channel]) - 1 }
+}
 
 // `channel` is the first one that the new lamp would share with `other`.
 pub data Overlap { other: Text, channel: Channel }
 
 pub fn Rig.add(edit self, lamp: Lamp) {
   require lamp.end() <= @frame_size(), lamp.is_sound()
-  claim fails == any other in old @lamps { overlap(lamp, other) }
-  claim @lamps == if succeeds { old @lamps + [lamp] } else { old @lamps }
-  claim @frame_size() == old @frame_size()
+  tested claim fails == any other in old @lamps { overlap(lamp, other) }
+  tested claim @lamps == if succeeds { old @lamps + [lamp] } else { old @lamps }
+  tested claim @frame_size() == old @frame_size()
 
   for channel in lamp.start..lamp.end() {
-    if @owners[channel] is some(other) { fail Overlap { other: @lamps[other].name, channel } }
+    if @owner(channel) is some(other) { fail Overlap { other: @lamps[other].name, channel } }
   }
 
   // Two lamps that overlap both have the later of their first channels.
   prove every other in @lamps {
-    not overlap(lamp, other) or @owners[max(lamp.start, other.start)] is not none
+    not overlap(lamp, other) or @owners[max(lamp.start, other.start)] > 0
   }
 
-  for channel in lamp.start..lamp.end() { @owners[channel] = @lamps.size }
+  for channel in lamp.start..lamp.end() { @owners[channel] = u32(@lamps.size + 1) }
   @lamps.push(lamp)
 }
 

@@ -1,4 +1,6 @@
-fn lamp(name: Str, start: Channel, size: Footprint) -> Lamp { Lamp { name, start, size } }
+fn lamp(name: Str, start: Channel, size: Footprint) -> Lamp {
+  Lamp { name, start, size, controls: Frozen.of([]) }
+}
 
 test "lamps may touch, in any order, but not overlap" {
   var rig = Rig.new(1)

@@ -1,15 +1,19 @@
 // Reads a rig's description. README.md gives the format.
 import ./lines { Mistake, number, problem }
-import ./rig { Byte, Channel, Color, Control, Footprint, Kind, Lamp, Rig, Slot, universe_size }
+import ./rig {
+  Byte, Channel, Color, Control, Footprint, Kind, Lamp, Offset, Rig, Slot, universe_size,
+}
 
-// A kind of lamp. Its controls' channels are those of a lamp at the start of the frame.
+// A kind of lamp.
 data Model { size: Footprint, controls: List<Control> = [] }
 
-// `open_model` is the one that a control on the next line would belong to.
+// `open_model` is the one that a control on the next line would belong to. `hung` has the controls
+// that lamps share, under their model's name followed by those of the reversed levels.
 type Reader {
   rig: Rig,
   models: Map<Text, Model> = Map(),
   open_model: Text? = none,
+  hung: Map<Text, Frozen<List<Control>>> = Map(),
   lamp_names: Set<Text> = Set(),
 }
 
@@ -79,16 +83,16 @@ fn Model.add_control(edit self, name: Str, kind: Kind, channels: Str, options: [
     @controls.push(Control {
       name,
       kind,
-      coarse: Byte { channel: coarse, rest: u8(rest / 256) },
-      fine: Byte { channel: fine, rest: u8(rest % 256) },
+      coarse: Byte { offset: coarse, rest: u8(rest / 256) },
+      fine: Byte { offset: fine, rest: u8(rest % 256) },
     })
   } else {
     rest = parse_rest(options, 255)
-    @controls.push(Control { name, kind, coarse: Byte { channel: coarse, rest: u8(rest) } })
+    @controls.push(Control { name, kind, coarse: Byte { offset: coarse, rest: u8(rest) } })
   }
 }
 
-fn Model.free_channel(self, word: Str) -> Channel {
+fn Model.free_channel(self, word: Str) -> Offset {
   channel = number(word, "the channel", 1, @size) - 1
   if @controls.first_where(control => control.uses(channel)) is some(other) {
     fail problem("channel {word} already belongs to {other.name}")
@@ -138,13 +142,9 @@ fn Reader.add_lamp(edit self, name: Str, model_name: Str, address: Str, reversed
     fail problem("{name} runs past the end of its universe")
   }
 
-  var lamp = Lamp { name, start, size: model.size, controls: model.controls }
-  for edit control in lamp.controls {
-    control.coarse.channel += start
-    if edit control.fine is some(fine) { fine.channel += start }
-  }
-
-  for level in reversed { reverse_level(edit lamp, level) }
+  key = "{model_name} {reversed.join(" ")}"
+  controls = @hung.get_or_insert_by(key, () => Frozen.of(model.reverse_levels(reversed, name)))
+  lamp = Lamp { name, start, size: model.size, controls }
 
   // allow(slow-guard): It checks one lamp's controls, once.
   @rig.add(lamp) catch e {
@@ -162,9 +162,14 @@ fn parse_address(word: Str, universes: Int) -> Channel {
   universes_before * universe_size + number(address, "the address", 1, universe_size) - 1
 }
 
-fn reverse_level(edit lamp: Lamp, name: Str) {
-  at = lamp.controls.find_where(control => control.name == name and control.kind is :level(_))
-    else fail problem("only a level can be reversed, and {lamp.name} has no level named {name}")
+fn Model.reverse_levels(self, names: [Str], lamp: Str) -> List<Control> {
+  var controls = copy @controls
+  for name in names {
+    at = controls.find_where(control => control.name == name and control.kind is :level(_))
+      else fail problem("only a level can be reversed, and {lamp} has no level named {name}")
 
-  lamp.controls[at].kind = :level(true)
+    controls[at].kind = :level(true)
+  }
+
+  controls
 }

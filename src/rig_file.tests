@@ -9,19 +9,20 @@ const spot = """
   """
 
 test "a lamp gets its model's controls at its own address" {
-  parsed = parse("{spot}\nlamp A Spot 2/505 reversed pan\nlamp B Spot 1/1")
+  parsed =
+    parse("{spot}\nlamp A Spot 2/505 reversed pan\nlamp B Spot 1/1\nlamp C Spot 2/1 reversed pan")
   expect parsed.frame_size() == 1024
   expect parsed.lamps[0] == Lamp {
     name: "A",
     start: 1016,
     size: 8,
-    controls: [
-      Control { name: "dimmer", kind: :dimmer, coarse: Byte { channel: 1016, rest: 7 } },
+    controls: Frozen.of([
+      Control { name: "dimmer", kind: :dimmer, coarse: Byte { offset: 0, rest: 7 } },
       Control {
         name: "pan",
         kind: :level(true),
-        coarse: Byte { channel: 1018, rest: 128 },
-        fine: Byte { channel: 1017, rest: 1 },
+        coarse: Byte { offset: 2, rest: 128 },
+        fine: Byte { offset: 1, rest: 1 },
       },
       Control {
         name: "color",
@@ -29,12 +30,13 @@ test "a lamp gets its model's controls at its own address" {
           Slot { name: "open", low: 0, high: 9, color: Color { red: 255, green: 254, blue: 1 } },
           Slot { name: "spin", low: 200, high: 200 },
         ]),
-        coarse: Byte { channel: 1023, rest: 4 },
+        coarse: Byte { offset: 7, rest: 4 },
       },
-    ],
+    ]),
   }
 
   expect parsed.lamps[1].controls[1].kind == :level(false)
+  expect parsed.lamps[2].controls == parsed.lamps[0].controls
 }
 
 // What's said about the last of these lines, when they follow the Spot model.

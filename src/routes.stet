@@ -23,32 +23,32 @@ pub fn Route.value(self, frame: [u8]) -> u8 {
 
 // Returns a route for each channel of the venue's frame.
 pub fn plan(swaps: Patch) -> List<Route> {
-  claim result.size == swaps.venue.frame_size()
-  claim every channel, route in result { keeps_dimmers(swaps, channel, route) }
-  claim every channel, route in result { keeps_rests(swaps, channel, route) }
+  tested claim result.size == swaps.venue.frame_size()
+  tested claim every channel, route in result { keeps_dimmers(swaps, channel, route) }
+  tested claim every channel, route in result { keeps_rests(swaps, channel, route) }
 
   List.filled_by(swaps.venue.frame_size(), channel => route_to(swaps, channel))
 }
 
 fn route_to(swaps: Patch, channel: Channel) -> Route {
   require channel < swaps.venue.frame_size()
-  claim keeps_dimmers(swaps, channel, result)
-  claim keeps_rests(swaps, channel, result)
+  tested claim keeps_dimmers(swaps, channel, result)
+  tested claim keeps_rests(swaps, channel, result)
 
-  owner = swaps.venue.owners[channel] else return :hold(0)
-  controls = swaps.venue.lamps[owner].controls
-  target = controls.first_where(control => control.uses(channel)) else return :hold(0)
-  byte = if target.fine is some(fine) and fine.channel == channel { fine } else { target.coarse }
-  original = swaps.replaced[owner] else return :hold(byte.rest)
-  source = swaps.touring.lamps[original].counterpart(target) else return :hold(byte.rest)
-  from = if byte != target.coarse and source.fine is some(fine) { fine } else { source.coarse }
+  owner = swaps.venue.owner(channel) else return :hold(0)
+  lamp = swaps.venue.lamps[owner]
+  offset = channel - lamp.start
+  target = lamp.controls.first_where(control => control.uses(offset)) else return :hold(0)
+  byte = if target.fine is some(fine) and fine.offset == offset { fine } else { target.coarse }
+  original = swaps.touring.lamps[swaps.replaced[owner] else return :hold(byte.rest)]
+  source = original.counterpart(target) else return :hold(byte.rest)
+  driver = if byte != target.coarse and source.fine is some(fine) { fine } else { source.coarse }
+  from = original.start + driver.offset
 
   match (source.kind, target.kind) {
-    (:wheel(touring), :wheel(venue)) =>
-      :look_up(from.channel, wheel.value_table(touring, venue, byte.rest))
-    (:level(was_reversed), :level(is_reversed)) if was_reversed != is_reversed =>
-      :invert(from.channel)
-    else => :move(from.channel)
+    (:wheel(touring), :wheel(venue)) => :look_up(from, wheel.value_table(touring, venue, byte.rest))
+    (:level(was_reversed), :level(is_reversed)) if was_reversed != is_reversed => :invert(from)
+    else => :move(from)
   }
 }
 
@@ -65,21 +65,23 @@ spec fn keeps_dimmers(swaps: Patch, channel: Channel, route: Route) -> Bool {
 }
 
 spec fn is_dimmer_byte(lamp: Lamp, channel: Channel) -> Bool {
-  any control in lamp.controls { control.kind is :dimmer and control.uses(channel) }
+  any control in lamp.controls {
+    control.kind is :dimmer and control.uses(channel - lamp.start)
+  }
 }
 
 // A control that no touring control drives holds its resting value, and a channel that belongs to
 // no control holds 0.
 spec fn keeps_rests(swaps: Patch, channel: Channel, route: Route) -> Bool {
   is_used = any lamp in swaps.venue.lamps {
-    any control in lamp.controls { control.uses(channel) }
+    any control in lamp.controls { control.uses(channel - lamp.start) }
   }
 
   (is_used or route is :hold(0)) and every at, lamp in swaps.venue.lamps {
     every control in lamp.controls {
       if not is_driven(swaps, at, control) {
-        (control.coarse.channel != channel or route == :hold(control.coarse.rest))
-          and (if control.fine is some(fine) and fine.channel == channel {
+        (lamp.start + control.coarse.offset != channel or route == :hold(control.coarse.rest))
+          and (if control.fine is some(fine) and lamp.start + fine.offset == channel {
             route == :hold(fine.rest)
           } else {
             true
