@@ -1,8 +1,7 @@
 // Reads the cue sheet, and reports which of its cues lose an effect.
 import printf
 import ./lines { number, problem }
-import ./losses { Loss }
-import ./watcher { Watcher }
+import ./watcher { Checklist, Watcher }
 
 // A cue lasts from the frame `start`, counted from 0, until the next cue's.
 pub data Cue { start: Int, name: Text }
@@ -26,7 +25,7 @@ pub fn parse(file: [u8]) -> List<Cue> {
 // Follows a show a frame at a time. It's in `cue`, and `sheet[started..]` are still to come.
 pub type Report {
   sheet: List<Cue>,
-  possible: List<Loss>,
+  list: Checklist,
   watcher: Watcher,
   cue: Cue = Cue { start: 0, name: "(no cue)" },
   started: Size = 0,
@@ -35,9 +34,9 @@ pub type Report {
   text: Text = "",
 }
 
-pub fn Report.new(take sheet: List<Cue>, take possible: List<Loss>, frame_size: Size) -> Report {
-  frame_watcher = Watcher.new(possible, frame_size)
-  Report { sheet, possible, watcher: frame_watcher }
+pub fn Report.new(take sheet: List<Cue>, take list: Checklist) -> Report {
+  frame_watcher = Watcher.new(list)
+  Report { sheet, list, watcher: frame_watcher }
 }
 
 pub fn Report.add_frame(edit self, frame: [u8]) {
@@ -47,7 +46,7 @@ pub fn Report.add_frame(edit self, frame: [u8]) {
     @started += 1
   }
 
-  @watcher.watch(frame)
+  @watcher.watch(@list, frame)
   @frames += 1
 }
 
@@ -59,7 +58,9 @@ fn Report.end_cue(edit self) {
   span = if last == @cue.start { "frame {last}" } else { "frames {@cue.start}-{last}" }
   @text.add("{printf.replace_control_chars(@cue.name)}, {span}\n")
   for at in seen {
-    @text.add("  {printf.replace_control_chars(@possible[at].message)}\n")
+    @text.add("  ")
+    @list.describe(at, edit @text)
+    @text.add("\n")
   }
 
   @listed += 1

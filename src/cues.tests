@@ -1,5 +1,6 @@
 import ./lines { Mistake }
-import ./losses { Trigger }
+import ./patch
+import ./rig_file
 
 test "a cue sheet has rising frames, and names of any words" {
   expect parse("# Act 1\n0 Preset\n90  Song #2")
@@ -14,10 +15,10 @@ test "a cue sheet has rising frames, and names of any words" {
 
 // The show has a frame for each letter, and an x is a frame that loses the fog.
 fn report_for(sheet: Str, show: Str) -> Text {
-  trigger = Trigger { channel: 0, low: 'x', high: 'x' }
-  var report =
-    Report.new(parse(sheet), [Loss { message: "fog", dimmer: [], triggers: [trigger] }], 16)
-  for byte in show.bytes { report.add_frame([byte; 16]) }
+  fogger = "universes 1\nmodel Fog 1\nlevel fog 1 rest 46\nlamp Fog Fog 1/1"
+  swaps = patch.parse(rig_file.parse(fogger), rig_file.parse("universes 1"), "")
+  var report = Report.new(parse(sheet), Checklist.new(swaps))
+  for byte in show.bytes { report.add_frame([byte; 512]) }
   if report.unreached() is some(cue) { return "never reached {cue.name}" }
   report.finish()
 }
@@ -25,10 +26,10 @@ fn report_for(sheet: Str, show: Str) -> Text {
 test report_for {
   "", ""                 => "Translated 0 frames. No cue loses an effect.\n"
   "0 A\n2 B", "...."     => "Translated 4 frames. No cue loses an effect.\n"
-  "0 A\n2 B", ".x.."     => "A, frames 0-1\n  fog\nTranslated 4 frames. 1 cue loses an effect.\n"
-  "0 A\n2 B", "..xx"     => "B, frames 2-3\n  fog\nTranslated 4 frames. 1 cue loses an effect.\n"
-  "0 A\n1 B\n2 C", "x.x" => "A, frame 0\n  fog\nC, frame 2\n  fog\nTranslated 3 frames. 2 cues lose an effect.\n"
-  "1 A", "x."            => "(no cue), frame 0\n  fog\nTranslated 2 frames. 1 cue loses an effect.\n"
-  "0 \u{1b}c", "x"       => "\u{fffd}c, frame 0\n  fog\nTranslated 1 frame. 1 cue loses an effect.\n"
+  "0 A\n2 B", ".x.."     => "A, frames 0-1\n  Fog has no replacement\nTranslated 4 frames. 1 cue loses an effect.\n"
+  "0 A\n2 B", "..xx"     => "B, frames 2-3\n  Fog has no replacement\nTranslated 4 frames. 1 cue loses an effect.\n"
+  "0 A\n1 B\n2 C", "x.x" => "A, frame 0\n  Fog has no replacement\nC, frame 2\n  Fog has no replacement\nTranslated 3 frames. 2 cues lose an effect.\n"
+  "1 A", "x."            => "(no cue), frame 0\n  Fog has no replacement\nTranslated 2 frames. 1 cue loses an effect.\n"
+  "0 \u{1b}c", "x"       => "\u{fffd}c, frame 0\n  Fog has no replacement\nTranslated 1 frame. 1 cue loses an effect.\n"
   "0 A\n2 B", ".."       => "never reached B"
 }

@@ -1,59 +1,54 @@
 // Lists the effects that a patch can lose, and the values of a touring frame that would lose each.
 import ./patch { Patch }
-import ./rig { Channel, Control, Lamp, Slot }
+import ./rig { Control, Lamp, Offset, Slot }
 import ./wheel
 
-// It's met when the channel holds a value from `low` to `high`.
-pub data Trigger { channel: Channel, low: u8, high: u8 } where low <= high
+// It's met when this channel of the touring lamp holds a value from `low` to `high`.
+pub data Trigger { offset: Offset, low: u8, high: u8 } where low <= high
 
-// A frame has this loss if any trigger is met while the lamp is lit. `dimmer` has the channels of
-// the touring lamp's dimmer, and a lamp with none is always lit.
-pub data Loss { message: Text, dimmer: List<Channel>, triggers: List<Trigger> }
+// A frame has this loss if any trigger is met while the lamp is lit, and a lamp with no dimmer is
+// always lit. It's reported as `subject`, which names the lamps, followed by `effect`.
+pub data Loss { subject: Text, effect: Text, triggers: List<Trigger> }
 
-// Returns them in the order of the touring rig's lamps.
-pub fn possible(swaps: Patch) -> List<Loss> {
-  var replacements = List.filled(swaps.touring.lamps.size, List<Size>())
-  for at, original in swaps.replaced {
-    if original is some(lamp) { replacements[lamp].push(at) }
+// Passes `visit` each of the touring rig's lamps, in order, and the losses that it can have.
+pub fn each_lamp(swaps: Patch, visit: fn(Lamp, [Loss])) {
+  var pairs = List<(Size, Size)>(), next = 0
+  for replacement, replaced in swaps.replaced {
+    if replaced is some(original) { pairs.push((original, replacement)) }
   }
 
-  var found = List<Loss>()
+  pairs.sort()
   for at, lamp in swaps.touring.lamps {
-    if replacements[at].is_empty() {
-      found.push(loss(lamp, "{lamp.name} has no replacement", in_use(lamp)))
+    var found = List<Loss>()
+    if pairs.get(next)?.0 != at {
+      found.push(loss(lamp.name, "has no replacement", in_use(lamp)))
     }
 
-    for replacement in replacements[at] {
+    while pairs.get(next) is some((original, replacement)) and original == at {
       found.append(swap_losses(lamp, swaps.venue.lamps[replacement]))
+      next += 1
     }
-  }
 
-  found
+    visit(lamp, found)
+  }
 }
 
-// The channels of `triggers` are counted from the lamp's first.
-fn loss(lamp: Lamp, message: Str, triggers: [Trigger]) -> Loss {
-  dimmer = if lamp.dimmer() is some(control) { control.bytes() } else { [] }
-  Loss {
-    message,
-    dimmer: dimmer.map(byte => lamp.start + byte.offset),
-    triggers: triggers.map(trigger => Trigger { ..trigger, channel: lamp.start + trigger.channel }),
-  }
+fn loss(subject: Str, take effect: Text, take triggers: List<Trigger>) -> Loss {
+  Loss { subject, effect, triggers }
 }
 
 fn swap_losses(original: Lamp, replacement: Lamp) -> List<Loss> {
-  pair = "{original.name} on {replacement.name}"
+  pair = "{original.name} on {replacement.name}:"
   if original.dimmer() is none and replacement.dimmer() is some(dimmer) {
     if dimmer.bytes().all(byte => byte.rest == 0) {
-      return [loss(original, "{pair}: nothing raises the dimmer", in_use(original))]
+      return [loss(pair, "nothing raises the dimmer", in_use(original))]
     }
   }
 
   var found = List<Loss>()
   for control in original.controls {
-    prefix = "{pair}: {control.name}"
     counterpart = replacement.counterpart(control) else {
-      found.push(loss(original, "{prefix} is lost", away_from_rest(control, 0, 255)))
+      found.push(loss(pair, "{control.name} is lost", away_from_rest(control, 0, 255)))
       continue
     }
 
@@ -62,17 +57,17 @@ fn swap_losses(original: Lamp, replacement: Lamp) -> List<Loss> {
       match wheel.choose(slot, venue_slots) {
         :same(_) => {}
         :substitute(shown) => {
-          trigger = Trigger { channel: control.coarse.offset, low: slot.low, high: slot.high }
-          found.push(loss(original, "{prefix} {slot.name} becomes {shown.name}", [trigger]))
+          trigger = Trigger { offset: control.coarse.offset, low: slot.low, high: slot.high }
+          found.push(loss(pair, "{control.name} {slot.name} becomes {shown.name}", [trigger]))
         }
         :missing => {
           triggers = away_from_rest(control, slot.low, slot.high)
-          found.push(loss(original, "{prefix} {slot.name} is lost", triggers))
+          found.push(loss(pair, "{control.name} {slot.name} is lost", triggers))
         }
       }
     }
 
-    found.push(loss(original, "{prefix} is between slots", between_slots(control, slots)))
+    found.push(loss(pair, "{control.name} is between slots", between_slots(control, slots)))
   }
 
   found
@@ -84,7 +79,7 @@ fn in_use(lamp: Lamp) -> List<Trigger> {
     return lamp.controls.flat_map(c => away_from_rest(c, 0, 255))
   }
 
-  [Trigger { channel: 0, low: 0, high: 255 }]
+  [Trigger { offset: 0, low: 0, high: 255 }]
 }
 
 // The values from `low` to `high`, in each of a control's bytes, at which it isn't at rest. A wheel
@@ -99,7 +94,7 @@ fn away_from_rest(control: Control, low: Int, high: Int) -> List<Trigger> {
 
     for (from, to) in [(low, min(high, first - 1)), (max(low, last + 1), high)] {
       if from <= to {
-        triggers.push(Trigger { channel: byte.offset, low: u8(from), high: u8(to) })
+        triggers.push(Trigger { offset: byte.offset, low: u8(from), high: u8(to) })
       }
     }
   }

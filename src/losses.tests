@@ -4,23 +4,32 @@ import ./plain
 import ./rig_file
 
 // The messages of the losses that a frame has, by what a Loss says of itself.
-fn lost_in(frame: [u8], all: [Loss]) -> List<Text> {
-  lit = all.filter(one => one.dimmer.is_empty() or one.dimmer.any(channel => frame[channel] > 0))
-  met = lit.filter(one => one.triggers.any(t => t.low <= frame[t.channel] <= t.high))
-  met.map(one => one.message)
+fn lost_in(frame: [u8], swaps: Patch) -> List<Text> {
+  var messages = List<Text>()
+  each_lamp(swaps, (lamp, possible) => {
+    values = frame[lamp.start..]
+    if lamp.dimmer() is some(dimmer) and dimmer.bytes().all(byte => values[byte.offset] == 0) {
+      return
+    }
+
+    met = possible.filter(one => one.triggers.any(t => t.low <= values[t.offset] <= t.high))
+    messages.append(met.map(one => "{one.subject} {one.effect}"))
+  })
+
+  messages
 }
 
-fn possible_for(touring: Str, venue: Str, swaps: Str) -> List<Loss> {
-  possible(patch.parse(rig_file.parse(touring), rig_file.parse(venue), swaps))
+fn patch_of(touring: Str, venue: Str, swaps: Str) -> Patch {
+  patch.parse(rig_file.parse(touring), rig_file.parse(venue), swaps)
 }
 
 test "a frame's losses are those of the plain version" (seed: u32) {
   var rng = random.new(seed)
   tour = plain.any_tour(edit rng)
-  all = possible_for(tour.touring.text(), tour.venue.text(), tour.swaps_text())
+  swaps = patch_of(tour.touring.text(), tour.venue.text(), tour.swaps_text())
   for _ in 0..8 {
     frame = plain.any_frame(edit rng, tour.touring)
-    expect lost_in(frame, all) == tour.lost(frame)
+    expect lost_in(frame, swaps) == tour.lost(frame)
   }
 }
 
@@ -43,7 +52,7 @@ const models = """
   """
 
 fn lost(model: Str, swaps: Str, frame: [u8]) -> List<Text> {
-  lost_in(frame, possible_for("{models}\nlamp A {model} 1/1", "{models}\nlamp B Head 1/1", swaps))
+  lost_in(frame, patch_of("{models}\nlamp A {model} 1/1", "{models}\nlamp B Head 1/1", swaps))
 }
 
 test lost {

@@ -4,11 +4,11 @@ import io
 import system
 import ./cues { Report }
 import ./lines { Mistake }
-import ./losses
 import ./patch { Patch }
 import ./rig_file
 import ./routes
 import ./shuffles
+import ./watcher { Checklist }
 
 // Nothing is written until both rigs and the swaps have been accepted.
 claim before io.save_with(_, _, _) { read_patch returned _ }
@@ -76,7 +76,7 @@ fn run(options: Options) {
   frame_size = swaps.touring.frame_size()
   program = shuffles.compile(routes.plan(swaps), frame_size)
   var translated = List.filled(program.output_size(), u8(0))
-  var report = Report.new(sheet, losses.possible(swaps), frame_size)
+  var report = Report.new(sheet, Checklist.new(swaps))
   io.save_with(out, add => {
     each_frame(options.show, frame_size, frame => {
       program.run(frame, edit translated)

@@ -123,6 +123,26 @@ pub fn any_frame(edit rng: random.Rng, stage: Stage) -> List<u8> {
   frame
 }
 
+// What follows `frame` in a show: the same again, a step of a fade, a few changes or a new look.
+pub fn next_frame(edit rng: random.Rng, stage: Stage, frame: [u8]) -> List<u8> {
+  var next = copy frame
+  match rng.below(4) {
+    0 => {}
+    1 => for edit byte in next { byte = u8((Int(byte) + rng.below(3) - 1).clamp(0, 255)) }
+    2 => {
+      look = any_frame(edit rng, stage)
+      for unit in stage.units {
+        for knob in unit.knobs {
+          if rng.below(4) == 0 { knob.write(edit next, knob.read(look)) }
+        }
+      }
+    }
+    else => next = any_frame(edit rng, stage)
+  }
+
+  next
+}
+
 pub fn Stage.text(self) -> Text {
   var text = "universes {@universes}\n"
   for unit in @units {
