@@ -74,14 +74,14 @@ fn run(options: Options) {
   }
 
   frame_size = swaps.touring.frame_size()
-  program = shuffles.compile(routes.plan(swaps), frame_size)
-  var translated = List.filled(program.output_size(), u8(0))
+  program = shuffles.compile(frame_size, swaps.venue.universes(), at => routes.plan(swaps, at))
+  var translated = List.filled(program.output_size + shuffles.lanes, u8(0))
   var report = Report.new(sheet, Checklist.new(swaps))
   io.save_with(out, add => {
     each_frame(options.show, frame_size, frame => {
       program.run(frame, edit translated)
       report.add_frame(frame)
-      add(translated)
+      add(translated[..program.output_size])
     })
 
     if report.unreached() is some(cue) {

@@ -103,6 +103,8 @@ pub fn Rig.new(universes: Universes) -> Rig {
 
 pub fn Rig.frame_size(self) -> Size { @owners.size }
 
+pub fn Rig.universes(self) -> Size { @frame_size() / universe_size }
+
 // Returns the position in `lamps` of the lamp that's on a channel.
 pub fn Rig.owner(self, channel: Channel) -> Size? {
   require channel < @frame_size()

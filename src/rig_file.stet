@@ -137,7 +137,7 @@ fn Reader.add_lamp(edit self, name: Str, model_name: Str, address: Str, reversed
   @open_model = none
   if @lamp_names.has(name) { fail problem("there's already a lamp named {name}") }
   model = @models.get(model_name) else fail problem("no model above is named {model_name}")
-  start = parse_address(address, @rig.frame_size() / universe_size)
+  start = parse_address(address, @rig.universes())
   if start % universe_size + model.size > universe_size {
     fail problem("{name} runs past the end of its universe")
   }

@@ -1,6 +1,6 @@
 // Works out where each of the venue's channels gets its value.
 import ./patch { Patch }
-import ./rig { Byte, Channel, Control, Lamp, has_dimmer }
+import ./rig { Byte, Channel, Control, Lamp, has_dimmer, universe_size }
 import ./wheel
 
 // A route reads at most one byte of the touring frame. Widening sends the coarse byte to both of
@@ -21,13 +21,19 @@ pub fn Route.value(self, frame: [u8]) -> u8 {
   }
 }
 
-// Returns a route for each channel of the venue's frame.
-pub fn plan(swaps: Patch) -> List<Route> {
-  tested claim result.size == swaps.venue.frame_size()
-  tested claim every channel, route in result { keeps_dimmers(swaps, channel, route) }
-  tested claim every channel, route in result { keeps_rests(swaps, channel, route) }
+// Returns a route for each channel of one of the venue's universes, which are counted from 0.
+pub fn plan(swaps: Patch, universe: Size) -> List<Route> {
+  require universe < swaps.venue.universes()
+  tested claim result.size == universe_size
+  tested claim every at, route in result {
+    keeps_dimmers(swaps, universe * universe_size + at, route)
+  }
 
-  List.filled_by(swaps.venue.frame_size(), channel => route_to(swaps, channel))
+  tested claim every at, route in result {
+    keeps_rests(swaps, universe * universe_size + at, route)
+  }
+
+  List.filled_by(universe_size, at => route_to(swaps, universe * universe_size + at))
 }
 
 fn route_to(swaps: Patch, channel: Channel) -> Route {

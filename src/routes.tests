@@ -4,7 +4,8 @@ import ./plain
 import ./rig_file
 
 fn routes_for(touring: Str, venue: Str, swaps: Str) -> List<Route> {
-  plan(patch.parse(rig_file.parse(touring), rig_file.parse(venue), swaps))
+  parsed = patch.parse(rig_file.parse(touring), rig_file.parse(venue), swaps)
+  List.filled_by(parsed.venue.universes(), universe => plan(parsed, universe)).flatten()
 }
 
 test "the routes match a plain translation" (seed: u32) {

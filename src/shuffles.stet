@@ -1,61 +1,77 @@
-// Compiles routes into vector shuffles, which fill 16 channels at a time.
+// Compiles routes into vector shuffles, each of which fills a run of up to 32 channels.
 //
-// A frame starts as a copy of `base`, and each moved byte is XORed into it. So `base` has a held
-// channel's value, 0 under a byte that's moved, and 255 under one that's inverted.
+// A run is usually one lamp, wherever that starts. Its shuffle always stores 32 bytes, and what it
+// spills past the run is overwritten by the steps that follow.
 import ./routes { Route }
 
-pub const lanes = 16
+pub const lanes = 32
 
-// For each lane that `keep` has as 255, XORs input[from + picks[lane]] into output[to + lane].
-data Shuffle { from: u32, to: u32, picks: [u8; lanes], keep: [u8; lanes] }
+// A lane gets `(window[picks[lane]] & keep[lane]) ^ base[lane]`. So `base` has a held channel's
+// value, 0 under a byte that's moved, and 255 under one that's inverted.
+data Pattern { picks: [u8; lanes], keep: [u8; lanes], base: [u8; lanes] }
+
+// The window is the bytes of the input that start at `from`.
+data Shuffle { from: u32, to: u32, pattern: u32 }
+
+// A run of one channel, such as a plain dimmer, is quicker to move by itself.
+data Move { from: u32, to: u32 }
 
 // A wheel's 256 values are too many for a shuffle, so it's looked up by itself.
 data LookUp { from: u32, to: u32, table: u32 }
 
 pub type Program {
   pub readonly input_size: Size,
-  base: List<u8>,
+  pub readonly output_size: Size = 0,
   shuffles: List<Shuffle> = [],
+  moves: List<Move> = [],
   look_ups: List<LookUp> = [],
+  patterns: List<Pattern> = [],
   tables: List<[u8; 256]> = [],
 }
 
-pub fn Program.output_size(self) -> Size { @base.size }
+// Lamps of one model share their patterns and tables, so that those stay in the cache. These give
+// each one's position.
+type Shared { patterns: Map<Pattern, u32> = Map(), tables: Map<List<u8>, u32> = Map() }
 
-// A byte of the input that one lane of a block needs.
-data Pick { from: Size, lane: Size }
+// The output is `parts` plans, one after another. Only one of them is in memory at a time.
+pub fn compile(input_size: Size, parts: Size, plan: fn(Size) -> List<Route>) -> Program {
+  require input_size >= lanes
 
-pub fn compile(plan: [Route], input_size: Size) -> Program {
-  require plan.size % lanes == 0, input_size >= lanes
+  var program = Program { input_size }, shared = Shared {}
+  for part in 0..parts { program.add(plan(part), edit shared) }
+  program
+}
 
-  var program = Program { input_size, base: List.filled(plan.size, u8(0)) }
-  var tables = Map<List<u8>, u32>(), picks = List<Pick>()
-  for block in 0..plan.size by lanes {
-    picks.clear()
-    for lane, route in plan[block..block + lanes] {
-      to = block + lane
-      match route {
-        :hold(value) => program.base[to] = value
-        :move(from) => picks.push(Pick { from, lane })
-        :invert(from) => {
-          program.base[to] = 255
-          picks.push(Pick { from, lane })
-        }
-        :look_up(from, values) => {
-          // Lamps of one model share a table, so that it stays in the cache.
-          table = tables.get_or_insert_by(values, () => program.add_table(values))
-          program.look_ups.push(LookUp { from: u32(from), to: u32(to), table })
-        }
-      }
-    }
-
-    picks.sort_by(pick => pick.from)
-
-    // allow(slow-guard): A block has at most 16 picks.
-    program.add_shuffles(block, picks)
+fn Program.add(edit self, plan: [Route], edit shared: Shared) {
+  for at, route in plan {
+    :look_up(from, values) = route else continue
+    table = shared.tables.get_or_insert_by(values, () => @add_table(values))
+    @look_ups.push(LookUp { from: u32(from), to: u32(@output_size + at), table })
   }
 
-  program
+  var at = 0
+  while at < plan.size {
+    if plan[at] is :look_up(_, _) {
+      at += 1
+      continue
+    }
+
+    (size, lowest) = first_run(plan[at..])
+    to = u32(@output_size + at)
+    if plan[at..at + size] is [:move(from)] {
+      @moves.push(Move { from: u32(from), to })
+    } else {
+      window = min(lowest else 0, @input_size - lanes)
+      wanted = pattern_of(plan[at..at + size], window)
+      pattern = shared.patterns.get_or_insert(wanted, u32(@patterns.size))
+      if pattern == @patterns.size { @patterns.push(wanted) }
+      @shuffles.push(Shuffle { from: u32(window), to, pattern })
+    }
+
+    at += size
+  }
+
+  @output_size += plan.size
 }
 
 fn Program.add_table(edit self, values: [u8]) -> u32 {
@@ -65,42 +81,64 @@ fn Program.add_table(edit self, values: [u8]) -> u32 {
   u32(@tables.size - 1)
 }
 
-// Covers the sorted picks with the fewest windows of 16 input bytes. Each starts at the first byte
-// that's still needed, or as near to that as the input's end allows.
-fn Program.add_shuffles(edit self, block: Size, picks: [Pick]) {
-  require every pick in picks { pick.from < @input_size }
-
-  var next = 0
-  while next < picks.size {
-    window = min(picks[next].from, @input_size - lanes)
-    var shuffle = Shuffle { from: u32(window), to: u32(block), picks: [0; lanes], keep: [0; lanes] }
-    while picks.get(next) is some(pick) and pick.from < window + lanes {
-      shuffle.picks[pick.lane] = u8(pick.from - window)
-      shuffle.keep[pick.lane] = 255
-      next += 1
+// Returns how many of the first routes one shuffle can serve, and the lowest channel that they
+// read. A run can have wheels inside it, but doesn't end with one.
+fn first_run(plan: [Route]) -> (Size, Size?) {
+  var size = 0, lowest: Size? = none, highest = 0
+  for lane, route in plan.first_items(lanes) {
+    match route {
+      :look_up(_, _) => continue
+      :hold(_) => {}
+      :move(from) | :invert(from) => {
+        low = min(from, lowest else from)
+        if max(from, highest) - low >= lanes { break }
+        (lowest, highest) = (low, max(from, highest))
+      }
     }
 
-    @shuffles.push(shuffle)
+    size = lane + 1
   }
+
+  (size, lowest)
 }
 
-// Translates one frame. Whatever `output` held is replaced.
-pub simd fn Program.run(self, input: [u8], edit output: [u8]) {
-  require input.size == @input_size, output.size == @output_size()
+fn pattern_of(run: [Route], window: Size) -> Pattern {
+  var pattern = Pattern { picks: [0; lanes], keep: [0; lanes], base: [0; lanes] }
+  for lane, route in run {
+    match route {
+      :look_up(_, _) => {}
+      :hold(value) => pattern.base[lane] = value
+      :move(from) | :invert(from) => {
+        pattern.picks[lane] = u8(from - window)
+        pattern.keep[lane] = 255
+        pattern.base[lane] = if route is :invert(_) { 255 } else { 0 }
+      }
+    }
+  }
 
-  output.copy_from(@base)
+  pattern
+}
+
+// Translates one frame into the start of `output`. The `lanes` bytes after that frame are spoiled.
+pub simd fn Program.run(self, input: [u8], edit output: [u8]) {
+  require input.size == @input_size, output.size == @output_size + lanes
+
   for shuffle in @shuffles {
     source = input[Int(shuffle.from)..Int(shuffle.from) + lanes]
     edit target = output[Int(shuffle.to)..Int(shuffle.to) + lanes]
+    pattern = @patterns[shuffle.pattern]
     var window = [u8(0); lanes], row = [u8(0); lanes]
     for k in 0..lanes { window[k] = source[k] }
-    for k in 0..lanes { row[k] = target[k] }
 
-    // Every pick is below 16. The mask tells the compiler so, and it then uses one instruction.
-    for k in 0..lanes { row[k] ^= window[shuffle.picks[k] & 15] & shuffle.keep[k] }
+    // Every pick is below 32. The mask tells the compiler so, and it then uses a shuffle.
+    for k in 0..lanes {
+      row[k] = (window[pattern.picks[k] & 31] & pattern.keep[k]) ^ pattern.base[k]
+    }
+
     for k in 0..lanes { target[k] = row[k] }
   }
 
+  for move in @moves { output[move.to] = input[move.from] }
   for look_up in @look_ups {
     output[look_up.to] = @tables[look_up.table][input[look_up.from]]
   }
