@@ -1,6 +1,7 @@
 import ./lines { Mistake }
 import ./patch
 import ./rig_file
+import ./translator { Job, Translator }
 
 test "a cue sheet has rising frames, and names of any words" {
   expect parse("# Act 1\n0 Preset\n90  Song #2")
@@ -13,14 +14,46 @@ test "a cue sheet has rising frames, and names of any words" {
   }
 }
 
+test "a cue has each loss that was added to it, once and in order" (added: List<Set<u16>>) {
+  var report = Report.new([]), all = Set<Size>()
+  for some_losses in added {
+    losses: List<Size> = some_losses.keys().sorted().map(loss => Size(loss))
+    report.add(0, losses)
+    all.extend(losses)
+  }
+
+  expect report.losses(0) == all.keys().sorted()
+}
+
 // The show has a frame for each letter, and an x is a frame that loses the fog.
 fn report_for(sheet: Str, show: Str) -> Text {
   fogger = "universes 1\nmodel Fog 1\nlevel fog 1 rest 46\nlamp Fog Fog 1/1"
-  swaps = patch.parse(rig_file.parse(fogger), rig_file.parse("universes 1"), "")
-  var report = Report.new(parse(sheet), Checklist.new(swaps))
-  for byte in show.bytes { report.add_frame([byte; 512]) }
-  if report.unreached() is some(cue) { return "never reached {cue.name}" }
-  report.finish()
+  job = Job.new(
+    patch.parse(rig_file.parse(fogger), rig_file.parse("universes 1"), ""),
+    parse(sheet),
+  )
+  var report = Report.new(job.sheet), translator = Translator.new(job, 1), text = ""
+  for number, byte in show.bytes {
+    translator.add(job, number, [byte; 512], (cue, losses) => report.add(cue, losses))
+  }
+
+  translator.end_cue((cue, losses) => report.add(cue, losses))
+  if unreached(job.sheet, show.size) is some(cue) { return "never reached {cue.name}" }
+  report.print(job.sheet, job.list, show.size, piece => text.add(piece))
+  text
+}
+
+test "a report that takes several pieces is printed whole" {
+  names = List.filled_by(3, cue => "{cue}".repeat(piece_size / 2))
+  expect report_for("0 {names[0]}\n1 {names[1]}\n2 {names[2]}", "xxx").lines() == [
+    "{names[0]}, frame 0",
+    "  Fog has no replacement",
+    "{names[1]}, frame 1",
+    "  Fog has no replacement",
+    "{names[2]}, frame 2",
+    "  Fog has no replacement",
+    "Translated 3 frames. 3 cues lose an effect.",
+  ]
 }
 
 test report_for {

@@ -6,9 +6,7 @@ import ./cues { Report }
 import ./lines { Mistake }
 import ./patch { Patch }
 import ./rig_file
-import ./routes
-import ./shuffles
-import ./watcher { Checklist }
+import ./translator { Job, Translator }
 
 // Nothing is written until both rigs and the swaps have been accepted.
 claim before io.save_with(_, _, _) { read_patch returned _ }
@@ -65,33 +63,36 @@ fn each_frame<E>(show: cli.File, size: Size, handle: fn([u8]) fails E) {
   }
 }
 
-fn run(options: Options) {
+// The rigs are dropped once they've been compiled.
+fn read_job(options: Options) -> Job {
   swaps = read_patch(options)
-  sheet = parse_file(options.cues, text => cues.parse(text))
+  Job.new(swaps, parse_file(options.cues, text => cues.parse(text)))
+}
+
+fn run(options: Options) {
+  job = read_job(options)
   out = options.out.path()
   for input in [options.show, options.cues, options.from, options.to, options.swaps] {
     refuse_overwriting(input, out)
   }
 
-  frame_size = swaps.touring.frame_size()
-  program = shuffles.compile(frame_size, swaps.venue.universes(), at => routes.plan(swaps, at))
-  var translated = List.filled(program.output_size + shuffles.lanes, u8(0))
-  var report = Report.new(sheet, Checklist.new(swaps))
+  var translator = Translator.new(job, 1), report = Report.new(job.sheet), frames = 0
   io.save_with(out, add => {
-    each_frame(options.show, frame_size, frame => {
-      program.run(frame, edit translated)
-      report.add_frame(frame)
-      add(translated[..program.output_size])
+    each_frame(options.show, job.program.input_size, frame => {
+      translator.add(job, frames, frame, (cue, losses) => report.add(cue, losses))
+      add(translator.batch(job))
+      frames += 1
     })
 
-    if report.unreached() is some(cue) {
+    if cues.unreached(job.sheet, frames) is some(cue) {
       fail Failure.refused("{options.show} ends before the cue {cue.name}, at frame {cue.start}")
     }
   }) catch io.Error(e) {
     fail Failure.write_failed(e.unquoted())
   }
 
-  io.write_stdout(report.finish()) catch e {
+  translator.end_cue((cue, losses) => report.add(cue, losses))
+  report.print(job.sheet, job.list, frames, piece => io.write_stdout(piece)) catch e {
     fail Failure.write_failed("the show was written, but the list of cues wasn't: {e.unquoted()}")
   }
 }
