@@ -2,15 +2,16 @@
 import cli
 import io
 import system
-import ./cues { Report }
+import ./cues
 import ./lines { Mistake }
 import ./patch { Patch }
 import ./rig_file
-import ./translator { Job, Translator }
+import ./show { Failure, Sizes }
+import ./translator { Job }
 
 // Nothing is written until both rigs and the swaps have been accepted.
-claim before io.save_with(_, _, _) { read_patch returned _ }
-claim never uses files except [files.read, io.save_with]
+claim before show.translate(_, _, _, _) { read_patch returned _ }
+claim never uses files except [files.read, show.translate]
 
 // Moves a recorded lighting show onto another venue's lamps, and lists the cues that lose an
 // effect.
@@ -26,9 +27,6 @@ data Options {
 Options is cli.Cli {
   show as "SHOW", from as "--from RIG", to as "--to RIG", out as "-o --out"
 }
-
-// Each holds the message for the user.
-type Failure = refused(Text) | read_failed(Text) | write_failed(Text)
 
 fn parse_file<T: Owned>(file: cli.File, parse: fn([u8]) -> T fails Mistake) -> T {
   contents = io.read(file.path()) catch e { fail Failure.read_failed(e.unquoted()) }
@@ -48,51 +46,26 @@ fn refuse_overwriting(input: cli.File, out: Path) {
   }
 }
 
-// Passes `handle` each frame of the show, in order.
-fn each_frame<E>(show: cli.File, size: Size, handle: fn([u8]) fails E) {
-  var reader = io.reader(show.path()) catch e { fail Failure.read_failed(e.unquoted()) }
-  loop {
-    available = reader.fill(size) catch e { fail Failure.read_failed(e.unquoted()) }
-    if available == 0 { return }
-    if available < size {
-      fail Failure.refused("{show}: the last frame has only {available} of its {size} bytes")
-    }
-
-    handle(reader.buffered()[..size])
-    reader.skip(size)
-  }
-}
-
 // The rigs are dropped once they've been compiled.
 fn read_job(options: Options) -> Job {
   swaps = read_patch(options)
   Job.new(swaps, parse_file(options.cues, text => cues.parse(text)))
 }
 
-fn run(options: Options) {
+fn run(options: Options, sizes: Sizes) {
   job = read_job(options)
   out = options.out.path()
   for input in [options.show, options.cues, options.from, options.to, options.swaps] {
     refuse_overwriting(input, out)
   }
 
-  var translator = Translator.new(job, 1), report = Report.new(job.sheet), frames = 0
-  io.save_with(out, add => {
-    each_frame(options.show, job.program.input_size, frame => {
-      translator.add(job, frames, frame, (cue, losses) => report.add(cue, losses))
-      add(translator.batch(job))
-      frames += 1
-    })
-
-    if cues.unreached(job.sheet, frames) is some(cue) {
-      fail Failure.refused("{options.show} ends before the cue {cue.name}, at frame {cue.start}")
-    }
-  }) catch io.Error(e) {
-    fail Failure.write_failed(e.unquoted())
-  }
-
-  translator.end_cue((cue, losses) => report.add(cue, losses))
-  report.print(job.sheet, job.list, frames, piece => io.write_stdout(piece)) catch e {
+  outcome = show.translate(job, options.show, out, sizes)
+  outcome.report.print(
+    job.sheet,
+    job.list,
+    outcome.frames,
+    piece => io.write_stdout(piece),
+  ) catch e {
     fail Failure.write_failed("the show was written, but the list of cues wasn't: {e.unquoted()}")
   }
 }
@@ -101,9 +74,11 @@ fn report_error(exit_code: u8, message: Str) -> u8 {
   io.report(exit_code, "relight: {system.unquoted_line(message)}")
 }
 
-fn main() -> u8 {
+fn main() -> u8 { relight(Sizes {}) }
+
+fn relight(sizes: Sizes) -> u8 {
   options = cli.read<Options>("relight") catch e { return cli.report(e) }
-  run(options) catch failure {
+  run(options, sizes) catch failure {
     return match failure {
       :refused(message) => report_error(1, message)
       :read_failed(message) => report_error(2, message)

@@ -1,7 +1,8 @@
 // These tests run the real main on a simulated machine.
 import random
 import server/scenarios {
-  CommandResult, check_all_or_nothing, read_file, read_file_bytes, run_command, write_file,
+  CommandResult, check_all_or_nothing, main_host, read_file, read_file_bytes, run_command,
+  write_file,
 }
 import ./plain
 
@@ -29,8 +30,19 @@ fn frame(start: [u8]) -> List<u8> { concat([start, List.filled(512 - start.size,
 
 const recording = concat([frame([255, 10, 0]), frame([0, 0, 9]), frame([1, 255, 9])])
 
-fn with_tool(scene: fn()) {
-  scenarios.run(main, autostart: false, () => {
+// With these sizes, even a show of a few frames is shared out among the cores.
+const small_batches = Sizes {
+  long_show_bytes: 1,
+  read_bytes: 1024,
+  batch_bytes: 1024,
+  sync_bytes: 1,
+}
+
+// Runs the scene with the real sizes, and again with small batches.
+fn with_tool(scene: fn()) { with_sizes(each(Sizes {}, small_batches), scene) }
+
+fn with_sizes(sizes: Sizes, scene: fn()) {
+  scenarios.run(() => relight(sizes), autostart: false, () => {
     write_file("tour", touring_rig)
     write_file("venue", venue_rig)
     write_file("swaps", "Head replaces Spot")
@@ -68,17 +80,19 @@ test "any show and its listed cues match the plain version's" (seed: u32) with s
   var rng = random.new(seed), show = List<u8>(), expected = List<u8>()
   var sheet = "", lossy_cues = List<Text>()
   tour = plain.any_tour(edit rng)
+  var recorded = plain.any_frame(edit rng, tour.touring)
   for cue in 0..rng.below(10) {
     sheet.add("{show.size / (512 * tour.touring.universes)} Q{cue}\n")
     for _ in 0..1 + rng.below(3) {
-      recorded = plain.any_frame(edit rng, tour.touring)
+      recorded = plain.next_frame(edit rng, tour.touring, recorded)
       show.extend(recorded)
       expected.extend(tour.translate(recorded))
       if not tour.lost(recorded).is_empty() { lossy_cues.push_unique("Q{cue}") }
     }
   }
 
-  with_tool(() => {
+  batches = Sizes { ..small_batches, batch_bytes: rng.below(5000), max_writers: 1 + rng.below(3) }
+  with_sizes(if rng.below(2) == 0 { Sizes {} } else { batches }, () => {
     write_file("tour", tour.touring.text())
     write_file("venue", tour.venue.text())
     write_file("swaps", tour.swaps_text())
@@ -130,6 +144,35 @@ test "files that can't be read or written have their own exit codes" with scenar
 
 test "whatever fails, the output is the old show or the new one" with scenarios {
   with_tool(() => check_all_or_nothing(command))
+}
+
+test "whatever fails, a run on several cores that succeeds lists every loss" with scenarios {
+  with_sizes(small_batches, () => {
+    expected = run_command(command)
+    var ran = expected
+    simulate(except: [:crash, :power_loss], () => { ran = run_command(command) })
+    expect ran.exit_code != 0 or ran == expected
+  })
+}
+
+test "a disk that fills up is reported, and no draft is left on it" with scenarios {
+  with_tool(() => {
+    main_host().edit_disk(disk => { disk.free_bytes = 1100 })
+    expect run_command(command) == failure(3, "out: the disk is full")
+    expect read_file("out") == "last night's show"
+    main_host().edit_disk(disk => {
+      expect disk.files.all((name, _) => not name.contains(".out"))
+    })
+  })
+}
+
+test "/dev/null takes a show, and nothing else in /dev does" with scenarios {
+  with_tool(() => {
+    main_host().edit_disk(disk => { disk.files["/dev/tape"] = [] })
+    expect run_command(command.replace("-o out", "-o /dev/null")) == run_command(command)
+    expect run_command(command.replace("-o out", "-o {each("/dev/tape", "/dev/new")}")).exit_code
+      == 3
+  })
 }
 
 const demo = embed "../demo/"

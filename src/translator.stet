@@ -15,6 +15,8 @@ pub fn Job.new(swaps: Patch, take sheet: List<Cue>) -> Job {
   Job { program, list: Checklist.new(swaps), sheet }
 }
 
+pub fn Job.larger_frame(self) -> Size { max(@program.input_size, @program.output_size) }
+
 // `output` has room for `batch_frames` frames, and the latest batch has the first `filled`. The
 // last `alike` frames were all `previous`. `cue` is counted as a Report counts it.
 pub type Translator {

@@ -1,0 +1,46 @@
+// Saves a file all or nothing, as `io.save_with` does, but lets several cores write and sync it.
+import io
+import system { OpenFile }
+
+// A hidden file that's beside the output until it's published. `folder` has to stay open as long.
+pub type Draft { folder: OpenFile, file: OpenFile }
+
+// Starts a draft that will have `size` bytes. It returns none, and leaves nothing behind, unless
+// `path` is a plain file or a free name in a folder that can be written. `io.save_with` knows what
+// to do or say about the rest.
+pub fn Draft.start(path: Path, size: Size) -> Draft? {
+  require size > 0
+
+  existing = io.stat_no_follow(path) catch io.Error(_) { return none }
+  if existing is some(stat) and stat.kind is not :file { return none }
+  name = try path.name()
+  :ok(folder) = Disk.open_to_change(:path(path)) else return none
+  :ok(file) = Disk.draft(folder, name.bytes, :writable, none) else return none
+
+  // Writes are much quicker into reserved space. If the disk can't reserve it, the writes still
+  // may work, and they say so if they don't.
+  _ = Disk.reserve(file, 0, size)
+  Draft { folder, file }
+}
+
+pub fn Draft.write_at(self, path: Path, at: Size, data: [u8]) {
+  @file.write_at(at, data) catch reason { fail io.error(path, reason) }
+}
+
+pub fn Draft.sync(self, path: Path) {
+  @file.sync() catch reason { fail io.error(path, reason) }
+}
+
+// Puts the draft in the output's place, so that it lasts through a power cut.
+pub fn Draft.publish(self, path: Path) {
+  @sync(path)
+  match Disk.publish(@file, false, false) {
+    :done => io.sync_parent(path)
+    :failed(reason) => fail io.error(path, reason)
+    :canceled => fail io.error(path, :canceled)
+    else => fail io.error(path, :other)
+  }
+}
+
+// If this fails, the next save removes what's left.
+pub fn Draft.discard(self) { _ = Disk.unlink(@file) }

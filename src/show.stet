@@ -1,0 +1,211 @@
+// Streams a show through its translation, and saves the result whole or not at all.
+//
+// Most of the time goes to copying the files and waiting for the disk. So a long show is cut into
+// batches, which a few cores read, translate and write while another syncs what they've written.
+import cli
+import cores
+import io
+import tasks
+import ./cues { Report }
+import ./draft { Draft }
+import ./translator { Job, Translator }
+
+// Each holds the message for the user.
+pub type Failure = refused(Text) | read_failed(Text) | write_failed(Text)
+
+// How the work is cut up. Tests use smaller sizes.
+pub data Sizes {
+  long_show_bytes: Size = 16 << 20,  // a shorter show isn't worth starting cores for
+  read_bytes: Size = 64 << 10,
+  batch_bytes: Size = 256 << 10,
+  sync_bytes: Size = 16 << 20,
+  max_writers: Size = 3,  // a file takes one write at a time, so more would only wait
+} where long_show_bytes > 0, sync_bytes > 0, max_writers > 0
+
+pub data Outcome { frames: Int, report: Report }
+
+pub fn translate(job: Job, show: cli.File, out: Path, sizes: Sizes) -> Outcome {
+  {
+    if open_long_show(job, show, sizes) is some((file, frames)) {
+      if Draft.start(out, frames * job.program.output_size) is some(output) {
+        return translate_on_cores(job, file, frames, output, out, sizes)
+      }
+    }
+
+    translate_in_order(job, show, out)
+  } catch io.Error(e) {
+    fail Failure.write_failed(e.unquoted())
+  }
+}
+
+// This takes any show and any output, and is what reports a show that's wrong or can't be opened.
+fn translate_in_order(job: Job, show: cli.File, out: Path) -> Outcome {
+  var translator = Translator.new(job, 1), report = Report.new(job.sheet), frames = 0
+  io.save_with(out, add => {
+    each_frame(show, job.program.input_size, frame => {
+      translator.add(job, frames, frame, (cue, losses) => report.add(cue, losses))
+      add(translator.batch(job))
+      frames += 1
+    })
+
+    if cues.unreached(job.sheet, frames) is some(cue) {
+      fail Failure.refused("{show} ends before the cue {cue.name}, at frame {cue.start}")
+    }
+  })
+
+  translator.end_cue((cue, losses) => report.add(cue, losses))
+  Outcome { frames, report }
+}
+
+// Passes `handle` each frame of the show, in order.
+fn each_frame<E>(show: cli.File, size: Size, handle: fn([u8]) fails E) {
+  var reader = io.reader(show.path()) catch e { fail Failure.read_failed(e.unquoted()) }
+  loop {
+    available = reader.fill(size) catch e { fail Failure.read_failed(e.unquoted()) }
+    if available == 0 { return }
+    if available < size {
+      fail Failure.refused("{show}: the last frame has only {available} of its {size} bytes")
+    }
+
+    handle(reader.buffered()[..size])
+    reader.skip(size)
+  }
+}
+
+// Returns the show and its count of frames, if it's a long file of whole frames that has every cue.
+fn open_long_show(job: Job, show: cli.File, sizes: Sizes) -> (io.File, Size)? {
+  {
+    // This looks first, since opening a pipe and closing it again could stop its writer.
+    if io.stat(show.path())?.kind != :file { return none }
+    file = io.open(show.path())
+    size = file.size()
+    frames = size / job.program.input_size
+    is_sound = size % job.program.input_size == 0 and cues.unreached(job.sheet, frames) is none
+    if is_sound and frames >= sizes.long_show_bytes.ceil_div(job.larger_frame()) {
+      (file, frames)
+    } else {
+      none
+    }
+  } catch io.Error(_) {
+    none
+  }
+}
+
+fn translate_on_cores(
+  job: Job,
+  show: io.File,
+  frames: Size,
+  output: Draft,
+  out: Path,
+  sizes: Sizes,
+) -> Outcome {
+  writers = min(cores.count(), sizes.max_writers)
+  frames_per_sync = sizes.sync_bytes.ceil_div(job.program.output_size)
+  with Shared = Progress { frames, frames_per_sync, report: Report.new(job.sheet) } {
+    {
+      cores.each(writers + 1, core => {
+        if core < writers {
+          write_batches(job, show, output, out, sizes)
+        } else {
+          keep_synced(output, out)
+        }
+      })
+
+      output.publish(out)
+    } catch e {
+      output.discard()
+      fail e
+    }
+
+    Outcome { frames, report: Shared.take_report() }
+  }
+}
+
+fn write_batches(job: Job, show: io.File, output: Draft, out: Path, sizes: Sizes) {
+  size = job.program.input_size
+  batch_frames = frames_in(sizes.batch_bytes, job.larger_frame())
+  read_frames = min(frames_in(sizes.read_bytes, size), batch_frames)
+  var translator = Translator.new(job, batch_frames), input = List.filled(read_frames * size, u8(0))
+  while Shared.deal(batch_frames) is some((first, end)) {
+    for start in first..end by read_frames {
+      edit piece = input[..min(read_frames, end - start) * size]
+      read_exactly(show, start * size, edit piece)
+      for at in 0..piece.size / size {
+        frame = piece[at * size..(at + 1) * size]
+        translator.add(job, start + at, frame, (cue, losses) => Shared.add_losses(cue, losses))
+      }
+    }
+
+    output.write_at(out, first * job.program.output_size, translator.batch(job))
+    Shared.add_written(end - first)
+  }
+
+  translator.end_cue((cue, losses) => Shared.add_losses(cue, losses))
+}
+
+// How many frames to handle at once. It's a power of two, so that batches seldom share a page.
+fn frames_in(bytes: Size, frame_size: Size) -> Size {
+  var frames = 1
+  while 2 * frames * frame_size <= bytes { frames *= 2 }
+  frames
+}
+
+// As when a show is read in order, it's `busy` if it has become shorter.
+fn read_exactly(show: io.File, at: Size, edit into: [u8]) {
+  count = show.read_at(at, edit into) catch e { fail Failure.read_failed(e.unquoted()) }
+  if count < into.size { fail Failure.read_failed(show.error(:busy).unquoted()) }
+}
+
+// Keeps the disk busy from the start, so that little is left for the last sync.
+fn keep_synced(output: Draft, out: Path) {
+  while written.wait_until(forever, () => Shared.is_done() or Shared.is_sync_due()) {
+    if Shared.is_done() { return }
+    Shared.start_sync()
+    output.sync(out)
+  }
+}
+
+// What the cores share. It counts the frames that have been dealt out, written and sent to a sync.
+type Progress {
+  frames: Size,
+  frames_per_sync: Size,
+  report: Report,
+  dealt: Size = 0,
+  written: Size = 0,
+  synced: Size = 0,
+}
+
+locked port Shared = Progress {
+  deal,
+  add_written,
+  is_done,
+  is_sync_due,
+  start_sync,
+  add_losses,
+  take_report,
+}
+
+const written = tasks.Notify.new()
+
+// Returns where the next batch starts and ends.
+fn Progress.deal(edit self, batch_frames: Size) -> (Size, Size)? {
+  if @dealt == @frames { return none }
+  first = replace(edit @dealt, min(@dealt + batch_frames, @frames))
+  (first, @dealt)
+}
+
+fn Progress.add_written(edit self, frames: Size) {
+  was_due = @is_sync_due()
+  @written += frames
+  if @is_done() or (@is_sync_due() and not was_due) { written.wake_all() }
+}
+
+fn Progress.is_done(self) -> Bool { @written == @frames }
+
+fn Progress.is_sync_due(self) -> Bool { @written - @synced >= @frames_per_sync }
+
+fn Progress.start_sync(edit self) { @synced = @written }
+
+fn Progress.add_losses(edit self, cue: Size, losses: [Size]) { @report.add(cue, losses) }
+
+fn Progress.take_report(edit self) -> Report { replace(edit @report, Report.new([])) }
