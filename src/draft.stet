@@ -27,13 +27,14 @@ pub fn Draft.write_at(self, path: Path, at: Size, data: [u8]) {
   @file.write_at(at, data) catch reason { fail io.error(path, reason) }
 }
 
-pub fn Draft.sync(self, path: Path) {
-  @file.sync() catch reason { fail io.error(path, reason) }
+// This blocks its core. Unless it's `whole`, it leaves out the file's times and permissions.
+pub fn Draft.sync(self, path: Path, whole: Bool = false) {
+  if Disk.sync(@file, whole) is :failed(reason) { fail io.error(path, reason) }
 }
 
 // Puts the draft in the output's place, so that it lasts through a power cut.
 pub fn Draft.publish(self, path: Path) {
-  @sync(path)
+  @sync(path, whole: true)
   match Disk.publish(@file, false, false) {
     :done => io.sync_parent(path)
     :failed(reason) => fail io.error(path, reason)

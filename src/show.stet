@@ -1,10 +1,11 @@
 // Streams a show through its translation, and saves the result whole or not at all.
 //
 // Most of the time goes to copying the files and waiting for the disk. So a long show is cut into
-// batches, which a few cores read, translate and write while another syncs what they've written.
+// batches, which two cores read, translate and write while another syncs what they've written.
 import cli
 import cores
 import io
+import system { FsError }
 import tasks
 import ./cues { Report }
 import ./draft { Draft }
@@ -16,10 +17,10 @@ pub type Failure = refused(Text) | read_failed(Text) | write_failed(Text)
 // How the work is cut up. Tests use smaller sizes.
 pub data Sizes {
   long_show_bytes: Size = 16 << 20,  // a shorter show isn't worth starting cores for
-  read_bytes: Size = 64 << 10,
+  read_bytes: Size = 32 << 10,
   batch_bytes: Size = 256 << 10,
   sync_bytes: Size = 16 << 20,
-  max_writers: Size = 3,  // a file takes one write at a time, so more would only wait
+  max_writers: Size = 2,  // a file takes one write at a time, so more would only wait
 } where long_show_bytes > 0, sync_bytes > 0, max_writers > 0
 
 pub data Outcome { frames: Int, report: Report }
@@ -104,10 +105,15 @@ fn translate_on_cores(
   with Shared = Progress { frames, frames_per_sync, report: Report.new(job.sheet) } {
     {
       cores.each(writers + 1, core => {
-        if core < writers {
-          write_batches(job, show, output, out, sizes)
-        } else {
-          keep_synced(output, out)
+        {
+          if core < writers {
+            write_batches(job, show, output, out, sizes)
+          } else {
+            keep_synced(output, out)
+          }
+        } catch e {
+          Shared.stop_dealing()
+          fail e
         }
       })
 
@@ -150,10 +156,15 @@ fn frames_in(bytes: Size, frame_size: Size) -> Size {
   frames
 }
 
-// As when a show is read in order, it's `busy` if it has become shorter.
+// This blocks its core, which has nothing else to do. As when a show is read in order, it's `busy`
+// if it has become shorter.
 fn read_exactly(show: io.File, at: Size, edit into: [u8]) {
-  count = show.read_at(at, edit into) catch e { fail Failure.read_failed(e.unquoted()) }
-  if count < into.size { fail Failure.read_failed(show.error(:busy).unquoted()) }
+  reason: FsError = match Disk.read_at(show.handle, at, edit into) {
+    :ok(count) => if count == into.size { return } else { :busy }
+    :failed(why) => why
+  }
+
+  fail Failure.read_failed(show.error(reason).unquoted())
 }
 
 // Keeps the disk busy from the start, so that little is left for the last sync.
@@ -177,6 +188,7 @@ type Progress {
 
 locked port Shared = Progress {
   deal,
+  stop_dealing,
   add_written,
   is_done,
   is_sync_due,
@@ -193,6 +205,9 @@ fn Progress.deal(edit self, batch_frames: Size) -> (Size, Size)? {
   first = replace(edit @dealt, min(@dealt + batch_frames, @frames))
   (first, @dealt)
 }
+
+// The writers never wait, so they wouldn't notice that another core has failed.
+fn Progress.stop_dealing(edit self) { @dealt = @frames }
 
 fn Progress.add_written(edit self, frames: Size) {
   was_due = @is_sync_due()
