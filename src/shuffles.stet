@@ -19,33 +19,56 @@ data Move { from: u32, to: u32 }
 // A wheel's 256 values are too many for a shuffle, so it's looked up by itself.
 data LookUp { from: u32, to: u32, table: u32 }
 
+// The `where` is checked once, as a program is made, so that its steps need no guards.
 pub type Program {
   pub readonly input_size: Size,
-  pub readonly output_size: Size = 0,
+  pub readonly output_size: Size,
+  shuffles: List<Shuffle>,
+  moves: List<Move>,
+  look_ups: List<LookUp>,
+  patterns: List<Pattern>,
+  tables: List<[u8; 256]>,
+}
+  where shuffles.all(step => Int(step.from) + lanes <= input_size and step.to < output_size),
+    shuffles.all(step => step.pattern < patterns.size),
+    moves.all(step => step.from < input_size and step.to < output_size),
+    look_ups.all(step => step.from < input_size and step.to < output_size),
+    look_ups.all(step => step.table < tables.size)
+
+// A program so far. Lamps of one model share their patterns and tables, so that those stay in the
+// cache, and the Maps give each one's position.
+type Compiler {
+  input_size: Size,
+  output_size: Size = 0,
   shuffles: List<Shuffle> = [],
   moves: List<Move> = [],
   look_ups: List<LookUp> = [],
-  patterns: List<Pattern> = [],
-  tables: List<[u8; 256]> = [],
+  patterns: Map<Pattern, u32> = Map(),
+  tables: Map<List<u8>, u32> = Map(),
 }
-
-// Lamps of one model share their patterns and tables, so that those stay in the cache. These give
-// each one's position.
-type Shared { patterns: Map<Pattern, u32> = Map(), tables: Map<List<u8>, u32> = Map() }
 
 // The output is `parts` plans, one after another. Only one of them is in memory at a time.
 pub fn compile(input_size: Size, parts: Size, plan: fn(Size) -> List<Route>) -> Program {
   require input_size >= lanes
 
-  var program = Program { input_size }, shared = Shared {}
-  for part in 0..parts { program.add(plan(part), edit shared) }
-  program
+  var compiler = Compiler { input_size }
+  for part in 0..parts { compiler.add(plan(part)) }
+  Compiler { output_size, shuffles, moves, look_ups, patterns, tables, .. } = take compiler
+  Program {
+    input_size,
+    output_size,
+    shuffles,
+    moves,
+    look_ups,
+    patterns: patterns.keys(),
+    tables: tables.map((values, _) => table_of(values)),
+  }
 }
 
-fn Program.add(edit self, plan: [Route], edit shared: Shared) {
+fn Compiler.add(edit self, plan: [Route]) {
   for at, route in plan {
     :look_up(from, values) = route else continue
-    table = shared.tables.get_or_insert_by(values, () => @add_table(values))
+    table = @tables.get_or_insert(values, u32(@tables.size))
     @look_ups.push(LookUp { from: u32(from), to: u32(@output_size + at), table })
   }
 
@@ -63,8 +86,7 @@ fn Program.add(edit self, plan: [Route], edit shared: Shared) {
     } else {
       window = min(lowest else 0, @input_size - lanes)
       wanted = pattern_of(plan[at..at + size], window)
-      pattern = shared.patterns.get_or_insert(wanted, u32(@patterns.size))
-      if pattern == @patterns.size { @patterns.push(wanted) }
+      pattern = @patterns.get_or_insert(wanted, u32(@patterns.size))
       @shuffles.push(Shuffle { from: u32(window), to, pattern })
     }
 
@@ -74,11 +96,10 @@ fn Program.add(edit self, plan: [Route], edit shared: Shared) {
   @output_size += plan.size
 }
 
-fn Program.add_table(edit self, values: [u8]) -> u32 {
+fn table_of(values: [u8]) -> [u8; 256] {
   var table = [u8(0); 256]
   table[..].copy_from(values)
-  @tables.push(table)
-  u32(@tables.size - 1)
+  table
 }
 
 // Returns how many of the first routes one shuffle can serve, and the lowest channel that they
