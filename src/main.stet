@@ -5,6 +5,7 @@ import system
 import ./cues
 import ./lines { Mistake }
 import ./patch { Patch }
+import ./rig { Rig }
 import ./rig_file
 import ./show { Failure, Sizes }
 import ./translator { Job }
@@ -28,15 +29,26 @@ Options is cli.Cli {
   show as "SHOW", from as "--from RIG", to as "--to RIG", out as "-o --out"
 }
 
-fn parse_file<T: Owned>(file: cli.File, parse: fn([u8]) -> T fails Mistake) -> T {
-  contents = io.read(file.path()) catch e { fail Failure.read_failed(e.unquoted()) }
-  parse(contents) catch e { fail Failure.refused("{file}:{e.line}: {e.message}") }
+fn read_input(file: cli.File) -> List<u8> {
+  io.read(file.path()) catch e { fail Failure.read_failed(e.unquoted()) }
+}
+
+fn refusal(file: cli.File, mistake: Mistake) -> Failure {
+  :refused("{file}:{mistake.line}: {mistake.message}")
+}
+
+fn read_rig(file: cli.File) -> Rig {
+  rig_file.parse(read_input(file)) catch Mistake(e) { fail refusal(file, e) }
 }
 
 fn read_patch(options: Options) -> Patch {
-  touring = parse_file(options.from, text => rig_file.parse(text))
-  venue = parse_file(options.to, text => rig_file.parse(text))
-  parse_file(options.swaps, text => patch.parse(touring, venue, text))
+  patch.parse(
+    read_rig(options.from),
+    read_rig(options.to),
+    read_input(options.swaps),
+  ) catch Mistake(e) {
+    fail refusal(options.swaps, e)
+  }
 }
 
 fn refuse_overwriting(input: cli.File, out: Path) {
@@ -49,7 +61,8 @@ fn refuse_overwriting(input: cli.File, out: Path) {
 // The rigs are dropped once they've been compiled.
 fn read_job(options: Options) -> Job {
   swaps = read_patch(options)
-  Job.new(swaps, parse_file(options.cues, text => cues.parse(text)))
+  sheet = cues.parse(read_input(options.cues)) catch Mistake(e) { fail refusal(options.cues, e) }
+  Job.new(swaps, sheet)
 }
 
 fn run(options: Options, sizes: Sizes) {
