@@ -19,6 +19,8 @@ data Check { loss: u32, offset: u16, low: u8, high: u8 }
 // its triggers are `checks[from..to]`.
 data Watched { start: u32, size: u16, dimmer: (u16, u16)?, from: u32, to: u32 }
 
+fn Watched.end(self) -> Size { Int(@start) + @size }
+
 // The positions of a loss's words in `subjects` and `effects`.
 data Wording { subject: u32, effect: u32 }
 
@@ -92,21 +94,30 @@ pub fn Watcher.watch(edit self, list: Checklist, frame: [u8]) {
   }
 
   var from = 0
-  while first_unsafe(frame, @lows, @highs, from) is some(channel) {
-    lamp = list.lamps[list.lamps.partition_point(lamp => lamp.start <= channel) - 1]
-    @look_at(lamp, list.checks, frame)
-    from = channel - channel % block
+  while next_unsafe(frame, @lows, @highs, from) is some((start, unsafe)) {
+    var left = unsafe, at = list.lamps.partition_point(lamp => lamp.end() <= start), done = 0
+    while left != 0 {
+      channel = start + masks.first_set_bit(left)
+      left = masks.clear_first_set_bit(left)
+      if channel < done { continue }
+      while list.lamps[at].end() <= channel { at += 1 }
+      @look_at(list.lamps[at], list.checks, frame)
+      done = list.lamps[at].end()
+    }
+
+    from = start + block
   }
 }
 
-simd fn first_unsafe(frame: [u8], lows: [u8], highs: [u8], from: Size) -> Size? {
+// Finds a block that has channels outside their ranges, and returns its start and a bit for each.
+simd fn next_unsafe(frame: [u8], lows: [u8], highs: [u8], from: Size) -> (Size, u64)? {
   require lows.size == frame.size, highs.size == frame.size, frame.size % block == 0
 
   var at = from
   while at + block <= frame.size {
     unsafe =
       masks.bitmask_x64(k => (frame[at + k] < lows[at + k]) | (frame[at + k] > highs[at + k]))
-    if unsafe != 0 { return at + masks.first_set_bit(unsafe) }
+    if unsafe != 0 { return (at, unsafe) }
     at += block
   }
 
@@ -116,9 +127,9 @@ simd fn first_unsafe(frame: [u8], lows: [u8], highs: [u8], from: Size) -> Size? 
 // Notes the lamp's losses in this frame, and gives its channels ranges that hold their values.
 fn Watcher.look_at(edit self, lamp: Watched, checks: [Check], frame: [u8]) {
   start = Int(lamp.start)
-  values = frame[start..start + lamp.size]
-  edit lows = @lows[start..start + lamp.size]
-  edit highs = @highs[start..start + lamp.size]
+  values = frame[start..lamp.end()]
+  edit lows = @lows[start..lamp.end()]
+  edit highs = @highs[start..lamp.end()]
   lows.fill(0)
   highs.fill(255)
 
