@@ -96,7 +96,7 @@ pub type Rig { pub readonly lamps: List<Lamp>, pub readonly owners: List<u32> }
   }
 
 pub fn Rig.new(universes: Universes) -> Rig {
-  tested claim result.lamps.is_empty() and result.frame_size() == universes * universe_size
+  claim result.lamps.is_empty() and result.frame_size() == universes * universe_size
 
   Rig { lamps: [], owners: List.filled(universes * universe_size, u32(0)) }
 }
@@ -117,9 +117,9 @@ pub data Overlap { other: Text, channel: Channel }
 
 pub fn Rig.add(edit self, lamp: Lamp) {
   require lamp.end() <= @frame_size(), lamp.is_sound()
-  tested claim fails == any other in old @lamps { overlap(lamp, other) }
-  tested claim @lamps == if succeeds { old @lamps + [lamp] } else { old @lamps }
-  tested claim @frame_size() == old @frame_size()
+  claim fails == any other in old @lamps { overlap(lamp, other) }
+  claim @lamps == if succeeds { old @lamps + [lamp] } else { old @lamps }
+  claim @frame_size() == old @frame_size()
 
   for channel in lamp.start..lamp.end() {
     if @owner(channel) is some(other) { fail Overlap { other: @lamps[other].name, channel } }

@@ -24,22 +24,18 @@ pub fn Route.value(self, frame: [u8]) -> u8 {
 // Returns a route for each channel of one of the venue's universes, which are counted from 0.
 pub fn plan(swaps: Patch, universe: Size) -> List<Route> {
   require universe < swaps.venue.universes()
-  tested claim result.size == universe_size
-  tested claim every at, route in result {
-    keeps_dimmers(swaps, universe * universe_size + at, route)
-  }
+  claim result.size == universe_size
+  claim every at, route in result { keeps_dimmers(swaps, universe * universe_size + at, route) }
 
-  tested claim every at, route in result {
-    keeps_rests(swaps, universe * universe_size + at, route)
-  }
+  claim every at, route in result { keeps_rests(swaps, universe * universe_size + at, route) }
 
   List.filled_by(universe_size, at => route_to(swaps, universe * universe_size + at))
 }
 
 fn route_to(swaps: Patch, channel: Channel) -> Route {
   require channel < swaps.venue.frame_size()
-  tested claim keeps_dimmers(swaps, channel, result)
-  tested claim keeps_rests(swaps, channel, result)
+  claim keeps_dimmers(swaps, channel, result)
+  claim keeps_rests(swaps, channel, result)
 
   owner = swaps.venue.owner(channel) else return :hold(0)
   lamp = swaps.venue.lamps[owner]
