@@ -14,6 +14,9 @@ pub fn Draft.start(path: Path, size: Size) -> Draft? {
   existing = io.stat_no_follow(path) catch io.Error(_) { return none }
   if existing is some(stat) and stat.kind is not :file { return none }
   name = try path.name()
+
+  // It ends in a slash, as a folder's does.
+  if not path.display().ends_with(name.bytes) { return none }
   :ok(folder) = Disk.open_to_change(:path(path)) else return none
   :ok(file) = Disk.draft(folder, name.bytes, :writable, none) else return none
 

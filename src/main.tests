@@ -137,6 +137,8 @@ test "files that can't be read or written have their own exit codes" with scenar
     expect run_command(command.replace("show", "x")) == failure(2, "x: no such file or folder")
     expect run_command(command.replace("tour", "x")) == failure(2, "x: no such file or folder")
     expect run_command(command.replace("out", "x/y")) == failure(3, "x/y: no such file or folder")
+    expect run_command(command.replace("out", "new/")).exit_code == 3
+    expect run_command(command.replace("out", "new/.")).exit_code == 3
     expect run_command("show").exit_code == 2
     expect read_file("out") == "last night's show"
   })
