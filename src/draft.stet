@@ -35,16 +35,28 @@ pub fn Draft.sync(self, path: Path, whole: Bool = false) {
   if Disk.sync(@file, whole) is :failed(reason) { fail io.error(path, reason) }
 }
 
-// Puts the draft in the output's place, so that it lasts through a power cut.
-pub fn Draft.publish(self, path: Path) {
+// Has `fill` write the draft, and then puts it in the output's place, so that it lasts through a
+// power cut. If that fails, the draft is removed, or failing that, the next save removes it.
+pub fn Draft.finish<E>(self, path: Path, fill: fn() fails E | io.Error) {
+  {
+    fill()
+    @publish(path)
+  } catch e {
+    _ = Disk.unlink(@file)
+    fail e
+  }
+
+  io.sync_parent(path)
+}
+
+fn Draft.publish(self, path: Path) {
+  claim before Disk.publish(_, _, _) { Disk.sync returned :done }
+
   @sync(path, whole: true)
   match Disk.publish(@file, false, false) {
-    :done => io.sync_parent(path)
+    :done => {}
     :failed(reason) => fail io.error(path, reason)
     :canceled => fail io.error(path, :canceled)
     else => fail io.error(path, :other)
   }
 }
-
-// If this fails, the next save removes what's left.
-pub fn Draft.discard(self) { _ = Disk.unlink(@file) }

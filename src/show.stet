@@ -103,25 +103,18 @@ fn translate_on_cores(
   writers = min(cores.count(), sizes.max_writers)
   frames_per_sync = sizes.sync_bytes.ceil_div(job.program.output_size)
   with Shared = Progress { frames, frames_per_sync, report: Report.new(job.sheet) } {
-    {
-      cores.each(writers + 1, core => {
-        {
-          if core < writers {
-            write_batches(job, show, output, out, sizes)
-          } else {
-            keep_synced(output, out)
-          }
-        } catch e {
-          Shared.stop_dealing()
-          fail e
+    output.finish(out, () => cores.each(writers + 1, core => {
+      {
+        if core < writers {
+          write_batches(job, show, output, out, sizes)
+        } else {
+          keep_synced(output, out)
         }
-      })
-
-      output.publish(out)
-    } catch e {
-      output.discard()
-      fail e
-    }
+      } catch e {
+        Shared.stop_dealing()
+        fail e
+      }
+    }))
 
     Outcome { frames, report: Shared.take_report() }
   }

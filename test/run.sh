@@ -40,6 +40,23 @@ test "$code" = 3
 expect_text err "the list of cues wasn't"
 cmp expected kept
 
+# A long show is written by several cores. Its output keeps its permissions, and a link stays one.
+head -c 20480000 /dev/zero | cat show - > long
+head -c 20480000 /dev/zero | cat expected - > long_expected
+chmod 640 translated
+expect_exit 0 long -o translated
+cmp long_expected translated
+test "$(ls -l translated | cut -c-10)" = -rw-r-----
+ln -s piped linked
+expect_exit 0 long -o linked
+test -L linked
+cmp long_expected piped
+
+# If it can't all be written, the old output stays, and no draft does.
+(ulimit -f 1000 && expect_exit 3 long -o kept)
+cmp expected kept
+test -z "$(ls -A | grep '^[.]')"
+
 ln -s show link
 expect_exit 1 show -o link
 expect_text err 'show is an input'
