@@ -62,7 +62,7 @@ fn Report.losses(self, cue: Size) -> List<Size> {
   losses
 }
 
-const piece_size = 32 * 1024
+const piece_size = 64 * 1024  // This is what a pipe holds.
 
 // Passes `write` the report on a show of this many frames, a piece at a time.
 pub fn Report.print<E>(self, sheet: [Cue], list: Checklist, frames: Int, write: fn(Str) fails E) {

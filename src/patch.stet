@@ -45,6 +45,7 @@ pub fn parse(take touring: Rig, take venue: Rig, file: [u8]) -> Patch {
 
 fn positions(described: Rig) -> Map<Text, Size> {
   var by_name = Map<Text, Size>()
+  by_name.reserve(described.lamps.size)
   for at, lamp in described.lamps { by_name[lamp.name] = at }
   by_name
 }
