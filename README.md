@@ -44,17 +44,23 @@ A resting value is 0 unless it's given. It goes up to 255, or 65535 for a contro
 - A slot moves to the one with the same name, or else the same color, and its value keeps its place within the slot. Failing that, it gets the middle of the slot that's nearest in RGB, which is the first listed if there's a tie. If there's no color to go by, or the value is in no slot, the wheel rests.
 - A cue loses an effect if, in any of its frames, a lit lamp has no replacement, shows a slot that the replacement lacks, or has moved a control that the replacement lacks away from rest. A wheel that has left rest for a value in no slot counts too.
 
-The moves, widenings and reversals are compiled into shuffles that fill 16 channels at a time, and wheels into tables. The show is streamed, so its length needs no memory. Two hours of 8 full universes at 44 frames a second (1.3 GB) take 1 to 2 seconds and 13 MB. Setting up takes about 5 µs and 3 KB for each lamp that's swapped.
+## Speed
+The moves, widenings and reversals are compiled into shuffles that fill up to 32 channels at a time, and wheels into tables. A frame that's the same as the last isn't translated again. The show is streamed, so its length needs no memory, and each line of the report takes about a byte until it's printed.
+
+A show of 16 MB or more is translated on two cores, while a third syncs the output. If it comes through a pipe, or the output is a link, it takes one core and up to about twice as long.
+
+slow/load.py writes two hours of 32 universes at 44 frames a second (5 GB), with 2,400 lamps and 600 cues. That takes about 3 seconds and 4.5 MB, and a plain copy of the file that's synced takes nearly as long. Setting up takes about 3 µs and 400 bytes for each lamp that's swapped. The slowest kind of show is one whose lamps all go dark and move a lost control in every other frame, at about 12 ns for each lamp in each frame.
 
 ## What's proved
 - No rig has two lamps that share a channel. Adding a lamp fails for an overlap just when it has one.
 - Nothing is written until both rigs and the swaps have been read and accepted.
+- A show that's written by several cores doesn't replace the old output until a sync has succeeded. That this sync follows every write is only tested.
 - A lamp with a dimmer is only replaced by lamps with one. In the plan that the shuffles are compiled from, each byte of their dimmers is an unchanged byte of its dimmer, so zero stays zero and full stays full.
 - In that plan, a control that nothing drives holds its resting value, and a channel with no control holds 0.
 - The slot that's chosen has the same name or color if there's such a slot. Otherwise it's the nearest in color, if there are colors to compare.
 
 ## What's only tested
-- That the shuffles do what the plan says, and that every frame matches a plain channel-by-channel translation. That's tested on random rigs and shows, and on a large show with the built program. It includes reversals, and the values that are sent to wheels.
+- That the shuffles do what the plan says, and that every frame matches a plain channel-by-channel translation. That's tested on random rigs and shows, and on a large show with the built program. It includes reversals, the values that are sent to wheels, held frames, and how a show is shared out among cores.
 - Which cues and losses are listed, also against a plain version.
 - Reading the text files, including that an overlap is reported to the user.
 - That a kill, a power cut or a failing disk leaves the old output or the new one, and that an input is never the output.
