@@ -47,9 +47,9 @@ A resting value is 0 unless it's given. It goes up to 255, or 65535 for a contro
 ## Speed
 The moves, widenings and reversals are compiled into shuffles that fill up to 32 channels at a time, and wheels into tables. A frame that's the same as the last isn't translated again. The show is streamed, so its length needs no memory, and each line of the report takes about a byte until it's printed.
 
-A show of 16 MB or more is translated on two cores, while a third syncs the output. If it comes through a pipe, or the output is a link, it takes one core and up to about twice as long.
+A show of 16 MB or more is translated on two cores, while a third syncs the output. If it comes through a pipe, or the output is a link, it takes one core and about twice as long.
 
-slow/load.py writes two hours of 32 universes at 44 frames a second (5 GB), with 2,400 lamps and 600 cues. That takes about 3 seconds and 4.5 MB, and a plain copy of the file that's synced takes nearly as long. Setting up takes about 3 µs and 400 bytes for each lamp that's swapped. The slowest kind of show is one whose lamps all go dark and move a lost control in every other frame, at about 12 ns for each lamp in each frame.
+slow/load.py writes two hours of 32 universes at 44 frames a second (5 GB), with 2,400 lamps and 600 cues. That takes about 3 seconds and 4.5 MB, and most of the time is the system's, in copying and syncing the files. Setting up takes about 3 µs and 400 bytes for each lamp that's swapped. The slowest kind of show is one whose lamps all go dark and move a lost control in every other frame, at about 12 ns for each lamp in each frame.
 
 ## What's proved
 - No rig has two lamps that share a channel. Adding a lamp fails for an overlap just when it has one.

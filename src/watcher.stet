@@ -87,6 +87,8 @@ pub fn Watcher.new(list: Checklist) -> Watcher {
 }
 
 pub fn Watcher.watch(edit self, list: Checklist, frame: [u8]) {
+  require frame.size == list.frame_size
+
   if not @has_ranges {
     for lamp in list.lamps { @look_at(lamp, list.checks, frame) }
     @has_ranges = true
