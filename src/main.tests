@@ -4,6 +4,7 @@ import server/scenarios {
   CommandResult, check_all_or_nothing, main_host, read_file, read_file_bytes, run_command,
   write_file,
 }
+import sim
 import ./plain
 
 const touring_rig = """
@@ -29,6 +30,12 @@ const command = "show --cues cues --from tour --to venue --swaps swaps -o out"
 fn frame(start: [u8]) -> List<u8> { concat([start, List.filled(512 - start.size, u8(0))]) }
 
 const recording = concat([frame([255, 10, 0]), frame([0, 0, 9]), frame([1, 255, 9])])
+
+const translation = concat([
+  frame([0, 245, 245, 255, 255, 77]),
+  frame([0, 255, 255, 0, 0, 77]),
+  frame([0, 0, 0, 1, 1, 77]),
+])
 
 // With these sizes, even a show of a few frames is shared out among the cores.
 const small_batches = Sizes {
@@ -68,11 +75,7 @@ test "a show is translated, and the cues that lose an effect are listed" with sc
         """,
     }
 
-    expect read_file_bytes("out") == concat([
-      frame([0, 245, 245, 255, 255, 77]),
-      frame([0, 255, 255, 0, 0, 77]),
-      frame([0, 0, 0, 1, 1, 77]),
-    ])
+    expect read_file_bytes("out") == translation
   })
 }
 
@@ -154,6 +157,54 @@ test "whatever fails, a run on several cores that succeeds lists every loss" wit
     var ran = expected
     simulate(except: [:crash, :power_loss], () => { ran = run_command(command) })
     expect ran.exit_code != 0 or ran == expected
+  })
+}
+
+// Runs the command, and cuts the show to `kept` bytes before each of its file operations in turn.
+fn run_with_show_cut(kept: Size) -> CommandResult {
+  operation = each(1..=60)
+  (ran, cut) = sim.pause_at_file_operation(
+    operation,
+    1m,
+    () => run_command(command),
+    _ => main_host().edit_disk(disk => disk.files["show"].truncate(kept)),
+  )
+
+  if operation == 60 { expect cut is none }  // So no operation was left out.
+  ran
+}
+
+test "a show that's cut short during a run is never saved with stale frames" with scenarios {
+  (kept, refusal) = each(
+    (1024, "show ends before the cue Close-up, at frame 2"),
+    (1025, "show: the last frame has only 1 of its 512 bytes"),
+  )
+  with_tool(() => {
+    ran = run_with_show_cut(kept)
+
+    // The cut came after the last read, before the show was opened, or between the two.
+    if ran.exit_code == 0 {
+      expect read_file_bytes("out") == translation
+    } else {
+      expect ran == failure(1, refusal) or ran == failure(2, "show: it's busy")
+      expect read_file("out") == "last night's show"
+    }
+  })
+}
+
+test "a show that's cut between two reads in order isn't taken to have ended" with scenarios {
+  with_sizes(Sizes {}, () => {
+    write_file("show", concat(List.filled(200, recording)))
+    ran = run_with_show_cut(recording.size)
+
+    // If the cut came before the first read, the short show is the one that was asked for.
+    if ran.exit_code == 0 {
+      expect read_file_bytes("out") == translation
+        or read_file_bytes("out") == concat(List.filled(200, translation))
+    } else {
+      expect ran == failure(2, "show: it's busy")
+      expect read_file("out") == "last night's show"
+    }
   })
 }
 

@@ -152,6 +152,13 @@ fn frames_in(bytes: Size, frame_size: Size) -> Size {
 // This blocks its core, which has nothing else to do. As when a show is read in order, it's `busy`
 // if it has become shorter.
 fn read_exactly(show: io.File, at: Size, edit into: [u8]) {
+  // It only succeeds if every byte is new. Any other would be left from an earlier frame.
+  claim if succeeds {
+    any Disk.read_at(_, from, read) returned :ok(count) {
+      from == at and count == into.size and read == into
+    }
+  }
+
   reason: FsError = match Disk.read_at(show.handle, at, edit into) {
     :ok(count) => if count == into.size { return } else { :busy }
     :failed(why) => why
