@@ -27,12 +27,21 @@ pub fn Draft.start(path: Path, size: Size) -> Draft? {
 }
 
 pub fn Draft.write_at(self, path: Path, at: Size, data: [u8]) {
+  claim if succeeds { OpenFile.write_at(at: at, data: data) returned _ }
+
   @file.write_at(at, data) catch reason { fail io.error(path, reason) }
 }
 
 // This blocks its core. Unless it's `whole`, it leaves out the file's times and permissions.
 pub fn Draft.sync(self, path: Path, whole: Bool = false) {
+  claim if succeeds { Disk.sync returned :done and no_sync_failed() }
+
   if Disk.sync(@file, whole) is :failed(reason) { fail io.error(path, reason) }
+}
+
+// A disk may report a lost write to just one sync, so a later one that succeeds shows nothing.
+pub spec fn no_sync_failed() -> Bool {
+  every Disk.sync(_, _) returned answer { answer is :done }
 }
 
 // Has `fill` write the draft, and then puts it in the output's place, so that it lasts through a
@@ -50,7 +59,7 @@ pub fn Draft.finish<E>(self, path: Path, fill: fn() fails E | io.Error) {
 }
 
 fn Draft.publish(self, path: Path) {
-  claim before Disk.publish(_, _, _) { Disk.sync returned :done }
+  claim before Disk.publish(_, _, _) { Disk.sync returned :done and no_sync_failed() }
 
   @sync(path, whole: true)
   match Disk.publish(@file, false, false) {

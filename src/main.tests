@@ -208,6 +208,20 @@ test "a show that's cut between two reads in order isn't taken to have ended" wi
   })
 }
 
+test "a sync that fails just once stops a run on several cores" with scenarios {
+  with_sizes(small_batches, () => {
+    main_host().edit_disk(disk => { disk.failing_syncs = 1 })
+
+    // In some orders it's a sync that goes on beside the writes, and in others it's the last one.
+    ran = simulate(only: [], () => run_command(command))
+    expect ran == failure(3, "out: the system reported an error")
+    expect read_file("out") == "last night's show"
+
+    // Here a second sync of the file would fail too, but a real disk might not say so again.
+    expect Disk.sync.calls.size == 1
+  })
+}
+
 test "a disk that fills up is reported, and no draft is left on it" with scenarios {
   with_tool(() => {
     main_host().edit_disk(disk => { disk.free_bytes = 1100 })

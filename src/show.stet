@@ -100,24 +100,35 @@ fn translate_on_cores(
   out: Path,
   sizes: Sizes,
 ) -> Outcome {
-  writers = min(cores.count(), sizes.max_writers)
+  // The old output is only replaced if the cores have all ended without a failure.
+  claim before Draft.publish(_, _) { write_on_cores returned _ }
+
   frames_per_sync = sizes.sync_bytes.ceil_div(job.program.output_size)
   with Shared = Progress { frames, frames_per_sync, report: Report.new(job.sheet) } {
-    output.finish(out, () => cores.each(writers + 1, core => {
-      {
-        if core < writers {
-          write_batches(job, show, output, out, sizes)
-        } else {
-          keep_synced(output, out)
-        }
-      } catch e {
-        Shared.stop_dealing()
-        fail e
-      }
-    }))
-
+    output.finish(out, () => write_on_cores(job, show, output, out, sizes))
     Outcome { frames, report: Shared.take_report() }
   }
+}
+
+fn write_on_cores(job: Job, show: io.File, output: Draft, out: Path, sizes: Sizes) {
+  writers = min(cores.count(), sizes.max_writers)
+  cores.each(writers + 1, core => {
+    // A core fails if any of its reads, writes or syncs does.
+    claim if succeeds {
+      read_exactly never failed and Draft.write_at never failed and draft.no_sync_failed()
+    }
+
+    {
+      if core < writers {
+        write_batches(job, show, output, out, sizes)
+      } else {
+        keep_synced(output, out)
+      }
+    } catch e {
+      Shared.stop_dealing()
+      fail e
+    }
+  })
 }
 
 fn write_batches(job: Job, show: io.File, output: Draft, out: Path, sizes: Sizes) {
@@ -169,6 +180,8 @@ fn read_exactly(show: io.File, at: Size, edit into: [u8]) {
 
 // Keeps the disk busy from the start, so that little is left for the last sync.
 fn keep_synced(output: Draft, out: Path) {
+  claim if succeeds { draft.no_sync_failed() }
+
   while written.wait_until(forever, () => Shared.is_done() or Shared.is_sync_due()) {
     if Shared.is_done() { return }
     Shared.start_sync()
