@@ -3,6 +3,7 @@ import cli
 import io
 import system
 import ./cues
+import ./draft { Draft }
 import ./lines { Mistake }
 import ./patch { Patch }
 import ./rig { Rig }
@@ -10,9 +11,39 @@ import ./rig_file
 import ./show { Failure, Sizes }
 import ./translator { Job }
 
-// Nothing is written until both rigs and the swaps have been accepted.
-claim before show.translate(_, _, _, _) { read_patch returned _ }
-claim never uses files except [files.read, show.translate]
+// A file is only written by `io.save_with`, or as a draft. Nothing else can open one to write, so
+// these writes can't reach the output itself.
+claim never uses files except [
+  files.read,
+  io.save_with,
+  Disk.open_to_change,
+  Disk.draft,
+  Disk.reserve,
+  Disk.write_at,
+  Disk.sync,
+  Disk.publish,
+  Disk.unlink,
+  io.sync_parent,
+]
+
+// Neither way starts until both rigs and the swaps have been accepted, and never on an input.
+claim before io.save_with(path, durable, _) { durable and may_write(path) }
+claim before Draft.start(path, _) { may_write(path) }
+claim never uses Disk.draft except [io.save_with, Draft.start]
+
+// A draft only replaces the output once all of its writes have succeeded, and none comes later.
+claim never uses Disk.write_at except [io.save_with, show.write_on_cores]
+claim never uses Disk.publish except [io.save_with, Draft.publish]
+claim before Draft.publish(_, _) { last show.write_on_cores returned _ }
+claim before show.write_on_cores(_, _, _, _, _) { not Draft.publish called }
+
+spec fn may_write(path: Path) -> Bool {
+  read_patch returned _ and any cli.read<Options>(_, _, _, _, _) returned options {
+    every input in [options.show, options.cues, options.from, options.to, options.swaps] {
+      io.is_same_file(input.path(), path) returned false
+    }
+  }
+}
 
 // Moves a recorded lighting show onto another venue's lamps, and lists the cues that lose an
 // effect.

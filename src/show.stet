@@ -100,9 +100,6 @@ fn translate_on_cores(
   out: Path,
   sizes: Sizes,
 ) -> Outcome {
-  // The old output is only replaced if the cores have all ended without a failure.
-  claim before Draft.publish(_, _) { write_on_cores returned _ }
-
   frames_per_sync = sizes.sync_bytes.ceil_div(job.program.output_size)
   with Shared = Progress { frames, frames_per_sync, report: Report.new(job.sheet) } {
     output.finish(out, () => write_on_cores(job, show, output, out, sizes))
