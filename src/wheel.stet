@@ -13,23 +13,69 @@ pub fn choose(wanted: Slot, slots: [Slot]) -> Choice {
   }
 
   claim (result is :same(_)) == any slot in slots { is_alike(slot, wanted) }
+  claim match result {
+    :same(slot) => same_slot(wanted, slots) == slot
+    :substitute(slot) => same_slot(wanted, slots) is none and nearest_slot(wanted, slots) == slot
+    :missing => same_slot(wanted, slots) is none and nearest_slot(wanted, slots) is none
+  }
 
   if slots.first_where(slot => slot.name == wanted.name) is some(named) { return :same(named) }
 
   color = wanted.color else return :missing
   var nearest: Slot? = none, least = Int.max_value()
-  for slot in slots {
+  spec var found = 0
+  for at, slot in slots {
     invariant match nearest {
-      some(best) => slots.has(best) and best.color is some(shown) and least == gap(color, shown)
+      some(best) => 0 <= found < at
+        and slots[found] == best
+        and best.color is some(shown)
+        and least == gap(color, shown)
       none => least == Int.max_value()
+    }
+
+    invariant every i in 0..at {
+      if slots[i].color is some(other) {
+        nearest is not none
+          and other != color
+          and least <= gap(color, other)
+          and (i >= found or least < gap(color, other))
+      }
     }
 
     apart = distance(color, slot.color else continue)
     if apart == 0 { return :same(slot) }
-    if apart < least { (nearest, least) = (slot, apart) }
+    if apart < least {
+      (nearest, least) = (slot, apart)
+      spec found = at
+    }
   }
 
   :substitute(nearest else return :missing)
+}
+
+pub spec fn same_slot(wanted: Slot, slots: [Slot]) -> Slot? {
+  slots.first_where(slot => slot.name == wanted.name)
+    else slots.first_where(slot => wanted.color is not none and slot.color == wanted.color)
+}
+
+// If there's a tie, it's the first.
+pub spec fn nearest_slot(wanted: Slot, slots: [Slot]) -> Slot? {
+  slots.first_where(slot => is_nearest(slot, wanted, slots))
+}
+
+// What the venue's wheel is sent when the touring wheel has this value.
+pub spec fn sent(touring: [Slot], venue: [Slot], venue_rest: Int, value: Int) -> Int {
+  slot = touring.last_where(each => each.low <= value <= each.high) else return venue_rest
+  sent_in_slot(slot, venue, value) else venue_rest
+}
+
+spec fn sent_in_slot(slot: Slot, venue: [Slot], value: Int) -> Int? {
+  if same_slot(slot, venue) is some(same) and slot.low < slot.high {
+    return same.low + (value - slot.low) * (same.high - same.low) / (slot.high - slot.low)
+  }
+
+  shown = try (same_slot(slot, venue) else nearest_slot(slot, venue))
+  (shown.low + shown.high) / 2
 }
 
 spec fn is_alike(a: Slot, b: Slot) -> Bool {
@@ -64,15 +110,29 @@ fn distance(a: Color, b: Color) -> Int {
 // The value to send to the venue's wheel for each of the touring wheel's 256.
 pub fn value_table(touring: [Slot], venue: [Slot], venue_rest: u8) -> List<u8> {
   claim result.size == 256
+  claim every value in 0..256 { result[value] == sent(touring, venue, venue_rest, value) }
 
   var values = List.filled(256, venue_rest)
-  for slot in touring {
+  for at, slot in touring {
+    invariant every value in 0..256 {
+      values[value] == sent(touring[..at], venue, venue_rest, value)
+    }
+
     choice = choose(slot, venue)
-    for value in Int(slot.low)..=Int(slot.high) {
+    for value in Int(slot.low)..Int(slot.high) + 1 {
+      invariant every other in 0..256 {
+        values[other]
+          == if slot.low <= other < value {
+            sent_in_slot(slot, venue, other) else venue_rest
+          } else {
+            sent(touring[..at], venue, venue_rest, other)
+          }
+      }
+
       match choice {
         :same(same) => values[value] = rescale(u8(value), slot, same)
         :substitute(substitute) => values[value] = middle(substitute)
-        :missing => {}
+        :missing => values[value] = venue_rest
       }
     }
   }
