@@ -53,12 +53,13 @@ pub fn Lamp.counterpart(self, other: Control) -> read Control? {
   })
 }
 
-// Whether its controls are within its own channels, and no two of their bytes share one.
+// Whether its controls are within its own channels, no two of their bytes share one, and no wheel
+// has a fine byte.
 pub fn Lamp.is_sound(self) -> Bool {
   every i, control in @controls {
     @fits(control.coarse, i)
       and (if control.fine is some(fine) {
-        @fits(fine, i) and fine.offset != control.coarse.offset
+        @fits(fine, i) and fine.offset != control.coarse.offset and control.kind is not :wheel(_)
       } else {
         true
       })

@@ -1,4 +1,5 @@
 // Works out where each of the venue's channels gets its value.
+import ./by_hand { byte_at }
 import ./patch { Patch }
 import ./rig { Byte, Channel, Control, Lamp, has_dimmer, universe_size }
 import ./wheel
@@ -11,7 +12,17 @@ pub type Route =
   | invert(from: Channel)
   | look_up(from: Channel, values: List<u8>)
 
-// What a route sends for a touring frame. The shuffles are tested against this.
+// What a route sends for a touring frame.
+pub spec fn sends(route: Route, frame: [u8]) -> u8 {
+  match route {
+    :hold(value) => value
+    :move(from) => byte_at(frame, from)
+    :invert(from) => 255 - byte_at(frame, from)
+    :look_up(from, values) => byte_at(values, byte_at(frame, from))
+  }
+}
+
+// The same, for the tests that the shuffles are compared with.
 pub fn Route.value(self, frame: [u8]) -> u8 {
   match self {
     :hold(value) => value
@@ -25,6 +36,7 @@ pub fn Route.value(self, frame: [u8]) -> u8 {
 pub fn plan(swaps: Patch, universe: Size) -> List<Route> {
   require universe < swaps.venue.universes()
   claim result.size == universe_size
+  claim every at, route in result { is_right(swaps, universe * universe_size + at, route) }
   claim every at, route in result { keeps_dimmers(swaps, universe * universe_size + at, route) }
 
   claim every at, route in result { keeps_rests(swaps, universe * universe_size + at, route) }
@@ -34,6 +46,7 @@ pub fn plan(swaps: Patch, universe: Size) -> List<Route> {
 
 fn route_to(swaps: Patch, channel: Channel) -> Route {
   require channel < swaps.venue.frame_size()
+  claim is_right(swaps, channel, result)
   claim keeps_dimmers(swaps, channel, result)
   claim keeps_rests(swaps, channel, result)
 
@@ -52,6 +65,11 @@ fn route_to(swaps: Patch, channel: Channel) -> Route {
     (:level(was_reversed), :level(is_reversed)) if was_reversed != is_reversed => :invert(from)
     else => :move(from)
   }
+}
+
+// Whatever the frame, the route sends what a translation by hand would.
+pub spec fn is_right(swaps: Patch, channel: Int, route: Route) -> Bool {
+  every frame: List<u8> { by_hand.is_right(swaps, frame, channel, sends(route, frame)) }
 }
 
 // Each byte of a replacement's dimmer is an unchanged byte of the touring lamp's dimmer. Zero is 0
