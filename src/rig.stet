@@ -86,6 +86,7 @@ pub type Rig { pub readonly lamps: List<Lamp>, pub readonly owners: List<u32> }
     every j, b in @lamps { i == j or not overlap(a, b) }
   }
   claim universe_size <= @owners.size <= max_universes * universe_size
+  claim @owners.size % universe_size == 0
   claim every lamp in @lamps { lamp.end() <= @owners.size and lamp.is_sound() }
   claim every channel, owner in @owners {
     if owner > 0 {

@@ -22,8 +22,17 @@ pub spec fn sends(route: Route, frame: [u8]) -> u8 {
   }
 }
 
-// The same, for the tests that the shuffles are compared with.
+pub spec fn reads_within(route: Route, frame_size: Int) -> Bool {
+  match route {
+    :hold(_) => true
+    :move(from) | :invert(from) | :look_up(from, _) => from < frame_size
+  }
+}
+
+// The same, as code that tests can run.
 pub fn Route.value(self, frame: [u8]) -> u8 {
+  claim result == sends(self, frame)
+
   match self {
     :hold(value) => value
     :move(from) => frame[from]
@@ -36,6 +45,7 @@ pub fn Route.value(self, frame: [u8]) -> u8 {
 pub fn plan(swaps: Patch, universe: Size) -> List<Route> {
   require universe < swaps.venue.universes()
   claim result.size == universe_size
+  claim every route in result { reads_within(route, swaps.touring.frame_size()) }
   claim every at, route in result { is_right(swaps, universe * universe_size + at, route) }
   claim every at, route in result { keeps_dimmers(swaps, universe * universe_size + at, route) }
 
@@ -46,6 +56,7 @@ pub fn plan(swaps: Patch, universe: Size) -> List<Route> {
 
 fn route_to(swaps: Patch, channel: Channel) -> Route {
   require channel < swaps.venue.frame_size()
+  claim reads_within(result, swaps.touring.frame_size())
   claim is_right(swaps, channel, result)
   claim keeps_dimmers(swaps, channel, result)
   claim keeps_rests(swaps, channel, result)

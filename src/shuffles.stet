@@ -2,7 +2,9 @@
 //
 // A run is usually one lamp, wherever that starts. Its shuffle always stores 32 bytes, and what it
 // spills past the run is overwritten by the steps that follow.
-import ./routes { Route }
+part proofs/shuffles
+
+import ./routes { Route, sends }
 
 pub const lanes = 32
 
@@ -19,7 +21,8 @@ data Move { from: u32, to: u32 }
 // A wheel's 256 values are too many for a shuffle, so it's looked up by itself.
 data LookUp { from: u32, to: u32, table: u32 }
 
-// The `where` is checked once, as a program is made, so that its steps need no guards.
+// The `where` is checked once, as a program is made, so that its steps need no guards. `plan` has
+// the route of each channel, and the claims say that the steps follow it.
 pub type Program {
   pub readonly input_size: Size,
   pub readonly output_size: Size,
@@ -28,32 +31,58 @@ pub type Program {
   look_ups: List<LookUp>,
   patterns: List<Pattern>,
   tables: List<[u8; 256]>,
+  pub readonly plan: ProofOnly<List<Route>>,
 }
   where shuffles.all(step => Int(step.from) + lanes <= input_size and step.to < output_size),
     shuffles.all(step => step.pattern < patterns.size),
     moves.all(step => step.from < input_size and step.to < output_size),
     look_ups.all(step => step.from < input_size and step.to < output_size),
     look_ups.all(step => step.table < tables.size)
+  claim @plan.size == @output_size
+  claim every step in @moves { is_move(@plan, step) }
+  claim every step in @look_ups {
+    step.table < @tables.size and is_look_up(@plan, step, @tables[step.table])
+  }
+  claim every channel, route in @plan {
+    is_served(route, channel, @shuffles, @patterns, @moves, @look_ups)
+  }
 
 // A program so far. Lamps of one model share their patterns and tables, so that those stay in the
 // cache, and the Maps give each one's position.
-type Compiler {
-  input_size: Size,
+pub type Compiler {
+  pub readonly input_size: Size,
   output_size: Size = 0,
   shuffles: List<Shuffle> = [],
   moves: List<Move> = [],
   look_ups: List<LookUp> = [],
   patterns: Map<Pattern, u32> = Map(),
   tables: Map<List<u8>, u32> = Map(),
+  pub readonly plan: ProofOnly<List<Route>> = proof_only([]),
+}
+  claim @input_size >= lanes and @plan.size == @output_size
+  claim is_numbered(@patterns) and is_numbered(@tables)
+  claim every step in @moves { is_move(@plan, step) }
+  claim every step in @look_ups {
+    step.table < @tables.size and is_look_up(@plan, step, @tables.keys()[step.table])
+  }
+  claim every channel, route in @plan {
+    is_served(route, channel, @shuffles, @patterns.keys(), @moves, @look_ups)
+  }
+
+pub fn Compiler.new(input_size: Size) -> Compiler {
+  require input_size >= lanes
+  claim result.input_size == input_size and result.plan.is_empty()
+
+  Compiler { input_size }
 }
 
-// The output is `parts` plans, one after another. Only one of them is in memory at a time.
-pub fn compile(input_size: Size, parts: Size, plan: fn(Size) -> List<Route>) -> Program {
-  require input_size >= lanes
+pub fn Compiler.finish(take self) -> Program {
+  claim result.input_size == old @input_size and result.plan == old @plan
 
-  var compiler = Compiler { input_size }
-  for part in 0..parts { compiler.add(plan(part)) }
-  Compiler { output_size, shuffles, moves, look_ups, patterns, tables, .. } = take compiler
+  Compiler { input_size, output_size, shuffles, moves, look_ups, patterns, tables, plan } =
+    take self
+
+  // allow(slow-guard): It checks the steps once, so that `run` doesn't have to.
   Program {
     input_size,
     output_size,
@@ -62,18 +91,43 @@ pub fn compile(input_size: Size, parts: Size, plan: fn(Size) -> List<Route>) -> 
     look_ups,
     patterns: patterns.keys(),
     tables: tables.map((values, _) => table_of(values)),
+    plan,
   }
 }
 
-fn Compiler.add(edit self, plan: [Route]) {
+// Adds the routes of the output's next channels, so that no whole plan has to be in memory.
+pub fn Compiler.add(edit self, plan: [Route]) {
+  proved require every route in plan { routes.reads_within(route, @input_size) }
+  claim @plan == old @plan + plan and @input_size == old @input_size
+
+  spec whole = @plan + plan
   for at, route in plan {
+    invariant is_numbered(@tables)
+    invariant every step in @look_ups {
+      step.table < @tables.size and is_look_up(whole, step, @tables.keys()[step.table])
+    }
+
+    invariant every channel, each in whole[..@output_size + at] {
+      if channel < @output_size or each is :look_up(_, _) {
+        is_served(each, channel, @shuffles, @patterns.keys(), @moves, @look_ups)
+      }
+    }
+
     :look_up(from, values) = route else continue
-    table = @tables.get_or_insert(values, u32(@tables.size))
+    table = position_in(edit @tables, values)
     @look_ups.push(LookUp { from: u32(from), to: u32(@output_size + at), table })
   }
 
   var at = 0
   while at < plan.size {
+    invariant 0 <= at <= plan.size and is_numbered(@patterns)
+    invariant every step in @moves { is_move(whole, step) }
+    invariant every channel, route in whole {
+      if channel < @output_size + at or route is :look_up(_, _) {
+        is_served(route, channel, @shuffles, @patterns.keys(), @moves, @look_ups)
+      }
+    }
+
     if plan[at] is :look_up(_, _) {
       at += 1
       continue
@@ -85,8 +139,7 @@ fn Compiler.add(edit self, plan: [Route]) {
       @moves.push(Move { from: u32(from), to })
     } else {
       window = min(lowest else 0, @input_size - lanes)
-      wanted = pattern_of(plan[at..at + size], window)
-      pattern = @patterns.get_or_insert(wanted, u32(@patterns.size))
+      pattern = position_in(edit @patterns, pattern_of(plan[at..at + size], window))
       @shuffles.push(Shuffle { from: u32(window), to, pattern })
     }
 
@@ -94,9 +147,21 @@ fn Compiler.add(edit self, plan: [Route]) {
   }
 
   @output_size += plan.size
+  @plan = proof_only(whole)
+}
+
+// Adds the key if it's new.
+fn position_in<K: Key + Copy + Owned>(edit positions: Map<K, u32>, key: K) -> u32 {
+  proved require is_numbered(positions)
+  claim is_numbered(positions) and (old positions).keys().is_prefix_of(positions.keys())
+  claim result < positions.size and positions.keys()[result] == key
+
+  positions.get_or_insert(key, u32(positions.size))
 }
 
 fn table_of(values: [u8]) -> [u8; 256] {
+  claim result[..] == values
+
   var table = [u8(0); 256]
   table[..].copy_from(values)
   table
@@ -105,8 +170,19 @@ fn table_of(values: [u8]) -> [u8; 256] {
 // Returns how many of the first routes one shuffle can serve, and the lowest channel that they
 // read. A run can have wheels inside it, but doesn't end with one.
 fn first_run(plan: [Route]) -> (Size, Size?) {
+  claim result.0 <= min(plan.size, lanes)
+  claim every route in plan[..result.0] {
+    if route is :move(from) | :invert(from) { result.1 is some(low) and low <= from < low + lanes }
+  }
+
   var size = 0, lowest: Size? = none, highest = 0
   for lane, route in plan.first_items(lanes) {
+    invariant size <= lane
+    invariant if lowest is some(low) { highest < low + lanes }
+    invariant every earlier in plan[..lane] {
+      if earlier is :move(from) | :invert(from) { lowest is some(low) and low <= from <= highest }
+    }
+
     match route {
       :look_up(_, _) => continue
       :hold(_) => {}
@@ -124,8 +200,23 @@ fn first_run(plan: [Route]) -> (Size, Size?) {
 }
 
 fn pattern_of(run: [Route], window: Size) -> Pattern {
+  proved require every route in run {
+    if route is :move(from) | :invert(from) { from < window + lanes }
+  }
+
+  proved require run.size <= lanes
+  claim every lane, route in run {
+    route is :look_up(_, _) or is_lane(result, lane, window, route)
+  }
+
   var pattern = Pattern { picks: [0; lanes], keep: [0; lanes], base: [0; lanes] }
   for lane, route in run {
+    invariant every done, earlier in run[..lane] {
+      earlier is :look_up(_, _) or is_lane(pattern, done, window, earlier)
+    }
+
+    invariant every later in lane..lanes { pattern.keep[later] == 0 }
+
     match route {
       :look_up(_, _) => {}
       :hold(value) => pattern.base[lane] = value
@@ -140,27 +231,57 @@ fn pattern_of(run: [Route], window: Size) -> Pattern {
   pattern
 }
 
+// The frame that a program makes from this one.
+pub spec fn made(program: Program, input: [u8]) -> [u8] {
+  program.plan.map(route => sends(route, input))
+}
+
 // Translates one frame into the start of `output`. The `lanes` bytes after that frame are spoiled.
 pub simd fn Program.run(self, input: [u8], edit output: [u8]) {
   require input.size == @input_size, output.size == @output_size + lanes
+  claim output[..@output_size] == made(self, input)
 
-  for shuffle in @shuffles {
-    source = input[Int(shuffle.from)..Int(shuffle.from) + lanes]
-    edit target = output[Int(shuffle.to)..Int(shuffle.to) + lanes]
-    pattern = @patterns[shuffle.pattern]
-    var window = [u8(0); lanes], row = [u8(0); lanes]
-    for k in 0..lanes { window[k] = source[k] }
-
-    // Every pick is below 32. The mask tells the compiler so, and it then uses a shuffle.
-    for k in 0..lanes {
-      row[k] = (window[pattern.picks[k] & 31] & pattern.keep[k]) ^ pattern.base[k]
+  for at, shuffle in @shuffles {
+    invariant every channel, route in @plan {
+      if last_over(@shuffles[..at], channel) is some(step)
+          and is_lane(@patterns[step.pattern], channel - step.to, step.from, route) {
+        output[channel] == sends(route, input)
+      }
     }
 
-    for k in 0..lanes { target[k] = row[k] }
+    source = input[Int(shuffle.from)..Int(shuffle.from) + lanes]
+    @patterns[shuffle.pattern].apply(source, edit output[Int(shuffle.to)..Int(shuffle.to) + lanes])
   }
 
-  for move in @moves { output[move.to] = input[move.from] }
-  for look_up in @look_ups {
+  for at, move in @moves {
+    invariant every channel, route in @plan {
+      if is_served(route, channel, @shuffles, @patterns, @moves[..at], []) {
+        output[channel] == sends(route, input)
+      }
+    }
+
+    output[move.to] = input[move.from]
+  }
+
+  for at, look_up in @look_ups {
+    invariant every channel, route in @plan {
+      if is_served(route, channel, @shuffles, @patterns, @moves, @look_ups[..at]) {
+        output[channel] == sends(route, input)
+      }
+    }
+
     output[look_up.to] = @tables[look_up.table][input[look_up.from]]
   }
+}
+
+inline fn Pattern.apply(self, source: [u8], edit target: [u8]) {
+  require source.size == lanes, target.size == lanes
+  claim every k in 0..lanes { target[k] == lane_byte(self, k, source) }
+
+  var window = [u8(0); lanes], row = [u8(0); lanes]
+  for k in 0..lanes { window[k] = source[k] }
+
+  // Every pick is below 32. The mask tells the compiler so, and it then uses a shuffle.
+  for k in 0..lanes { row[k] = (window[@picks[k] & 31] & @keep[k]) ^ @base[k] }
+  for k in 0..lanes { target[k] = row[k] }
 }

@@ -6,6 +6,12 @@ fn any_bytes(edit rng: random.Rng, size: Size) -> List<u8> {
   bytes
 }
 
+fn compile(input_size: Size, parts: Size, plan: fn(Size) -> List<Route>) -> Program {
+  var compiler = Compiler.new(input_size)
+  for part in 0..parts { compiler.add(plan(part)) }
+  compiler.finish()
+}
+
 test "a program sends what its routes do, whatever they are" (seed: u32) {
   var rng = random.new(seed), plan = List<Route>(), near = 0
   input_size = lanes + rng.below([1, 20, 600][rng.below(3)])

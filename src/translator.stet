@@ -1,18 +1,42 @@
 // Translates a show's frames, and finds each cue's losses. A frame that's the same as the one
 // before, as in a held look, isn't translated or watched again.
+import ./by_hand
 import ./cues { Cue }
 import ./patch { Patch }
+import ./rig { universe_size }
 import ./routes
-import ./shuffles { Program }
+import ./shuffles { Compiler, Program }
 import ./watcher { Checklist, Watcher }
 
 // All that has to be known before the first frame.
 pub data Job { program: Program, list: Checklist, sheet: List<Cue> }
 
 pub fn Job.new(swaps: Patch, take sheet: List<Cue>) -> Job {
-  input_size = swaps.touring.frame_size()
-  program = shuffles.compile(input_size, swaps.venue.universes(), at => routes.plan(swaps, at))
-  Job { program, list: Checklist.new(swaps), sheet }
+  claim is_compiled(result.program, swaps)
+
+  Job { program: compile(swaps), list: Checklist.new(swaps), sheet }
+}
+
+fn compile(swaps: Patch) -> Program {
+  claim is_compiled(result, swaps)
+
+  var compiler = Compiler.new(swaps.touring.frame_size())
+  for universe in 0..swaps.venue.universes() {
+    invariant compiler.input_size == swaps.touring.frame_size()
+    invariant compiler.plan.size == universe * universe_size
+    invariant every channel, route in compiler.plan { routes.is_right(swaps, channel, route) }
+
+    compiler.add(routes.plan(swaps, universe))
+  }
+
+  compiler.finish()
+}
+
+// For every frame, what the program makes is the translation by hand.
+spec fn is_compiled(program: Program, swaps: Patch) -> Bool {
+  program.input_size == swaps.touring.frame_size() and every frame: List<u8> {
+    by_hand.is_translation(swaps, frame, shuffles.made(program, frame))
+  }
 }
 
 pub fn Job.larger_frame(self) -> Size { max(@program.input_size, @program.output_size) }
