@@ -5,7 +5,7 @@ import ./cues { Cue }
 import ./patch { Patch }
 import ./rig { universe_size }
 import ./routes
-import ./shuffles { Compiler, Program }
+import ./shuffles { Compiler, Program, made }
 import ./watcher { Checklist, Watcher }
 
 // All that has to be known before the first frame.
@@ -34,9 +34,8 @@ fn compile(swaps: Patch) -> Program {
 
 // For every frame, what the program makes is the translation by hand.
 spec fn is_compiled(program: Program, swaps: Patch) -> Bool {
-  program.input_size == swaps.touring.frame_size() and every frame: List<u8> {
-    by_hand.is_translation(swaps, frame, shuffles.made(program, frame))
-  }
+  program.input_size == swaps.touring.frame_size()
+    and every frame: List<u8> { by_hand.is_translation(swaps, frame, made(program, frame)) }
 }
 
 pub fn Job.larger_frame(self) -> Size { max(@program.input_size, @program.output_size) }
@@ -44,19 +43,43 @@ pub fn Job.larger_frame(self) -> Size { max(@program.input_size, @program.output
 // `output` has room for `batch_frames` frames, and the latest batch has the first `filled`. The
 // last `alike` frames were all `previous`. `cue` is counted as a Report counts it.
 pub type Translator {
-  batch_frames: Size,
+  pub readonly job: ProofOnly<Job>,
+  pub readonly batch_frames: Size,
   output: List<u8>,
-  filled: Size = 0,
+  pub readonly filled: Size = 0,
   previous: List<u8>,
   alike: Int = 0,
   cue: Size = 0,
   watcher: Watcher,
 }
+  claim @filled <= @batch_frames
+    and 0 < @batch_frames
+    and 0 <= @alike
+    and (@alike == 0 or @filled > 0)
+  claim @output.size == @batch_frames * @job.program.output_size + shuffles.lanes
+
+  // The places that those frames went to still have their translation, even in the last batch.
+  claim every place in 0..@batch_frames {
+    if age(place, @filled, @batch_frames) < @alike {
+      has_frame(@output, place, @job.program.output_size, made(@job.program, @previous))
+    }
+  }
+
+// How many frames have been added since the one that went to this place.
+spec fn age(place: Int, filled: Int, batch_frames: Int) -> Int {
+  if place < filled { filled - 1 - place } else { filled - 1 - place + batch_frames }
+}
+
+spec fn has_frame(output: [u8], place: Int, size: Int, frame: [u8]) -> Bool {
+  frame.size == size and appears_at(output, frame, place * size)
+}
 
 pub fn Translator.new(job: Job, batch_frames: Size) -> Translator {
   require batch_frames > 0
+  claim result.job == job and result.batch_frames == batch_frames and result.filled == 0
 
   Translator {
+    job: proof_only(job),
     batch_frames,
     output: List.filled(batch_frames * job.program.output_size + shuffles.lanes, u8(0)),
     previous: List.filled(job.program.input_size, u8(0)),
@@ -67,31 +90,84 @@ pub fn Translator.new(job: Job, batch_frames: Size) -> Translator {
 // Adds a frame to the batch, or starts a new batch if that's full. The frames' numbers have to
 // rise, but may leave gaps. When a cue ends, `found` gets its number and its losses, if it has any.
 pub fn Translator.add(edit self, job: Job, number: Int, frame: [u8], found: fn(Size, [Size])) {
+  proved require @job == job
+  claim @job == job and @batch_frames == old @batch_frames
+  claim @filled == if old @filled == @batch_frames { 1 } else { old @filled + 1 }
+
+  // The batch gets the frame's translation, and the earlier frames in it are left as they were.
+  claim batch_of(self)
+    == (if @filled == 1 { [] } else { batch_of(old self) }) + made(job.program, frame)
+
   is_new_cue = job.sheet.get(@cue) is some(next) and next.start <= number
   if is_new_cue {
     @end_cue(found)
     @cue = job.sheet.partition_point(cue => cue.start <= number)
   }
 
-  size = job.program.output_size
+  is_held = @make_frame(job.program, frame)
+  if is_new_cue or not is_held { @watcher.watch(job.list, frame) }
+}
+
+// Returns whether the frame is the same as the last.
+inline fn Translator.make_frame(edit self, program: Program, frame: [u8]) -> Bool {
+  proved require @job.program == program
+  claim @job == old @job and @batch_frames == old @batch_frames
+  claim @filled == if old @filled == @batch_frames { 1 } else { old @filled + 1 }
+  claim batch_of(self)
+    == (if @filled == 1 { [] } else { batch_of(old self) }) + made(program, frame)
+
+  size = program.output_size
   place = if @filled == @batch_frames { 0 } else { @filled }
   is_held = @alike > 0 and frame == @previous
+  spec before = @output
+  spec look = made(program, frame)
   if not is_held {
-    job.program.run(frame, edit @output[place * size..(place + 1) * size + shuffles.lanes])
+    program.run(frame, edit @output[place * size..(place + 1) * size + shuffles.lanes])
     @previous.copy_from(frame)
     @alike = 0
   } else if @alike < @batch_frames {
     // Once a look has filled every place, there's nothing left to copy.
+    prove has_frame(@output, @filled - 1, size, look)
     @output.copy_items((@filled - 1) * size, place * size, size)
+    prove every other in 0..@batch_frames {
+      if other != place and has_frame(before, other, size, look) {
+        has_frame(@output, other, size, look)
+      }
+    } by {
+      stays_put(before, @output, place, other, size, look)
+    }
   }
 
-  if is_new_cue or not is_held { @watcher.watch(job.list, frame) }
+  prove has_frame(@output, place, size, look)
+  prove @output[..place * size] == before[..place * size]
+  prove @output[..(place + 1) * size] == before[..place * size] + look
   @alike += 1
   @filled = place + 1
+  is_held
+}
+
+proof fn stays_put(before: [u8], after: [u8], place: Int, other: Int, size: Int, frame: [u8]) {
+  require other != place, has_frame(before, other, size, frame), after.size == before.size
+  require every at in 0..before.size {
+    place * size <= at < (place + 1) * size or after[at] == before[at]
+  }
+
+  claim has_frame(after, other, size, frame)
+
+  prove (other + 1) * size <= place * size or (place + 1) * size <= other * size
 }
 
 // The translated frames of the latest batch.
-pub fn Translator.batch(self, job: Job) -> [u8] { @output[..@filled * job.program.output_size] }
+pub fn Translator.batch(self, job: Job) -> [u8] {
+  proved require @job == job
+  claim result == batch_of(self)
+
+  @output[..@filled * job.program.output_size]
+}
+
+pub spec fn batch_of(translator: Translator) -> [u8] {
+  translator.output[..translator.filled * translator.job.program.output_size]
+}
 
 // Call this after the last frame.
 pub fn Translator.end_cue(edit self, found: fn(Size, [Size])) {
