@@ -6,15 +6,16 @@ import ./rig_file
 // The messages of the losses that a frame has, by what a Loss says of itself.
 fn lost_in(frame: [u8], swaps: Patch) -> List<Text> {
   var messages = List<Text>()
-  each_lamp(swaps, (lamp, possible) => {
+  for at, lamp in swaps.touring.lamps {
+    possible = of_lamp(swaps, replacements(swaps), at)
     values = frame[lamp.start..]
     if lamp.dimmer() is some(dimmer) and dimmer.bytes().all(byte => values[byte.offset] == 0) {
-      return
+      continue
     }
 
     met = possible.filter(one => one.triggers.any(t => t.low <= values[t.offset] <= t.high))
     messages.append(met.map(one => "{one.subject} {one.effect}"))
-  })
+  }
 
   messages
 }

@@ -56,6 +56,7 @@ pub type Translator {
     and 0 < @batch_frames
     and 0 <= @alike
     and (@alike == 0 or @filled > 0)
+  claim @watcher.list == @job.list
   claim @output.size == @batch_frames * @job.program.output_size + shuffles.lanes
 
   // The places that those frames went to still have their translation, even in the last batch.

@@ -5,9 +5,12 @@
 // is looked at, which gives it new ones. In a cue, that happens to a lamp just a few times.
 import masks
 import printf
+import ./by_hand { byte_at }
 import ./losses { Loss }
 import ./patch { Patch }
 import ./rig { Lamp }
+
+part proofs/watcher
 
 // How many channels are compared at a time. A frame has a whole number of these.
 const block = 64
@@ -24,31 +27,94 @@ fn Watched.end(self) -> Size { Int(@start) + @size }
 // The positions of a loss's words in `subjects` and `effects`.
 data Wording { subject: u32, effect: u32 }
 
-// The losses that a patch can have, numbered in the order that they're reported. `lamps` is in the
-// order of their addresses.
+// The losses that a patch can have, numbered in the order that they're reported.
 pub type Checklist {
   frame_size: Size,
+  lamps: List<Watched>,
+  checks: List<Check>,
+  wordings: List<Wording>,
+  subjects: List<Text>,
+  effects: List<Text>,
+}
+  claim every lamp in @lamps { keeps_within(lamp, @checks) and lamp.end() <= @frame_size }
+  claim every check in @checks { check.loss < @wordings.size }
+
+  // The lamps are in the order of their addresses.
+  claim every j, later in @lamps {
+    every i in 0..j { @lamps[i].end() <= later.start }
+  }
+
+// Whether a frame has the loss that has this number.
+pub spec fn has_loss(list: Checklist, frame: [u8], loss: Int) -> Bool {
+  any lamp in list.lamps { lamp_has_loss(lamp, list.checks, frame, loss) }
+}
+
+// A checklist so far. Its lamps are in the rig's order.
+type Builder {
   lamps: List<Watched> = [],
   checks: List<Check> = [],
   wordings: List<Wording> = [],
   subjects: List<Text> = [],
-  effects: List<Text> = [],
+  effects: Map<Text, u32> = Map(),
 }
+  claim every lamp in @lamps { keeps_within(lamp, @checks) and lamp.size > 0 }
+  claim every check in @checks { check.loss < @wordings.size }
 
 pub fn Checklist.new(swaps: Patch) -> Checklist {
-  var list = Checklist { frame_size: swaps.touring.frame_size() }, effects = Map<Text, u32>()
-  losses.each_lamp(swaps, (lamp, possible) => list.add(lamp, possible, edit effects))
-  list.effects = effects.keys().map(effect => printf.replace_control_chars(effect))
-  list.lamps.sort_by(lamp => lamp.start)
-  list
+  var builder = Builder {}
+  pairs = losses.replacements(swaps)
+  for at, lamp in swaps.touring.lamps {
+    invariant every watched in builder.lamps {
+      any earlier in swaps.touring.lamps[..at] { is_at(watched, earlier) }
+    }
+
+    invariant are_apart(builder.lamps)
+
+    builder.add(lamp, losses.of_lamp(swaps, pairs, at))
+  }
+
+  Builder { lamps, checks, wordings, subjects, effects } = take builder
+  Checklist {
+    frame_size: swaps.touring.frame_size(),
+    lamps: by_address(lamps),
+    checks,
+    wordings,
+    subjects,
+    effects: effects.keys().map(effect => printf.replace_control_chars(effect)),
+  }
 }
 
-fn Checklist.add(edit self, lamp: Lamp, possible: [Loss], edit effects: Map<Text, u32>) {
+fn by_address(take lamps: List<Watched>) -> List<Watched> {
+  proved require are_apart(lamps) and every lamp in lamps { lamp.size > 0 }
+  claim is_permutation(result, old lamps)
+  claim every j, later in result {
+    every i in 0..j { result[i].end() <= later.start }
+  }
+
+  lamps.sort_by(lamp => lamp.start)
+  lamps
+}
+
+fn Builder.add(edit self, lamp: Lamp, possible: [Loss]) {
+  proved require lamp.is_sound() and losses.are_within(possible, lamp)
+  claim @lamps == old @lamps
+    or (@lamps.last() is some(last) and @lamps == old @lamps + [last] and is_at(last, lamp))
+
   from = u32(@checks.size)
   for one in possible {
+    invariant (old @checks).is_prefix_of(@checks)
+    invariant every at, check in @checks {
+      check.loss < @wordings.size and (at < from or check.offset < lamp.size)
+    }
+
     if one.triggers.is_empty() { continue }
     loss = u32(@wordings.size)
     for trigger in one.triggers {
+      invariant (old @checks).is_prefix_of(@checks)
+      invariant every at, check in @checks {
+        check.loss <= loss and (at < from or check.offset < lamp.size)
+      }
+
       @checks.push(Check {
         loss,
         offset: u16(trigger.offset),
@@ -59,7 +125,7 @@ fn Checklist.add(edit self, lamp: Lamp, possible: [Loss], edit effects: Map<Text
 
     subject = printf.replace_control_chars(one.subject)
     if @subjects.last() != subject { @subjects.push(subject) }
-    effect = effects.get_or_insert(one.effect, u32(effects.size))
+    effect = @effects.get_or_insert(one.effect, u32(@effects.size))
     @wordings.push(Wording { subject: u32(@subjects.size - 1), effect })
   }
 
@@ -76,10 +142,26 @@ pub fn Checklist.describe(self, loss: Size, edit text: Text) {
 }
 
 // `seen` has a flag for each loss. The ranges are only known once there has been a frame.
-pub type Watcher { lows: List<u8>, highs: List<u8>, seen: List<Bool>, has_ranges: Bool = false }
+pub type Watcher {
+  pub readonly list: ProofOnly<Checklist>,
+  lows: List<u8>,
+  highs: List<u8>,
+  pub readonly seen: List<Bool>,
+  has_ranges: Bool = false,
+}
+  claim @lows.size == @list.frame_size and @highs.size == @list.frame_size
+  claim @seen.size == @list.wordings.size
+  claim if @has_ranges {
+    every lamp in @list.lamps { is_guarded(lamp, @list.checks, @lows, @highs, @seen) }
+  }
+
+pub spec fn has_seen(watcher: Watcher, loss: Int) -> Bool { watcher.seen.get(loss) == true }
 
 pub fn Watcher.new(list: Checklist) -> Watcher {
+  claim result.list == list and not result.seen.has(true)
+
   Watcher {
+    list: proof_only(list),
     lows: List.filled(list.frame_size, u8(0)),
     highs: List.filled(list.frame_size, u8(255)),
     seen: List.filled(list.wordings.size, false),
@@ -88,22 +170,58 @@ pub fn Watcher.new(list: Checklist) -> Watcher {
 
 pub fn Watcher.watch(edit self, list: Checklist, frame: [u8]) {
   require frame.size == list.frame_size
+  proved require @list == list
+  claim @list == list
+  claim every loss: Size {
+    has_seen(self, loss) == (has_seen(old self, loss) or has_loss(list, frame, loss))
+  }
 
   if not @has_ranges {
-    for lamp in list.lamps { @look_at(lamp, list.checks, frame) }
+    for at in 0..list.lamps.size {
+      invariant @list == list and not @has_ranges and adds_no_other(list, old @seen, @seen, frame)
+      invariant every lamp in list.lamps[..at] {
+        is_guarded(lamp, list.checks, @lows, @highs, @seen)
+          and every channel in Int(lamp.start)..lamp.start + lamp.size {
+            is_safe(frame, @lows, @highs, channel)
+          }
+      }
+
+      @look_at(list, at, frame)
+    }
+
     @has_ranges = true
     return
   }
 
   var from = 0
   while next_unsafe(frame, @lows, @highs, from) is some((start, unsafe)) {
+    invariant @list == list and @has_ranges and adds_no_other(list, old @seen, @seen, frame)
+    invariant from % block == 0 and every channel in 0..from { is_settled(self, frame, channel) }
+
     var left = unsafe, at = list.lamps.partition_point(lamp => lamp.end() <= start), done = 0
     while left != 0 {
+      invariant @list == list and @has_ranges and adds_no_other(list, old @seen, @seen, frame)
+      invariant every channel in 0..start + block {
+        is_settled(self, frame, channel)
+          or (channel >= max(start, done) and has_bit(left, channel - start))
+      }
+
+      invariant 0 <= at <= list.lamps.size and every k in 0..block {
+        if has_bit(left, k) {
+          every i in 0..at { list.lamps[i].end() <= start + k }
+        }
+      }
+
       channel = start + masks.first_set_bit(left)
       left = masks.clear_first_set_bit(left)
       if channel < done { continue }
-      while list.lamps[at].end() <= channel { at += 1 }
-      @look_at(list.lamps[at], list.checks, frame)
+      while list.lamps[at].end() <= channel {
+        invariant 0 <= at <= list.lamps.size and every i in 0..at { list.lamps[i].end() <= channel }
+
+        at += 1
+      }
+
+      @look_at(list, at, frame)
       done = list.lamps[at].end()
     }
 
@@ -114,9 +232,17 @@ pub fn Watcher.watch(edit self, list: Checklist, frame: [u8]) {
 // Finds a block that has channels outside their ranges, and returns its start and a bit for each.
 simd fn next_unsafe(frame: [u8], lows: [u8], highs: [u8], from: Size) -> (Size, u64)? {
   require lows.size == frame.size, highs.size == frame.size, frame.size % block == 0
+  proved require from % block == 0
+  claim every channel in from..(result?.0 else frame.size) { is_safe(frame, lows, highs, channel) }
+  claim if result is some((start, unsafe)) {
+    start % block == 0
+      and every k in 0..block { has_bit(unsafe, k) or is_safe(frame, lows, highs, start + k) }
+  }
 
   var at = from
   while at + block <= frame.size {
+    invariant at % block == 0 and every channel in from..at { is_safe(frame, lows, highs, channel) }
+
     unsafe =
       masks.bitmask_x64(k => (frame[at + k] < lows[at + k]) | (frame[at + k] > highs[at + k]))
     if unsafe != 0 { return (at, unsafe) }
@@ -127,7 +253,23 @@ simd fn next_unsafe(frame: [u8], lows: [u8], highs: [u8], from: Size) -> (Size, 
 }
 
 // Notes the lamp's losses in this frame, and gives its channels ranges that hold their values.
-fn Watcher.look_at(edit self, lamp: Watched, checks: [Check], frame: [u8]) {
+fn Watcher.look_at(edit self, list: Checklist, at: Size, frame: [u8]) {
+  proved require @list == list
+  claim at < list.lamps.size and @list == list and @has_ranges == old @has_ranges
+  claim adds_no_other(list, old @seen, @seen, frame)
+  claim every i, lamp in list.lamps {
+    if i == at or is_guarded(lamp, list.checks, old @lows, old @highs, old @seen) {
+      is_guarded(lamp, list.checks, @lows, @highs, @seen)
+    }
+  }
+
+  claim every channel in 0..frame.size {
+    if has_channel(list.lamps[at], channel) or is_safe(frame, old @lows, old @highs, channel) {
+      is_safe(frame, @lows, @highs, channel)
+    }
+  }
+
+  lamp = list.lamps[at]
   start = Int(lamp.start)
   values = frame[start..lamp.end()]
   edit lows = @lows[start..lamp.end()]
@@ -141,7 +283,13 @@ fn Watcher.look_at(edit self, lamp: Watched, checks: [Check], frame: [u8]) {
     return
   }
 
-  for check in checks[Int(lamp.from)..Int(lamp.to)] {
+  for done, check in list.checks[Int(lamp.from)..Int(lamp.to)] {
+    invariant adds_no_other(list, old @seen, @seen, frame)
+    invariant every offset, value in values { lows[offset] <= value <= highs[offset] }
+    invariant every i in Int(lamp.from)..lamp.from + done {
+      is_ruled_out(list.checks[i], lows[list.checks[i].offset], highs[list.checks[i].offset], @seen)
+    }
+
     if @seen[check.loss] { continue }
     value = values[check.offset]
     if value < check.low {
@@ -156,6 +304,13 @@ fn Watcher.look_at(edit self, lamp: Watched, checks: [Check], frame: [u8]) {
 
 // Returns the numbers, in order, of the losses that frames have had since the last call.
 pub fn Watcher.take_seen(edit self) -> List<Size> {
+  claim every loss: Size { result.has(loss) == has_seen(old self, loss) }
+  claim every j in 0..result.size {
+    every i in 0..j { result[i] < result[j] }
+  }
+
+  claim @list == old @list and not @seen.has(true)
+
   var found = List<Size>()
   for loss, is_seen in @seen {
     if is_seen { found.push(loss) }
