@@ -1,7 +1,8 @@
-// README.md's rules for translating a frame, for claims to use. They work on whole values, a
-// control at a time, and know nothing of routes or shuffles. None of this is compiled.
+// README.md's rules for translating a frame and for losing an effect, for claims to use. They work
+// on whole values, a control at a time, and know nothing of routes, shuffles or triggers. None of
+// this is compiled.
 import ./patch { Patch }
-import ./rig { Control, Lamp }
+import ./rig { Control, Lamp, Slot }
 import ./wheel
 
 // Whether `sent` is the venue's frame for the touring frame `recorded`.
@@ -83,6 +84,68 @@ pub spec fn full(control: Control) -> Int {
   if control.fine is none { 255 } else { 65_535 }
 }
 
+pub spec fn dimmer(lamp: Lamp) -> Control? {
+  lamp.controls.first_where(control => control.kind is :dimmer)
+}
+
+// Whether a touring frame has an effect that the venue won't show.
+pub spec fn loses_effect(swaps: Patch, frame: [u8]) -> Bool {
+  any at, lamp in swaps.touring.lamps { is_lit(lamp, frame) and lamp_loses(swaps, at, lamp, frame) }
+}
+
+pub spec fn is_lit(lamp: Lamp, frame: [u8]) -> Bool {
+  control = dimmer(lamp) else return true
+  value(lamp, control, frame) > 0
+}
+
+// This and the rules below are about a touring lamp that's lit.
+pub spec fn lamp_loses(swaps: Patch, at: Int, lamp: Lamp, frame: [u8]) -> Bool {
+  if every replaced in swaps.replaced { replaced != at } { return is_in_use(lamp, frame) }
+  any i, replaced in swaps.replaced {
+    replaced == at and swap_loses(lamp, swaps.venue.lamps[i], frame)
+  }
+}
+
+pub spec fn swap_loses(lamp: Lamp, replacement: Lamp, frame: [u8]) -> Bool {
+  stays_dark = dimmer(lamp) is none and dimmer(replacement) is some(idle) and rest(idle) == 0
+  if stays_dark { return is_in_use(lamp, frame) }
+  any control in lamp.controls {
+    control_loses(control, replacement, value(lamp, control, frame))
+  }
+}
+
+pub spec fn control_loses(control: Control, replacement: Lamp, number: Int) -> Bool {
+  has_moved = not is_resting(control, number)
+  other = counterpart(replacement, control) else return has_moved
+  (:wheel(slots), :wheel(venue)) = (control.kind, other.kind) else return false
+  (has_moved and is_between(slots, number))
+    or any slot in slots { slot_loses(slot, venue, number, has_moved) }
+}
+
+// A slot with no substitute goes to rest, which loses nothing if it was at rest.
+pub spec fn slot_loses(slot: Slot, venue: [Slot], number: Int, has_moved: Bool) -> Bool {
+  slot.low <= number <= slot.high
+    and wheel.same_slot(slot, venue) is none
+    and (has_moved or wheel.nearest_slot(slot, venue) is not none)
+}
+
+pub spec fn is_between(slots: [Slot], number: Int) -> Bool {
+  every slot in slots { number < slot.low or slot.high < number }
+}
+
+pub spec fn is_in_use(lamp: Lamp, frame: [u8]) -> Bool {
+  dimmer(lamp) is not none
+    or any control in lamp.controls { not is_resting(control, value(lamp, control, frame)) }
+}
+
+// A wheel is at rest anywhere in the slot that has its resting value.
+pub spec fn is_resting(control: Control, number: Int) -> Bool {
+  number == rest(control)
+    or (control.kind is :wheel(slots)
+      and slots.first_where(each => each.low <= rest(control) <= each.high) is some(slot)
+      and slot.low <= number <= slot.high)
+}
+
 // In any translation, a dimmer at zero stays at zero, and one at full stays full.
 pub proof fn dimmers_keep_their_ends(swaps: Patch, recorded: [u8], sent: [u8]) {
   require is_translation(swaps, recorded, sent)
@@ -90,7 +153,7 @@ pub proof fn dimmers_keep_their_ends(swaps: Patch, recorded: [u8], sent: [u8]) {
     every to in lamp.controls {
       if to.kind is :dimmer and swaps.replaced[at] is some(replaced) {
         original = swaps.touring.lamps[replaced]
-        if original.controls.first_where(control => control.kind is :dimmer) is some(from) {
+        if dimmer(original) is some(from) {
           (value(original, from, recorded) > 0 or value(lamp, to, sent) == 0)
             and (value(original, from, recorded) < full(from) or value(lamp, to, sent) == full(to))
         }

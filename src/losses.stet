@@ -1,4 +1,5 @@
 // Lists the effects that a patch can lose, and the values of a touring frame that would lose each.
+import ./by_hand { byte_at, is_resting, value }
 import ./patch { Patch }
 import ./rig { Control, Lamp, Offset, Slot }
 import ./wheel
@@ -10,33 +11,14 @@ pub data Trigger { offset: Offset, low: u8, high: u8 } where low <= high
 // always lit. It's reported as `subject`, which names the lamps, followed by `effect`.
 pub data Loss { subject: Text, effect: Text, triggers: List<Trigger> }
 
-// For each swap, the positions of the touring lamp and of its replacement, in order.
-pub fn replacements(swaps: Patch) -> List<(Size, Size)> {
-  var pairs = List<(Size, Size)>()
-  for replacement, replaced in swaps.replaced {
-    if replaced is some(original) { pairs.push((original, replacement)) }
+pub spec fn is_met(triggers: [Trigger], lamp: Lamp, frame: [u8]) -> Bool {
+  any trigger in triggers {
+    trigger.low <= byte_at(frame, lamp.start + trigger.offset) <= trigger.high
   }
-
-  pairs.sort()
-  pairs
 }
 
-// The losses that a touring lamp can have. `pairs` is the patch's `replacements`.
-pub fn of_lamp(swaps: Patch, pairs: [(Size, Size)], at: Size) -> List<Loss> {
-  require at < swaps.touring.lamps.size
-  claim are_within(result, swaps.touring.lamps[at])
-
-  lamp = swaps.touring.lamps[at]
-  var next = pairs.partition_point(pair => pair.0 < at), found = List<Loss>()
-  if pairs.get(next)?.0 != at { return [loss(lamp.name, "has no replacement", in_use(lamp))] }
-  while pairs.get(next) is some((original, replacement)) and original == at {
-    invariant are_within(found, lamp)
-
-    found.append(swap_losses(lamp, swaps.venue.lamps[replacement]))
-    next += 1
-  }
-
-  found
+pub spec fn any_met(possible: [Loss], lamp: Lamp, frame: [u8]) -> Bool {
+  any one in possible { is_met(one.triggers, lamp, frame) }
 }
 
 // Whether every trigger is on one of the lamp's own channels.
@@ -46,6 +28,69 @@ pub spec fn are_within(possible: [Loss], lamp: Lamp) -> Bool {
   }
 }
 
+// For each swap, the positions of the touring lamp and of its replacement, in order.
+pub fn replacements(swaps: Patch) -> List<(Size, Size)> {
+  claim are_replacements(result, swaps)
+
+  var pairs = List<(Size, Size)>()
+  for replacement, replaced in swaps.replaced {
+    invariant every pair in pairs { pair.1 < replacement and swaps.replaced[pair.1] == pair.0 }
+    invariant every i, earlier in swaps.replaced[..replacement] {
+      if earlier is some(original) { pairs.has((original, i)) }
+    }
+
+    if replaced is some(original) { pairs.push((original, replacement)) }
+  }
+
+  pairs.sort()
+  pairs
+}
+
+pub spec fn are_replacements(pairs: [(Size, Size)], swaps: Patch) -> Bool {
+  (every pair in pairs {
+    pair.1 < swaps.replaced.size and swaps.replaced[pair.1] == pair.0
+  })
+    and (every i, replaced in swaps.replaced {
+      if replaced is some(original) {
+        any pair in pairs { pair.0 == original and pair.1 == i }
+      }
+    })
+    and every j, later in pairs {
+      every i in 0..j { pairs[i].0 <= later.0 }
+    }
+}
+
+// The losses that a touring lamp can have.
+pub fn of_lamp(swaps: Patch, pairs: [(Size, Size)], at: Size) -> List<Loss> {
+  require at < swaps.touring.lamps.size
+  proved require are_replacements(pairs, swaps)
+  claim are_within(result, swaps.touring.lamps[at])
+  claim every frame: List<u8> {
+    lamp = swaps.touring.lamps[at]
+    any_met(result, lamp, frame) == by_hand.lamp_loses(swaps, at, lamp, frame)
+  }
+
+  lamp = swaps.touring.lamps[at]
+  first = pairs.partition_point(pair => pair.0 < at)
+  if pairs.get(first)?.0 != at { return [loss(lamp.name, "has no replacement", in_use(lamp))] }
+
+  var found = List<Loss>(), next = first
+  while pairs.get(next) is some((original, replacement)) and original == at {
+    invariant are_within(found, lamp) and first <= next <= pairs.size
+    invariant every i in first..next { pairs[i].0 == at }
+    invariant every frame: List<u8> {
+      any_met(found, lamp, frame) == any i in first..next {
+        by_hand.swap_loses(lamp, swaps.venue.lamps[pairs[i].1], frame)
+      }
+    }
+
+    found.append(swap_losses(lamp, swaps.venue.lamps[replacement]))
+    next += 1
+  }
+
+  found
+}
+
 fn loss(subject: Str, take effect: Text, take triggers: List<Trigger>) -> Loss {
   Loss { subject, effect, triggers }
 }
@@ -53,6 +98,9 @@ fn loss(subject: Str, take effect: Text, take triggers: List<Trigger>) -> Loss {
 fn swap_losses(original: Lamp, replacement: Lamp) -> List<Loss> {
   proved require original.is_sound()
   claim are_within(result, original)
+  claim every frame: List<u8> {
+    any_met(result, original, frame) == by_hand.swap_loses(original, replacement, frame)
+  }
 
   pair = "{original.name} on {replacement.name}:"
   if original.dimmer() is none and replacement.dimmer() is some(dimmer) {
@@ -62,41 +110,75 @@ fn swap_losses(original: Lamp, replacement: Lamp) -> List<Loss> {
   }
 
   var found = List<Loss>()
-  for control in original.controls {
+  for at, control in original.controls {
     invariant are_within(found, original)
-
-    counterpart = replacement.counterpart(control) else {
-      found.push(loss(pair, "{control.name} is lost", away_from_rest(control, 0, 255)))
-      continue
-    }
-
-    (:wheel(slots), :wheel(venue_slots)) = (control.kind, counterpart.kind) else continue
-    for slot in slots {
-      invariant are_within(found, original)
-
-      match wheel.choose(slot, venue_slots) {
-        :same(_) => {}
-        :substitute(shown) => {
-          trigger = Trigger { offset: control.coarse.offset, low: slot.low, high: slot.high }
-          found.push(loss(pair, "{control.name} {slot.name} becomes {shown.name}", [trigger]))
-        }
-        :missing => {
-          triggers = away_from_rest(control, slot.low, slot.high)
-          found.push(loss(pair, "{control.name} {slot.name} is lost", triggers))
-        }
+    invariant every frame: List<u8> {
+      any_met(found, original, frame) == any done in original.controls[..at] {
+        by_hand.control_loses(done, replacement, value(original, done, frame))
       }
     }
 
-    found.push(loss(pair, "{control.name} is between slots", between_slots(control, slots)))
+    found.append(control_losses(pair, original, control, replacement))
   }
 
   found
+}
+
+fn control_losses(pair: Str, lamp: Lamp, control: Control, replacement: Lamp) -> List<Loss> {
+  proved require is_fit(control, lamp)
+  claim are_within(result, lamp)
+  claim every frame: List<u8> {
+    any_met(result, lamp, frame)
+      == by_hand.control_loses(control, replacement, value(lamp, control, frame))
+  }
+
+  counterpart = replacement.counterpart(control)
+    else return [loss(pair, "{control.name} is lost", away_from_rest(control, 0, 255))]
+
+  (:wheel(slots), :wheel(venue_slots)) = (control.kind, counterpart.kind) else return []
+  var found = List<Loss>()
+  for at, slot in slots {
+    invariant are_within(found, lamp)
+    invariant every frame: List<u8> {
+      number = value(lamp, control, frame)
+      any_met(found, lamp, frame) == any done in slots[..at] {
+        by_hand.slot_loses(done, venue_slots, number, not is_resting(control, number))
+      }
+    }
+
+    match wheel.choose(slot, venue_slots) {
+      :same(_) => {}
+      :substitute(shown) => {
+        trigger = Trigger { offset: control.coarse.offset, low: slot.low, high: slot.high }
+        found.push(loss(pair, "{control.name} {slot.name} becomes {shown.name}", [trigger]))
+      }
+      :missing => {
+        triggers = away_from_rest(control, slot.low, slot.high)
+        found.push(loss(pair, "{control.name} {slot.name} is lost", triggers))
+      }
+    }
+  }
+
+  found.push(loss(pair, "{control.name} is between slots", between_slots(control, slots)))
+  found
+}
+
+spec fn is_fit(control: Control, lamp: Lamp) -> Bool {
+  control.coarse.offset < lamp.size
+    and if control.fine is some(fine) {
+      fine.offset < lamp.size and control.kind is not :wheel(_)
+    } else {
+      true
+    }
 }
 
 // A lamp is in use if it's lit, or if it has no dimmer, when any of its controls isn't at rest.
 fn in_use(lamp: Lamp) -> List<Trigger> {
   proved require lamp.is_sound()
   claim every trigger in result { trigger.offset < lamp.size }
+  claim every frame: List<u8> {
+    is_met(result, lamp, frame) == by_hand.is_in_use(lamp, frame)
+  }
 
   if lamp.dimmer() is none {
     return lamp.controls.flat_map(c => away_from_rest(c, 0, 255))
@@ -108,7 +190,16 @@ fn in_use(lamp: Lamp) -> List<Trigger> {
 // The values from `low` to `high`, in each of a control's bytes, at which it isn't at rest. A wheel
 // is at rest anywhere in the slot that has its resting value.
 fn away_from_rest(control: Control, low: Int, high: Int) -> List<Trigger> {
+  proved require control.fine is none
+    or (control.kind is not :wheel(_) and low == 0 and high == 255)
   claim every trigger in result { control.uses(trigger.offset) }
+  claim every lamp: Lamp {
+    every frame: List<u8> {
+      number = value(lamp, control, frame)
+      is_met(result, lamp, frame)
+        == ((control.fine is not none or low <= number <= high) and not is_resting(control, number))
+    }
+  }
 
   var triggers = List<Trigger>()
   for byte in control.bytes() {
@@ -128,12 +219,33 @@ fn away_from_rest(control: Control, low: Int, high: Int) -> List<Trigger> {
 }
 
 fn between_slots(control: Control, slots: [Slot]) -> List<Trigger> {
+  proved require control.fine is none
   claim every trigger in result { control.uses(trigger.offset) }
+  claim every lamp: Lamp {
+    every frame: List<u8> {
+      number = value(lamp, control, frame)
+      is_met(result, lamp, frame)
+        == (by_hand.is_between(slots, number) and not is_resting(control, number))
+    }
+  }
 
   var triggers = List<Trigger>(), next = 0
-  for slot in slots.sorted_by(slot => slot.low) {
+  in_order = slots.sorted_by(slot => slot.low)
+  for at, slot in in_order {
+    invariant every trigger in triggers { control.uses(trigger.offset) }
+    invariant 0 <= next <= 256 and every done in in_order[..at] { done.high < next }
+    invariant every lamp: Lamp {
+      every frame: List<u8> {
+        number = value(lamp, control, frame)
+        is_met(triggers, lamp, frame)
+          == (number < next
+            and by_hand.is_between(in_order, number)
+            and not is_resting(control, number))
+      }
+    }
+
     triggers.append(away_from_rest(control, next, Int(slot.low) - 1))
-    next = Int(slot.high) + 1
+    next = max(next, Int(slot.high) + 1)
   }
 
   triggers + away_from_rest(control, next, 255)
