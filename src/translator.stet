@@ -12,7 +12,8 @@ import ./watcher { Checklist, Watcher }
 pub data Job { program: Program, list: Checklist, sheet: List<Cue> }
 
 pub fn Job.new(swaps: Patch, take sheet: List<Cue>) -> Job {
-  claim is_compiled(result.program, swaps)
+  claim is_compiled(result.program, swaps) and watcher.is_checklist_of(result.list, swaps)
+  claim result.sheet == old sheet
 
   Job { program: compile(swaps), list: Checklist.new(swaps), sheet }
 }

@@ -6,7 +6,7 @@
 import masks
 import printf
 import ./by_hand { byte_at }
-import ./losses { Loss }
+import ./losses { Loss, Trigger }
 import ./patch { Patch }
 import ./rig { Lamp }
 
@@ -49,6 +49,13 @@ pub spec fn has_loss(list: Checklist, frame: [u8], loss: Int) -> Bool {
   any lamp in list.lamps { lamp_has_loss(lamp, list.checks, frame, loss) }
 }
 
+// A frame has one of its losses just if it loses an effect, by the rules.
+pub spec fn is_checklist_of(list: Checklist, swaps: Patch) -> Bool {
+  every frame: List<u8> {
+    by_hand.loses_effect(swaps, frame) == any loss: Size { has_loss(list, frame, loss) }
+  }
+}
+
 // A checklist so far. Its lamps are in the rig's order.
 type Builder {
   lamps: List<Watched> = [],
@@ -61,6 +68,8 @@ type Builder {
   claim every check in @checks { check.loss < @wordings.size }
 
 pub fn Checklist.new(swaps: Patch) -> Checklist {
+  claim is_checklist_of(result, swaps)
+
   var builder = Builder {}
   pairs = losses.replacements(swaps)
   for at, lamp in swaps.touring.lamps {
@@ -69,6 +78,11 @@ pub fn Checklist.new(swaps: Patch) -> Checklist {
     }
 
     invariant are_apart(builder.lamps)
+    invariant every frame: List<u8> {
+      any_loses(builder.lamps, builder.checks, frame) == any i, done in swaps.touring.lamps[..at] {
+        by_hand.is_lit(done, frame) and by_hand.lamp_loses(swaps, i, done, frame)
+      }
+    }
 
     builder.add(lamp, losses.of_lamp(swaps, pairs, at))
   }
@@ -99,40 +113,47 @@ fn Builder.add(edit self, lamp: Lamp, possible: [Loss]) {
   proved require lamp.is_sound() and losses.are_within(possible, lamp)
   claim @lamps == old @lamps
     or (@lamps.last() is some(last) and @lamps == old @lamps + [last] and is_at(last, lamp))
+  claim every frame: List<u8> {
+    any_loses(@lamps, @checks, frame)
+      == (any_loses(old @lamps, old @checks, frame)
+        or (by_hand.is_lit(lamp, frame) and losses.any_met(possible, lamp, frame)))
+  }
 
   from = u32(@checks.size)
-  for one in possible {
-    invariant (old @checks).is_prefix_of(@checks)
-    invariant every at, check in @checks {
-      check.loss < @wordings.size and (at < from or check.offset < lamp.size)
+  for at, one in possible {
+    invariant @lamps == old @lamps and (old @checks).is_prefix_of(@checks)
+    invariant every i in Int(from)..@checks.size { @checks[i].offset < lamp.size }
+    invariant every frame: List<u8> {
+      meets_any(@checks, from, @checks.size, lamp.start, frame)
+        == losses.any_met(possible[..at], lamp, frame)
     }
 
-    if one.triggers.is_empty() { continue }
-    loss = u32(@wordings.size)
-    for trigger in one.triggers {
-      invariant (old @checks).is_prefix_of(@checks)
-      invariant every at, check in @checks {
-        check.loss <= loss and (at < from or check.offset < lamp.size)
-      }
-
-      @checks.push(Check {
-        loss,
-        offset: u16(trigger.offset),
-        low: trigger.low,
-        high: trigger.high,
-      })
-    }
-
-    subject = printf.replace_control_chars(one.subject)
-    if @subjects.last() != subject { @subjects.push(subject) }
-    effect = @effects.get_or_insert(one.effect, u32(@effects.size))
-    @wordings.push(Wording { subject: u32(@subjects.size - 1), effect })
+    if not one.triggers.is_empty() { @add_loss(one) }
   }
 
   to = u32(@checks.size)
   if from == to { return }
   dimmer = lamp.dimmer().map(d => (u16(d.coarse.offset), u16((d.fine else d.coarse).offset)))
   @lamps.push(Watched { start: u32(lamp.start), size: u16(lamp.size), dimmer, from, to })
+}
+
+fn Builder.add_loss(edit self, one: Loss) {
+  claim @lamps == old @lamps and (old @checks).is_prefix_of(@checks)
+  claim @checks.size == old @checks.size + one.triggers.size
+
+  // Its checks are its triggers, under a number that no other loss has.
+  claim every at, trigger in one.triggers {
+    is_check(@checks[old @checks.size + at], trigger, old @wordings.size)
+  }
+
+  loss = u32(@wordings.size)
+  subject = printf.replace_control_chars(one.subject)
+  if @subjects.last() != subject { @subjects.push(subject) }
+  effect = @effects.get_or_insert(one.effect, u32(@effects.size))
+  @wordings.push(Wording { subject: u32(@subjects.size - 1), effect })
+  for trigger in one.triggers {
+    @checks.push(Check { loss, offset: u16(trigger.offset), low: trigger.low, high: trigger.high })
+  }
 }
 
 // Appends what the user is told about a loss.

@@ -2,17 +2,35 @@
 part of watcher
 
 spec fn lamp_has_loss(lamp: Watched, checks: [Check], frame: [u8], loss: Int) -> Bool {
-  is_lit = if lamp.dimmer is some((coarse, fine)) {
-    byte_at(frame, lamp.start + coarse) > 0 or byte_at(frame, lamp.start + fine) > 0
-  } else {
-    true
+  is_lit(lamp, frame) and any at, check in checks {
+    lamp.from <= at < lamp.to and check.loss == loss and meets(check, lamp.start, frame)
   }
+}
 
-  is_lit and any at, check in checks {
-    lamp.from <= at < lamp.to
-      and check.loss == loss
-      and check.low <= byte_at(frame, lamp.start + check.offset) <= check.high
+spec fn is_lit(lamp: Watched, frame: [u8]) -> Bool {
+  (coarse, fine) = lamp.dimmer else return true
+  byte_at(frame, lamp.start + coarse) > 0 or byte_at(frame, lamp.start + fine) > 0
+}
+
+spec fn meets(check: Check, start: Int, frame: [u8]) -> Bool {
+  check.low <= byte_at(frame, start + check.offset) <= check.high
+}
+
+spec fn meets_any(checks: [Check], from: Int, to: Int, start: Int, frame: [u8]) -> Bool {
+  any at, check in checks { from <= at < to and meets(check, start, frame) }
+}
+
+spec fn any_loses(lamps: [Watched], checks: [Check], frame: [u8]) -> Bool {
+  any lamp in lamps {
+    is_lit(lamp, frame) and meets_any(checks, lamp.from, lamp.to, lamp.start, frame)
   }
+}
+
+spec fn is_check(check: Check, trigger: Trigger, loss: Int) -> Bool {
+  check.loss == loss
+    and check.offset == trigger.offset
+    and check.low == trigger.low
+    and check.high == trigger.high
 }
 
 // Whether all that's watched is on the lamp's own channels.
