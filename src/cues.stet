@@ -2,7 +2,7 @@
 import leb128
 import printf
 import ./lines { number, problem }
-import ./watcher { Checklist }
+import ./watcher { Checklist, is_rising }
 
 // A cue lasts from the frame `start`, counted from 0, until the next cue's.
 pub data Cue { start: Int, name: Text }
@@ -23,43 +23,112 @@ pub fn parse(file: [u8]) -> List<Cue> {
   sheet
 }
 
-// The losses that each cue has. Cues are counted from 1 here, and 0 is what comes before the first.
-// A cue's losses are kept in order, each as a varint of its distance from the last, which is
-// usually one byte.
-pub type Report { gaps: List<List<u8>> }
+// The losses that some of a cue's frames have. Cues are counted from 1 here, and 0 is what comes
+// before the first.
+pub type Found { pub readonly cue: Size, pub readonly losses: List<Size> }
+  claim is_rising(@losses)
 
-pub fn Report.new(sheet: [Cue]) -> Report { Report { gaps: List.filled(sheet.size + 1, []) } }
+pub fn Found.new(cue: Size, take losses: List<Size>) -> Found {
+  proved require is_rising(losses)
 
-// Adds losses that some of a cue's frames have. They're in order, but the calls needn't be.
-pub fn Report.add(edit self, cue: Size, losses: [Size]) {
-  had = @losses(cue)
-  var gaps = List<u8>(), last = 0, next = 0
-  for loss in losses {
-    while had.get(next) is some(earlier) and earlier <= loss {
-      if earlier < loss { put_gap(edit gaps, edit last, earlier) }
+  Found { cue, losses }
+}
+
+// The losses that each cue has, which proofs can read in `listed`. They're kept in order, each as a
+// varint of its distance from the last, which is usually one byte.
+pub type Report { gaps: List<List<u8>>, pub readonly listed: ProofOnly<List<List<Size>>> }
+  claim @listed.size == @gaps.size
+  claim every cue, losses in @listed { is_rising(losses) and @gaps[cue] == encoded(losses, 0) }
+
+spec fn encoded(losses: [Size], last: Int) -> [u8] {
+  first = losses.first() else return []
+  leb128.encoding(max(first - last, 0)) + encoded(losses[1..], first)
+}
+
+pub fn Report.new(sheet: [Cue]) -> Report {
+  claim result.listed.size == sheet.size + 1 and every losses in result.listed { losses.is_empty() }
+
+  gaps = List<List<u8>>.filled(sheet.size + 1, [])
+  Report { gaps, listed: proof_only(gaps.map(_ => [])) }
+}
+
+// Cores may find parts of the same cue, and add them in any order.
+pub fn Report.add(edit self, found: Found) {
+  claim found.cue < @listed.size
+    and @listed == (old @listed).with_item_at(found.cue, @listed[found.cue])
+  claim every loss: Size {
+    @listed[found.cue].has(loss) == ((old @listed)[found.cue].has(loss) or found.losses.has(loss))
+  }
+
+  all = merged(@losses(found.cue), found.losses)
+  @gaps[found.cue] = encode(all)
+  @listed = proof_only(@listed.with_item_at(found.cue, all))
+}
+
+fn merged(had: [Size], losses: [Size]) -> List<Size> {
+  proved require is_rising(had) and is_rising(losses)
+  claim is_rising(result)
+  claim every loss: Size { result.has(loss) == (had.has(loss) or losses.has(loss)) }
+
+  var all = List<Size>(), next = 0
+  for at, loss in losses {
+    invariant 0 <= next <= had.size and is_rising(all)
+    invariant every each in all {
+      (at == losses.size or each < losses[at]) and (next == had.size or each < had[next])
+    }
+
+    invariant every each: Size {
+      all.has(each) == (had[..next].has(each) or losses[..at].has(each))
+    }
+
+    while had.get(next) is some(earlier) and earlier < loss {
+      invariant 0 <= next <= had.size and is_rising(all)
+      invariant every each in all { each < loss and (next == had.size or each < had[next]) }
+      invariant every each: Size {
+        all.has(each) == (had[..next].has(each) or losses[..at].has(each))
+      }
+
+      all.push(earlier)
       next += 1
     }
 
-    put_gap(edit gaps, edit last, loss)
+    if had.get(next) == loss { next += 1 }
+    all.push(loss)
   }
 
-  for loss in had[next..] { put_gap(edit gaps, edit last, loss) }
-  @gaps[cue] = copy gaps[..]  // The copy has no spare room.
+  all.extend(had[next..])
+  all
 }
 
-fn put_gap(edit gaps: List<u8>, edit last: Int, loss: Size) {
-  leb128.put(edit gaps, u64(loss - last))
-  last = loss
+fn encode(losses: [Size]) -> List<u8> {
+  claim result == encoded(losses, 0)
+
+  var gaps = List<u8>(), last = 0
+  for at, loss in losses {
+    invariant gaps + encoded(losses[at..], last) == encoded(losses, 0)
+
+    leb128.put(edit gaps, u64(loss - last))
+    last = loss
+  }
+
+  copy gaps[..]  // The copy has no spare room.
 }
 
 fn Report.losses(self, cue: Size) -> List<Size> {
+  claim cue < @listed.size and result == @listed[cue]
+
+  gaps = @gaps[cue]
+  spec all = @listed[cue]
   var losses = List<Size>(), at = 0, last = 0
-  while leb128.read(@gaps[cue], edit at) is some(gap) {
-    last += Int(gap)
+  loop {
+    invariant 0 <= at <= gaps.size and losses.is_prefix_of(all) and last == (losses.last() else 0)
+    invariant gaps[at..] == encoded(all[losses.size..], last)
+
+    proof if losses.size < all.size { leb128.reads_back(gaps[at..], u64(all[losses.size] - last)) }
+
+    last += Int(leb128.read(gaps, edit at) else return losses)
     losses.push(last)
   }
-
-  losses
 }
 
 const piece_size = 64 * 1024  // This is what a pipe holds.

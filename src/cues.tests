@@ -18,7 +18,7 @@ test "a cue has each loss that was added to it, once and in order" (added: List<
   var report = Report.new([]), all = Set<Size>()
   for some_losses in added {
     losses: List<Size> = some_losses.keys().sorted().map(loss => Size(loss))
-    report.add(0, losses)
+    report.add(Found(0, losses))
     all.extend(losses)
   }
 
@@ -34,10 +34,10 @@ fn report_for(sheet: Str, show: Str) -> Text {
   )
   var report = Report.new(job.sheet), translator = Translator.new(job, 1), text = ""
   for number, byte in show.bytes {
-    translator.add(job, number, [byte; 512], (cue, losses) => report.add(cue, losses))
+    if translator.add(job, number, [byte; 512]) is some(found) { report.add(found) }
   }
 
-  translator.end_cue((cue, losses) => report.add(cue, losses))
+  if translator.end_cue() is some(found) { report.add(found) }
   if unreached(job.sheet, show.size) is some(cue) { return "never reached {cue.name}" }
   report.print(job.sheet, job.list, show.size, piece => text.add(piece))
   text

@@ -7,7 +7,7 @@ import cores
 import io
 import system { FsError }
 import tasks
-import ./cues { Report }
+import ./cues { Found, Report }
 import ./draft { Draft }
 import ./translator { Job, Translator }
 
@@ -44,7 +44,7 @@ fn translate_in_order(job: Job, show: cli.File, out: Path) -> Outcome {
   var translator = Translator.new(job, 1), report = Report.new(job.sheet), frames = 0
   io.save_with(out, add => {
     each_frame(show, job.program.input_size, frame => {
-      translator.add(job, frames, frame, (cue, losses) => report.add(cue, losses))
+      if translator.add(job, frames, frame) is some(found) { report.add(found) }
       add(translator.batch(job))
       frames += 1
     })
@@ -54,7 +54,7 @@ fn translate_in_order(job: Job, show: cli.File, out: Path) -> Outcome {
     }
   })
 
-  translator.end_cue((cue, losses) => report.add(cue, losses))
+  if translator.end_cue() is some(found) { report.add(found) }
   Outcome { frames, report }
 }
 
@@ -139,7 +139,7 @@ fn write_batches(job: Job, show: io.File, output: Draft, out: Path, sizes: Sizes
       read_exactly(show, start * size, edit piece)
       for at in 0..piece.size / size {
         frame = piece[at * size..(at + 1) * size]
-        translator.add(job, start + at, frame, (cue, losses) => Shared.add_losses(cue, losses))
+        if translator.add(job, start + at, frame) is some(found) { Shared.add_losses(found) }
       }
     }
 
@@ -147,7 +147,7 @@ fn write_batches(job: Job, show: io.File, output: Draft, out: Path, sizes: Sizes
     Shared.add_written(end - first)
   }
 
-  translator.end_cue((cue, losses) => Shared.add_losses(cue, losses))
+  if translator.end_cue() is some(found) { Shared.add_losses(found) }
 }
 
 // How many frames to handle at once. It's a power of two, so that batches seldom share a page.
@@ -231,6 +231,6 @@ fn Progress.is_sync_due(self) -> Bool { @written - @synced >= @frames_per_sync }
 
 fn Progress.start_sync(edit self) { @synced = @written }
 
-fn Progress.add_losses(edit self, cue: Size, losses: [Size]) { @report.add(cue, losses) }
+fn Progress.add_losses(edit self, found: Found) { @report.add(found) }
 
 fn Progress.take_report(edit self) -> Report { replace(edit @report, Report.new([])) }

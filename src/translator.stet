@@ -1,7 +1,7 @@
 // Translates a show's frames, and finds each cue's losses. A frame that's the same as the one
 // before, as in a held look, isn't translated or watched again.
 import ./by_hand
-import ./cues { Cue }
+import ./cues { Cue, Found }
 import ./patch { Patch }
 import ./rig { universe_size }
 import ./routes
@@ -90,8 +90,8 @@ pub fn Translator.new(job: Job, batch_frames: Size) -> Translator {
 }
 
 // Adds a frame to the batch, or starts a new batch if that's full. The frames' numbers have to
-// rise, but may leave gaps. When a cue ends, `found` gets its number and its losses, if it has any.
-pub fn Translator.add(edit self, job: Job, number: Int, frame: [u8], found: fn(Size, [Size])) {
+// rise, but may leave gaps. If the frame starts a new cue, this returns any losses of the last.
+pub fn Translator.add(edit self, job: Job, number: Int, frame: [u8]) -> Found? {
   proved require @job == job
   claim @job == job and @batch_frames == old @batch_frames
   claim @filled == if old @filled == @batch_frames { 1 } else { old @filled + 1 }
@@ -101,13 +101,12 @@ pub fn Translator.add(edit self, job: Job, number: Int, frame: [u8], found: fn(S
     == (if @filled == 1 { [] } else { batch_of(old self) }) + made(job.program, frame)
 
   is_new_cue = job.sheet.get(@cue) is some(next) and next.start <= number
-  if is_new_cue {
-    @end_cue(found)
-    @cue = job.sheet.partition_point(cue => cue.start <= number)
-  }
+  found = if is_new_cue { @end_cue() } else { none }
+  if is_new_cue { @cue = job.sheet.partition_point(cue => cue.start <= number) }
 
   is_held = @make_frame(job.program, frame)
   if is_new_cue or not is_held { @watcher.watch(job.list, frame) }
+  found
 }
 
 // Returns whether the frame is the same as the last.
@@ -172,7 +171,7 @@ pub spec fn batch_of(translator: Translator) -> [u8] {
 }
 
 // Call this after the last frame.
-pub fn Translator.end_cue(edit self, found: fn(Size, [Size])) {
+pub fn Translator.end_cue(edit self) -> Found? {
   seen = @watcher.take_seen()
-  if not seen.is_empty() { found(@cue, seen) }
+  if seen.is_empty() { none } else { Found(@cue, seen) }
 }

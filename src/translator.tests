@@ -26,14 +26,14 @@ test "translators that share out a show's batches match the plain version" (seed
     edit translator = translators[rng.below(translators.size)]
     batch = show[first..].first_items(batch_frames)
     for at, recorded in batch {
-      translator.add(job, first + at, recorded, (cue, losses) => report.add(cue, losses))
+      if translator.add(job, first + at, recorded) is some(found) { report.add(found) }
     }
 
     expect translator.batch(job) == batch.flat_map(recorded => tour.translate(recorded))
   }
 
   for edit translator in translators {
-    translator.end_cue((cue, losses) => report.add(cue, losses))
+    if translator.end_cue() is some(found) { report.add(found) }
   }
 
   var printed = "", heading = "", listed = List<Text>(), expected = Set<Text>()

@@ -326,10 +326,7 @@ fn Watcher.look_at(edit self, list: Checklist, at: Size, frame: [u8]) {
 // Returns the numbers, in order, of the losses that frames have had since the last call.
 pub fn Watcher.take_seen(edit self) -> List<Size> {
   claim every loss: Size { result.has(loss) == has_seen(old self, loss) }
-  claim every j in 0..result.size {
-    every i in 0..j { result[i] < result[j] }
-  }
-
+  claim is_rising(result)
   claim @list == old @list and not @seen.has(true)
 
   var found = List<Size>()
@@ -340,4 +337,10 @@ pub fn Watcher.take_seen(edit self) -> List<Size> {
   @seen.fill(false)
   @has_ranges = false
   found
+}
+
+pub spec fn is_rising(losses: [Size]) -> Bool {
+  every j in 0..losses.size {
+    every i in 0..j { losses[i] < losses[j] }
+  }
 }
