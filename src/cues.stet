@@ -9,8 +9,12 @@ pub data Cue { start: Int, name: Text }
 
 // Reads lines such as "440 Storm at sea".
 pub fn parse(file: [u8]) -> List<Cue> {
+  claim if succeeds { is_in_order(result) }
+
   var sheet = List<Cue>()
   lines.each_line(file, words => {
+    invariant is_in_order(sheet)
+
     [frame, _, ..] = words else fail problem("expected 'FRAME NAME'")
     start = number(frame, "the frame", 0, Int.max_value())
     if sheet.last() is some(last) and start <= last.start {
@@ -23,8 +27,23 @@ pub fn parse(file: [u8]) -> List<Cue> {
   sheet
 }
 
-// The losses that some of a cue's frames have. Cues are counted from 1 here, and 0 is what comes
+pub spec fn is_in_order(sheet: [Cue]) -> Bool {
+  every j, later in sheet {
+    every i in 0..j { sheet[i].start < later.start }
+  }
+}
+
+// Whether a frame belongs to a cue. Cues are counted from 1 from here on, and 0 is what comes
 // before the first.
+pub spec fn is_in_cue(sheet: [Cue], cue: Int, frame: Int) -> Bool {
+  has_started(sheet, cue, frame) and not has_started(sheet, cue + 1, frame)
+}
+
+pub spec fn has_started(sheet: [Cue], cue: Int, frame: Int) -> Bool {
+  cue == 0 or (sheet.get(cue - 1) is some(entry) and entry.start <= frame)
+}
+
+// The losses that some of a cue's frames have.
 pub type Found { pub readonly cue: Size, pub readonly losses: List<Size> }
   claim is_rising(@losses)
 

@@ -1,21 +1,29 @@
 // Translates a show's frames, and finds each cue's losses. A frame that's the same as the one
 // before, as in a held look, isn't translated or watched again.
 import ./by_hand
-import ./cues { Cue, Found }
+import ./cues { Cue, Found, has_started, is_in_cue }
 import ./patch { Patch }
 import ./rig { universe_size }
 import ./routes
 import ./shuffles { Compiler, Program, made }
-import ./watcher { Checklist, Watcher }
+import ./watcher { Checklist, Watcher, has_loss, has_seen }
 
 // All that has to be known before the first frame.
-pub data Job { program: Program, list: Checklist, sheet: List<Cue> }
+pub type Job {
+  pub readonly swaps: ProofOnly<Patch>,
+  pub readonly program: Program,
+  pub readonly list: Checklist,
+  pub readonly sheet: List<Cue>,
+}
+  claim is_compiled(@program, @swaps)
+  claim watcher.is_checklist_of(@list, @swaps)
+  claim cues.is_in_order(@sheet)
 
 pub fn Job.new(swaps: Patch, take sheet: List<Cue>) -> Job {
-  claim is_compiled(result.program, swaps) and watcher.is_checklist_of(result.list, swaps)
-  claim result.sheet == old sheet
+  proved require cues.is_in_order(sheet)
+  claim result.swaps == swaps and result.sheet == old sheet
 
-  Job { program: compile(swaps), list: Checklist.new(swaps), sheet }
+  Job { swaps: proof_only(swaps), program: compile(swaps), list: Checklist.new(swaps), sheet }
 }
 
 fn compile(swaps: Patch) -> Program {
@@ -50,14 +58,14 @@ pub type Translator {
   pub readonly filled: Size = 0,
   previous: List<u8>,
   alike: Int = 0,
-  cue: Size = 0,
-  watcher: Watcher,
+  pub readonly cue: Size = 0,
+  pub readonly watcher: Watcher,
 }
   claim @filled <= @batch_frames
     and 0 < @batch_frames
     and 0 <= @alike
     and (@alike == 0 or @filled > 0)
-  claim @watcher.list == @job.list
+  claim @watcher.list == @job.list and (@alike == 0 or is_watched(@watcher, @previous))
   claim @output.size == @batch_frames * @job.program.output_size + shuffles.lanes
 
   // The places that those frames went to still have their translation, even in the last batch.
@@ -79,6 +87,7 @@ spec fn has_frame(output: [u8], place: Int, size: Int, frame: [u8]) -> Bool {
 pub fn Translator.new(job: Job, batch_frames: Size) -> Translator {
   require batch_frames > 0
   claim result.job == job and result.batch_frames == batch_frames and result.filled == 0
+  claim result.cue == 0 and not result.watcher.seen.has(true)
 
   Translator {
     job: proof_only(job),
@@ -100,18 +109,35 @@ pub fn Translator.add(edit self, job: Job, number: Int, frame: [u8]) -> Found? {
   claim batch_of(self)
     == (if @filled == 1 { [] } else { batch_of(old self) }) + made(job.program, frame)
 
-  is_new_cue = job.sheet.get(@cue) is some(next) and next.start <= number
-  found = if is_new_cue { @end_cue() } else { none }
-  if is_new_cue { @cue = job.sheet.partition_point(cue => cue.start <= number) }
+  // The frame's losses are added to those of its own cue.
+  claim if has_started(job.sheet, old @cue, number) { is_in_cue(job.sheet, @cue, number) }
+  claim every loss: Size {
+    has_seen(@watcher, loss)
+      == (has_loss(job.list, frame, loss) or (@cue == old @cue and has_seen(old @watcher, loss)))
+  }
 
-  is_held = @make_frame(job.program, frame)
-  if is_new_cue or not is_held { @watcher.watch(job.list, frame) }
+  claim if @cue == old @cue { result is none } else { is_all_seen(result, old self) }
+
+  var found: Found? = none
+  if job.sheet.get(@cue) is some(next) and next.start <= number {
+    found = @end_cue()
+    @cue = job.sheet.partition_point(cue => cue.start <= number)
+  }
+
+  if @alike > 0 and frame == @previous {
+    @add_frame(job.program, frame, is_held: true)
+  } else {
+    @watcher.watch(job.list, frame)
+    @add_frame(job.program, frame, is_held: false)
+  }
+
   found
 }
 
-// Returns whether the frame is the same as the last.
-inline fn Translator.make_frame(edit self, program: Program, frame: [u8]) -> Bool {
-  proved require @job.program == program
+fn Translator.add_frame(edit self, program: Program, frame: [u8], is_held: Bool) {
+  proved require @job.program == program and is_held == (@alike > 0 and frame == @previous)
+  proved require is_watched(@watcher, frame)
+  claim @cue == old @cue and @watcher == old @watcher
   claim @job == old @job and @batch_frames == old @batch_frames
   claim @filled == if old @filled == @batch_frames { 1 } else { old @filled + 1 }
   claim batch_of(self)
@@ -119,7 +145,6 @@ inline fn Translator.make_frame(edit self, program: Program, frame: [u8]) -> Boo
 
   size = program.output_size
   place = if @filled == @batch_frames { 0 } else { @filled }
-  is_held = @alike > 0 and frame == @previous
   spec before = @output
   spec look = made(program, frame)
   if not is_held {
@@ -144,7 +169,6 @@ inline fn Translator.make_frame(edit self, program: Program, frame: [u8]) -> Boo
   prove @output[..(place + 1) * size] == before[..place * size] + look
   @alike += 1
   @filled = place + 1
-  is_held
 }
 
 proof fn stays_put(before: [u8], after: [u8], place: Int, other: Int, size: Int, frame: [u8]) {
@@ -172,6 +196,23 @@ pub spec fn batch_of(translator: Translator) -> [u8] {
 
 // Call this after the last frame.
 pub fn Translator.end_cue(edit self) -> Found? {
+  claim is_all_seen(result, old self) and not @watcher.seen.has(true)
+
+  // The next frame has to be watched, even if it's held.
+  @alike = 0
   seen = @watcher.take_seen()
   if seen.is_empty() { none } else { Found(@cue, seen) }
+}
+
+// Whether this is just what the translator has seen in its cue.
+spec fn is_all_seen(found: Found?, translator: Translator) -> Bool {
+  (found is none or found?.cue == translator.cue) and every loss: Size {
+    has_seen(translator.watcher, loss) == (found is some(all) and all.losses.has(loss))
+  }
+}
+
+spec fn is_watched(watching: Watcher, frame: [u8]) -> Bool {
+  every loss: Size {
+    not has_loss(watching.list, frame, loss) or has_seen(watching, loss)
+  }
 }
