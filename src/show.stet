@@ -9,7 +9,8 @@ import system { FsError }
 import tasks
 import ./cues { Found, Report }
 import ./draft { Draft }
-import ./translator { Job, Translator }
+import ./shuffles { Program, made }
+import ./translator { Job, Translator, batch_of }
 
 // Each holds the message for the user.
 pub type Failure = refused(Text) | read_failed(Text) | write_failed(Text)
@@ -129,25 +130,111 @@ fn write_on_cores(job: Job, show: io.File, output: Draft, out: Path, sizes: Size
 }
 
 fn write_batches(job: Job, show: io.File, output: Draft, out: Path, sizes: Sizes) {
-  size = job.program.input_size
-  batch_frames = frames_in(sizes.batch_bytes, job.larger_frame())
-  read_frames = min(frames_in(sizes.read_bytes, size), batch_frames)
-  var translator = Translator.new(job, batch_frames), input = List.filled(read_frames * size, u8(0))
-  while Shared.deal(batch_frames) is some((first, end)) {
-    for start in first..end by read_frames {
-      edit piece = input[..min(read_frames, end - start) * size]
-      read_exactly(show, start * size, edit piece)
-      for at in 0..piece.size / size {
-        frame = piece[at * size..(at + 1) * size]
-        if translator.add(job, start + at, frame) is some(found) { Shared.add_losses(found) }
+  // Each write is the translation of the batch that was dealt, and goes to that batch's place.
+  claim before Draft.write_at(_, _, at, data) {
+    last Shared.deal(_) returned some((first, end))
+      and at == first * job.program.output_size
+      and every contents: List<u8> {
+        if was_read_from(contents) { data == made_frames(job.program, contents, first, end) }
       }
-    }
+  }
 
+  batch_frames = frames_in(sizes.batch_bytes, job.larger_frame())
+  read_frames = min(frames_in(sizes.read_bytes, job.program.input_size), batch_frames)
+  var translator = Translator.new(job, batch_frames)
+  var input = List.filled(read_frames * job.program.input_size, u8(0))
+  while Shared.deal(batch_frames) is some((first, end)) {
+    invariant translator.job == job and translator.batch_frames == batch_frames
+    invariant translator.filled == 0 or translator.filled == batch_frames
+
+    translate_batch(job, show, first, end, read_frames, edit input, edit translator)
     output.write_at(out, first * job.program.output_size, translator.batch(job))
     Shared.add_written(end - first)
+
+    // Only the last batch can be short, and a translator can't start another after one.
+    if end - first < batch_frames { break }
   }
 
   if translator.end_cue() is some(found) { Shared.add_losses(found) }
+}
+
+// Reads `read_frames` at a time into `input`.
+fn translate_batch(
+  job: Job,
+  show: io.File,
+  first: Size,
+  end: Size,
+  read_frames: Size,
+  edit input: [u8],
+  edit translator: Translator,
+) {
+  require 0 < end - first <= translator.batch_frames, read_frames > 0
+  proved require translator.job == job
+  proved require translator.filled == 0 or translator.filled == translator.batch_frames
+  claim translator.job == job and translator.batch_frames == old translator.batch_frames
+  claim if succeeds { translator.filled == end - first }
+  claim every contents: List<u8> {
+    if succeeds and was_read_from(contents) {
+      batch_of(translator) == made_frames(job.program, contents, first, end)
+    }
+  }
+
+  size = job.program.input_size
+  var start = first
+  while start < end {
+    invariant first <= start <= end and has_added(translator, old translator, start - first)
+    invariant every contents: List<u8> {
+      if start > first and was_read_from(contents) {
+        batch_of(translator) == made_frames(job.program, contents, first, start)
+      }
+    }
+
+    count = min(read_frames, end - start)
+    edit piece = input[..count * size]
+    read_exactly(show, start * size, edit piece)
+    for at in 0..count {
+      invariant has_added(translator, old translator, start + at - first)
+      invariant every contents: List<u8> {
+        if start + at > first and was_read_from(contents) {
+          batch_of(translator) == made_frames(job.program, contents, first, start + at)
+        }
+      }
+
+      frame = piece[at * size..(at + 1) * size]
+      prove every contents: List<u8> {
+        if was_read_from(contents) { frame == frame_of(contents, start + at, size) }
+      }
+
+      if translator.add(job, start + at, frame) is some(found) { Shared.add_losses(found) }
+    }
+
+    start += count
+  }
+}
+
+spec fn has_added(now: Translator, before: Translator, frames: Int) -> Bool {
+  now.job == before.job
+    and now.batch_frames == before.batch_frames
+    and now.filled == if frames == 0 { before.filled } else { frames }
+}
+
+// Whether every read so far has agreed with these contents of the show.
+spec fn was_read_from(contents: [u8]) -> Bool {
+  every read_exactly(_, at, into) returned _ { appears_at(contents, into, at) }
+}
+
+// What the program makes of a show's frames from `first` up to `end`.
+spec fn made_frames(program: Program, show: [u8], first: Int, end: Int) -> [u8] {
+  decreases end - first
+
+  if end <= first { return [] }
+  made_frames(program, show, first, end - 1)
+    + made(program, frame_of(show, end - 1, program.input_size))
+}
+
+spec fn frame_of(show: [u8], number: Int, size: Int) -> [u8] {
+  start = number * size
+  if 0 <= start <= start + size <= show.size { show[start..start + size] } else { [] }
 }
 
 // How many frames to handle at once. It's a power of two, so that batches seldom share a page.
@@ -211,6 +298,13 @@ const written = tasks.Notify.new()
 
 // Returns where the next batch starts and ends.
 fn Progress.deal(edit self, batch_frames: Size) -> (Size, Size)? {
+  // Each batch starts where the last ended, and they stop at the end of the show.
+  claim match result {
+    some((first, end)) =>
+      first == old @dealt and end == @dealt and end == min(first + batch_frames, @frames)
+    none => old @dealt == @frames and @dealt == @frames
+  }
+
   if @dealt == @frames { return none }
   first = replace(edit @dealt, min(@dealt + batch_frames, @frames))
   (first, @dealt)
