@@ -42,6 +42,13 @@ pub fn translate(job: Job, show: cli.File, out: Path, sizes: Sizes) -> Outcome {
 
 // This takes any show and any output, and is what reports a show that's wrong or can't be opened.
 fn translate_in_order(job: Job, show: cli.File, out: Path) -> Outcome {
+  // All that the translator finds reaches the report, up to the last frame.
+  claim after Translator.add(_, _, _, _) returned some(found) { Report.add(found: found) called }
+  claim after Translator.end_cue(_) returned some(found) { Report.add(found: found) called }
+  claim if succeeds {
+    after Translator.add(_, _, _, _) returned _ { Translator.end_cue called }
+  }
+
   var translator = Translator.new(job, 1), report = Report.new(job.sheet), frames = 0
   io.save_with(out, add => {
     each_frame(show, job.program.input_size, frame => {
@@ -137,6 +144,13 @@ fn write_batches(job: Job, show: io.File, output: Draft, out: Path, sizes: Sizes
       and every contents: List<u8> {
         if was_read_from(contents) { data == made_frames(job.program, contents, first, end) }
       }
+  }
+
+  // All that its translator finds reaches the report, up to the last frame that it was given.
+  claim after Translator.add(_, _, _, _) returned some(found) { Shared.add_losses(found) called }
+  claim after Translator.end_cue(_) returned some(found) { Shared.add_losses(found) called }
+  claim if succeeds {
+    after Translator.add(_, _, _, _) returned _ { Translator.end_cue called }
   }
 
   batch_frames = frames_in(sizes.batch_bytes, job.larger_frame())
