@@ -123,6 +123,9 @@ fn write_on_cores(job: Job, show: io.File, output: Draft, out: Path, sizes: Size
       read_exactly never failed and Draft.write_at never failed and draft.no_sync_failed()
     }
 
+    // Only a failure stops the dealing before the end of the show.
+    claim if succeeds { Shared.stop_dealing never called }
+
     {
       if core < writers {
         write_batches(job, show, output, out, sizes)
@@ -144,6 +147,16 @@ fn write_batches(job: Job, show: io.File, output: Draft, out: Path, sizes: Sizes
       and every contents: List<u8> {
         if was_read_from(contents) { data == made_frames(job.program, contents, first, end) }
       }
+  }
+
+  // It writes every batch that it's dealt, until they run out.
+  claim if succeeds {
+    after Shared.deal(_) returned some(_) { Draft.write_at returned _ }
+  }
+
+  claim if succeeds {
+    last Shared.deal(wanted) returned batch
+      and (batch is none or (batch is some((first, end)) and end - first < wanted))
   }
 
   // All that its translator finds reaches the report, up to the last frame that it was given.
