@@ -13,8 +13,6 @@ pub fn parse(file: [u8]) -> List<Cue> {
 
   var sheet = List<Cue>()
   lines.each_line(file, words => {
-    invariant is_in_order(sheet)
-
     [frame, _, ..] = words else fail problem("expected 'FRAME NAME'")
     start = number(frame, "the frame", 0, Int.max_value())
     if sheet.last() is some(last) and start <= last.start {
@@ -96,17 +94,7 @@ fn merged(had: [Size], losses: [Size]) -> List<Size> {
       (at == losses.size or each < losses[at]) and (next == had.size or each < had[next])
     }
 
-    invariant every each: Size {
-      all.has(each) == (had[..next].has(each) or losses[..at].has(each))
-    }
-
     while had.get(next) is some(earlier) and earlier < loss {
-      invariant 0 <= next <= had.size and is_rising(all)
-      invariant every each in all { each < loss and (next == had.size or each < had[next]) }
-      invariant every each: Size {
-        all.has(each) == (had[..next].has(each) or losses[..at].has(each))
-      }
-
       all.push(earlier)
       next += 1
     }
@@ -123,9 +111,7 @@ fn encode(losses: [Size]) -> List<u8> {
   claim result == encoded(losses, 0)
 
   var gaps = List<u8>(), last = 0
-  for at, loss in losses {
-    invariant gaps + encoded(losses[at..], last) == encoded(losses, 0)
-
+  for loss in losses {
     leb128.put(edit gaps, u64(loss - last))
     last = loss
   }

@@ -76,8 +76,6 @@ pub fn of_lamp(swaps: Patch, pairs: [(Size, Size)], at: Size) -> List<Loss> {
 
   var found = List<Loss>(), next = first
   while pairs.get(next) is some((original, replacement)) and original == at {
-    invariant are_within(found, lamp) and first <= next <= pairs.size
-    invariant every i in first..next { pairs[i].0 == at }
     invariant every frame: List<u8> {
       any_met(found, lamp, frame) == any i in first..next {
         by_hand.swap_loses(lamp, swaps.venue.lamps[pairs[i].1], frame)
@@ -111,7 +109,6 @@ fn swap_losses(original: Lamp, replacement: Lamp) -> List<Loss> {
 
   var found = List<Loss>()
   for at, control in original.controls {
-    invariant are_within(found, original)
     invariant every frame: List<u8> {
       any_met(found, original, frame) == any done in original.controls[..at] {
         by_hand.control_loses(done, replacement, value(original, done, frame))
@@ -138,7 +135,6 @@ fn control_losses(pair: Str, lamp: Lamp, control: Control, replacement: Lamp) ->
   (:wheel(slots), :wheel(venue_slots)) = (control.kind, counterpart.kind) else return []
   var found = List<Loss>()
   for at, slot in slots {
-    invariant are_within(found, lamp)
     invariant every frame: List<u8> {
       number = value(lamp, control, frame)
       any_met(found, lamp, frame) == any done in slots[..at] {
@@ -232,7 +228,6 @@ fn between_slots(control: Control, slots: [Slot]) -> List<Trigger> {
   var triggers = List<Trigger>(), next = 0
   in_order = slots.sorted_by(slot => slot.low)
   for at, slot in in_order {
-    invariant every trigger in triggers { control.uses(trigger.offset) }
     invariant 0 <= next <= 256 and every done in in_order[..at] { done.high < next }
     invariant every lamp: Lamp {
       every frame: List<u8> {

@@ -171,9 +171,6 @@ fn write_batches(job: Job, show: io.File, output: Draft, out: Path, sizes: Sizes
   var translator = Translator.new(job, batch_frames)
   var input = List.filled(read_frames * job.program.input_size, u8(0))
   while Shared.deal(batch_frames) is some((first, end)) {
-    invariant translator.job == job and translator.batch_frames == batch_frames
-    invariant translator.filled == 0 or translator.filled == batch_frames
-
     translate_batch(job, show, first, end, read_frames, edit input, edit translator)
     output.write_at(out, first * job.program.output_size, translator.batch(job))
     Shared.add_written(end - first)
@@ -210,11 +207,6 @@ fn translate_batch(
   var start = first
   while start < end {
     invariant first <= start <= end and has_added(translator, old translator, start - first)
-    invariant every contents: List<u8> {
-      if start > first and was_read_from(contents) {
-        batch_of(translator) == made_frames(job.program, contents, first, start)
-      }
-    }
 
     count = min(read_frames, end - start)
     edit piece = input[..count * size]

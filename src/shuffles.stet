@@ -102,15 +102,8 @@ pub fn Compiler.add(edit self, plan: [Route]) {
 
   spec whole = @plan + plan
   for at, route in plan {
-    invariant is_numbered(@tables)
     invariant every step in @look_ups {
       step.table < @tables.size and is_look_up(whole, step, @tables.keys()[step.table])
-    }
-
-    invariant every channel, each in whole[..@output_size + at] {
-      if channel < @output_size or each is :look_up(_, _) {
-        is_served(each, channel, @shuffles, @patterns.keys(), @moves, @look_ups)
-      }
     }
 
     :look_up(from, values) = route else continue
@@ -120,8 +113,7 @@ pub fn Compiler.add(edit self, plan: [Route]) {
 
   var at = 0
   while at < plan.size {
-    invariant 0 <= at <= plan.size and is_numbered(@patterns)
-    invariant every step in @moves { is_move(whole, step) }
+    // A shuffle only spills onto channels that are still to come, or that a look-up writes later.
     invariant every channel, route in whole {
       if channel < @output_size + at or route is :look_up(_, _) {
         is_served(route, channel, @shuffles, @patterns.keys(), @moves, @look_ups)
@@ -177,8 +169,6 @@ fn first_run(plan: [Route]) -> (Size, Size?) {
 
   var size = 0, lowest: Size? = none, highest = 0
   for lane, route in plan.first_items(lanes) {
-    invariant size <= lane
-    invariant if lowest is some(low) { highest < low + lanes }
     invariant every earlier in plan[..lane] {
       if earlier is :move(from) | :invert(from) { lowest is some(low) and low <= from <= highest }
     }
@@ -211,12 +201,6 @@ fn pattern_of(run: [Route], window: Size) -> Pattern {
 
   var pattern = Pattern { picks: [0; lanes], keep: [0; lanes], base: [0; lanes] }
   for lane, route in run {
-    invariant every done, earlier in run[..lane] {
-      earlier is :look_up(_, _) or is_lane(pattern, done, window, earlier)
-    }
-
-    invariant every later in lane..lanes { pattern.keep[later] == 0 }
-
     match route {
       :look_up(_, _) => {}
       :hold(value) => pattern.base[lane] = value

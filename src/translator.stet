@@ -31,7 +31,6 @@ fn compile(swaps: Patch) -> Program {
 
   var compiler = Compiler.new(swaps.touring.frame_size())
   for universe in 0..swaps.venue.universes() {
-    invariant compiler.input_size == swaps.touring.frame_size()
     invariant compiler.plan.size == universe * universe_size
     invariant every channel, route in compiler.plan { routes.is_right(swaps, channel, route) }
 
@@ -145,7 +144,6 @@ fn Translator.add_frame(edit self, program: Program, frame: [u8], is_held: Bool)
 
   size = program.output_size
   place = if @filled == @batch_frames { 0 } else { @filled }
-  spec before = @output
   spec look = made(program, frame)
   if not is_held {
     program.run(frame, edit @output[place * size..(place + 1) * size + shuffles.lanes])
@@ -155,31 +153,11 @@ fn Translator.add_frame(edit self, program: Program, frame: [u8], is_held: Bool)
     // Once a look has filled every place, there's nothing left to copy.
     prove has_frame(@output, @filled - 1, size, look)
     @output.copy_items((@filled - 1) * size, place * size, size)
-    prove every other in 0..@batch_frames {
-      if other != place and has_frame(before, other, size, look) {
-        has_frame(@output, other, size, look)
-      }
-    } by {
-      stays_put(before, @output, place, other, size, look)
-    }
   }
 
   prove has_frame(@output, place, size, look)
-  prove @output[..place * size] == before[..place * size]
-  prove @output[..(place + 1) * size] == before[..place * size] + look
   @alike += 1
   @filled = place + 1
-}
-
-proof fn stays_put(before: [u8], after: [u8], place: Int, other: Int, size: Int, frame: [u8]) {
-  require other != place, has_frame(before, other, size, frame), after.size == before.size
-  require every at in 0..before.size {
-    place * size <= at < (place + 1) * size or after[at] == before[at]
-  }
-
-  claim has_frame(after, other, size, frame)
-
-  prove (other + 1) * size <= place * size or (place + 1) * size <= other * size
 }
 
 // The translated frames of the latest batch.

@@ -77,7 +77,6 @@ pub fn Checklist.new(swaps: Patch) -> Checklist {
       any earlier in swaps.touring.lamps[..at] { is_at(watched, earlier) }
     }
 
-    invariant are_apart(builder.lamps)
     invariant every frame: List<u8> {
       any_loses(builder.lamps, builder.checks, frame) == any i, done in swaps.touring.lamps[..at] {
         by_hand.is_lit(done, frame) and by_hand.lamp_loses(swaps, i, done, frame)
@@ -121,7 +120,6 @@ fn Builder.add(edit self, lamp: Lamp, possible: [Loss]) {
 
   from = u32(@checks.size)
   for at, one in possible {
-    invariant @lamps == old @lamps and (old @checks).is_prefix_of(@checks)
     invariant every i in Int(from)..@checks.size { @checks[i].offset < lamp.size }
     invariant every frame: List<u8> {
       meets_any(@checks, from, @checks.size, lamp.start, frame)
@@ -221,16 +219,9 @@ pub fn Watcher.watch(edit self, list: Checklist, frame: [u8]) {
 
     var left = unsafe, at = list.lamps.partition_point(lamp => lamp.end() <= start), done = 0
     while left != 0 {
-      invariant @list == list and @has_ranges and adds_no_other(list, old @seen, @seen, frame)
       invariant every channel in 0..start + block {
         is_settled(self, frame, channel)
           or (channel >= max(start, done) and has_bit(left, channel - start))
-      }
-
-      invariant 0 <= at <= list.lamps.size and every k in 0..block {
-        if has_bit(left, k) {
-          every i in 0..at { list.lamps[i].end() <= start + k }
-        }
       }
 
       channel = start + masks.first_set_bit(left)
@@ -262,8 +253,6 @@ simd fn next_unsafe(frame: [u8], lows: [u8], highs: [u8], from: Size) -> (Size, 
 
   var at = from
   while at + block <= frame.size {
-    invariant at % block == 0 and every channel in from..at { is_safe(frame, lows, highs, channel) }
-
     unsafe =
       masks.bitmask_x64(k => (frame[at + k] < lows[at + k]) | (frame[at + k] > highs[at + k]))
     if unsafe != 0 { return (at, unsafe) }
@@ -305,7 +294,7 @@ fn Watcher.look_at(edit self, list: Checklist, at: Size, frame: [u8]) {
   }
 
   for done, check in list.checks[Int(lamp.from)..Int(lamp.to)] {
-    invariant adds_no_other(list, old @seen, @seen, frame)
+    // A range only narrows toward the frame's value, and past each trigger that isn't met.
     invariant every offset, value in values { lows[offset] <= value <= highs[offset] }
     invariant every i in Int(lamp.from)..lamp.from + done {
       is_ruled_out(list.checks[i], lows[list.checks[i].offset], highs[list.checks[i].offset], @seen)

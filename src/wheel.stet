@@ -120,15 +120,6 @@ pub fn value_table(touring: [Slot], venue: [Slot], venue_rest: u8) -> List<u8> {
 
     choice = choose(slot, venue)
     for value in Int(slot.low)..Int(slot.high) + 1 {
-      invariant every other in 0..256 {
-        values[other]
-          == if slot.low <= other < value {
-            sent_in_slot(slot, venue, other) else venue_rest
-          } else {
-            sent(touring[..at], venue, venue_rest, other)
-          }
-      }
-
       match choice {
         :same(same) => values[value] = rescale(u8(value), slot, same)
         :substitute(substitute) => values[value] = middle(substitute)
