@@ -42,6 +42,9 @@ pub fn translate(job: Job, show: cli.File, out: Path, sizes: Sizes) -> Outcome {
 
 // This takes any show and any output, and is what reports a show that's wrong or can't be opened.
 fn translate_in_order(job: Job, show: cli.File, out: Path) -> Outcome {
+  // Each frame goes by its own number, which decides its cue.
+  claim before Translator.add(_, _, number, _) { number == Translator.add.calls.size }
+
   // All that the translator finds reaches the report, up to the last frame.
   claim after Translator.add(_, _, _, _) returned some(found) { Report.add(found: found) called }
   claim after Translator.end_cue(_) returned some(found) { Report.add(found: found) called }
@@ -150,6 +153,10 @@ fn write_batches(job: Job, show: io.File, output: Draft, out: Path, sizes: Sizes
   }
 
   // It writes every batch that it's dealt, until they run out.
+  claim before Draft.write_at(_, _, _, _) {
+    Shared.deal.calls.size == Draft.write_at.calls.size + 1
+  }
+
   claim if succeeds {
     after Shared.deal(_) returned some(_) { Draft.write_at returned _ }
   }
@@ -197,6 +204,9 @@ fn translate_batch(
   proved require translator.filled == 0 or translator.filled == translator.batch_frames
   claim translator.job == job and translator.batch_frames == old translator.batch_frames
   claim if succeeds { translator.filled == end - first }
+
+  // Each frame goes by its own number, which decides its cue.
+  claim before Translator.add(_, _, number, _) { number == first + Translator.add.calls.size }
   claim every contents: List<u8> {
     if succeeds and was_read_from(contents) {
       batch_of(translator) == made_frames(job.program, contents, first, end)
