@@ -115,31 +115,40 @@ fn swap_losses(original: Lamp, replacement: Lamp) -> List<Loss> {
       }
     }
 
-    found.append(control_losses(pair, original, control, replacement))
+    add_control_losses(edit found, pair, original, control, replacement)
   }
 
   found
 }
 
-fn control_losses(pair: Str, lamp: Lamp, control: Control, replacement: Lamp) -> List<Loss> {
-  proved require is_fit(control, lamp)
-  claim are_within(result, lamp)
+fn add_control_losses(
+  edit found: List<Loss>,
+  pair: Str,
+  lamp: Lamp,
+  control: Control,
+  replacement: Lamp,
+) {
+  proved require is_fit(control, lamp) and are_within(found, lamp)
+  claim are_within(found, lamp)
   claim every frame: List<u8> {
-    any_met(result, lamp, frame)
-      == by_hand.control_loses(control, replacement, value(lamp, control, frame))
+    any_met(found, lamp, frame)
+      == (any_met(old found, lamp, frame)
+        or by_hand.control_loses(control, replacement, value(lamp, control, frame)))
   }
 
-  counterpart = replacement.counterpart(control)
-    else return [loss(pair, "{control.name} is lost", away_from_rest(control, 0, 255))]
+  counterpart = replacement.counterpart(control) else {
+    found.push(loss(pair, "{control.name} is lost", away_from_rest(control, 0, 255)))
+    return
+  }
 
-  (:wheel(slots), :wheel(venue_slots)) = (control.kind, counterpart.kind) else return []
-  var found = List<Loss>()
+  (:wheel(slots), :wheel(venue_slots)) = (control.kind, counterpart.kind) else return
   for at, slot in slots {
     invariant every frame: List<u8> {
       number = value(lamp, control, frame)
-      any_met(found, lamp, frame) == any done in slots[..at] {
-        by_hand.slot_loses(done, venue_slots, number, not is_resting(control, number))
-      }
+      any_met(found, lamp, frame)
+        == (any_met(old found, lamp, frame) or any done in slots[..at] {
+          by_hand.slot_loses(done, venue_slots, number, not is_resting(control, number))
+        })
     }
 
     match wheel.choose(slot, venue_slots) {
@@ -156,7 +165,6 @@ fn control_losses(pair: Str, lamp: Lamp, control: Control, replacement: Lamp) ->
   }
 
   found.push(loss(pair, "{control.name} is between slots", between_slots(control, slots)))
-  found
 }
 
 spec fn is_fit(control: Control, lamp: Lamp) -> Bool {
