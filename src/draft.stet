@@ -34,7 +34,7 @@ pub fn Draft.write_at(self, path: Path, at: Size, data: [u8]) {
 
 // This blocks its core. Unless it's `whole`, it leaves out the file's times and permissions.
 pub fn Draft.sync(self, path: Path, whole: Bool = false) {
-  claim if succeeds { Disk.sync returned :done and no_sync_failed() }
+  claim if succeeds { Disk.sync(whole: whole) returned :done and no_sync_failed() }
 
   if Disk.sync(@file, whole) is :failed(reason) { fail io.error(path, reason) }
 }
@@ -59,7 +59,7 @@ pub fn Draft.finish<E>(self, path: Path, fill: fn() fails E | io.Error) {
 }
 
 fn Draft.publish(self, path: Path) {
-  claim before Disk.publish(_, _, _) { Disk.sync returned :done and no_sync_failed() }
+  claim before Disk.publish(_, _, _) { Disk.sync(whole: true) returned :done and no_sync_failed() }
 
   @sync(path, whole: true)
   match Disk.publish(@file, false, false) {

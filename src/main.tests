@@ -125,6 +125,26 @@ test "a refused run leaves the output as it was" with scenarios {
   })
 }
 
+test "a show that has every cue is still refused if it ends partway through a frame"
+    with scenarios {
+  with_tool(() => {
+    write_file("show", concat([recording, "xyz"]))
+    expect run_command(command) == failure(1, "show: the last frame has only 3 of its 512 bytes")
+    expect read_file("out") == "last night's show"
+  })
+}
+
+test "losses before the first cue are listed too" with scenarios {
+  with_tool(() => {
+    write_file("cues", "")
+    expect run_command(command).stdout.lines() == [
+      "(no cue), frames 0-2",
+      "  Spot on Head: zoom is lost",
+      "Translated 3 frames. 1 cue loses an effect.",
+    ]
+  })
+}
+
 test "an input is never overwritten" with scenarios {
   name = each("show", "cues", "tour", "venue", "swaps")
   with_tool(() => {

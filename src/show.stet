@@ -86,6 +86,11 @@ fn each_frame<E>(show: cli.File, size: Size, handle: fn([u8]) fails E) {
 
 // Returns the show and its count of frames, if it's a long file of whole frames that has every cue.
 fn open_long_show(job: Job, show: cli.File, sizes: Sizes) -> (io.File, Size)? {
+  claim if result is some((_, frames)) {
+    (any io.File.size(_) returned size { size == frames * job.program.input_size })
+      and every cue in job.sheet { cue.start < frames }
+  }
+
   {
     // This looks first, since opening a pipe and closing it again could stop its writer.
     if io.stat(show.path())?.kind != :file { return none }
@@ -354,6 +359,10 @@ fn Progress.is_sync_due(self) -> Bool { @written - @synced >= @frames_per_sync }
 
 fn Progress.start_sync(edit self) { @synced = @written }
 
-fn Progress.add_losses(edit self, found: Found) { @report.add(found) }
+fn Progress.add_losses(edit self, found: Found) {
+  claim Report.add(found: found) called
+
+  @report.add(found)
+}
 
 fn Progress.take_report(edit self) -> Report { replace(edit @report, Report.new([])) }
