@@ -6,9 +6,13 @@ fn any_bytes(edit rng: random.Rng, size: Size) -> List<u8> {
   bytes
 }
 
-fn compile(input_size: Size, parts: Size, plan: fn(Size) -> List<Route>) -> Program {
+fn compile(input_size: Size, parts: [List<Route>]) -> Program {
+  proved require every part in parts {
+    every route in part { routes.reads_within(route, input_size) }
+  }
+
   var compiler = Compiler.new(input_size)
-  for part in 0..parts { compiler.add(plan(part)) }
+  for part in parts { compiler.add(part) }
   compiler.finish()
 }
 
@@ -33,7 +37,7 @@ test "a program sends what its routes do, whatever they are" (seed: u32) {
     })
   }
 
-  program = compile(input_size, parts, part => copy plan[part * part_size..(part + 1) * part_size])
+  program = compile(input_size, plan.chunks(part_size).map(part => copy part))
   var output = any_bytes(edit rng, plan.size + lanes)
   for _ in 0..3 {
     input = any_bytes(edit rng, input_size)
@@ -44,7 +48,7 @@ test "a program sends what its routes do, whatever they are" (seed: u32) {
 
 // The counts of a universe's shuffles, patterns and single moves.
 fn counts(route: fn(Int) -> Route) -> (Int, Int, Int) {
-  program = compile(1024, 1, _ => List.filled_by(512, i => route(i)))
+  program = compile(1024, [List.filled_by(512, i => route(i))])
   (program.shuffles.size, program.patterns.size, program.moves.size)
 }
 
