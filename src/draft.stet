@@ -60,6 +60,7 @@ pub fn Draft.finish<E>(self, path: Path, fill: fn() fails E | io.Error) {
 
 fn Draft.publish(self, path: Path) {
   claim before Disk.publish(_, _, _) { Disk.sync(whole: true) returned :done and no_sync_failed() }
+  claim if succeeds { Disk.publish returned :done }
 
   @sync(path, whole: true)
   match Disk.publish(@file, false, false) {

@@ -266,6 +266,17 @@ test "a sync that fails just once stops a run on several cores" with scenarios {
   })
 }
 
+test "a draft that can't be put in place is reported, and removed" with scenarios {
+  with_sizes(small_batches, () => {
+    Disk.publish.answer_next(each(:failed(:denied), :canceled, :timed_out))
+    expect run_command(command).exit_code == 3
+    expect read_file("out") == "last night's show"
+    main_host().edit_disk(disk => {
+      expect disk.files.all((name, _) => not name.contains(".out"))
+    })
+  })
+}
+
 test "a disk that fills up is reported, and no draft is left on it" with scenarios {
   with_tool(() => {
     main_host().edit_disk(disk => { disk.free_bytes = 1100 })
