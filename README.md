@@ -52,17 +52,36 @@ A show of 16 MB or more is translated on two cores, while a third syncs the outp
 slow/load.py writes two hours of 32 universes at 44 frames a second (5 GB), with 2,400 lamps and 600 cues. That takes about 3 seconds and 4.5 MB, and most of the time is the system's, in copying and syncing the files. Setting up takes about 3 µs and 400 bytes for each lamp that's swapped. The slowest kind of show is one whose lamps all go dark and move a lost control in every other frame, at about 12 ns for each lamp in each frame.
 
 ## What's proved
+The proofs start from the rigs, swaps and cues as they've been read. src/by_hand.stet states the rules under "How it translates" for them, with those for a wheel's slots in src/wheel.stet.
+
+**Rigs**
 - No rig has two lamps that share a channel. Adding a lamp fails for an overlap just when it has one.
-- Nothing is written until both rigs and the swaps have been read and accepted.
-- A show that's written by several cores doesn't replace the old output until a sync has succeeded. That this sync follows every write is only tested.
-- A lamp with a dimmer is only replaced by lamps with one. In the plan that the shuffles are compiled from, each byte of their dimmers is an unchanged byte of its dimmer, so zero stays zero and full stays full.
-- In that plan, a control that nothing drives holds its resting value, and a channel with no control holds 0.
-- The slot that's chosen has the same name or color if there's such a slot. Otherwise it's the nearest in color, if there are colors to compare.
+- A lamp with a dimmer is only replaced by lamps with one.
+
+**Frames**
+- For any rigs and any frame, the shuffles make just what those rules give. That covers every level, widening, reversal, wheel and resting value, and each frame of a batch, even if it's held.
+- In such a frame, a dimmer at zero stays at zero, and one at full stays full.
+- The slot that's chosen has the same name, or else the same color. Otherwise it's the nearest in color, if there are colors to compare, and the first if there's a tie.
+- When several cores translate a show, each batch starts where the last ended. A core writes the translation of every batch that it's dealt, at that batch's place, or else it fails. A read that comes back short is a failure.
+
+**Losses**
+- A loss is found in a frame just when those rules say that the frame loses an effect. The safe ranges and the skipping of held frames hide none and add none.
+- A frame's losses go to its own cue, and all that are found are added to the report. It keeps each of a cue's losses once, however many cores found it and in whatever order.
+
+**Saving**
+- Nothing is written until both rigs and the swaps have been accepted, and the output has been checked not to be one of the five inputs.
+- A file is only written by `io.save_with`, which saves it whole or not at all, or as a draft beside the output. Nothing else opens one to write.
+- A draft only replaces the output once the cores have ended without a failure and a last sync has succeeded, and it's never written afterward. A core fails if any of its reads, writes or syncs does.
+
+The proofs rely on Stet's own library, including that the run fails if any core does. They don't rule out a panic.
 
 ## What's only tested
-- That the shuffles do what the plan says, and that every frame matches a plain channel-by-channel translation. That's tested on random rigs and shows, and on a large show with the built program. It includes reversals, the values that are sent to wheels, held frames, and how a show is shared out among cores.
-- Which cues and losses are listed, also against a plain version.
 - Reading the text files, including that an overlap is reported to the user.
-- That a kill, a power cut or a failing disk leaves the old output or the new one, and that an input is never the output.
+- That a whole run gives the right file and report. That's tested against a second, plain translation on random rigs and shows, and on a large show with the built program. It's all that checks how a show that's read in order is cut into frames and saved, that the cores share one count of batches, and that the output has the right size.
+- Printing the report, and the words for each loss. The proofs tell that a frame loses an effect, but not that the report names the right lamp and control.
+- That a kill, a power cut or a failing disk leaves the old output or the new one, and that no draft is left after a failure.
+- That a show which is read in order is refused if it ends partway through a frame or before its last cue, and that the run fails if it's cut short meanwhile.
 
-That a lamp's controls keep to its own channels, and don't share any, is checked at run time as each lamp is added.
+## What's checked at run time
+- As each lamp is added, that its controls keep to its own channels and don't share any, and that no wheel has a fine channel.
+- As the shuffles are compiled, that each one stays within its frames.
