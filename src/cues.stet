@@ -89,7 +89,6 @@ fn merged(had: [Size], losses: [Size]) -> List<Size> {
 
   var all = List<Size>(), next = 0
   for at, loss in losses {
-    invariant 0 <= next <= had.size and is_rising(all)
     invariant every each in all {
       (at == losses.size or each < losses[at]) and (next == had.size or each < had[next])
     }

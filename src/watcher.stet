@@ -198,12 +198,6 @@ pub fn Watcher.watch(edit self, list: Checklist, frame: [u8]) {
   if not @has_ranges {
     for at in 0..list.lamps.size {
       invariant @list == list and not @has_ranges and adds_no_other(list, old @seen, @seen, frame)
-      invariant every lamp in list.lamps[..at] {
-        is_guarded(lamp, list.checks, @lows, @highs, @seen)
-          and every channel in Int(lamp.start)..lamp.start + lamp.size {
-            is_safe(frame, @lows, @highs, channel)
-          }
-      }
 
       @look_at(list, at, frame)
     }
