@@ -46,7 +46,7 @@ fn translate_in_order(job: Job, show: cli.File, out: Path) -> Outcome {
   claim before Translator.add(_, _, number, _) { number == Translator.add.calls.size }
 
   // All that the translator finds reaches the report, up to the last frame.
-  claim after Translator.add(_, _, _, _) returned some(found) { Report.add(found: found) called }
+  claim never uses Translator.add except [add_and_report]
   claim after Translator.end_cue(_) returned some(found) { Report.add(found: found) called }
   claim if succeeds {
     after Translator.add(_, _, _, _) returned _ { Translator.end_cue called }
@@ -55,7 +55,7 @@ fn translate_in_order(job: Job, show: cli.File, out: Path) -> Outcome {
   var translator = Translator.new(job, 1), report = Report.new(job.sheet), frames = 0
   io.save_with(out, add => {
     each_frame(show, job.program.input_size, frame => {
-      if translator.add(job, frames, frame) is some(found) { report.add(found) }
+      add_and_report(edit translator, job, frames, frame, edit report)
       add(translator.batch(job))
       frames += 1
     })
@@ -67,6 +67,19 @@ fn translate_in_order(job: Job, show: cli.File, out: Path) -> Outcome {
 
   if translator.end_cue() is some(found) { report.add(found) }
   Outcome { frames, report }
+}
+
+fn add_and_report(
+  edit translator: Translator,
+  job: Job,
+  number: Int,
+  frame: [u8],
+  edit report: Report,
+) {
+  proved require translator.job == job
+  claim after Translator.add(_, _, _, _) returned some(found) { Report.add(found: found) called }
+
+  if translator.add(job, number, frame) is some(found) { report.add(found) }
 }
 
 // Passes `handle` each frame of the show, in order.
