@@ -79,6 +79,23 @@ test "a show is translated, and the cues that lose an effect are listed" with sc
   })
 }
 
+test "a slot that the venue lacks is listed, even if the touring wheel rests in it" with scenarios {
+  with_tool(() => {
+    spot = "universes 1\nmodel Spot 2\ndimmer 1\nwheel shutter 2"
+    write_file("tour", "{spot}\nslot open 0-9\nlamp Spot Spot 1/1")
+    write_file("venue", "{spot}\nslot closed 0-9\nslot on 10-19\nlamp Head Spot 1/1")
+    write_file("show", concat([frame([255, 0]), frame([0, 0]), frame([255, 9])]))
+    expect run_command(command).stdout.lines() == [
+      "Preset, frame 0",
+      "  Spot on Head: shutter open is lost",
+      "Close-up, frame 2",
+      "  Spot on Head: shutter open is lost",
+      "Translated 3 frames. 2 cues lose an effect.",
+    ]
+    expect read_file_bytes("out") == concat([frame([255, 0]), frame([0, 0]), frame([255, 0])])
+  })
+}
+
 test "any show and its listed cues match the plain version's" (seed: u32) with scenarios {
   var rng = random.new(seed), show = List<u8>(), expected = List<u8>()
   var sheet = "", lossy_cues = List<Text>()
