@@ -107,11 +107,15 @@ pub spec fn lamp_loses(swaps: Patch, at: Int, lamp: Lamp, frame: [u8]) -> Bool {
 }
 
 pub spec fn swap_loses(lamp: Lamp, replacement: Lamp, frame: [u8]) -> Bool {
-  stays_dark = dimmer(lamp) is none and dimmer(replacement) is some(idle) and rest(idle) == 0
-  if stays_dark { return is_in_use(lamp, frame) }
+  if stays_dark(lamp, replacement) { return is_in_use(lamp, frame) }
   any control in lamp.controls {
     control_loses(control, replacement, value(lamp, control, frame))
   }
+}
+
+// Whether nothing would raise the replacement's dimmer.
+spec fn stays_dark(lamp: Lamp, replacement: Lamp) -> Bool {
+  dimmer(lamp) is none and dimmer(replacement) is some(idle) and rest(idle) == 0
 }
 
 pub spec fn control_loses(control: Control, replacement: Lamp, number: Int) -> Bool {
@@ -158,6 +162,34 @@ pub proof fn dimmers_keep_their_ends(swaps: Patch, recorded: [u8], sent: [u8]) {
             and (value(original, from, recorded) < full(from) or value(lamp, to, sent) == full(to))
         }
       }
+    }
+  }
+}
+
+// If a frame isn't listed, the audience sees each wheel's slot: a lit lamp's replacements are sent
+// to one of the same name or color. This judges the rules for losses by what the venue is sent.
+pub proof fn unlisted_wheels_keep_their_slots(swaps: Patch, recorded: [u8], sent: [u8]) {
+  require is_translation(swaps, recorded, sent), not loses_effect(swaps, recorded)
+  claim every at, lamp in swaps.venue.lamps {
+    if swaps.replaced[at] is some(replaced) {
+      original = swaps.touring.lamps[replaced]
+      every from in original.controls {
+        if is_lit(original, recorded)
+            and not stays_dark(original, lamp)
+            and counterpart(lamp, from) is some(to)
+            and counterpart(original, to) == from {
+          keeps_slot(from, value(original, from, recorded), to, value(lamp, to, sent))
+        }
+      }
+    }
+  }
+}
+
+spec fn keeps_slot(from: Control, recorded: Int, to: Control, sent: Int) -> Bool {
+  (:wheel(touring), :wheel(venue)) = (from.kind, to.kind) else return true
+  is_between(touring, recorded) or any slot in touring {
+    slot.low <= recorded <= slot.high and any shown in venue {
+      shown.low <= sent <= shown.high and wheel.is_alike(shown, slot)
     }
   }
 }

@@ -246,7 +246,7 @@ fn knob_loss(from: Knob, unit: Unit, frame: [u8]) -> Text? {
   gel = from.gel_at(from.read(frame)) else return if is_resting { none } else { "is between slots" }
   if to.same_gel(gel) is not none { return none }
   if to.nearest_gel(gel) is some(shown) { return "{gel.name} becomes {shown.name}" }
-  if is_resting { none } else { "{gel.name} is lost" }
+  "{gel.name} is lost"
 }
 
 pub fn Tour.lost(self, frame: [u8]) -> List<Text> {

@@ -78,7 +78,7 @@ spec fn sent_in_slot(slot: Slot, venue: [Slot], value: Int) -> Int? {
   (shown.low + shown.high) / 2
 }
 
-spec fn is_alike(a: Slot, b: Slot) -> Bool {
+pub spec fn is_alike(a: Slot, b: Slot) -> Bool {
   a.name == b.name or (a.color is not none and a.color == b.color)
 }
 
