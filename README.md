@@ -42,7 +42,7 @@ A resting value is 0 unless it's given. It goes up to 255, or 65535 for a contro
 - A control drives the replacement's control of the same kind and name. Any other control holds its resting value, and a channel with no control holds 0.
 - Going from coarse to fine multiplies by 257, and going from fine to coarse keeps the coarse byte. A level that's reversed on just one of the two lamps is taken from full.
 - A slot moves to the one with the same name, or else the same color, and its value keeps its place within the slot. Failing that, it gets the middle of the slot that's nearest in RGB, which is the first listed if there's a tie. If there's no color to go by, or the value is in no slot, the wheel rests.
-- A cue loses an effect if, in any of its frames, a lit lamp has no replacement, shows a slot that the replacement lacks, or has moved a control that the replacement lacks away from rest. A wheel that has left rest for a value in no slot counts too.
+- A cue loses an effect if, in any of its frames, a lit lamp has no replacement, shows a slot that the replacement's wheel lacks (even the one that it rests in), or has moved a control that the replacement lacks away from rest. A wheel that has left rest for a value in no slot counts too.
 
 ## Speed
 The moves, widenings and reversals are compiled into shuffles that fill up to 32 channels at a time, and wheels into tables. A frame that's the same as the last isn't translated again. The show is streamed, so its length needs no memory, and each line of the report takes about a byte until it's printed.
@@ -66,6 +66,7 @@ The proofs start from the rigs, swaps and cues as they've been read. src/by_hand
 
 **Losses**
 - A loss is found in a frame just when those rules say that the frame loses an effect. The safe ranges and the skipping of held frames hide none and add none.
+- In a frame that has no loss, a lit lamp's wheel that's in a slot sends the replacement's wheel to a slot of the same name or color. That leaves out a replacement whose dimmer nothing raises.
 - A frame's losses go to its own cue, and all that are found are added to the report. It keeps each of a cue's losses once, however many cores found it and in whatever order.
 
 **Saving**

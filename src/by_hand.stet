@@ -122,15 +122,12 @@ pub spec fn control_loses(control: Control, replacement: Lamp, number: Int) -> B
   has_moved = not is_resting(control, number)
   other = counterpart(replacement, control) else return has_moved
   (:wheel(slots), :wheel(venue)) = (control.kind, other.kind) else return false
-  (has_moved and is_between(slots, number))
-    or any slot in slots { slot_loses(slot, venue, number, has_moved) }
+  (has_moved and is_between(slots, number)) or any slot in slots { slot_loses(slot, venue, number) }
 }
 
-// A slot with no substitute goes to rest, which loses nothing if it was at rest.
-pub spec fn slot_loses(slot: Slot, venue: [Slot], number: Int, has_moved: Bool) -> Bool {
-  slot.low <= number <= slot.high
-    and wheel.same_slot(slot, venue) is none
-    and (has_moved or wheel.nearest_slot(slot, venue) is not none)
+// Even the slot that a wheel rests in can be lost, since the venue's wheel rests in another.
+pub spec fn slot_loses(slot: Slot, venue: [Slot], number: Int) -> Bool {
+  slot.low <= number <= slot.high and wheel.same_slot(slot, venue) is none
 }
 
 pub spec fn is_between(slots: [Slot], number: Int) -> Bool {

@@ -144,24 +144,20 @@ fn add_control_losses(
   (:wheel(slots), :wheel(venue_slots)) = (control.kind, counterpart.kind) else return
   for at, slot in slots {
     invariant every frame: List<u8> {
-      number = value(lamp, control, frame)
       any_met(found, lamp, frame)
         == (any_met(old found, lamp, frame) or any done in slots[..at] {
-          by_hand.slot_loses(done, venue_slots, number, not is_resting(control, number))
+          by_hand.slot_loses(done, venue_slots, value(lamp, control, frame))
         })
     }
 
-    match wheel.choose(slot, venue_slots) {
-      :same(_) => {}
-      :substitute(shown) => {
-        trigger = Trigger { offset: control.coarse.offset, low: slot.low, high: slot.high }
-        found.push(loss(pair, "{control.name} {slot.name} becomes {shown.name}", [trigger]))
-      }
-      :missing => {
-        triggers = away_from_rest(control, slot.low, slot.high)
-        found.push(loss(pair, "{control.name} {slot.name} is lost", triggers))
-      }
+    effect = match wheel.choose(slot, venue_slots) {
+      :same(_) => continue
+      :substitute(shown) => "{control.name} {slot.name} becomes {shown.name}"
+      :missing => "{control.name} {slot.name} is lost"
     }
+
+    trigger = Trigger { offset: control.coarse.offset, low: slot.low, high: slot.high }
+    found.push(loss(pair, effect, [trigger]))
   }
 
   found.push(loss(pair, "{control.name} is between slots", between_slots(control, slots)))

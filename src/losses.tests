@@ -48,6 +48,10 @@ const models = """
     wheel color 2
       slot white 0-49 #ffffff
       slot blue 50-99 #0000ff
+  model Flood 2
+    dimmer 1
+    wheel color 2
+      slot clear 0-9
   model Strip 1
     level red 1
   """
@@ -63,6 +67,8 @@ test lost {
   "Spot", "B replaces A", [1, 0, 10, 19]    => ["A on B: color congo becomes blue"]
   "Spot", "B replaces A", [1, 0, 10, 20]    => ["A on B: color is between slots"]
   "Spot", "B replaces A", [1, 0, 10, 255]   => ["A on B: color spin is lost"]
+  "Flood", "B replaces A", [1, 0]           => ["A on B: color clear is lost"]
+  "Flood", "B replaces A", [0, 0]           => []
   "Spot", "", [1, 0, 10, 0]                 => ["A has no replacement"]
   "Spot", "", [0, 0, 99, 10]                => []
   "Strip", "", [1]                          => ["A has no replacement"]
