@@ -184,6 +184,15 @@ test "files that can't be read or written have their own exit codes" with scenar
   })
 }
 
+test "a show in a folder that can't be entered isn't blamed on the output" with scenarios {
+  with_tool(() => {
+    write_file("locked/show", recording)
+    main_host().edit_disk(disk => { disk.denied = ["locked/show"] })
+    expect run_command(command.replace("show", "locked/show"))
+      == failure(2, "locked/show: access is denied")
+  })
+}
+
 test "whatever fails, the output is the old show or the new one" with scenarios {
   with_tool(() => check_all_or_nothing(command))
 }
