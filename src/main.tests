@@ -193,6 +193,20 @@ test "a show in a folder that can't be entered isn't blamed on the output" with 
   })
 }
 
+test "whichever file operation fails, an input exits with 2 and the output with 3" with scenarios {
+  with_tool(() => {
+    operation = each(0..80)
+    main_host().edit_disk(disk => { disk.failing_calls = [operation] })
+    ran = run_command(command)
+    if operation == 79 { expect ran.exit_code == 0 }  // So no operation was left out.
+    expect ran.exit_code == match ran.stderr.trim_prefix("relight: ").cut(':').0 {
+      "" => 0
+      "show" | "cues" | "tour" | "venue" | "swaps" => 2
+      else => 3
+    }
+  })
+}
+
 test "whatever fails, the output is the old show or the new one" with scenarios {
   with_tool(() => check_all_or_nothing(command))
 }
