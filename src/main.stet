@@ -83,7 +83,11 @@ fn read_patch(options: Options) -> Patch {
 }
 
 fn refuse_overwriting(input: cli.File, out: Path) {
-  is_same = io.is_same_file(input.path(), out) catch e { fail Failure.write_failed(e.unquoted()) }
+  is_same = io.is_same_file(input.path(), out) catch e {
+    if e.path == input.path().display() { fail Failure.read_failed(e.unquoted()) }
+    fail Failure.write_failed(e.unquoted())
+  }
+
   if is_same {
     fail Failure.refused("{input} is an input, so it can't be the output")
   }
