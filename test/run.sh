@@ -57,6 +57,15 @@ cmp long_expected piped
 cmp expected kept
 test -z "$(ls -A | grep '^[.]')"
 
+# So it is with an output that no disk could hold. This show is a hole of 1.2 TB, and takes no space.
+truncate -s 1200G endless
+mv venue small_venue
+sed 's/universes 1/universes 63999/' small_venue > venue
+(ulimit -f 1000 && expect_exit 3 endless -o kept)
+cmp expected kept
+mv small_venue venue
+rm endless
+
 ln -s show link
 expect_exit 1 show -o link
 expect_text err 'show is an input'
