@@ -2,6 +2,8 @@
 //
 // Most of the time goes to copying the files and waiting for the disk. So a long show is cut into
 // batches, which two cores read, translate and write while another syncs what they've written.
+must only panic explicitly
+
 import cli
 import cores
 import io
@@ -22,7 +24,7 @@ pub data Sizes {
   batch_bytes: Size = 256 << 10,
   sync_bytes: Size = 16 << 20,
   max_writers: Size = 2,  // a file takes one write at a time, so more would only wait
-} where long_show_bytes > 0, sync_bytes > 0, max_writers > 0
+} where long_show_bytes > 0, sync_bytes > 0, 0 < max_writers < 256
 
 pub data Outcome { frames: Int, report: Report }
 
@@ -218,6 +220,7 @@ fn translate_batch(
   edit translator: Translator,
 ) {
   require 0 < end - first <= translator.batch_frames, read_frames > 0
+  proved require input.size == read_frames * job.program.input_size
   proved require translator.job == job
   proved require translator.filled == 0 or translator.filled == translator.batch_frames
   claim translator.job == job and translator.batch_frames == old translator.batch_frames
@@ -286,8 +289,10 @@ spec fn frame_of(show: [u8], number: Int, size: Int) -> [u8] {
 
 // How many frames to handle at once. It's a power of two, so that batches seldom share a page.
 fn frames_in(bytes: Size, frame_size: Size) -> Size {
+  require frame_size > 0
+
   var frames = 1
-  while 2 * frames * frame_size <= bytes { frames *= 2 }
+  while frames <= bytes / frame_size / 2 { frames *= 2 }
   frames
 }
 
@@ -329,6 +334,7 @@ type Progress {
   written: Size = 0,
   synced: Size = 0,
 }
+  claim @dealt <= @frames
 
 locked port Shared = Progress {
   deal,
@@ -362,7 +368,7 @@ fn Progress.stop_dealing(edit self) { @dealt = @frames }
 
 fn Progress.add_written(edit self, frames: Size) {
   was_due = @is_sync_due()
-  @written += frames
+  @written = Size.of(@written + frames) else panic("no frame is written twice")
   if @is_done() or (@is_sync_due() and not was_due) { written.wake_all() }
 }
 
