@@ -74,7 +74,7 @@ The proofs start from the rigs, swaps and cues as they've been read. src/by_hand
 - A file is only written by `io.save_with`, which saves it whole or not at all, or as a draft beside the output. Nothing else opens one to write.
 - A draft only replaces the output once the cores have ended without a failure and a last sync has succeeded, and it's never written afterward. A core fails if any of its reads, writes or syncs does.
 
-The proofs rely on Stet's own library, including that the run fails if any core does. They don't rule out a panic.
+The proofs rely on Stet's own library, including that the run fails if any core does. They don't rule out a panic, except from the sizes and positions that src/show.stet works out from a show's length.
 
 ## What's only tested
 - Reading the text files, including that an overlap is reported to the user.

@@ -2,11 +2,12 @@
 
 pub const universe_size = 512
 pub const max_universes = 63_999  // sACN has no more.
+pub const max_frame_size = max_universes * universe_size
 
 pub type Universes = Int where 1 <= it <= max_universes
 
 // A byte's position in a frame, counted from 0 across all the universes.
-pub type Channel = Int where 0 <= it < max_universes * universe_size
+pub type Channel = Int where 0 <= it < max_frame_size
 
 // A byte's position in a lamp, counted from 0.
 pub type Offset = Int where 0 <= it < universe_size
@@ -85,7 +86,7 @@ pub type Rig { pub readonly lamps: List<Lamp>, pub readonly owners: List<u32> }
   claim every i, a in @lamps {
     every j, b in @lamps { i == j or not overlap(a, b) }
   }
-  claim universe_size <= @owners.size <= max_universes * universe_size
+  claim universe_size <= @owners.size <= max_frame_size
   claim @owners.size % universe_size == 0
   claim every lamp in @lamps { lamp.end() <= @owners.size and lamp.is_sound() }
   claim every channel, owner in @owners {

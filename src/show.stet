@@ -11,6 +11,7 @@ import system { FsError }
 import tasks
 import ./cues { Found, Report }
 import ./draft { Draft }
+import ./rig { max_frame_size }
 import ./shuffles { Program, made }
 import ./translator { Job, Translator, batch_of }
 
@@ -25,6 +26,10 @@ pub data Sizes {
   sync_bytes: Size = 16 << 20,
   max_writers: Size = 2,  // a file takes one write at a time, so more would only wait
 } where long_show_bytes > 0, sync_bytes > 0, 0 < max_writers < 256
+
+// A count of frames whose bytes fit in a Size on any rig. That's over a year at 44 a second. A
+// longer show is translated in order, which needs no positions.
+type Frames = Int where 0 <= it <= (1 << 56) / max_frame_size
 
 pub data Outcome { frames: Int, report: Report }
 
@@ -100,7 +105,7 @@ fn each_frame<E>(show: cli.File, size: Size, handle: fn([u8]) fails E) {
 }
 
 // Returns the show and its count of frames, if it's a long file of whole frames that has every cue.
-fn open_long_show(job: Job, show: cli.File, sizes: Sizes) -> (io.File, Size)? {
+fn open_long_show(job: Job, show: cli.File, sizes: Sizes) -> (io.File, Frames)? {
   claim if result is some((_, frames)) {
     (any io.File.size(_) returned size { size == frames * job.program.input_size })
       and every cue in job.sheet { cue.start < frames }
@@ -111,7 +116,7 @@ fn open_long_show(job: Job, show: cli.File, sizes: Sizes) -> (io.File, Size)? {
     if io.stat(show.path())?.kind != :file { return none }
     file = io.open(show.path())
     size = file.size()
-    frames = size / job.program.input_size
+    frames = try Frames.of(size / job.program.input_size)
     is_sound = size % job.program.input_size == 0 and cues.unreached(job.sheet, frames) is none
     if is_sound and frames >= sizes.long_show_bytes.ceil_div(job.larger_frame()) {
       (file, frames)
@@ -126,7 +131,7 @@ fn open_long_show(job: Job, show: cli.File, sizes: Sizes) -> (io.File, Size)? {
 fn translate_on_cores(
   job: Job,
   show: io.File,
-  frames: Size,
+  frames: Frames,
   output: Draft,
   out: Path,
   sizes: Sizes,
@@ -213,8 +218,8 @@ fn write_batches(job: Job, show: io.File, output: Draft, out: Path, sizes: Sizes
 fn translate_batch(
   job: Job,
   show: io.File,
-  first: Size,
-  end: Size,
+  first: Frames,
+  end: Frames,
   read_frames: Size,
   edit input: [u8],
   edit translator: Translator,
@@ -327,10 +332,10 @@ fn keep_synced(output: Draft, out: Path) {
 
 // What the cores share. It counts the frames that have been dealt out, written and sent to a sync.
 type Progress {
-  frames: Size,
+  frames: Frames,
   frames_per_sync: Size,
   report: Report,
-  dealt: Size = 0,
+  dealt: Frames = 0,
   written: Size = 0,
   synced: Size = 0,
 }
@@ -350,7 +355,7 @@ locked port Shared = Progress {
 const written = tasks.Notify.new()
 
 // Returns where the next batch starts and ends.
-fn Progress.deal(edit self, batch_frames: Size) -> (Size, Size)? {
+fn Progress.deal(edit self, batch_frames: Size) -> (Frames, Frames)? {
   // Each batch starts where the last ended, and they stop at the end of the show.
   claim match result {
     some((first, end)) =>

@@ -15,7 +15,7 @@ pub type Job {
   pub readonly list: Checklist,
   pub readonly sheet: List<Cue>,
 }
-  claim is_compiled(@program, @swaps)
+  claim is_compiled(@program, @swaps) and 0 < @program.output_size <= rig.max_frame_size
   claim watcher.is_checklist_of(@list, @swaps)
   claim cues.is_in_order(@sheet)
 
