@@ -55,7 +55,7 @@ slow/load.py writes two hours of 32 universes at 44 frames a second (5 GB), with
 The proofs start from the rigs, swaps and cues as they've been read. src/by_hand.stet states the rules under "How it translates" for them, with those for a wheel's slots in src/wheel.stet.
 
 **Rigs**
-- No rig has two lamps that share a channel. Adding a lamp fails for an overlap just when it has one.
+- No rig has two lamps that share a channel. Adding a lamp fails for an overlap just when it has one, and then the rigs aren't accepted.
 - A lamp with a dimmer is only replaced by lamps with one.
 
 **Frames**
@@ -77,7 +77,7 @@ The proofs start from the rigs, swaps and cues as they've been read. src/by_hand
 The proofs rely on Stet's own library, including that the run fails if any core does. They don't rule out a panic, except from the sizes and positions that src/show.stet works out from a show's length.
 
 ## What's only tested
-- Reading the text files, including that an overlap is reported to the user.
+- Reading the text files, including that each lamp's line is added at its own address, and the message for an overlap.
 - That a whole run gives the right file and report. That's tested against a second, plain translation on random rigs and shows, and on a large show with the built program. It's all that checks how a show that's read in order is cut into frames and saved, that the cores share one count of batches, and that the output has the right size.
 - Printing the report, and the words for each loss. The proofs tell that a frame loses an effect, but not that the report names the right lamp and control.
 - That a kill, a power cut or a failing disk leaves the old output or the new one, and that no draft is left after a failure.

@@ -73,6 +73,9 @@ fn read_rig(file: cli.File) -> Rig {
 }
 
 fn read_patch(options: Options) -> Patch {
+  // An overlap stops the run. Its lamp isn't just left out of the rig.
+  claim if succeeds { Rig.add never failed }
+
   patch.parse(
     read_rig(options.from),
     read_rig(options.to),

@@ -80,6 +80,27 @@ test refusal {
   "universes 3"                      => "expected model, dimmer, level, wheel, slot or lamp"
 }
 
+type Near = Int where 0 <= it < 20
+
+test "a rig is refused at its first overlap, in any universe" (lamps: List<(Bool, Near)>) {
+  var text = "universes 2\nmodel M 3", starts = List<Int>()
+  for (is_second, near) in lamps {
+    start = if is_second { 512 + near } else { 509 - near }
+    text.add("\nlamp L{starts.size} M {start / 512 + 1}/{start % 512 + 1}")
+    if starts.any(other => (other - start).abs() < 3) {
+      _ = parse(text) catch e {
+        expect e.line == 3 + starts.size and e.message.starts_with("L{starts.size} overlaps ")
+        return
+      }
+
+      panic("the overlap was accepted")
+    }
+
+    starts.push(start)
+    expect parse(text).lamps.map(lamp => Int(lamp.start)) == starts
+  }
+}
+
 test "a rig starts with its count of universes" {
   expect parse(each("", "model Par 1", "universes 0", "universes 64000")) fails Mistake {
     line: 1,
