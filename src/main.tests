@@ -1,4 +1,5 @@
 // These tests run the real main on a simulated machine.
+import file_details
 import random
 import server/scenarios {
   CommandResult, check_all_or_nothing, main_host, read_file, read_file_bytes, run_command,
@@ -151,6 +152,14 @@ test "a show that has every cue is still refused if it ends partway through a fr
   })
 }
 
+test "a rig's names can't send control characters to the terminal" with scenarios {
+  with_tool(() => {
+    write_file("tour", touring_rig.replace("zoom", "\u{1b}z").replace("lamp Spot", "lamp \u{7}S"))
+    write_file("swaps", "Head replaces \u{7}S")
+    expect run_command(command).stdout.lines()[1] == "  \u{fffd}S on Head: \u{fffd}z is lost"
+  })
+}
+
 test "losses before the first cue are listed too" with scenarios {
   with_tool(() => {
     write_file("cues", "")
@@ -169,6 +178,14 @@ test "an input is never overwritten" with scenarios {
     expect run_command(command.replace("-o out", "-o ./{name}"))
       == failure(1, "{name} is an input, so it can't be the output")
     expect read_file_bytes(name) == before
+  })
+}
+
+test "an output that's read-only isn't replaced" with scenarios {
+  with_tool(() => {
+    main_host().run_function(() => file_details.chmod("out", 0x124))  // r--r--r--
+    expect run_command(command) == failure(3, "out: access is denied")
+    expect read_file("out") == "last night's show"
   })
 }
 

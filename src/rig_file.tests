@@ -39,6 +39,22 @@ test "a lamp gets its model's controls at its own address" {
   expect parsed.lamps[2].controls == parsed.lamps[0].controls
 }
 
+test "each lamp has its own model's levels, with just its own reversed" {
+  models = "model A 2\nlevel x 1\nlevel y 2\nmodel Ax 2\nlevel x 2\nlevel y 1"
+  choices = ["", "reversed x", "reversed y", "reversed y x"]
+  lamps = [(each("A", "Ax"), each(choices)), (each("A", "Ax"), each(choices))]
+  var text = "universes 1\n{models}"
+  for at, (model, reversed) in lamps { text.add("\nlamp L{at} {model} 1/{1 + 2 * at} {reversed}") }
+
+  for at, (model, reversed) in lamps {
+    controls = parse(text).lamps[at].controls
+    expect controls[0].coarse.offset == if model == "A" { 0 } else { 1 }
+    for control in controls {
+      expect control.kind == :level(reversed.contains(control.name))
+    }
+  }
+}
+
 // What's said about the last of these lines, when they follow the Spot model.
 fn refusal(more: Str) -> Text {
   _ = parse("{spot}\n{more}") catch e {
