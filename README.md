@@ -52,7 +52,7 @@ A show of 16 MB or more is translated on two cores, while a third syncs the outp
 slow/load.py writes two hours of 32 universes at 44 frames a second (5 GB), with 2,400 lamps and 600 cues. That takes about 3 seconds and 4.5 MB, and most of the time is the system's, in copying and syncing the files. Setting up takes about 3 µs and 400 bytes for each lamp that's swapped. The slowest kind of show is one whose lamps all go dark and move a lost control in every other frame, at about 12 ns for each lamp in each frame.
 
 ## What's proved
-The proofs start from the rigs, swaps and cues as they've been read. src/by_hand.stet states the rules under "How it translates" for them, with those for a wheel's slots in src/wheel.stet.
+The proofs start from the rigs, swaps and cues as they've been read. src/by_hand.stet states the rules under "How it translates" for them, and NOTES.md's for a lamp with no dimmer, with those for a wheel's slots in src/wheel.stet.
 
 **Rigs**
 - No rig has two lamps that share a channel. Adding a lamp fails for an overlap just when it has one, and then the rigs aren't accepted.
@@ -80,7 +80,8 @@ The proofs rely on Stet's own library, including that the run fails if any core 
 - Reading the text files, including that each lamp's line is added at its own address, and the message for an overlap.
 - That a whole run gives the right file and report. That's tested against a second, plain translation on random rigs and shows, and on a large show with the built program. It's all that checks how a show that's read in order is cut into frames and saved, that the cores share one count of batches, and that the output has the right size.
 - Printing the report, and the words for each loss. The proofs tell that a frame loses an effect, but not that the report names the right lamp and control.
-- That a kill, a power cut or a failing disk leaves the old output or the new one, and that no draft is left after a failure.
+- That a kill, a power cut or a failing disk leaves the old output or the new one, and that no draft is left after a failure that's reported. A kill or Ctrl-C does leave one.
+- Which exit code each failure gets.
 - That a show which is read in order is refused if it ends partway through a frame or before its last cue, and that the run fails if it's cut short meanwhile.
 
 ## What's checked at run time
