@@ -66,7 +66,7 @@ The proofs start from the rigs, swaps and cues as they've been read. src/by_hand
 
 **Losses**
 - A loss is found in a frame just when those rules say that the frame loses an effect. The safe ranges and the skipping of held frames hide none and add none.
-- In a frame that has no loss, a lit lamp's wheel that's in a slot sends the replacement's wheel to a slot of the same name or color. That leaves out a replacement whose dimmer nothing raises.
+- In a frame that has no loss, a lit lamp's wheel that's in a slot sends the replacement's wheel to a slot of the same name or color. That leaves out a replacement whose dimmer nothing raises, and a model with two wheels of one name, which is refused as it's read.
 - A frame's losses go to its own cue, and all that are found are added to the report. It keeps each of a cue's losses once, however many cores found it and in whatever order.
 
 **Saving**
