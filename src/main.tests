@@ -97,6 +97,78 @@ test "a slot that the venue lacks is listed, even if the touring wheel rests in 
   })
 }
 
+// Runs a show on one lamp with a dimmer and a color wheel, which has these slots in each rig. Each
+// frame is a cue. It returns the report's lines and what the venue's wheel is sent.
+fn run_wheel(touring: Str, venue: Str, frames: [(u8, u8)]) -> (List<Text>, List<u8>) {
+  model = "universes 1\nmodel M 2\ndimmer 1\nwheel color 2"
+  write_file("tour", "{model}\n{touring}\nlamp Spot M 1/1")
+  write_file("venue", "{model}\n{venue}\nlamp Head M 1/1")
+  write_file("show", frames.flat_map(((dimmer, color)) => frame([dimmer, color])))
+  write_file("cues", List.filled_by(frames.size, at => "{at} Q{at}\n").join(""))
+  ran = run_command(command)
+  expect ran.exit_code == 0 and ran.stderr == ""
+
+  out = read_file_bytes("out") else panic("the run succeeded")
+  sent = out.chunks(512).map(each => each[1])
+  expect out == List.filled_by(frames.size, at => frame([frames[at].0, sent[at]])).flatten()
+  (ran.stdout.lines().map(line => "{line}"), sent)
+}
+
+test "a numbered slot goes to its color, and not to its number" with scenarios {
+  with_tool(() => {
+    venue = "slot 1 0-9 #00ff00\nslot 2 10-19 #ff0000"
+    (report, sent) = run_wheel("slot 1 0-9 #ff0000\nslot 2 10-19 #00ff00", venue, [(100, 5)])
+    expect sent == [15] and report == ["Translated 1 frame. No cue loses an effect."]
+
+    // At the next venue, it's slot 2 that's missed.
+    expect run_wheel(venue, "slot open 0-255", [(100, sent[0])]).0 == [
+      "Q0, frame 0",
+      "  Spot on Head: color 2 is lost",
+      "Translated 1 frame. 1 cue loses an effect.",
+    ]
+  })
+}
+
+test "a numbered slot whose color is missing gets the nearest, and is listed" with scenarios {
+  with_tool(() => {
+    venue = "slot 1 0-9 #00ff00\nslot 2 10-19 #ff8000"
+    (report, sent) = run_wheel("slot 1 0-9 #ff0000", venue, [(100, 5), (0, 5)])
+    expect sent == [14, 14]
+    expect report == [
+      "Q0, frame 0",
+      "  Spot on Head: color 1 becomes 2",
+      "Translated 2 frames. 1 cue loses an effect.",
+    ]
+  })
+}
+
+test "a name counts for colors that are 64 apart, and not for 65" with scenarios {
+  with_tool(() => {
+    (report, sent) = run_wheel(
+      "slot red 0-9 #ff0000\nslot blue 10-19 #0000ff",
+      "slot blue 0-9 #0041ff\nslot red 10-19 #bf4040",
+      [(100, 5), (100, 15)],
+    )
+    expect sent == [15, 4]
+    expect report == [
+      "Q1, frame 1",
+      "  Spot on Head: color blue becomes a different blue",
+      "Translated 2 frames. 1 cue loses an effect.",
+    ]
+  })
+}
+
+test "the name alone decides if either slot has no color" with scenarios {
+  with_tool(() => {
+    (report, sent) = run_wheel(
+      "slot red 0-9 #ff0000\nslot blue 10-19",
+      "slot blue 0-9 #00ff00\nslot red 10-19\nslot pink 20-29 #ff4080",
+      [(100, 5), (100, 15)],
+    )
+    expect sent == [15, 5] and report == ["Translated 2 frames. No cue loses an effect."]
+  })
+}
+
 test "any show and its listed cues match the plain version's" (seed: u32) with scenarios {
   var rng = random.new(seed), show = List<u8>(), expected = List<u8>()
   var sheet = "", lossy_cues = List<Text>()
