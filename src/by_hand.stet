@@ -164,7 +164,8 @@ pub proof fn dimmers_keep_their_ends(swaps: Patch, recorded: [u8], sent: [u8]) {
 }
 
 // If a frame isn't listed, the audience sees each wheel's slot: a lit lamp's replacements are sent
-// to one of the same name or color. This judges the rules for losses by what the venue is sent.
+// to one of the same name or color, and never to one that looks different. This judges the rules
+// for losses by what the venue is sent.
 pub proof fn unlisted_wheels_keep_their_slots(swaps: Patch, recorded: [u8], sent: [u8]) {
   require is_translation(swaps, recorded, sent), not loses_effect(swaps, recorded)
   claim every at, lamp in swaps.venue.lamps {
@@ -186,7 +187,17 @@ spec fn keeps_slot(from: Control, recorded: Int, to: Control, sent: Int) -> Bool
   (:wheel(touring), :wheel(venue)) = (from.kind, to.kind) else return true
   is_between(touring, recorded) or any slot in touring {
     slot.low <= recorded <= slot.high and any shown in venue {
-      shown.low <= sent <= shown.high and wheel.is_alike(shown, slot)
+      shown.low <= sent <= shown.high
+        and wheel.is_alike(shown, slot)
+        and not looks_different(shown, slot)
     }
   }
+}
+
+// This goes by the colors alone, whatever the slots are named or however they were matched.
+spec fn looks_different(shown: Slot, slot: Slot) -> Bool {
+  (some(a), some(b)) = (shown.color, slot.color) else return false
+  not (-64 <= a.red - b.red <= 64
+    and -64 <= a.green - b.green <= 64
+    and -64 <= a.blue - b.blue <= 64)
 }
