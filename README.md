@@ -42,6 +42,7 @@ A resting value is 0 unless it's given. It goes up to 255, or 65535 for a contro
 - A control drives the replacement's control of the same kind and name. Any other control holds its resting value, and a channel with no control holds 0.
 - Going from coarse to fine multiplies by 257, and going from fine to coarse keeps the coarse byte. A level that's reversed on just one of the two lamps is taken from full.
 - A slot moves to the one with the same name, or else the same color, and its value keeps its place within the slot. Failing that, it gets the middle of the slot that's nearest in RGB, which is the first listed if there's a tie. If there's no color to go by, or the value is in no slot, the wheel rests.
+- Where both slots give a color, a shared name only counts if their red, green and blue each differ by 64 or less. Colors that close under one name aren't listed, as with `red #ff0000` and `red #e00000`. Where either gives no color, the name alone decides. A slot whose name doesn't count can still be the nearest, and is then listed as `color blue becomes a different blue`.
 - A cue loses an effect if, in any of its frames, a lit lamp has no replacement, shows a slot that the replacement's wheel lacks (even the one that it rests in), or has moved a control that the replacement lacks away from rest. A wheel that has left rest for a value in no slot counts too.
 
 ## Speed
@@ -61,12 +62,12 @@ The proofs start from the rigs, swaps and cues as they've been read. src/by_hand
 **Frames**
 - For any rigs and any frame, the shuffles make just what those rules give. That covers every level, widening, reversal, wheel and resting value, and each frame of a batch, even if it's held.
 - In such a frame, a dimmer at zero stays at zero, and one at full stays full.
-- The slot that's chosen has the same name, or else the same color. Otherwise it's the nearest in color, if there are colors to compare, and the first if there's a tie.
+- The slot that's chosen has a name that counts, or else the same color. Otherwise it's the nearest in color, if there are colors to compare, and the first if there's a tie.
 - When several cores translate a show, each batch starts where the last ended. A core writes the translation of every batch that it's dealt, at that batch's place, or else it fails. A read that comes back short is a failure.
 
 **Losses**
 - A loss is found in a frame just when those rules say that the frame loses an effect. The safe ranges and the skipping of held frames hide none and add none.
-- In a frame that has no loss, a lit lamp's wheel that's in a slot sends the replacement's wheel to a slot of the same name or color. That leaves out a replacement whose dimmer nothing raises, and a model with two wheels of one name, which is refused as it's read.
+- In a frame that has no loss, a lit lamp's wheel that's in a slot sends the replacement's wheel to a slot of the same name or color. If both give a color, they differ by 64 or less in each of red, green and blue. That leaves out a replacement whose dimmer nothing raises, and a model with two wheels of one name, which is refused as it's read.
 - A frame's losses go to its own cue, and all that are found are added to the report. It keeps each of a cue's losses once, however many cores found it and in whatever order.
 
 **Saving**

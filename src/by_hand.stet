@@ -181,6 +181,18 @@ pub proof fn unlisted_wheels_keep_their_slots(swaps: Patch, recorded: [u8], sent
       }
     }
   }
+
+  // It holds for any two wheels, whichever lamps they're on.
+  prove every from: Control {
+    every to: Control {
+      every number: Int {
+        if (from.kind, to.kind) is (:wheel(touring), :wheel(venue))
+            and every slot in touring { not slot_loses(slot, venue, number) } {
+          keeps_slot(from, number, to, converted(number, from, to))
+        }
+      }
+    }
+  }
 }
 
 spec fn keeps_slot(from: Control, recorded: Int, to: Control, sent: Int) -> Bool {

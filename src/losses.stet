@@ -152,6 +152,8 @@ fn add_control_losses(
 
     effect = match wheel.choose(slot, venue_slots) {
       :same(_) => continue
+      :substitute(shown) if shown.name == slot.name =>
+        "{control.name} {slot.name} becomes a different {slot.name}"
       :substitute(shown) => "{control.name} {slot.name} becomes {shown.name}"
       :missing => "{control.name} {slot.name} is lost"
     }

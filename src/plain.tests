@@ -91,7 +91,7 @@ fn any_knobs(edit rng: random.Rng, start: Int, size: Int) -> List<Knob> {
   knobs
 }
 
-// There are few names and colors, so that matches and ties are common.
+// There are few names and colors, so that matches, ties and differences of 64 and 65 are common.
 fn any_gels(edit rng: random.Rng) -> List<Gel> {
   var names: List<Text> = ["a", "b", "c", "d", "e", "f", "g"], gels = List<Gel>(), low = 0
   rng.shuffle(edit names)
@@ -100,7 +100,7 @@ fn any_gels(edit rng: random.Rng) -> List<Gel> {
     if low > 255 { break }
     high = min(low + rng.below(3) * rng.below(60), 255)
     var rgb = List<Int>()
-    for _ in 0..[0, 3, 3, 3][rng.below(4)] { rgb.push([0, 100, 200, 255][rng.below(4)]) }
+    for _ in 0..[0, 3, 3, 3][rng.below(4)] { rgb.push([0, 64, 190, 255][rng.below(4)]) }
     gels.push(Gel { name, low, high, rgb })
     low = high + 1
   }
@@ -192,8 +192,12 @@ fn Knob.write(self, edit frame: [u8], value: Int) {
 
 fn Knob.gel_at(self, value: Int) -> read Gel? { @gels.first_where(g => g.low <= value <= g.high) }
 
+fn Gel.clashes_with(self, other: Gel) -> Bool {
+  @rgb.size == 3 and other.rgb.size == 3 and [0, 1, 2].any(i => (@rgb[i] - other.rgb[i]).abs() > 64)
+}
+
 fn Knob.same_gel(self, wanted: Gel) -> read Gel? {
-  @gels.first_where(gel => gel.name == wanted.name)
+  @gels.first_where(gel => gel.name == wanted.name and not gel.clashes_with(wanted))
     else @gels.first_where(gel => gel.rgb.size == 3 and gel.rgb == wanted.rgb)
 }
 
@@ -245,8 +249,8 @@ fn knob_loss(from: Knob, unit: Unit, frame: [u8]) -> Text? {
   if from.keyword != "wheel" { return none }
   gel = from.gel_at(from.read(frame)) else return if is_resting { none } else { "is between slots" }
   if to.same_gel(gel) is not none { return none }
-  if to.nearest_gel(gel) is some(shown) { return "{gel.name} becomes {shown.name}" }
-  "{gel.name} is lost"
+  shown = to.nearest_gel(gel) else return "{gel.name} is lost"
+  "{gel.name} becomes {if shown.name == gel.name { "a different " } else { "" }}{shown.name}"
 }
 
 pub fn Tour.lost(self, frame: [u8]) -> List<Text> {

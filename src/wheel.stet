@@ -4,7 +4,11 @@ import ./rig { Color, Slot }
 // What the venue's wheel shows for a touring slot. With `missing`, it goes to rest.
 pub type Choice = same(Slot) | substitute(Slot) | missing
 
-// A slot with the same name is the same slot, and failing that, so is one with the same color.
+// Many manuals just number their slots, so a name doesn't count if the colors differ by more than
+// this in red, green or blue.
+const max_color_difference = 64
+
+// A slot whose name counts is the same slot, and failing that, so is one with the same color.
 pub fn choose(wanted: Slot, slots: [Slot]) -> Choice {
   claim match result {
     :same(slot) => slots.has(slot) and is_alike(slot, wanted)
@@ -19,7 +23,7 @@ pub fn choose(wanted: Slot, slots: [Slot]) -> Choice {
     :missing => same_slot(wanted, slots) is none and nearest_slot(wanted, slots) is none
   }
 
-  if slots.first_where(slot => slot.name == wanted.name) is some(named) { return :same(named) }
+  if slots.first_where(slot => name_counts(slot, wanted)) is some(named) { return :same(named) }
 
   color = wanted.color else return :missing
   var nearest: Slot? = none, least = Int.max_value()
@@ -53,8 +57,16 @@ pub fn choose(wanted: Slot, slots: [Slot]) -> Choice {
   :substitute(nearest else return :missing)
 }
 
+fn name_counts(slot: Slot, wanted: Slot) -> Bool {
+  if slot.name != wanted.name { return false }
+  (some(a), some(b)) = (slot.color, wanted.color) else return true
+  is_close(a.red, b.red) and is_close(a.green, b.green) and is_close(a.blue, b.blue)
+}
+
+fn is_close(a: u8, b: u8) -> Bool { (Int(a) - b).abs() <= max_color_difference }
+
 pub spec fn same_slot(wanted: Slot, slots: [Slot]) -> Slot? {
-  slots.first_where(slot => slot.name == wanted.name)
+  slots.first_where(slot => is_namesake(slot, wanted))
     else slots.first_where(slot => wanted.color is not none and slot.color == wanted.color)
 }
 
@@ -79,7 +91,17 @@ spec fn sent_in_slot(slot: Slot, venue: [Slot], value: Int) -> Int? {
 }
 
 pub spec fn is_alike(a: Slot, b: Slot) -> Bool {
-  a.name == b.name or (a.color is not none and a.color == b.color)
+  is_namesake(a, b) or (a.color is not none and a.color == b.color)
+}
+
+// The slots share a name, and any colors that they both give are close.
+spec fn is_namesake(a: Slot, b: Slot) -> Bool {
+  a.name == b.name
+    and if (a.color, b.color) is (some(x), some(y)) {
+      -64 <= x.red - y.red <= 64 and -64 <= x.green - y.green <= 64 and -64 <= x.blue - y.blue <= 64
+    } else {
+      true
+    }
 }
 
 spec fn is_nearest(chosen: Slot, wanted: Slot, slots: [Slot]) -> Bool {

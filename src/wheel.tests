@@ -9,7 +9,14 @@ const spin = Slot { name: "spin", low: 200, high: 250 }
 const venue: List<Slot> = [open, red, blue, spin]
 
 test choose {
-  colored("red", 50, 0, 0, 255), venue           => :same(red)
+  colored("red", 50, 191, 64, 64), venue         => :same(red)
+  colored("red", 50, 190, 0, 0), venue           => :substitute(red)
+  colored("red", 50, 255, 65, 0), venue          => :substitute(red)
+  colored("red", 50, 255, 0, 65), venue          => :substitute(red)
+  colored("red", 50, 0, 0, 255), venue           => :same(blue)
+  colored("red", 50, 224, 0, 0), [colored("dull", 0, 224, 0, 0), red] => :same(red)
+  colored("spin", 50, 255, 0, 0), venue          => :same(spin)
+  Slot { name: "red", low: 1, high: 2 }, venue   => :same(red)
   colored("scarlet", 50, 255, 0, 0), venue       => :same(red)
   colored("congo", 50, 32, 0, 160), venue        => :substitute(blue)
   colored("straw", 50, 255, 240, 180), venue     => :substitute(open)
