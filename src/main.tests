@@ -199,6 +199,37 @@ test "any show and its listed cues match the plain version's" (seed: u32) with s
   })
 }
 
+const pars = "universes 1\nmodel Par 1\ndimmer 1"
+
+test "a venue lamp named #2 is refused, whether or not the swaps mention it" with scenarios {
+  with_tool(() => {
+    write_file("tour", "{pars}\nlamp Front Par 1/1")
+    write_file("venue", "{pars}\nlamp Left Par 1/1\nlamp #2 Par 1/2")
+    write_file("swaps", "Left replaces Front\n{each("#2 replaces Front", "")}")
+    expect run_command(command) == failure(
+      1,
+      "venue:5: a venue lamp can't be named #2, since its swap line would be a comment",
+    )
+    expect read_file("out") == "last night's show"
+  })
+}
+
+test "a touring lamp's name can start with #, and any lamp's can have one later" with scenarios {
+  with_tool(() => {
+    write_file("tour", "{pars}\nlamp #1 Par 1/1\nlamp #2 Par 1/2\nlamp Par#3 Par 1/3")
+    write_file("venue", "{pars}\nlamp Par#1 Par 1/1")
+    write_file("swaps", "# Only one lamp tonight.\nPar#1 replaces #1")
+    write_file("show", frame([100, 100]))
+    write_file("cues", "0 Preset")
+    expect run_command(command).stdout.lines() == [
+      "Preset, frame 0",
+      "  #2 has no replacement",
+      "Translated 1 frame. 1 cue loses an effect.",
+    ]
+    expect read_file_bytes("out") == frame([100])
+  })
+}
+
 test "a refused run leaves the output as it was" with scenarios {
   (name, contents, message) = each(
     ("tour", "{touring_rig}\nlamp Two Spot 1/3", "tour:7: Two overlaps Spot at 1/3"),
