@@ -230,6 +230,27 @@ test "a touring lamp's name can start with #, and any lamp's can have one later"
   })
 }
 
+// These are what a reader of lines or of swaps might take for something other than a name.
+const name_parts: List<Text> = ["A", "#", "replaces", "/", "\"", "\u{feff}", "\u{a0}", "\u{b}"]
+
+test "any lamp in a venue rig that's accepted can be named in a swap" with scenarios {
+  name = each(name_parts) + each(name_parts + [""])
+  with_sizes(Sizes {}, () => {
+    write_file("tour", "{pars}\nlamp {name} Par 1/1")
+    write_file("venue", "{pars}\nlamp Left Par 1/1\nlamp {name} Par 1/2")
+    write_file("swaps", "Left replaces {name}\n{name} replaces {name}")
+    write_file("show", frame([255]))
+    write_file("cues", "")
+    ran = run_command(command)
+    if ran.exit_code == 0 {
+      expect read_file_bytes("out") == frame([255, 255])
+    } else {
+      expect ran.exit_code == 1 and ran.stderr.starts_with("relight: venue:5: ")
+      expect name.starts_with("#")  // No other name may be refused.
+    }
+  })
+}
+
 test "a refused run leaves the output as it was" with scenarios {
   (name, contents, message) = each(
     ("tour", "{touring_rig}\nlamp Two Spot 1/3", "tour:7: Two overlaps Spot at 1/3"),
