@@ -5,7 +5,6 @@
 - If a lamp with a dimmer is replaced by one with none, nothing could keep it dark in a blackout, so that swap is refused. Should it be allowed with a warning?
 - A fine control that moves to a coarse one loses its fine byte, so a dimmer below 1/256 goes out. That isn't listed as a lost effect, since nearly every cue would then be listed. Should it be?
 - A touring lamp with no dimmer is taken to do nothing while all its controls are at rest. So it isn't listed then, even if it has no replacement, or if its replacement's dimmer rests above 0 and stays lit through a blackout. Should those cues be listed?
-- A venue lamp can be named `#2`, but its swap line is then a comment, so it stays at rest. If the touring lamp has another replacement, nothing says so. Should names that start with `#` be refused? Touring lamps with such names work today.
 - Ctrl-C or a kill leaves a hidden draft beside the output, which may be as large as the whole show, until the next run to that output. Should Ctrl-C remove it?
 
 ## Rules that must always hold
@@ -17,6 +16,7 @@
 6. Every cue that loses an effect is listed, and no other cue is.
 7. A run that fails never leaves half a show, and no run overwrites my recording.
 8. A slot's name never hides a change of color by more than 64 in red, green or blue: if the lamp is lit, that cue is listed.
+9. Every lamp in a venue rig that's accepted can be named in a swap.
 
 ## Other rules
 - A touring lamp with no dimmer always counts as lit. If it has no replacement, it's listed only in cues where one of its controls is away from rest.

@@ -23,7 +23,7 @@ The others are lines of words, where a line that starts with `#` is a comment. d
 
 **A cue sheet** has a line `FRAME NAME` for each cue, in order. Frames count from 0, and a cue lasts until the next.
 
-**The swaps** are lines of `VENUE_LAMP replaces TOURING_LAMP`. A touring lamp can have several replacements, or none.
+**The swaps** are lines of `VENUE_LAMP replaces TOURING_LAMP`. A touring lamp can have several replacements, or none. A venue rig is refused if a lamp's name starts with `#`, since its swap line would be a comment.
 
 **A rig** starts with `universes COUNT`, and then has these lines. Channels, addresses and universes count from 1.
 
@@ -78,7 +78,7 @@ The proofs start from the rigs, swaps and cues as they've been read. src/by_hand
 The proofs rely on Stet's own library, including that the run fails if any core does. They don't rule out a panic, except from the sizes and positions that src/show.stet works out from a show's length.
 
 ## What's only tested
-- Reading the text files, including that each lamp's line is added at its own address, and the message for an overlap.
+- Reading the text files, including that each lamp's line is added at its own address, the message for an overlap, and that any lamp in an accepted venue rig can be named in a swap.
 - That a whole run gives the right file and report. That's tested against a second, plain translation on random rigs and shows, and on a large show with the built program. It's all that checks how a show that's read in order is cut into frames and saved, that the cores share one count of batches, and that the output has the right size.
 - Printing the report, and the words for each loss. The proofs tell that a frame loses an effect, but not that the report names the right lamp and control.
 - That a kill, a power cut or a failing disk leaves the old output or the new one, and that no draft is left after a failure that's reported. A kill or Ctrl-C does leave one.

@@ -8,6 +8,9 @@ pub data Mistake { line: Int, message: Text }
 
 pub fn problem(message: Str) -> Problem { Problem { message } }
 
+// Whether a line that starts with this word is a comment.
+pub fn starts_comment(word: Str) -> Bool { word.starts_with("#") }
+
 // Passes `handle` the words of each line that has any.
 pub fn each_line(file: [u8], handle: fn([Str]) fails Problem) {
   var line = 0
@@ -15,7 +18,7 @@ pub fn each_line(file: [u8], handle: fn([Str]) fails Problem) {
     line += 1
     text = bytes.utf8() else fail Mistake { line, message: "the line isn't UTF-8" }
     words = text.words().list()
-    if words.is_empty() or words[0].starts_with("#") { continue }
+    if words.is_empty() or starts_comment(words[0]) { continue }
     handle(words) catch e { fail Mistake { line, message: e.message } }
   }
 }

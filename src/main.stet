@@ -68,8 +68,8 @@ fn refusal(file: cli.File, mistake: Mistake) -> Failure {
   :refused("{file}:{mistake.line}: {mistake.message}")
 }
 
-fn read_rig(file: cli.File) -> Rig {
-  rig_file.parse(read_input(file)) catch Mistake(e) { fail refusal(file, e) }
+fn read_rig(file: cli.File, is_venue: Bool) -> Rig {
+  rig_file.parse(read_input(file), is_venue) catch Mistake(e) { fail refusal(file, e) }
 }
 
 fn read_patch(options: Options) -> Patch {
@@ -77,8 +77,8 @@ fn read_patch(options: Options) -> Patch {
   claim if succeeds { Rig.add never failed }
 
   patch.parse(
-    read_rig(options.from),
-    read_rig(options.to),
+    read_rig(options.from, is_venue: false),
+    read_rig(options.to, is_venue: true),
     read_input(options.swaps),
   ) catch Mistake(e) {
     fail refusal(options.swaps, e)

@@ -11,6 +11,7 @@ data Model { size: Footprint, controls: List<Control> = [] }
 // that lamps share, under their model's name followed by those of the reversed levels.
 type Reader {
   rig: Rig,
+  is_venue: Bool,
   models: Map<Text, Model> = Map(),
   open_model: Text? = none,
   hung: Map<Text, Frozen<List<Control>>> = Map(),
@@ -19,14 +20,15 @@ type Reader {
 
 const start_message = "a rig has to start with 'universes COUNT'"
 
-pub fn parse(file: [u8]) -> Rig {
+// A venue's lamps come first on their swap lines, so their names can't start a comment.
+pub fn parse(file: [u8], is_venue: Bool = false) -> Rig {
   var reader: Reader? = none
   lines.each_line(file, words => {
     if edit reader is some(started) {
       started.read_line(words)
     } else {
       ["universes", count] = words else fail problem(start_message)
-      reader = Reader { rig: Rig.new(number(count, "the count", 1, rig.max_universes)) }
+      reader = Reader { rig: Rig.new(number(count, "the count", 1, rig.max_universes)), is_venue }
     }
   })
 
@@ -135,6 +137,10 @@ fn parse_color(word: Str) -> Color {
 
 fn Reader.add_lamp(edit self, name: Str, model_name: Str, address: Str, reversed: [Str]) {
   @open_model = none
+  if @is_venue and lines.starts_comment(name) {
+    fail problem("a venue lamp can't be named {name}, since its swap line would be a comment")
+  }
+
   if @lamp_names.has(name) { fail problem("there's already a lamp named {name}") }
   model = @models.get(model_name) else fail problem("no model above is named {model_name}")
   start = parse_address(address, @rig.universes())
