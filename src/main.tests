@@ -2,10 +2,12 @@
 import file_details
 import random
 import server/scenarios {
-  CommandResult, check_all_or_nothing, main_host, read_file, read_file_bytes, run_command,
-  write_file,
+  CommandResult, check_all_or_nothing, main_host, read_file, read_file_bytes, remove_file,
+  run_command, start_command, write_file,
 }
 import sim
+import tasks
+import unix
 import ./plain
 
 const touring_rig = """
@@ -350,6 +352,40 @@ test "whichever file operation fails, an input exits with 2 and the output with 
 
 test "whatever fails, the output is the old show or the new one" with scenarios {
   with_tool(() => check_all_or_nothing(command))
+}
+
+fn has_draft() -> Bool {
+  main_host().edit_disk(disk => disk.files.any((name, _) => name.contains(".out")))
+}
+
+test "whenever a signal comes, it ends the run, and no half of a show is left" with scenarios {
+  kind: unix.SignalKind = each(:int, :term)
+  was_absent = each(false, true)
+  with_tool(() => {
+    if was_absent { remove_file("out") }
+    operation = each(1..=60)
+    process = start_command(command)
+    (exit_code, signaled) = sim.pause_at_file_operation(
+      operation,
+      1m,
+      () => process.wait_for_exit(1m),
+      _ => {
+        // Nothing happens while the disk is stuck, so the user tries again.
+        for _ in 0..each(1, 2) {
+          process.signal(kind)
+          _ = tasks.sleep(10s)
+        }
+
+        read_file_bytes("out")
+      },
+    )
+
+    if operation == 60 { expect signaled is none }  // So no operation was left out.
+    at_signal = signaled else return
+    expect exit_code == kind.exit_code()
+    expect not has_draft()
+    expect read_file_bytes("out") == at_signal
+  })
 }
 
 test "cores that each see a part of a cue list all of its losses, once" with scenarios {
