@@ -5,7 +5,6 @@
 - If a lamp with a dimmer is replaced by one with none, nothing could keep it dark in a blackout, so that swap is refused. Should it be allowed with a warning?
 - A fine control that moves to a coarse one loses its fine byte, so a dimmer below 1/256 goes out. That isn't listed as a lost effect, since nearly every cue would then be listed. Should it be?
 - A touring lamp with no dimmer is taken to do nothing while all its controls are at rest. So it isn't listed then, even if it has no replacement, or if its replacement's dimmer rests above 0 and stays lit through a blackout. Should those cues be listed?
-- Ctrl-C or a kill leaves a hidden draft beside the output, which may be as large as the whole show, until the next run to that output. Should Ctrl-C remove it?
 
 ## Rules that must always hold
 1. Every frame that I get is what I'd get by translating it by hand, a channel at a time.
@@ -17,6 +16,7 @@
 7. A run that fails never leaves half a show, and no run overwrites my recording.
 8. A slot's name never hides a change of color by more than 64 in red, green or blue: if the lamp is lit, that cue is listed.
 9. Every lamp in a venue rig that's accepted can be named in a swap.
+10. Ctrl-C never leaves half a show, hidden or not.
 
 ## Other rules
 - A touring lamp with no dimmer always counts as lit. If it has no replacement, it's listed only in cues where one of its controls is away from rest.
@@ -32,4 +32,6 @@
 - A venue lamp replaces at most one touring lamp. A lamp can't run past the end of its universe, and a rig has at most 63,999 universes, as in sACN.
 - Names are single words, and case matters. A rig's models, its lamps, a model's controls and a wheel's slots each need different names, and slots can't overlap. A model has at most one dimmer, which can't be reversed.
 - The output has to be a file, and not a pipe, so that it can be replaced whole. The show may come through a pipe.
+- An interrupted run prints no message, and may not list its cues even if the new show is in place. A second Ctrl-C doesn't end it before the draft is gone, so only `kill -9` skips the wait for a stuck disk.
+- A signal that's ignored when the run starts, as under `nohup` or after a script's `&`, stays ignored.
 - Only the first mistake is reported.

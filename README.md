@@ -16,6 +16,8 @@ That prints:
 
 It exits with 0 if the show was translated, even with losses, 1 if an input was refused, 2 for a wrong option or a file that can't be read, and 3 if output can't be written. The output file is replaced whole or not at all.
 
+The new show is written to a hidden draft beside the output. Ctrl-C, a plain `kill` or closing the terminal (SIGINT, SIGTERM or SIGHUP) stops the run promptly and removes the draft, and the run ends by that signal. The output is then as it was, unless the whole new show had already taken its place. `kill -9`, another signal or a power cut may still leave a draft as large as the show, until the next run to that output.
+
 ## The files
 **A show** is raw DMX: one frame after another, with 512 bytes for each of its rig's universes. To see the start of each of the demo's frames, run `od -An -v -tu1 -w512 tmp/tonight.dmx | cut -c-44`.
 
@@ -81,7 +83,8 @@ The proofs rely on Stet's own library, including that the run fails if any core 
 - Reading the text files, including that each lamp's line is added at its own address, the message for an overlap, and that any lamp in an accepted venue rig can be named in a swap.
 - That a whole run gives the right file and report. That's tested against a second, plain translation on random rigs and shows, and on a large show with the built program. It's all that checks how a show that's read in order is cut into frames and saved, that the cores share one count of batches, and that the output has the right size.
 - Printing the report, and the words for each loss. The proofs tell that a frame loses an effect, but not that the report names the right lamp and control.
-- That a kill, a power cut or a failing disk leaves the old output or the new one, and that no draft is left after a failure that's reported. A kill or Ctrl-C does leave one.
+- That a kill, a power cut or a failing disk leaves the old output or the new one, and that no draft is left after a failure that's reported.
+- That Ctrl-C or a plain `kill` stops the run promptly, ends it by that signal, and leaves no draft and no half of a show.
 - Which exit code each failure gets.
 - That a show which is read in order is refused if it ends partway through a frame or before its last cue, and that the run fails if it's cut short meanwhile.
 

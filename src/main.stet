@@ -4,6 +4,7 @@ import io
 import system
 import ./cues
 import ./draft { Draft }
+import ./interrupt
 import ./lines { Mistake }
 import ./patch { Patch }
 import ./rig { Rig }
@@ -20,7 +21,7 @@ claim never uses files except [
   Disk.draft,
   Disk.reserve,
   Disk.write_at,
-  Disk.sync,
+  Disk.sync_yielding,
   Disk.publish,
   Disk.unlink,
   io.sync_parent,
@@ -110,7 +111,10 @@ fn run(options: Options, sizes: Sizes) {
     refuse_overwriting(input, out)
   }
 
-  outcome = show.translate(job, options.show, out, sizes)
+  outcome = interrupt.cancel_at_signal(is_signal_pending => {
+    show.translate(job, options.show, out, sizes, is_signal_pending)
+  })
+
   outcome.report.print(
     job.sheet,
     job.list,

@@ -479,7 +479,7 @@ test "a sync that fails just once stops a run on several cores" with scenarios {
     expect read_file("out") == "last night's show"
 
     // Here a second sync of the file would fail too, but a real disk might not say so again.
-    expect Disk.sync.calls.size == 1
+    expect Disk.sync_yielding.calls.size == 1
   })
 }
 

@@ -33,7 +33,14 @@ type Frames = Int where 0 <= it <= (1 << 56) / max_frame_size
 
 pub data Outcome { frames: Int, report: Report }
 
-pub fn translate(job: Job, show: cli.File, out: Path, sizes: Sizes) -> Outcome {
+// If it's canceled, it soon fails, and leaves no draft.
+pub fn translate(
+  job: Job,
+  show: cli.File,
+  out: Path,
+  sizes: Sizes,
+  is_signal_pending: fn() -> Bool,
+) -> Outcome {
   {
     if open_long_show(job, show, sizes) is some((file, frames)) {
       if Draft.start(out, frames * job.program.output_size) is some(output) {
@@ -41,14 +48,43 @@ pub fn translate(job: Job, show: cli.File, out: Path, sizes: Sizes) -> Outcome {
       }
     }
 
-    translate_in_order(job, show, out)
+    translate_in_order(job, show, out, sizes, is_signal_pending)
   } catch io.Error(e) {
     fail Failure.write_failed(e.unquoted())
   }
 }
 
 // This takes any show and any output, and is what reports a show that's wrong or can't be opened.
-fn translate_in_order(job: Job, show: cli.File, out: Path) -> Outcome {
+fn translate_in_order(
+  job: Job,
+  show: cli.File,
+  out: Path,
+  sizes: Sizes,
+  is_signal_pending: fn() -> Bool,
+) -> Outcome {
+  var report = Report.new(job.sheet), frames = 0
+  io.save_with(out, add => {
+    frames = write_frames(job, show, out, sizes, edit report, add)
+
+    // Ctrl-C also stops a pipe's writer, and that mustn't be taken for the end of the show.
+    if is_signal_pending() { fail io.error(out, :canceled) }
+    if cues.unreached(job.sheet, frames) is some(cue) {
+      fail Failure.refused("{show} ends before the cue {cue.name}, at frame {cue.start}")
+    }
+  })
+
+  Outcome { frames, report }
+}
+
+// Returns the count of frames.
+fn write_frames(
+  job: Job,
+  show: cli.File,
+  out: Path,
+  sizes: Sizes,
+  edit report: Report,
+  add: fn([u8]) fails io.Error,
+) -> Int {
   // Each frame goes by its own number, which decides its cue.
   claim before Translator.add(_, _, number, _) { number == Translator.add.calls.size }
 
@@ -59,21 +95,17 @@ fn translate_in_order(job: Job, show: cli.File, out: Path) -> Outcome {
     after Translator.add(_, _, _, _) returned _ { Translator.end_cue called }
   }
 
-  var translator = Translator.new(job, 1), report = Report.new(job.sheet), frames = 0
-  io.save_with(out, add => {
-    each_frame(show, job.program.input_size, frame => {
-      add_and_report(edit translator, job, frames, frame, edit report)
-      add(translator.batch(job))
-      frames += 1
-    })
-
-    if cues.unreached(job.sheet, frames) is some(cue) {
-      fail Failure.refused("{show} ends before the cue {cue.name}, at frame {cue.start}")
-    }
+  batch_frames = frames_in(sizes.batch_bytes, job.larger_frame())
+  var translator = Translator.new(job, 1), frames = 0
+  each_frame(show, job.program.input_size, frame => {
+    if frames % batch_frames == 0 { draft.stop_if_canceled(out) }
+    add_and_report(edit translator, job, frames, frame, edit report)
+    add(translator.batch(job))
+    frames += 1
   })
 
   if translator.end_cue() is some(found) { report.add(found) }
-  Outcome { frames, report }
+  frames
 }
 
 fn add_and_report(
@@ -84,6 +116,7 @@ fn add_and_report(
   edit report: Report,
 ) {
   proved require translator.job == job
+  claim translator.job == job
   claim after Translator.add(_, _, _, _) returned some(found) { Report.add(found: found) called }
 
   if translator.add(job, number, frame) is some(found) { report.add(found) }
@@ -203,6 +236,7 @@ fn write_batches(job: Job, show: io.File, output: Draft, out: Path, sizes: Sizes
   var translator = Translator.new(job, batch_frames)
   var input = List.filled(read_frames * job.program.input_size, u8(0))
   while Shared.deal(batch_frames) is some((first, end)) {
+    draft.stop_if_canceled(out)
     translate_batch(job, show, first, end, read_frames, edit input, edit translator)
     output.write_at(out, first * job.program.output_size, translator.batch(job))
     Shared.add_written(end - first)
@@ -295,6 +329,7 @@ spec fn frame_of(show: [u8], number: Int, size: Int) -> [u8] {
 // How many frames to handle at once. It's a power of two, so that batches seldom share a page.
 fn frames_in(bytes: Size, frame_size: Size) -> Size {
   require frame_size > 0
+  claim result > 0
 
   var frames = 1
   while frames <= bytes / frame_size / 2 { frames *= 2 }
@@ -368,7 +403,7 @@ fn Progress.deal(edit self, batch_frames: Size) -> (Frames, Frames)? {
   (first, @dealt)
 }
 
-// The writers never wait, so they wouldn't notice that another core has failed.
+// Stops the other writers at their next batch.
 fn Progress.stop_dealing(edit self) { @dealt = @frames }
 
 fn Progress.add_written(edit self, frames: Size) {

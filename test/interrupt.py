@@ -7,6 +7,7 @@ import subprocess
 import time
 
 OLD = b"last night's show"
+STOPS = signal.SIGINT, signal.SIGTERM, signal.SIGHUP
 
 
 def write(name, contents):
@@ -23,13 +24,13 @@ def drafts():
     return [name for name in os.listdir() if name.startswith(".")]
 
 
-def start(show, out, venue="venue"):
+def start(show, out, venue="venue", ignored=None):
     """Starts a run, and returns once it has made its draft."""
     def prepare():
         # A run that doesn't stop mustn't fill the disk.
         resource.setrlimit(resource.RLIMIT_FSIZE, (4 << 30, 4 << 30))
-        for kind in signal.SIGINT, signal.SIGTERM:
-            signal.signal(kind, signal.SIG_DFL)
+        for kind in STOPS:
+            signal.signal(kind, signal.SIG_IGN if kind == ignored else signal.SIG_DFL)
 
     command = f"{show} --cues cues --from tour --to {venue} --swaps swaps -o {out}".split()
     run = subprocess.Popen(
@@ -45,11 +46,13 @@ def start(show, out, venue="venue"):
     return run
 
 
-def interrupt(run, kind):
+def interrupt(run, kind, ends_input=False):
     """Stops a run, which has to end by that signal and leave the folder as it was."""
     with open(drafts()[0], "rb") as draft:
         began = time.monotonic()
         run.send_signal(kind)
+        if ends_input:
+            run.stdin.close()
         try:
             code = run.wait(30)
         finally:
@@ -77,7 +80,7 @@ for name, size in ("long", 2 << 30), ("short", 100 * 512):
     write(name, b"")
     os.truncate(name, size)
 
-for kind in signal.SIGINT, signal.SIGTERM:
+for kind in STOPS:
     # These are on several cores.
     interrupt(start("long", "out"), kind)
     interrupt(start("long", "new"), kind)
@@ -93,3 +96,16 @@ for kind in signal.SIGINT, signal.SIGTERM:
     run.stdin.write(bytes(1_000_000))
     run.stdin.flush()
     interrupt(run, kind)
+
+    # Ctrl-C stops a pipe's writer too, and what it had sent looks like a whole show.
+    run = start("/dev/stdin", "out")
+    run.stdin.write(bytes(2000 * 512))
+    run.stdin.flush()
+    interrupt(run, kind, ends_input=True)
+
+    # A signal that's ignored from the start, as under nohup or after a script's &, stays ignored.
+    run = start("/dev/stdin", "kept", ignored=kind)
+    run.send_signal(kind)
+    time.sleep(0.1)
+    assert run.communicate(bytes(512))[0] == b"Translated 1 frame. No cue loses an effect.\n"
+    assert run.returncode == 0 and read("kept") == bytes([0, 77]) + bytes(510)
