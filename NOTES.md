@@ -1,10 +1,7 @@
 # Notes
 
 ## Open questions
-- SPEC.md names no file formats. A show is taken to be raw DMX frames, 512 bytes for each universe, with its cues in a text file beside it. Should a console's own recording format be read too?
-- If a lamp with a dimmer is replaced by one with none, nothing could keep it dark in a blackout, so that swap is refused. Should it be allowed with a warning?
-- A fine control that moves to a coarse one loses its fine byte, so a dimmer below 1/256 goes out. That isn't listed as a lost effect, since nearly every cue would then be listed. Should it be?
-- A touring lamp with no dimmer is taken to do nothing while all its controls are at rest. So it isn't listed then, even if it has no replacement, or if its replacement's dimmer rests above 0 and stays lit through a blackout. Should those cues be listed?
+- A touring lamp with no dimmer isn't listed while all its controls rest, except that a wheel which rests in a slot that the venue lacks is listed. That's kept, since rules 6 and 8 would otherwise let its color change unsaid. Should it go unlisted too?
 
 ## Rules that must always hold
 1. Every frame that I get is what I'd get by translating it by hand, a channel at a time.
@@ -19,7 +16,10 @@
 10. Ctrl-C never leaves half a show, hidden or not.
 
 ## Other rules
-- A touring lamp with no dimmer always counts as lit. If it has no replacement, it's listed only in cues where one of its controls is away from rest.
+- Raw DMX is the only format for a show.
+- A lamp that has a dimmer can't be replaced by one that has none, since nothing could keep that dark. The swap is refused.
+- A fine control that moves to a coarse one loses its fine byte, so a dimmer below 1/256 goes out. That isn't listed.
+- A touring lamp with no dimmer always counts as lit. It isn't listed while all its controls rest, even if it has no replacement, or if its replacement stays lit through a blackout. The one exception is a wheel that rests in a slot which its replacement's wheel lacks, and that's listed as for any lit lamp.
 - If such a lamp's replacement has a dimmer that rests at 0, it stays dark, and those cues say "nothing raises the dimmer".
 - A wheel is at rest anywhere in the slot that has its resting value.
 - A slot of a single value moves to the middle of the venue's slot. Values within a slot are rounded down.
