@@ -32,6 +32,6 @@
 - A venue lamp replaces at most one touring lamp. A lamp can't run past the end of its universe, and a rig has at most 63,999 universes, as in sACN.
 - Names are single words, and case matters. A rig's models, its lamps, a model's controls and a wheel's slots each need different names, and slots can't overlap. A model has at most one dimmer, which can't be reversed.
 - The output has to be a file, and not a pipe, so that it can be replaced whole. The show may come through a pipe.
-- An interrupted run prints no message, and may not list its cues even if the new show is in place. A second Ctrl-C doesn't end it before the draft is gone, so only `kill -9` skips the wait for a stuck disk.
+- An interrupted run prints no message, and may not list its cues even if the new show is in place. A second Ctrl-C doesn't end it before the draft is gone, even if the disk is stuck.
 - A signal that's ignored when the run starts, as under `nohup` or after a script's `&`, stays ignored.
 - Only the first mistake is reported.
