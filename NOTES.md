@@ -1,11 +1,11 @@
 # Notes
 
 ## Open questions
-- A touring lamp with no dimmer isn't listed while all its controls rest, except that a wheel which rests in a slot that the venue lacks is listed. That's kept, since rules 6 and 8 would otherwise let its color change unsaid. Should it go unlisted too?
+- With `--mix`, a wheel that the ticket leaves "as now" can rest in a colored slot, and so change a lamp's color with no line for it. That happens if a replacement has a mixer and a wheel that nothing drives, if a white mix leaves the replacement's wheel to a touring wheel that rests in no slot, or if the touring wheel rests in a color and the replacement has neither mixer nor wheel. I took rule 12 to be about the color that's carried, and not about such a wheel, since the rig declares where it rests. Should those cues be listed?
 
 ## Rules that must always hold
 1. Every frame that I get is what I'd get by translating it by hand, a channel at a time.
-2. A channel that nothing in my show drives holds the resting value that I declared.
+2. A channel that nothing in my show drives holds the resting value that I declared. A mixer that `--mix` sets counts as driven.
 3. A dimmer at zero stays at zero, and a dimmer at full stays full.
 4. If two lamps share an address, I'm told, and nothing is written.
 5. A color that the venue lacks becomes the nearest one that it has.
@@ -14,17 +14,23 @@
 8. A slot's name never hides a change of color by more than 64 in red, green or blue: if the lamp is lit, that cue is listed.
 9. Every lamp in a venue rig that's accepted can be named in a swap.
 10. Ctrl-C never leaves half a show, hidden or not.
+11. With `--mix`, blackouts stay black: a dimmer at zero or a black LED par puts out its replacement's dimmer, or its mixer if it has none.
+12. A color that `--mix` carries is never more than 64 off in red, green or blue, unless its cue is listed.
 
 ## Other rules
 - Raw DMX is the only format for a show.
-- A lamp that has a dimmer can't be replaced by one that has none, since nothing could keep that dark. The swap is refused.
+- A lamp that has a dimmer can't be replaced by one that has none, since nothing could keep that dark. The swap is refused, unless the replacement is an LED par and `--mix` is given.
 - A fine control that moves to a coarse one loses its fine byte, so a dimmer below 1/256 goes out. That isn't listed.
-- A touring lamp with no dimmer always counts as lit. It isn't listed while all its controls rest, even if it has no replacement, or if its replacement stays lit through a blackout. The one exception is a wheel that rests in a slot which its replacement's wheel lacks, and that's listed as for any lit lamp.
+- A touring lamp with no dimmer always counts as lit, unless it's an LED par and `--mix` is given. It isn't listed while all its controls rest, even if it has no replacement, or if its replacement stays lit through a blackout. The one exception is a wheel that rests in a slot which its replacement's wheel lacks, and that's listed as for any lit lamp.
 - If such a lamp's replacement has a dimmer that rests at 0, it stays dark, and those cues say "nothing raises the dimmer".
+- With `--mix`, an LED par is listed as a lamp with a dimmer is: whenever it's lit, even at its resting values, and never while it's black.
+- With `--mix`, a touring level that isn't part of its own lamp's mixer, but has the name of one in the replacement's, drives nothing. It's listed as lost when it leaves rest.
+- `mix is lost` goes by the mixer's color alone, without the slot. The touring wheel is then listed as it is without `--mix`.
+- If a cue has `color is lost` and other lines for the same wheel, from other frames, `color is lost` comes last of them.
 - A wheel is at rest anywhere in the slot that has its resting value.
 - A slot of a single value moves to the middle of the venue's slot. Values within a slot are rounded down.
 - A resting value is sent as it's written, even on a reversed level.
-- Levels keep their share of full. Pan and tilt aren't rescaled for lamps that turn through different angles, and a wheel's colors aren't mixed on a lamp's red, green and blue levels.
+- Levels keep their share of full. Pan and tilt aren't rescaled for lamps that turn through different angles, and without `--mix` a wheel's colors aren't mixed on a lamp's red, green and blue levels.
 - Recorded channels that no touring control declares are dropped, and aren't listed.
 - Frames before the first cue are listed as "(no cue)", so an empty cue sheet treats the show as one cue.
 - A show is refused if it ends partway through a frame or before its last cue. An empty show with no cues is accepted.
