@@ -3,33 +3,42 @@ import ./lines { problem }
 import ./rig { Lamp, Rig, has_dimmer }
 
 // For each of the venue's lamps, `replaced` has the position of the touring lamp that it replaces.
+// `is_mixing` is the option --mix.
 pub type Patch {
   pub readonly touring: Rig,
   pub readonly venue: Rig,
   pub readonly replaced: List<Size?>,
+  pub readonly is_mixing: Bool,
 }
   claim @replaced.size == @venue.lamps.size
   claim every original in @replaced {
     if original is some(at) { at < @touring.lamps.size }
   }
 
-  // A lamp that has a dimmer is only replaced by lamps that have one.
+  // A lamp that can be put out is only replaced by lamps that can.
   claim every at, original in @replaced {
-    if original is some(i) { can_replace(@venue.lamps[at], @touring.lamps[i]) }
+    if original is some(i) { can_replace(@venue.lamps[at], @touring.lamps[i], @is_mixing) }
   }
 
-fn can_replace(replacement: Lamp, original: Lamp) -> Bool {
-  claim result == (has_dimmer(replacement) or not has_dimmer(original))
+fn can_replace(replacement: Lamp, original: Lamp, is_mixing: Bool) -> Bool {
+  claim is_mixing or result == (has_dimmer(replacement) or not has_dimmer(original))
 
-  replacement.dimmer() is not none or original.dimmer() is none
+  if replacement.dimmer() is not none { return true }
+  if original.dimmer() is not none { return is_mixing and replacement.is_led_par() }
+  not (is_mixing and original.is_led_par()) or replacement.mixer()?.is_cmy == false
+}
+
+// Whether --mix applies to this touring lamp.
+pub fn Patch.mixes(self, original: Lamp) -> Bool {
+  @is_mixing and (original.dimmer() is not none or original.is_led_par())
 }
 
 // Reads lines such as "House3 replaces Spot1".
-pub fn parse(take touring: Rig, take venue: Rig, file: [u8]) -> Patch {
+pub fn parse(take touring: Rig, take venue: Rig, file: [u8], is_mixing: Bool = false) -> Patch {
   touring_lamps = positions(touring)
   venue_lamps = positions(venue)
   replaced = List<Size?>.filled(venue.lamps.size, none)
-  var patch = Patch { touring, venue, replaced }
+  var patch = Patch { touring, venue, replaced, is_mixing }
   lines.each_line(file, words => {
     [replacement, "replaces", original] =
       words else fail problem("expected 'VENUE_LAMP replaces TOURING_LAMP'")
@@ -59,9 +68,10 @@ fn Patch.swap(edit self, venue_lamp: Size, touring_lamp: Size) {
     fail problem("{replacement.name} already replaces {@touring.lamps[earlier].name}")
   }
 
-  if not can_replace(replacement, original) {
+  if not can_replace(replacement, original, @is_mixing) {
+    needed = if original.dimmer() is none { "dimmer or RGB mixer" } else { "dimmer" }
     fail problem(
-      "{replacement.name} has no dimmer, so it would stay lit when {original.name} is out"
+      "{replacement.name} has no {needed}, so it would stay lit when {original.name} is out"
     )
   }
 

@@ -26,3 +26,34 @@ test refusal {
   "A replaces Par\nA replaces Fog" => "2: A already replaces Par"
   "Haze replaces Par"              => "1: Haze has no dimmer, so it would stay lit when Par is out"
 }
+
+const rgb = "level red 1\nlevel green 2\nlevel blue 3"
+const cmy = "level cyan 4\nlevel magenta 5\nlevel yellow 6"
+
+// Swaps two lamps that have these controls.
+fn swap_refusal(original: Str, replacement: Str, is_mixing: Bool) -> Text {
+  touring = rig_file.parse("universes 1\nmodel M 7\n{original}\nlamp A M 1/1")
+  venue = rig_file.parse("universes 1\nmodel M 7\n{replacement}\nlamp B M 1/1")
+  _ = parse(touring, venue, "B replaces A", is_mixing) catch e { return e.message }
+  "accepted"
+}
+
+test "an LED par can replace a lamp with a dimmer, but only with --mix" {
+  refused = "B has no dimmer, so it would stay lit when A is out"
+  led_par = each("{rgb}", "{rgb}\nwheel strobe 7")
+  expect swap_refusal("dimmer 1", led_par, is_mixing: true) == "accepted"
+  expect swap_refusal("dimmer 1", led_par, is_mixing: false) == refused
+
+  other = each("{cmy}", "{rgb}\nlevel white 7", "{rgb}\n{cmy}", rgb.replace("level b", "wheel b"))
+  expect swap_refusal("dimmer 1", other, is_mixing: true) == refused
+}
+
+test "with --mix, an LED par's replacement needs a dimmer or an RGB mixer" {
+  expect swap_refusal(rgb, each("dimmer 1", "{rgb}\nlevel white 7"), is_mixing: true) == "accepted"
+
+  other = each("{cmy}", "level red 1\nlevel green 2", "wheel color 1")
+  expect swap_refusal(rgb, other, is_mixing: true)
+    == "B has no dimmer or RGB mixer, so it would stay lit when A is out"
+  expect swap_refusal(rgb, other, is_mixing: false) == "accepted"
+  expect swap_refusal("{rgb}\nlevel white 7", other, is_mixing: true) == "accepted"
+}

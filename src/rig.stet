@@ -54,6 +54,38 @@ pub fn Lamp.counterpart(self, other: Control) -> read Control? {
   })
 }
 
+// The levels that set a lamp's red, green and blue. Cyan, magenta and yellow take those away.
+pub data Mixer { red: Control, green: Control, blue: Control, is_cmy: Bool }
+
+// Whether a control, of any lamp, is a level that has the name of one of these.
+pub fn Mixer.has(self, control: Control) -> Bool {
+  control.kind is :level(_)
+    and (control.name == @red.name or control.name == @green.name or control.name == @blue.name)
+}
+
+pub fn Lamp.mixer(self) -> Mixer? {
+  @mixer_of("red", "green", "blue", is_cmy: false)
+    else @mixer_of("cyan", "magenta", "yellow", is_cmy: true)
+}
+
+fn Lamp.mixer_of(self, red: Str, green: Str, blue: Str, is_cmy: Bool) -> Mixer? {
+  Mixer { red: try @level(red), green: try @level(green), blue: try @level(blue), is_cmy }
+}
+
+fn Lamp.level(self, name: Str) -> read Control? {
+  @controls.first_where(control => control.kind is :level(_) and control.name == name)
+}
+
+pub fn Control.is_color_wheel(self) -> Bool { @kind is :wheel(_) and @name == "color" }
+
+pub fn Lamp.color_wheel(self) -> read Control? { @controls.first_where(c => c.is_color_wheel()) }
+
+// An LED par has an RGB mixer, no other level and no dimmer.
+pub fn Lamp.is_led_par(self) -> Bool {
+  mixer = @mixer() else return false
+  not mixer.is_cmy and @controls.all(control => control.kind is :wheel(_) or mixer.has(control))
+}
+
 // Whether its controls are within its own channels, no two of their bytes share one, and no wheel
 // has a fine byte.
 pub fn Lamp.is_sound(self) -> Bool {
