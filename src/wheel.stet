@@ -12,7 +12,7 @@ const max_color_difference = 64
 pub fn choose(wanted: Slot, slots: [Slot]) -> Choice {
   claim match result {
     :same(slot) => slots.has(slot) and is_alike(slot, wanted)
-    :substitute(slot) => slots.has(slot) and is_nearest(slot, wanted, slots)
+    :substitute(slot) => slots.has(slot) and is_nearest(slot, wanted.color, slots)
     :missing => wanted.color is none or every slot in slots { slot.color is none }
   }
 
@@ -26,40 +26,44 @@ pub fn choose(wanted: Slot, slots: [Slot]) -> Choice {
   if slots.first_where(slot => name_counts(slot, wanted)) is some(named) { return :same(named) }
 
   color = wanted.color else return :missing
-  var nearest: Slot? = none, least = Int.max_value()
-  spec var found = 0
+  slot = slots[find_nearest(color, slots) else return :missing]
+  if slot.color == color { :same(slot) } else { :substitute(slot) }
+}
+
+// Returns the position of the slot that's nearest in RGB, or none if no slot has a color.
+pub fn find_nearest(color: Color, slots: [Slot]) -> Size? {
+  claim result == nearest_position(color, slots)
+  claim (result is none) == every slot in slots { slot.color is none }
+
+  var nearest: Size? = none, least = Int.max_value()
   for at, slot in slots {
     invariant match nearest {
-      some(best) => 0 <= found < at
-        and slots[found] == best
-        and best.color is some(shown)
-        and least == gap(color, shown)
+      some(best) => best < at and slots[best].color is some(shown) and least == gap(color, shown)
       none => least == Int.max_value()
     }
 
     invariant every i in 0..at {
       if slots[i].color is some(other) {
-        nearest is not none
-          and other != color
+        nearest is some(best)
           and least <= gap(color, other)
-          and (i >= found or least < gap(color, other))
+          and (i >= best or least < gap(color, other))
       }
     }
 
     apart = distance(color, slot.color else continue)
-    if apart == 0 { return :same(slot) }
-    if apart < least {
-      (nearest, least) = (slot, apart)
-      spec found = at
-    }
+    if apart < least { (nearest, least) = (at, apart) }
   }
 
-  :substitute(nearest else return :missing)
+  nearest
 }
 
 fn name_counts(slot: Slot, wanted: Slot) -> Bool {
   if slot.name != wanted.name { return false }
   (some(a), some(b)) = (slot.color, wanted.color) else return true
+  are_close(a, b)
+}
+
+pub fn are_close(a: Color, b: Color) -> Bool {
   is_close(a.red, b.red) and is_close(a.green, b.green) and is_close(a.blue, b.blue)
 }
 
@@ -72,7 +76,11 @@ pub spec fn same_slot(wanted: Slot, slots: [Slot]) -> Slot? {
 
 // If there's a tie, it's the first.
 pub spec fn nearest_slot(wanted: Slot, slots: [Slot]) -> Slot? {
-  slots.first_where(slot => is_nearest(slot, wanted, slots))
+  slots.first_where(slot => is_nearest(slot, wanted.color, slots))
+}
+
+pub spec fn nearest_position(color: Color, slots: [Slot]) -> Size? {
+  slots.find_where(slot => is_nearest(slot, color, slots))
 }
 
 // What the venue's wheel is sent when the touring wheel has this value.
@@ -104,8 +112,8 @@ spec fn is_namesake(a: Slot, b: Slot) -> Bool {
     }
 }
 
-spec fn is_nearest(chosen: Slot, wanted: Slot, slots: [Slot]) -> Bool {
-  color = wanted.color else return false
+spec fn is_nearest(chosen: Slot, wanted: Color?, slots: [Slot]) -> Bool {
+  color = wanted else return false
   chosen_color = chosen.color else return false
   every slot in slots {
     if slot.color is some(other) { gap(color, chosen_color) <= gap(color, other) }
@@ -114,6 +122,8 @@ spec fn is_nearest(chosen: Slot, wanted: Slot, slots: [Slot]) -> Bool {
 
 // The square of the straight line between two colors.
 spec fn gap(a: Color, b: Color) -> Int {
+  claim result >= 0 and (result == 0) == (a == b)
+
   square(a.red - b.red) + square(a.green - b.green) + square(a.blue - b.blue)
 }
 
@@ -162,7 +172,7 @@ fn rescale(value: u8, from: Slot, to: Slot) -> u8 {
   to.low + u8(Int(value - from.low) * (to.high - to.low) / (from.high - from.low))
 }
 
-fn middle(slot: Slot) -> u8 {
+pub fn middle(slot: Slot) -> u8 {
   claim slot.low <= result <= slot.high
 
   slot.low + (slot.high - slot.low) / 2

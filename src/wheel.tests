@@ -39,3 +39,11 @@ test "a speed keeps its place in its slot, and a substitute gets the middle of i
   expect [values[100], values[105], values[110]] == [200, 225, 250]
   expect [values[49], values[50], values[59], values[60]] == [3, 24, 24, 3]
 }
+
+test find_nearest {
+  Color { red: 200, green: 200, blue: 200 }, venue         => 0
+  Color { red: 0, green: 0, blue: 0 }, venue               => 1  // It's tied with blue.
+  Color { red: 0, green: 0, blue: 0 }, [spin, blue, red]   => 1
+  Color { red: 0, green: 0, blue: 255 }, [red, blue, blue] => 1
+  Color { red: 0, green: 0, blue: 0 }, [spin]              => none
+}
