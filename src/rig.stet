@@ -34,6 +34,10 @@ pub fn Control.bytes(self) -> List<Byte> {
   if @fine is some(fine) { [@coarse, fine] } else { [@coarse] }
 }
 
+pub fn Control.slots(self) -> [Slot] {
+  if @kind is :wheel(slots) { slots } else { [] }
+}
+
 pub fn Control.uses(self, offset: Int) -> Bool {
   @coarse.offset == offset or (@fine is some(fine) and fine.offset == offset)
 }

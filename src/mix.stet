@@ -1,0 +1,216 @@
+// Carries a touring lamp's color to its replacement, for --mix. README.md gives the rules.
+import ./rig { Color, Control, Lamp, Mixer, Offset, Slot }
+import ./wheel
+
+const full = 65_535
+
+// A color in fine values.
+pub data Shade { red: u16, green: u16, blue: u16 }
+
+const black = Shade { red: 0, green: 0, blue: 0 }
+const white = Shade { red: full, green: full, blue: full }
+const white_slot = Color { red: 255, green: 255, blue: 255 }
+
+fn widen(color: Color) -> Shade {
+  Shade { red: u16(color.red) * 257, green: u16(color.green) * 257, blue: u16(color.blue) * 257 }
+}
+
+fn Shade.narrow(self) -> Color {
+  Color { red: u8(@red / 256), green: u8(@green / 256), blue: u8(@blue / 256) }
+}
+
+fn Shade.largest(self) -> u16 { max(@red, max(@green, @blue)) }
+
+fn Shade.scale(self, other: Shade) -> Shade {
+  Shade {
+    red: scale(@red, other.red),
+    green: scale(@green, other.green),
+    blue: scale(@blue, other.blue),
+  }
+}
+
+fn scale(a: u16, b: u16) -> u16 { u16(u32(a) * b / full) }
+
+// The same color at full brightness. Black stays black.
+fn Shade.brighten(self) -> Shade {
+  largest = @largest()
+  if largest == 0 { return black }
+  Shade {
+    red: u16(u32(@red) * full / largest),
+    green: u16(u32(@green) * full / largest),
+    blue: u16(u32(@blue) * full / largest),
+  }
+}
+
+// Where a lamp has a level. One with no fine byte has its coarse byte as both, which widens it.
+pub data Level { coarse: Offset, fine: Offset, is_inverted: Bool }
+
+fn Level.new(control: Control, is_cmy: Bool) -> Level {
+  Level {
+    coarse: control.coarse.offset,
+    fine: (control.fine else control.coarse).offset,
+    is_inverted: is_inverted(control, is_cmy),
+  }
+}
+
+fn is_inverted(control: Control, is_cmy: Bool) -> Bool { (control.kind is :level(true)) != is_cmy }
+
+// Here and below, `start` is the touring lamp's first channel.
+fn Level.read(self, frame: [u8], start: Size) -> u16 {
+  join(frame[start + @coarse], frame[start + @fine], @is_inverted)
+}
+
+fn join(coarse: u8, fine: u8, is_inverted: Bool) -> u16 {
+  value = u16(coarse) * 256 + fine
+  if is_inverted { full - value } else { value }
+}
+
+pub data Levels { red: Level, green: Level, blue: Level }
+
+fn Levels.new(mixer: Mixer) -> Levels {
+  Levels {
+    red: Level(mixer.red, mixer.is_cmy),
+    green: Level(mixer.green, mixer.is_cmy),
+    blue: Level(mixer.blue, mixer.is_cmy),
+  }
+}
+
+fn Levels.read(self, frame: [u8], start: Size) -> Shade {
+  Shade {
+    red: @red.read(frame, start),
+    green: @green.read(frame, start),
+    blue: @blue.read(frame, start),
+  }
+}
+
+// Where a color starts. An LED par's is `brightened` if a dimmer takes over its brightness.
+type Source = fixed(Shade) | mixer(Levels) | brightened(Levels)
+
+fn source(original: Lamp, replacement: Lamp) -> Source {
+  if original.mixer() is some(mixer) {
+    is_brightened = original.dimmer() is none and replacement.dimmer() is not none
+    return if is_brightened { :brightened(Levels(mixer)) } else { :mixer(Levels(mixer)) }
+  }
+
+  if original.color_wheel() is none and replacement.mixer() is some(mixer) {
+    resting = Shade {
+      red: resting_value(mixer.red, mixer.is_cmy),
+      green: resting_value(mixer.green, mixer.is_cmy),
+      blue: resting_value(mixer.blue, mixer.is_cmy),
+    }
+
+    if resting != black { return :fixed(resting) }
+  }
+
+  :fixed(white)
+}
+
+fn resting_value(control: Control, is_cmy: Bool) -> u16 {
+  join(control.coarse.rest, (control.fine else control.coarse).rest, is_inverted(control, is_cmy))
+}
+
+// A touring wheel whose slot is added. For each of its 256 values, `colors` has what that scales
+// the color by, and `values` has what any wheel of the replacement's would be sent without --mix.
+data Wheel { offset: Offset, colors: List<Color>, values: List<u8> }
+
+fn Wheel.new(touring: Control, venue: Control?) -> Wheel {
+  slots = touring.slots()
+  Wheel {
+    offset: touring.coarse.offset,
+    colors: List.filled_by(256, value => color_at(slots, u8(value))),
+    values: if venue is some(to) {
+      wheel.value_table(slots, to.slots(), to.coarse.rest)
+    } else {
+      []
+    },
+  }
+}
+
+// Scaling by white adds nothing.
+fn color_at(slots: [Slot], value: u8) -> Color {
+  slots.first_where(slot => slot.has(value) and slot.color is not none)?.color else white_slot
+}
+
+// Whether the replacement has to show a touring mixer's color with the slots of its wheel.
+pub fn picks_slot(original: Lamp, replacement: Lamp) -> Bool {
+  venue = replacement.color_wheel() else return false
+  original.mixer() is not none
+    and replacement.mixer() is none
+    and venue.slots().any(slot => slot.color is not none)
+}
+
+// Whether the replacement has to show a touring wheel's slots with its mixer.
+pub fn mixes_slot(replacement: Lamp) -> Bool {
+  replacement.mixer() is not none and replacement.color_wheel() is none
+}
+
+// How one swap's color is worked out. It has offsets and not channels, so swaps between the same
+// two models can share one. It has a `dimmer` to scale an LED par by, and `slots` to pick from,
+// only if the replacement needs them.
+pub data Recipe { source: Source, wheel: Wheel?, dimmer: Level?, slots: List<Slot> }
+
+// The touring lamp has to be one that --mix applies to.
+pub fn Recipe.new(original: Lamp, replacement: Lamp) -> Recipe {
+  var recipe = Recipe {
+    source: source(original, replacement),
+    wheel: none,
+    dimmer: none,
+    slots: [],
+  }
+
+  is_picking = picks_slot(original, replacement)
+  if is_picking and replacement.color_wheel() is some(venue) { recipe.slots = venue.slots() }
+  if (is_picking or mixes_slot(replacement)) and original.color_wheel() is some(touring) {
+    recipe.wheel = Wheel(touring, replacement.color_wheel())
+  }
+
+  if replacement.dimmer() is none and original.dimmer() is some(dimmer) {
+    recipe.dimmer = Level(dimmer, is_cmy: false)
+  }
+
+  recipe
+}
+
+// Returns the color before the slot is added, and what a dimmer has taken over of its brightness.
+fn Recipe.base(self, frame: [u8], start: Size) -> (Shade, u16) {
+  match @source {
+    :fixed(shade) => (shade, 0)
+    :mixer(levels) => (levels.read(frame, start), 0)
+    :brightened(levels) => {
+      shade = levels.read(frame, start)
+      (shade.brighten(), shade.largest())
+    }
+  }
+}
+
+fn Recipe.add_slot(self, base: Shade, frame: [u8], start: Size) -> Shade {
+  touring = @wheel else return base
+  base.scale(widen(touring.colors[frame[start + touring.offset]]))
+}
+
+// A control of the replacement's that a recipe can set.
+pub type Part = red | green | blue | dimmer | wheel
+
+// A fine value for each Part, in that order.
+pub type Look = [u16; 5]
+
+pub fn Recipe.look(self, frame: [u8], start: Size) -> Look {
+  (base, brightness) = @base(frame, start)
+  var shade = @add_slot(base, frame, start)
+  value = if @slots.is_empty() { 0 } else { @wheel_value(base, shade, frame, start) }
+  if @dimmer is some(dimmer) {
+    level = dimmer.read(frame, start)
+    shade = shade.scale(Shade { red: level, green: level, blue: level })
+  }
+
+  [shade.red, shade.green, shade.blue, brightness, u16(value) * 257]
+}
+
+fn Recipe.wheel_value(self, base: Shade, shade: Shade, frame: [u8], start: Size) -> u8 {
+  if @wheel is some(touring) and base.narrow() == white_slot {
+    return touring.values[frame[start + touring.offset]]
+  }
+
+  nearest = wheel.find_nearest(shade.narrow(), @slots) else panic("a slot to pick has a color")
+  wheel.middle(@slots[nearest])
+}
