@@ -214,3 +214,37 @@ fn Recipe.wheel_value(self, base: Shade, shade: Shade, frame: [u8], start: Size)
   nearest = wheel.find_nearest(shade.narrow(), @slots) else panic("a slot to pick has a color")
   wheel.middle(@slots[nearest])
 }
+
+// Which byte of a Look one of the venue's channels gets.
+pub data Pick { part: Part, is_fine: Bool, is_inverted: Bool = false }
+
+// Returns none for a control that --mix leaves alone.
+pub fn pick(original: Lamp, replacement: Lamp, control: Control, is_fine: Bool) -> Pick? {
+  if replacement.mixer() is some(mixer) and mixer.has(control) {
+    part: Part = if control.name == mixer.red.name {
+      :red
+    } else if control.name == mixer.green.name {
+      :green
+    } else {
+      :blue
+    }
+
+    return Pick { part, is_fine, is_inverted: is_inverted(control, mixer.is_cmy) }
+  }
+
+  if control.kind is :dimmer and original.dimmer() is none {
+    return Pick { part: :dimmer, is_fine }
+  }
+
+  if picks_slot(original, replacement) and replacement.color_wheel() == control {
+    return Pick { part: :wheel, is_fine }
+  }
+
+  none
+}
+
+pub fn Pick.byte(self, look: Look) -> u8 {
+  value = look[Int(@part)]
+  byte = u8(if @is_fine { value % 256 } else { value / 256 })
+  if @is_inverted { 255 - byte } else { byte }
+}

@@ -18,38 +18,46 @@ pub data Unit { name: Text, start: Int, size: Int, knobs: List<Knob> }
 pub data Stage { universes: Int, units: List<Unit> }
 
 // Each swap has the positions of a venue lamp and of the touring lamp that it replaces.
-pub data Tour { touring: Stage, venue: Stage, swaps: List<(Int, Int)> }
+pub data Tour { touring: Stage, venue: Stage, swaps: List<(Int, Int)>, is_mixing: Bool }
 
-pub fn any_tour(edit rng: random.Rng) -> Tour {
-  touring = any_stage(edit rng, "T")
-  venue = any_stage(edit rng, "V")
+// Without --mix, half of the tours have lamps with mixers all the same.
+pub fn any_tour(edit rng: random.Rng, is_mixing: Bool = false) -> Tour {
+  has_mixers = is_mixing or rng.below(2) == 0
+  touring = any_stage(edit rng, "T", has_mixers)
+  venue = any_stage(edit rng, "V", has_mixers)
   var swaps = List<(Int, Int)>()
   for at, unit in venue.units {
     original = rng.below(touring.units.size + 1)
     if original == touring.units.size { continue }
-    if touring.units[original].dimmer() is none or unit.dimmer() is not none {
-      swaps.push((at, original))
-    }
+    if is_allowed(touring.units[original], unit, is_mixing) { swaps.push((at, original)) }
   }
 
-  Tour { touring, venue, swaps }
+  Tour { touring, venue, swaps, is_mixing }
+}
+
+fn is_allowed(unit: Unit, other: Unit, is_mixing: Bool) -> Bool {
+  if other.dimmer() is not none { return true }
+  if is_mixing and unit.is_led_par() { return other.levels(rgb_names).size == 3 }
+  unit.dimmer() is none or (is_mixing and other.is_led_par())
 }
 
 // The lamps are mostly packed together, and often at either end of a universe.
-fn any_stage(edit rng: random.Rng, prefix: Str) -> Stage {
+fn any_stage(edit rng: random.Rng, prefix: Str, has_mixers: Bool) -> Stage {
   universes = 1 + rng.below(2)
   var units = List<Unit>()
   for universe in 0..universes {
     var at = [0, 0, rng.below(512), 470][rng.below(4)]
     for _ in 0..rng.below(7) {
-      size = min(1 + rng.below([4, 14, 40][rng.below(3)]), 512 - at)
+      names = if has_mixers { any_names_with_mixer(edit rng) } else { knob_names }
+      extra = if has_mixers and rng.below(4) > 0 { 6 } else { 0 }
+      size = min(1 + extra + rng.below([4, 14, 40][rng.below(3)]), 512 - at)
       if size <= 0 { break }
       start = universe * 512 + at
       units.push(Unit {
         name: "{prefix}{start}",
         start,
         size,
-        knobs: any_knobs(edit rng, start, size),
+        knobs: any_knobs(edit rng, start, size, names),
       })
 
       at += size + [0, 0, 0, rng.below(30)][rng.below(4)]
@@ -70,11 +78,32 @@ const knob_names: List<(Text, Text)> = [
   ("level", "zoom"),
 ]
 
-fn any_knobs(edit rng: random.Rng, start: Int, size: Int) -> List<Knob> {
+const rgb_names: List<Text> = ["red", "green", "blue"]
+const cmy_names: List<Text> = ["cyan", "magenta", "yellow"]
+
+// These make LED pars, and lamps with either mixer, both, a part of one or none.
+fn any_names_with_mixer(edit rng: random.Rng) -> List<(Text, Text)> {
+  rgb: List<(Text, Text)> = rgb_names.map(name => ("level", name))
+  cmy: List<(Text, Text)> = cmy_names.map(name => ("level", name))
+  var wheels: List<(Text, Text)> = [("wheel", "color"), ("wheel", "gobo")]
+  wheels.truncate(rng.below(3))
+  dimmer: List<(Text, Text)> = [("dimmer", "dimmer")]
+  match rng.below(8) {
+    0 | 1 => rgb + wheels
+    2 => rgb + dimmer + wheels
+    3 => cmy + dimmer + wheels
+    4 => dimmer + rgb[rng.below(2)..] + cmy[rng.below(2)..] + wheels
+    5 => (if rng.below(2) == 0 { rgb } else { cmy }) + knob_names
+    else => knob_names
+  }
+}
+
+fn any_knobs(edit rng: random.Rng, start: Int, size: Int, names: [(Text, Text)]) -> List<Knob> {
   var free = List.filled_by(size, i => start + i), knobs = List<Knob>()
   rng.shuffle(edit free)
-  for (keyword, name) in knob_names {
-    if rng.below(4) == 0 or knobs.any(knob => knob.name == name) { continue }
+  for (keyword, name) in names {
+    odds = if rgb_names.has(name) or cmy_names.has(name) { 40 } else { 4 }
+    if rng.below(odds) == 0 or knobs.any(knob => knob.name == name) { continue }
     var bytes: List<Int> = [free.pop() else break]
     if keyword != "wheel" and rng.below(2) == 0 and free.pop() is some(fine) { bytes.push(fine) }
     knobs.push(Knob {
@@ -118,6 +147,19 @@ pub fn any_frame(edit rng: random.Rng, stage: Stage) -> List<u8> {
       values = [0, 1, knob.full(), knob.rest, knob.rest, knob.read(frame), knob.read(frame)]
       knob.write(edit frame, values[rng.below(values.size)])
     }
+
+    // A mixer is often black, white, gray, or at the edge of what counts as white or as close.
+    if unit.mixer().is_empty() or rng.below(3) == 0 { continue }
+    edges: List<List<Int>> = [
+      [0],
+      [65_535],
+      [rng.below(65_536)],
+      [65_279, 65_280],
+      [48_895, 48_896, 65_535],
+      [0, 1],
+    ]
+    choices = edges[rng.below(edges.size)]
+    unit.write_color(edit frame, [0, 1, 2].map(_ => choices[rng.below(choices.size)]))
   }
 
   frame
@@ -221,6 +263,107 @@ fn converted(value: Int, from: Knob, to: Knob) -> Int {
   if to.full() < from.full() { turned / 256 } else { turned * to.full() / from.full() }
 }
 
+fn Unit.levels(self, names: [Text]) -> List<Knob> {
+  names.filter_map(name => @knobs.first_where(k => k.keyword == "level" and k.name == name))
+}
+
+// It's empty if there's no mixer.
+fn Unit.mixer(self) -> List<Knob> {
+  [@levels(rgb_names), @levels(cmy_names)].first_where(levels => levels.size == 3) else []
+}
+
+fn Unit.wheel(self) -> read Knob? {
+  @knobs.first_where(knob => knob.keyword == "wheel" and knob.name == "color")
+}
+
+fn Unit.is_led_par(self) -> Bool {
+  @levels(rgb_names).size == 3 and @knobs.count(knob => knob.keyword != "wheel") == 3
+}
+
+fn Tour.mixes(self, unit: Unit) -> Bool {
+  @is_mixing and (unit.dimmer() is not none or unit.is_led_par())
+}
+
+fn Knob.widened(self, value: Int) -> Int { value * 65_535 / @full() }
+
+fn Knob.narrowed(self, value: Int) -> Int {
+  if @bytes.size == 2 { value } else { value / 256 }
+}
+
+// Goes between a mixer's fine value and the light that it gives, in either direction.
+fn Knob.turned(self, value: Int) -> Int {
+  light = if cmy_names.has(@name) { 65_535 - value } else { value }
+  if @is_reversed { 65_535 - light } else { light }
+}
+
+fn Unit.color(self, frame: [u8]) -> List<Int> {
+  if @mixer().is_empty() { return [65_535, 65_535, 65_535] }
+  @mixer().map(knob => knob.turned(knob.widened(knob.read(frame))))
+}
+
+fn Unit.write_color(self, edit frame: [u8], color: [Int]) {
+  for at, knob in @mixer() {
+    knob.write(edit frame, knob.narrowed(knob.turned(color[at])))
+  }
+}
+
+// The color that `unit` starts with on `other`.
+fn starting_color(unit: Unit, other: Unit, frame: [u8]) -> List<Int> {
+  color = unit.color(frame)
+  largest = color.max() else 0
+  if not unit.is_led_par() or other.dimmer() is none or largest == 0 { return color }
+  color.map(value => value * 65_535 / largest)
+}
+
+// It's empty if the slot adds nothing.
+fn Unit.slot_color(self, frame: [u8]) -> List<Int> {
+  wheel = @wheel() else return []
+  wheel.gel_at(wheel.read(frame))?.rgb else []
+}
+
+fn Unit.with_slot(self, color: [Int], frame: [u8]) -> List<Int> {
+  slot = @slot_color(frame)
+  if slot.is_empty() { color } else { [0, 1, 2].map(i => color[i] * (slot[i] * 257) / 65_535) }
+}
+
+// The slot that the mix sends `other`'s wheel to, if it does, and the color that it stands for.
+fn mixed_gel(unit: Unit, other: Unit, frame: [u8]) -> (Gel, Gel)? {
+  if unit.mixer().is_empty() or not other.mixer().is_empty() { return none }
+  color = starting_color(unit, other, frame)
+  if color.all(value => value / 256 == 255) and unit.wheel() is not none { return none }
+  wanted = Gel { name: "", low: 0, high: 0, rgb: unit.with_slot(color, frame).map(n => n / 256) }
+  (try (try other.wheel()).nearest_gel(wanted), wanted)
+}
+
+fn write_mix(unit: Unit, other: Unit, frame: [u8], edit out: [u8]) {
+  if unit.is_led_par() and other.dimmer() is some(dimmer) {
+    dimmer.write(edit out, dimmer.narrowed(unit.color(frame).max() else 0))
+  }
+
+  if mixed_gel(unit, other, frame) is some((gel, _)) and other.wheel() is some(wheel) {
+    wheel.write(edit out, (gel.low + gel.high) / 2)
+  }
+
+  var color = starting_color(unit, other, frame)
+  if other.wheel() is none { color = unit.with_slot(color, frame) }
+  if unit.mixer().is_empty() and unit.wheel() is none {
+    resting = other.mixer().map(knob => knob.turned(knob.widened(knob.rest)))
+    if resting.any(value => value > 0) { color = resting }
+  }
+
+  if other.is_led_par() and unit.dimmer() is some(dimmer) {
+    color = color.map(value => value * dimmer.widened(dimmer.read(frame)) / 65_535)
+  }
+
+  other.write_color(edit out, color)
+}
+
+// The knob of `other`'s that the knob `from` of `unit`'s drives by name.
+fn Tour.driven(self, unit: Unit, from: Knob, other: Unit) -> Knob? {
+  to = try other.like(from)
+  if @mixes(unit) and (unit.mixer().has(from) or other.mixer().has(to)) { none } else { to }
+}
+
 pub fn Tour.translate(self, frame: [u8]) -> List<u8> {
   var out = List.filled(@venue.universes * 512, u8(0))
   for unit in @venue.units {
@@ -228,10 +371,13 @@ pub fn Tour.translate(self, frame: [u8]) -> List<u8> {
   }
 
   for (replacement, original) in @swaps {
-    for from in @touring.units[original].knobs {
-      to = @venue.units[replacement].like(from) else continue
+    (unit, other) = (@touring.units[original], @venue.units[replacement])
+    for from in unit.knobs {
+      to = @driven(unit, from, other) else continue
       to.write(edit out, converted(from.read(frame), from, to))
     }
+
+    if @mixes(unit) { write_mix(unit, other, frame, edit out) }
   }
 
   out

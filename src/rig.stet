@@ -80,6 +80,8 @@ fn Lamp.level(self, name: Str) -> read Control? {
   @controls.first_where(control => control.kind is :level(_) and control.name == name)
 }
 
+pub fn Lamp.mixer_has(self, control: Control) -> Bool { @mixer() is some(m) and m.has(control) }
+
 pub fn Control.is_color_wheel(self) -> Bool { @kind is :wheel(_) and @name == "color" }
 
 pub fn Lamp.color_wheel(self) -> read Control? { @controls.first_where(c => c.is_color_wheel()) }

@@ -1,16 +1,18 @@
 // Works out where each of the venue's channels gets its value.
 import ./by_hand { byte_at }
+import ./mix { Pick, Recipe }
 import ./patch { Patch }
 import ./rig { Byte, Channel, Control, Lamp, has_dimmer, universe_size }
 import ./wheel
 
-// A route reads at most one byte of the touring frame. Widening sends the coarse byte to both of
-// the venue's, which multiplies it by 257, and inverting both bytes takes a value from 65,535.
+// Only a mix reads more than one byte of the touring frame. Widening sends the coarse byte to both
+// of the venue's, which multiplies it by 257, and inverting both bytes takes a value from 65,535.
 pub type Route =
   | hold(value: u8)
   | move(from: Channel)
   | invert(from: Channel)
   | look_up(from: Channel, values: List<u8>)
+  | mix(start: Channel, recipe: Recipe, pick: Pick)
 
 // What a route sends for a touring frame.
 pub spec fn sends(route: Route, frame: [u8]) -> u8 {
@@ -19,12 +21,13 @@ pub spec fn sends(route: Route, frame: [u8]) -> u8 {
     :move(from) => byte_at(frame, from)
     :invert(from) => 255 - byte_at(frame, from)
     :look_up(from, values) => byte_at(values, byte_at(frame, from))
+    :mix(start, recipe, pick) => pick.byte(recipe.look(frame, start))
   }
 }
 
 pub spec fn reads_within(route: Route, frame_size: Int) -> Bool {
   match route {
-    :hold(_) => true
+    :hold(_) | :mix(_, _, _) => true
     :move(from) | :invert(from) | :look_up(from, _) => from < frame_size
   }
 }
@@ -38,6 +41,7 @@ pub fn Route.value(self, frame: [u8]) -> u8 {
     :move(from) => frame[from]
     :invert(from) => 255 - frame[from]
     :look_up(from, values) => values[frame[from]]
+    :mix(start, recipe, pick) => pick.byte(recipe.look(frame, start))
   }
 }
 
@@ -67,7 +71,13 @@ fn route_to(swaps: Patch, channel: Channel) -> Route {
   target = lamp.controls.first_where(control => control.uses(offset)) else return :hold(0)
   byte = if target.fine is some(fine) and fine.offset == offset { fine } else { target.coarse }
   original = swaps.touring.lamps[swaps.replaced[owner] else return :hold(byte.rest)]
+  is_mixed = swaps.mixes(original)
+  if is_mixed and mix.pick(original, lamp, target, is_fine: byte != target.coarse) is some(pick) {
+    return :mix(original.start, Recipe(original, lamp), pick)
+  }
+
   source = original.counterpart(target) else return :hold(byte.rest)
+  if is_mixed and original.mixer_has(source) { return :hold(byte.rest) }
   driver = if byte != target.coarse and source.fine is some(fine) { fine } else { source.coarse }
   from = original.start + driver.offset
 

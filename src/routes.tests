@@ -3,15 +3,15 @@ import ./patch
 import ./plain
 import ./rig_file
 
-fn routes_for(touring: Str, venue: Str, swaps: Str) -> List<Route> {
-  parsed = patch.parse(rig_file.parse(touring), rig_file.parse(venue), swaps)
+fn routes_for(touring: Str, venue: Str, swaps: Str, is_mixing: Bool = false) -> List<Route> {
+  parsed = patch.parse(rig_file.parse(touring), rig_file.parse(venue), swaps, is_mixing)
   List.filled_by(parsed.venue.universes(), universe => plan(parsed, universe)).flatten()
 }
 
 test "the routes match a plain translation" (seed: u32) {
   var rng = random.new(seed)
-  tour = plain.any_tour(edit rng)
-  routes = routes_for(tour.touring.text(), tour.venue.text(), tour.swaps_text())
+  tour = plain.any_tour(edit rng, is_mixing: each(false, true))
+  routes = routes_for(tour.touring.text(), tour.venue.text(), tour.swaps_text(), tour.is_mixing)
   for _ in 0..8 {
     frame = plain.any_frame(edit rng, tour.touring)
     expect routes.map(route => route.value(frame)) == tour.translate(frame)

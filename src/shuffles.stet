@@ -4,6 +4,7 @@
 // spills past the run is overwritten by the steps that follow.
 part proofs/shuffles
 
+import ./mix { Look, Pick, Recipe }
 import ./routes { Route, sends }
 
 pub const lanes = 32
@@ -21,6 +22,9 @@ data Move { from: u32, to: u32 }
 // A wheel's 256 values are too many for a shuffle, so it's looked up by itself.
 data LookUp { from: u32, to: u32, table: u32 }
 
+// One byte of a color that's mixed from the touring lamp at `start`.
+data Mix { start: u32, recipe: u32, to: u32, pick: Pick }
+
 // The `where` is checked once, as a program is made, so that its steps need no guards. `plan` has
 // the route of each channel, and the claims say that the steps follow it.
 pub type Program {
@@ -29,15 +33,18 @@ pub type Program {
   shuffles: List<Shuffle>,
   moves: List<Move>,
   look_ups: List<LookUp>,
+  mixes: List<Mix>,
   patterns: List<Pattern>,
   tables: List<[u8; 256]>,
+  recipes: List<Recipe>,
   pub readonly plan: ProofOnly<List<Route>>,
 }
   where shuffles.all(step => Int(step.from) + lanes <= input_size and step.to < output_size),
     shuffles.all(step => step.pattern < patterns.size),
     moves.all(step => step.from < input_size and step.to < output_size),
     look_ups.all(step => step.from < input_size and step.to < output_size),
-    look_ups.all(step => step.table < tables.size)
+    look_ups.all(step => step.table < tables.size),
+    mixes.all(step => step.to < output_size and step.recipe < recipes.size)
   claim @plan.size == @output_size
   claim every step in @moves { is_move(@plan, step) }
   claim every step in @look_ups {
@@ -47,16 +54,18 @@ pub type Program {
     is_served(route, channel, @shuffles, @patterns, @moves, @look_ups)
   }
 
-// A program so far. Lamps of one model share their patterns and tables, so that those stay in the
-// cache, and the Maps give each one's position.
+// A program so far. Lamps of one model share their patterns, tables and recipes, so that those stay
+// in the cache, and the Maps give each one's position.
 pub type Compiler {
   pub readonly input_size: Size,
   output_size: Size = 0,
   shuffles: List<Shuffle> = [],
   moves: List<Move> = [],
   look_ups: List<LookUp> = [],
+  mixes: List<Mix> = [],
   patterns: Map<Pattern, u32> = Map(),
   tables: Map<List<u8>, u32> = Map(),
+  recipes: Map<Recipe, u32> = Map(),
   pub readonly plan: ProofOnly<List<Route>> = proof_only([]),
 }
   claim @input_size >= lanes and @plan.size == @output_size
@@ -79,8 +88,18 @@ pub fn Compiler.new(input_size: Size) -> Compiler {
 pub fn Compiler.finish(take self) -> Program {
   claim result.input_size == old @input_size and result.plan == old @plan
 
-  Compiler { input_size, output_size, shuffles, moves, look_ups, patterns, tables, plan } =
-    take self
+  Compiler {
+    input_size,
+    output_size,
+    shuffles,
+    moves,
+    look_ups,
+    mixes,
+    patterns,
+    tables,
+    recipes,
+    plan,
+  } = take self
 
   // allow(slow-guard): It checks the steps once, so that `run` doesn't have to.
   Program {
@@ -89,8 +108,10 @@ pub fn Compiler.finish(take self) -> Program {
     shuffles,
     moves,
     look_ups,
+    mixes,
     patterns: patterns.keys(),
     tables: tables.map((values, _) => table_of(values)),
+    recipes: recipes.keys(),
     plan,
   }
 }
@@ -111,16 +132,22 @@ pub fn Compiler.add(edit self, plan: [Route]) {
     @look_ups.push(LookUp { from: u32(from), to: u32(@output_size + at), table })
   }
 
+  for at, route in plan {
+    :mix(start, wanted, pick) = route else continue
+    recipe = position_in(edit @recipes, wanted)
+    @mixes.push(Mix { start: u32(start), recipe, to: u32(@output_size + at), pick })
+  }
+
   var at = 0
   while at < plan.size {
-    // A shuffle only spills onto channels that are still to come, or that a look-up writes later.
+    // A shuffle only spills onto channels that are still to come, or that a later step writes.
     invariant every channel, route in whole {
-      if channel < @output_size + at or route is :look_up(_, _) {
+      if channel < @output_size + at or route is :look_up(_, _) | :mix(_, _, _) {
         is_served(route, channel, @shuffles, @patterns.keys(), @moves, @look_ups)
       }
     }
 
-    if plan[at] is :look_up(_, _) {
+    if plan[at] is :look_up(_, _) | :mix(_, _, _) {
       at += 1
       continue
     }
@@ -160,7 +187,7 @@ fn table_of(values: [u8]) -> [u8; 256] {
 }
 
 // Returns how many of the first routes one shuffle can serve, and the lowest channel that they
-// read. A run can have wheels inside it, but doesn't end with one.
+// read. A run can have wheels and mixes inside it, but doesn't end with one.
 fn first_run(plan: [Route]) -> (Size, Size?) {
   claim result.0 <= min(plan.size, lanes)
   claim every route in plan[..result.0] {
@@ -174,7 +201,7 @@ fn first_run(plan: [Route]) -> (Size, Size?) {
     }
 
     match route {
-      :look_up(_, _) => continue
+      :look_up(_, _) | :mix(_, _, _) => continue
       :hold(_) => {}
       :move(from) | :invert(from) => {
         low = min(from, lowest else from)
@@ -196,13 +223,13 @@ fn pattern_of(run: [Route], window: Size) -> Pattern {
 
   proved require run.size <= lanes
   claim every lane, route in run {
-    route is :look_up(_, _) or is_lane(result, lane, window, route)
+    route is :look_up(_, _) | :mix(_, _, _) or is_lane(result, lane, window, route)
   }
 
   var pattern = Pattern { picks: [0; lanes], keep: [0; lanes], base: [0; lanes] }
   for lane, route in run {
     match route {
-      :look_up(_, _) => {}
+      :look_up(_, _) | :mix(_, _, _) => {}
       :hold(value) => pattern.base[lane] = value
       :move(from) | :invert(from) => {
         pattern.picks[lane] = u8(from - window)
@@ -255,6 +282,23 @@ pub simd fn Program.run(self, input: [u8], edit output: [u8]) {
     }
 
     output[look_up.to] = @tables[look_up.table][input[look_up.from]]
+  }
+
+  @run_mixes(input, edit output)
+}
+
+// A lamp's steps are next to each other, so its color is only worked out once.
+fn Program.run_mixes(self, input: [u8], edit output: [u8]) {
+  require output.size >= @output_size
+
+  var latest: (u32, u32)? = none, look: Look = [0; 5]
+  for step in @mixes {
+    if latest != (step.start, step.recipe) {
+      look = @recipes[step.recipe].look(input, step.start)
+      latest = (step.start, step.recipe)
+    }
+
+    output[step.to] = step.pick.byte(look)
   }
 }
 

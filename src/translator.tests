@@ -4,6 +4,20 @@ import ./patch
 import ./plain
 import ./rig_file
 
+test "a program that mixes makes the plain version's frames" (seed: u32) {
+  var rng = random.new(seed)
+  tour = plain.any_tour(edit rng, is_mixing: true)
+  touring = rig_file.parse(tour.touring.text())
+  venue = rig_file.parse(tour.venue.text())
+  program = compile(patch.parse(touring, venue, tour.swaps_text(), is_mixing: true))
+  var output = List.filled(program.output_size + shuffles.lanes, u8(0))
+  for _ in 0..8 {
+    frame = plain.any_frame(edit rng, tour.touring)
+    program.run(frame, edit output)
+    expect output[..program.output_size] == tour.translate(frame)
+  }
+}
+
 test "translators that share out a show's batches match the plain version" (seed: u32) {
   var rng = random.new(seed), sheet = List<Cue>(), show = List<List<u8>>()
   tour = plain.any_tour(edit rng)

@@ -46,7 +46,7 @@ spec fn is_lane(pattern: Pattern, lane: Int, window: Int, route: Route) -> Bool 
       and window + pattern.picks[lane] == from
       and pattern.keep[lane] == 255
       and pattern.base[lane] == if route is :invert(_) { 255 } else { 0 }
-    :look_up(_, _) => false
+    :look_up(_, _) | :mix(_, _, _) => false
   }
 }
 
