@@ -1,5 +1,6 @@
 // Lists the effects that a patch can lose, and the values of a touring frame that would lose each.
 import ./by_hand { byte_at, is_resting, value }
+import ./mix { Recipe, Verdict }
 import ./patch { Patch }
 import ./rig { Control, Lamp, Offset, Slot }
 import ./wheel
@@ -7,9 +8,14 @@ import ./wheel
 // It's met when this channel of the touring lamp holds a value from `low` to `high`.
 pub data Trigger { offset: Offset, low: u8, high: u8 } where low <= high
 
-// A frame has this loss if any trigger is met while the lamp is lit, and a lamp with no dimmer is
-// always lit. It's reported as `subject`, which names the lamps, followed by `effect`.
-pub data Loss { subject: Text, effect: Text, triggers: List<Trigger> }
+const always = Trigger { offset: 0, low: 0, high: 255 }
+
+// It's open when the recipe gives this verdict, or with `is_negated`, when it gives any other.
+pub data Gate { recipe: Frozen<Recipe>, verdict: Verdict, is_negated: Bool = false }
+
+// A frame has this loss if any trigger is met while the lamp is lit, and its gate, if it has one,
+// is open. It's reported as `subject`, which names the lamps, followed by `effect`.
+pub data Loss { subject: Text, effect: Text, triggers: List<Trigger>, gate: Gate? = none }
 
 pub spec fn is_met(triggers: [Trigger], lamp: Lamp, frame: [u8]) -> Bool {
   any trigger in triggers {
@@ -72,7 +78,10 @@ pub fn of_lamp(swaps: Patch, pairs: [(Size, Size)], at: Size) -> List<Loss> {
 
   lamp = swaps.touring.lamps[at]
   first = pairs.partition_point(pair => pair.0 < at)
-  if pairs.get(first)?.0 != at { return [loss(lamp.name, "has no replacement", in_use(lamp))] }
+  is_mixed = swaps.mixes(lamp)
+  if pairs.get(first)?.0 != at {
+    return [loss(lamp.name, "has no replacement", if is_mixed { [always] } else { in_use(lamp) })]
+  }
 
   var found = List<Loss>(), next = first
   while pairs.get(next) is some((original, replacement)) and original == at {
@@ -82,7 +91,8 @@ pub fn of_lamp(swaps: Patch, pairs: [(Size, Size)], at: Size) -> List<Loss> {
       }
     }
 
-    found.append(swap_losses(lamp, swaps.venue.lamps[replacement]))
+    other = swaps.venue.lamps[replacement]
+    found.append(if is_mixed { mixed_swap_losses(lamp, other) } else { swap_losses(lamp, other) })
     next += 1
   }
 
@@ -165,6 +175,64 @@ fn add_control_losses(
   found.push(loss(pair, "{control.name} is between slots", between_slots(control, slots)))
 }
 
+// The losses of a swap that --mix applies to.
+fn mixed_swap_losses(original: Lamp, replacement: Lamp) -> List<Loss> {
+  pair = "{original.name} on {replacement.name}:"
+  recipe = Frozen.of(Recipe(original, replacement))
+  var found = List<Loss>()
+  for control in original.controls {
+    found.append(mixed_control_losses(pair, recipe, original, control, replacement))
+  }
+
+  if original.mixer() is not none and replacement.mixer() is none {
+    found.append(mixer_losses(pair, recipe))
+  }
+
+  found
+}
+
+fn mixed_control_losses(
+  pair: Str,
+  recipe: Frozen<Recipe>,
+  lamp: Lamp,
+  control: Control,
+  replacement: Lamp,
+) -> List<Loss> {
+  if control.kind is :dimmer or lamp.mixer_has(control) { return [] }
+  if replacement.mixer_has(control) {
+    return [loss(pair, "{control.name} is lost", away_from_rest(control, 0, 255))]
+  }
+
+  if control.is_color_wheel() and mix.mixes_slot(replacement) { return [colorless(pair, control)] }
+
+  var found = List<Loss>()
+  add_control_losses(edit found, pair, lamp, control, replacement)
+  if not (control.is_color_wheel() and mix.picks_slot(lamp, replacement)) { return found }
+
+  // This wheel drives the replacement's while the mix is white, and otherwise its slot is added.
+  gate = Gate { recipe, verdict: :left_to_wheel }
+  for edit one in found { one.gate = gate }
+  found + [Loss { ..colorless(pair, control), gate: Gate { ..gate, is_negated: true } }]
+}
+
+// The loss of a wheel whose slot is added, at the values that have no color to add.
+fn colorless(pair: Str, control: Control) -> Loss {
+  colored = control.slots().filter(slot => slot.color is not none)
+  loss(pair, "color is lost", between_slots(control, colored))
+}
+
+// The losses of a mixer whose replacement has none.
+fn mixer_losses(pair: Str, recipe: Frozen<Recipe>) -> List<Loss> {
+  if recipe.slots.is_empty() { return [judged(pair, "mix is lost", recipe, :lost)] }
+  List.filled_by(recipe.slots.size, at => {
+    judged(pair, "mix becomes {recipe.slots[at].name}", recipe, :becomes(at))
+  })
+}
+
+fn judged(subject: Str, take effect: Text, recipe: Frozen<Recipe>, verdict: Verdict) -> Loss {
+  Loss { subject, effect, triggers: [always], gate: Gate { recipe, verdict } }
+}
+
 spec fn is_fit(control: Control, lamp: Lamp) -> Bool {
   control.coarse.offset < lamp.size
     and if control.fine is some(fine) {
@@ -186,7 +254,7 @@ fn in_use(lamp: Lamp) -> List<Trigger> {
     return lamp.controls.flat_map(c => away_from_rest(c, 0, 255))
   }
 
-  [Trigger { offset: 0, low: 0, high: 255 }]
+  [always]
 }
 
 // The values from `low` to `high`, in each of a control's bytes, at which it isn't at rest. A wheel

@@ -13,21 +13,35 @@ fn lost_in(frame: [u8], swaps: Patch) -> List<Text> {
       continue
     }
 
-    met = possible.filter(one => one.triggers.any(t => t.low <= values[t.offset] <= t.high))
+    if swaps.is_mixing
+        and lamp.is_led_par()
+        and Recipe(lamp, lamp).look(values, 0)[..3] == [0, 0, 0] {
+      continue
+    }
+
+    met = possible.filter(one => {
+      one.triggers.any(t => t.low <= values[t.offset] <= t.high) and is_open_in(values, one.gate)
+    })
+
     messages.append(met.map(one => "{one.subject} {one.effect}"))
   }
 
   messages
 }
 
-fn patch_of(touring: Str, venue: Str, swaps: Str) -> Patch {
-  patch.parse(rig_file.parse(touring), rig_file.parse(venue), swaps)
+fn is_open_in(values: [u8], gate: Gate?) -> Bool {
+  Gate { recipe, verdict, is_negated } = gate else return true
+  (recipe.judge(values, 0) == verdict) != is_negated
+}
+
+fn patch_of(touring: Str, venue: Str, swaps: Str, is_mixing: Bool = false) -> Patch {
+  patch.parse(rig_file.parse(touring), rig_file.parse(venue), swaps, is_mixing)
 }
 
 test "a frame's losses are those of the plain version" (seed: u32) {
   var rng = random.new(seed)
-  tour = plain.any_tour(edit rng)
-  swaps = patch_of(tour.touring.text(), tour.venue.text(), tour.swaps_text())
+  tour = plain.any_tour(edit rng, is_mixing: each(false, true))
+  swaps = patch_of(tour.touring.text(), tour.venue.text(), tour.swaps_text(), tour.is_mixing)
   for _ in 0..8 {
     frame = plain.any_frame(edit rng, tour.touring)
     expect lost_in(frame, swaps) == tour.lost(frame)
@@ -74,4 +88,38 @@ test lost {
   "Strip", "", [1]                          => ["A has no replacement"]
   "Strip", "B replaces A", [1]              => ["A on B: nothing raises the dimmer"]
   "Strip", "B replaces A", [0]              => []
+}
+
+const led = "level red 1\nlevel green 2\nlevel blue 3"
+const wash = "{led}\ndimmer 4"
+const flags = "level cyan 1\nlevel magenta 2\nlevel yellow 3\ndimmer 4"
+const gels = "wheel color 5\nslot open 0-9\nslot congo 10-19 #2000a0\nslot spin 20-29"
+const head = "dimmer 1\nwheel color 2\nslot open 0-9 #ffffff\nslot blue 10-19 #0000ff"
+
+// What's lost with --mix between two lamps that have these controls.
+fn lost_in_mix(original: Str, replacement: Str, frame: [u8]) -> List<Text> {
+  touring = "universes 1\nmodel M 5\n{original}\nlamp A M 1/1"
+  venue = "universes 1\nmodel M 5\n{replacement}\nlamp B M 1/1"
+  lost_in(frame, patch_of(touring, venue, "B replaces A", is_mixing: true))
+    .map(message => "{message.trim_prefix("A on B: ")}")
+}
+
+test lost_in_mix {
+  "dimmer 1\n{gels}", led, [9, 0, 0, 0, 9]         => []
+  "dimmer 1\n{gels}", led, [9, 0, 0, 0, 10]        => []
+  "dimmer 1\n{gels}", led, [9, 0, 0, 0, 20]        => ["color is lost"]
+  "dimmer 1\n{gels}", led, [9, 0, 0, 0, 30]        => ["color is lost"]
+  "{flags}\n{gels}", head, [0, 0, 0, 9, 10]        => ["color congo becomes blue"]
+  "{flags}\n{gels}", head, [1, 0, 0, 9, 10]        => ["mix becomes blue"]
+  "{flags}\n{gels}", head, [0, 0, 0, 9, 30]        => ["color is between slots"]
+  "{flags}\n{gels}", head, [1, 0, 0, 9, 30]        => ["color is lost"]
+  "{flags}\n{gels}", head, [65, 0, 0, 9, 20]       => ["color is lost", "mix becomes open"]
+  "{flags}\n{gels}", "dimmer 1", [0, 0, 64, 9, 10] => ["color is lost"]
+  flags, "dimmer 1", [0, 0, 65, 9]                 => ["mix is lost"]
+  flags, "dimmer 1", [0, 0, 65, 0]                 => []
+  led, "dimmer 1", [4, 4, 3]                       => []
+  led, "dimmer 1", [3, 3, 2]                       => ["mix is lost"]
+  led, "dimmer 1", [0, 0, 0]                       => []
+  "{wash}\nlevel cyan 5", flags, [1, 2, 3, 9, 9]   => ["cyan is lost"]
+  "{led}\nlevel white 4", wash, [9, 0, 0, 0]       => ["nothing raises the dimmer"]
 }

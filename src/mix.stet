@@ -215,6 +215,26 @@ fn Recipe.wheel_value(self, base: Shade, shade: Shade, frame: [u8], start: Size)
   wheel.middle(@slots[nearest])
 }
 
+// What comes of a touring mixer's color, on a replacement that has no mixer. `becomes` has the
+// position of a slot that's too far off.
+pub type Verdict = left_to_wheel | close | becomes(Size) | lost
+
+pub fn Recipe.judge(self, frame: [u8], start: Size) -> Verdict {
+  (base, _) = @base(frame, start)
+  if @wheel is not none and base.narrow() == white_slot { return :left_to_wheel }
+
+  color = @add_slot(base, frame, start).narrow()
+  at = wheel.find_nearest(color, @slots) else {
+    return if wheel.are_close(color, white_slot) { :close } else { :lost }
+  }
+
+  if @slots[at].color is some(shown) and wheel.are_close(color, shown) {
+    :close
+  } else {
+    :becomes(at)
+  }
+}
+
 // Which byte of a Look one of the venue's channels gets.
 pub data Pick { part: Part, is_fine: Bool, is_inverted: Bool = false }
 

@@ -388,10 +388,10 @@ fn Knob.is_resting(self, frame: [u8]) -> Bool {
   value == @rest or @gels.any(gel => gel.low <= value <= gel.high and gel.low <= @rest <= gel.high)
 }
 
-// What's lost when the knob `from` is moved to the lamp `unit`.
-fn knob_loss(from: Knob, unit: Unit, frame: [u8]) -> Text? {
+// What's lost when the knob `from` drives this one, or none.
+fn knob_loss(from: Knob, driven: Knob?, frame: [u8]) -> Text? {
   is_resting = from.is_resting(frame)
-  to = unit.like(from) else return if is_resting { none } else { "is lost" }
+  to = driven else return if is_resting { none } else { "is lost" }
   if from.keyword != "wheel" { return none }
   gel = from.gel_at(from.read(frame)) else return if is_resting { none } else { "is between slots" }
   if to.same_gel(gel) is not none { return none }
@@ -399,26 +399,59 @@ fn knob_loss(from: Knob, unit: Unit, frame: [u8]) -> Text? {
   "{gel.name} becomes {if shown.name == gel.name { "a different " } else { "" }}{shown.name}"
 }
 
+// Whether a knob of `unit`'s is left out of the rules for single knobs, since the mix carries it.
+fn is_carried(unit: Unit, knob: Knob, other: Unit, frame: [u8]) -> Bool {
+  if unit.wheel() != knob { return knob.keyword == "dimmer" or unit.mixer().has(knob) }
+  if other.mixer().is_empty() {
+    mixed_gel(unit, other, frame) is not none
+  } else {
+    other.wheel() is none
+  }
+}
+
+fn mix_loss(unit: Unit, other: Unit, frame: [u8]) -> Text? {
+  if mixed_gel(unit, other, frame) is some((gel, wanted)) {
+    return if gel.clashes_with(wanted) { "becomes {gel.name}" } else { none }
+  }
+
+  is_white = starting_color(unit, other, frame).all(value => value / 256 >= 191)
+  if is_white or not other.mixer().is_empty() { none } else { "is lost" }
+}
+
 pub fn Tour.lost(self, frame: [u8]) -> List<Text> {
   var messages = List<Text>()
   for at, unit in @touring.units {
+    is_mixed = @mixes(unit)
     is_in_use = match unit.dimmer() {
       some(dimmer) => dimmer.read(frame) > 0
+      none if is_mixed => unit.color(frame) != [0, 0, 0]
       none => unit.knobs.any(knob => not knob.is_resting(frame))
     }
 
-    if unit.dimmer() is not none and not is_in_use { continue }
+    if (is_mixed or unit.dimmer() is not none) and not is_in_use { continue }
     replacements = @swaps.filter(swap => swap.1 == at).map(swap => @venue.units[swap.0])
     if replacements.is_empty() and is_in_use { messages.push("{unit.name} has no replacement") }
     for other in replacements {
       pair = "{unit.name} on {other.name}"
-      if unit.dimmer() is none and other.dimmer()?.rest == 0 {
+      if not is_mixed and unit.dimmer() is none and other.dimmer()?.rest == 0 {
         if is_in_use { messages.push("{pair}: nothing raises the dimmer") }
         continue
       }
 
       for knob in unit.knobs {
-        if knob_loss(knob, other, frame) is some(how) { messages.push("{pair}: {knob.name} {how}") }
+        if is_mixed and is_carried(unit, knob, other, frame) {
+          if unit.wheel() == knob
+              and unit.slot_color(frame).is_empty()
+              and not knob.is_resting(frame) {
+            messages.push("{pair}: color is lost")
+          }
+        } else if knob_loss(knob, @driven(unit, knob, other), frame) is some(how) {
+          messages.push("{pair}: {knob.name} {how}")
+        }
+      }
+
+      if is_mixed and mix_loss(unit, other, frame) is some(how) {
+        messages.push("{pair}: mix {how}")
       }
     }
   }
