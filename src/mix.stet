@@ -83,6 +83,15 @@ fn Levels.read(self, frame: [u8], start: Size) -> Shade {
   }
 }
 
+// The levels that are black just when a lamp is out: its dimmer three times, or else its mixer.
+pub fn light(lamp: Lamp) -> Levels? {
+  dimmer = lamp.dimmer() else return Levels(try lamp.mixer())
+  level = Level(dimmer, is_cmy: false)
+  Levels { red: level, green: level, blue: level }
+}
+
+pub fn Levels.are_black(self, frame: [u8], start: Size) -> Bool { @read(frame, start) == black }
+
 // Where a color starts. An LED par's is `brightened` if a dimmer takes over its brightness.
 type Source = fixed(Shade) | mixer(Levels) | brightened(Levels)
 

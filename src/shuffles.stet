@@ -5,6 +5,7 @@
 part proofs/shuffles
 
 import ./mix { Look, Pick, Recipe }
+import ./numbering { is_numbered, position_in }
 import ./routes { Route, sends }
 
 pub const lanes = 32
@@ -167,15 +168,6 @@ pub fn Compiler.add(edit self, plan: [Route]) {
 
   @output_size += plan.size
   @plan = proof_only(whole)
-}
-
-// Adds the key if it's new.
-fn position_in<K: Key + Copy + Owned>(edit positions: Map<K, u32>, key: K) -> u32 {
-  proved require is_numbered(positions)
-  claim is_numbered(positions) and (old positions).keys().is_prefix_of(positions.keys())
-  claim result < positions.size and positions.keys()[result] == key
-
-  positions.get_or_insert(key, u32(positions.size))
 }
 
 fn table_of(values: [u8]) -> [u8; 256] {

@@ -4,23 +4,9 @@ import ./patch
 import ./plain
 import ./rig_file
 
-test "a program that mixes makes the plain version's frames" (seed: u32) {
-  var rng = random.new(seed)
-  tour = plain.any_tour(edit rng, is_mixing: true)
-  touring = rig_file.parse(tour.touring.text())
-  venue = rig_file.parse(tour.venue.text())
-  program = compile(patch.parse(touring, venue, tour.swaps_text(), is_mixing: true))
-  var output = List.filled(program.output_size + shuffles.lanes, u8(0))
-  for _ in 0..8 {
-    frame = plain.any_frame(edit rng, tour.touring)
-    program.run(frame, edit output)
-    expect output[..program.output_size] == tour.translate(frame)
-  }
-}
-
 test "translators that share out a show's batches match the plain version" (seed: u32) {
   var rng = random.new(seed), sheet = List<Cue>(), show = List<List<u8>>()
-  tour = plain.any_tour(edit rng)
+  tour = plain.any_tour(edit rng, is_mixing: each(false, true))
   var frame = plain.any_frame(edit rng, tour.touring)
   for _ in 0..rng.below(8) {
     frame = plain.next_frame(edit rng, tour.touring, frame)
@@ -32,7 +18,7 @@ test "translators that share out a show's batches match the plain version" (seed
 
   touring = rig_file.parse(tour.touring.text())
   venue = rig_file.parse(tour.venue.text())
-  job = Job.new(patch.parse(touring, venue, tour.swaps_text()), sheet)
+  job = Job.new(patch.parse(touring, venue, tour.swaps_text(), tour.is_mixing), sheet)
   batch_frames = 1 + rng.below(4)
   var translators = List.filled(1 + rng.below(3), Translator.new(job, batch_frames))
   var report = Report.new(sheet)

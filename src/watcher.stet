@@ -3,10 +3,15 @@
 // Each channel has a range of safe values, in which it can't cause a loss that hasn't been seen
 // yet. A frame is compared with those ranges a vector at a time, and only a lamp that has left them
 // is looked at, which gives it new ones. In a cue, that happens to a lamp just a few times.
+//
+// With --mix, some lamps' losses depend on several channels at once, so no ranges are safe. Those
+// lamps are looked at in every frame.
 import masks
 import printf
 import ./by_hand { byte_at }
 import ./losses { Loss, Trigger }
+import ./mix { Levels, Recipe, Verdict }
+import ./numbering { position_in }
 import ./patch { Patch }
 import ./rig { Lamp }
 
@@ -24,6 +29,12 @@ data Watched { start: u32, size: u16, dimmer: (u16, u16)?, from: u32, to: u32 }
 
 fn Watched.end(self) -> Size { Int(@start) + @size }
 
+// A loss's Gate, with the position of its recipe.
+data Gate { recipe: u32, verdict: Verdict, is_negated: Bool }
+
+// A lamp that's an LED par, or has a loss with a gate. It's out when `light` is black.
+data Mixed { start: u32, light: Levels, checks: List<(Check, Gate?)> }
+
 // The positions of a loss's words in `subjects` and `effects`.
 data Wording { subject: u32, effect: u32 }
 
@@ -32,6 +43,8 @@ pub type Checklist {
   frame_size: Size,
   lamps: List<Watched>,
   checks: List<Check>,
+  mixed: List<Mixed>,
+  recipes: List<Recipe>,
   wordings: List<Wording>,
   subjects: List<Text>,
   effects: List<Text>,
@@ -60,6 +73,8 @@ pub spec fn is_checklist_of(list: Checklist, swaps: Patch) -> Bool {
 type Builder {
   lamps: List<Watched> = [],
   checks: List<Check> = [],
+  mixed: List<Mixed> = [],
+  recipes: Map<Recipe, u32> = Map(),
   wordings: List<Wording> = [],
   subjects: List<Text> = [],
   effects: Map<Text, u32> = Map(),
@@ -83,14 +98,21 @@ pub fn Checklist.new(swaps: Patch) -> Checklist {
       }
     }
 
-    builder.add(lamp, losses.of_lamp(swaps, pairs, at))
+    possible = losses.of_lamp(swaps, pairs, at)
+    if swaps.mixes(lamp) and (lamp.dimmer() is none or possible.any(one => one.gate is not none)) {
+      builder.add_mixed(lamp, possible)
+    } else {
+      builder.add(lamp, possible)
+    }
   }
 
-  Builder { lamps, checks, wordings, subjects, effects } = take builder
+  Builder { lamps, checks, mixed, recipes, wordings, subjects, effects } = take builder
   Checklist {
     frame_size: swaps.touring.frame_size(),
     lamps: by_address(lamps),
     checks,
+    mixed,
+    recipes: recipes.keys(),
     wordings,
     subjects,
     effects: effects.keys().map(effect => printf.replace_control_chars(effect)),
@@ -144,14 +166,40 @@ fn Builder.add_loss(edit self, one: Loss) {
     is_check(@checks[old @checks.size + at], trigger, old @wordings.size)
   }
 
+  loss = @add_wording(one)
+  for trigger in one.triggers { @checks.push(check_of(trigger, loss)) }
+}
+
+fn check_of(trigger: Trigger, loss: u32) -> Check {
+  Check { loss, offset: u16(trigger.offset), low: trigger.low, high: trigger.high }
+}
+
+fn Builder.add_mixed(edit self, lamp: Lamp, possible: [Loss]) {
+  var checks = List<(Check, Gate?)>()
+  for one in possible {
+    if one.triggers.is_empty() { continue }
+    loss = @add_wording(one)
+    var gate: Gate? = none
+    if one.gate is some(losses.Gate { recipe, verdict, is_negated }) {
+      gate = Gate { recipe: position_in(edit @recipes, recipe), verdict, is_negated }
+    }
+
+    for trigger in one.triggers { checks.push((check_of(trigger, loss), gate)) }
+  }
+
+  if checks.is_empty() { return }
+  light = mix.light(lamp) else panic("--mix only applies to a lamp with a dimmer or a mixer")
+  @mixed.push(Mixed { start: u32(lamp.start), light, checks })
+}
+
+// Returns the loss's number.
+fn Builder.add_wording(edit self, one: Loss) -> u32 {
   loss = u32(@wordings.size)
   subject = printf.replace_control_chars(one.subject)
   if @subjects.last() != subject { @subjects.push(subject) }
   effect = @effects.get_or_insert(one.effect, u32(@effects.size))
   @wordings.push(Wording { subject: u32(@subjects.size - 1), effect })
-  for trigger in one.triggers {
-    @checks.push(Check { loss, offset: u16(trigger.offset), low: trigger.low, high: trigger.high })
-  }
+  loss
 }
 
 // Appends what the user is told about a loss.
@@ -188,6 +236,38 @@ pub fn Watcher.new(list: Checklist) -> Watcher {
 }
 
 pub fn Watcher.watch(edit self, list: Checklist, frame: [u8]) {
+  require frame.size == list.frame_size
+  proved require @list == list
+  claim @list == list
+  claim every loss: Size {
+    has_seen(self, loss) == (has_seen(old self, loss) or has_loss(list, frame, loss))
+  }
+
+  @watch_ranges(list, frame)
+  for lamp in list.mixed { lamp.look_at(list.recipes, frame, edit @seen) }
+}
+
+// Notes the lamp's losses in this frame. A swap's checks are next to each other, so its color is
+// only judged once.
+fn Mixed.look_at(self, recipes: [Recipe], frame: [u8], edit seen: [Bool]) {
+  if @light.are_black(frame, @start) { return }
+
+  var judged: u32? = none, verdict = Verdict.close
+  for (check, gate) in @checks {
+    if not (check.low <= frame[Int(@start) + check.offset] <= check.high) { continue }
+    if gate is some(wanted) {
+      if judged != wanted.recipe {
+        (judged, verdict) = (wanted.recipe, recipes[wanted.recipe].judge(frame, @start))
+      }
+
+      if (verdict == wanted.verdict) == wanted.is_negated { continue }
+    }
+
+    seen[check.loss] = true
+  }
+}
+
+fn Watcher.watch_ranges(edit self, list: Checklist, frame: [u8]) {
   require frame.size == list.frame_size
   proved require @list == list
   claim @list == list

@@ -11,10 +11,10 @@ fn Checklist.message(self, loss: Size) -> Text {
 
 test "a run of frames has just the losses that the plain version finds in them" (seed: u32) {
   var rng = random.new(seed)
-  tour = plain.any_tour(edit rng)
+  tour = plain.any_tour(edit rng, is_mixing: each(false, true))
   touring = rig_file.parse(tour.touring.text())
   venue = rig_file.parse(tour.venue.text())
-  list = Checklist.new(patch.parse(touring, venue, tour.swaps_text()))
+  list = Checklist.new(patch.parse(touring, venue, tour.swaps_text(), tour.is_mixing))
   var watcher = Watcher.new(list), frame = plain.any_frame(edit rng, tour.touring)
   for frames in [1, 0, 3, 1, 2, 12] {
     var expected = Set<Text>()

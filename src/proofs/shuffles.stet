@@ -50,11 +50,6 @@ spec fn is_lane(pattern: Pattern, lane: Int, window: Int, route: Route) -> Bool 
   }
 }
 
-// Each key's value is its own position.
-spec fn is_numbered<K: Key>(positions: Map<K, u32>) -> Bool {
-  every at, entry in positions.entry_list() { entry.value == at }
-}
-
 spec fn lane_byte(pattern: Pattern, lane: Int, window: [u8]) -> u8 {
   require 0 <= lane < lanes, window.size == lanes
 
