@@ -14,6 +14,8 @@ That prints:
       Haze has no replacement
     Translated 6 frames. 1 cue loses an effect.
 
+Add `--mix` to carry color between wheels, RGB and CMY, as described under "Mixing color".
+
 It exits with 0 if the show was translated, even with losses, 1 if an input was refused, 2 for a wrong option or a file that can't be read, and 3 if output can't be written. The output file is replaced whole or not at all.
 
 The new show is written to a hidden draft beside the output. Ctrl-C, a plain `kill` or closing the terminal (SIGINT, SIGTERM or SIGHUP) stops the run promptly and removes the draft, and the run ends by that signal. The output is then as it was, unless the whole new show had already taken its place. `kill -9`, another signal or a power cut may still leave a draft as large as the show, until the next run to that output.
@@ -46,6 +48,29 @@ A resting value is 0 unless it's given. It goes up to 255, or 65535 for a contro
 - A slot moves to the one with the same name, or else the same color, and its value keeps its place within the slot. Failing that, it gets the middle of the slot that's nearest in RGB, which is the first listed if there's a tie. If there's no color to go by, or the value is in no slot, the wheel rests.
 - Where both slots give a color, a shared name only counts if their red, green and blue each differ by 64 or less. Colors that close under one name aren't listed, as with `red #ff0000` and `red #e00000`. Where either gives no color, the name alone decides. A slot whose name doesn't count can still be the nearest, and is then listed as `color blue becomes a different blue`.
 - A cue loses an effect if, in any of its frames, a lit lamp has no replacement, shows a slot that the replacement's wheel lacks (even the one that it rests in), or has moved a control that the replacement lacks away from rest. A wheel that has left rest for a value in no slot counts too.
+
+## Mixing color
+- A lamp's *mixer* is its levels `red`, `green` and `blue`, or failing any of those, `cyan`, `magenta` and `yellow`. Its color is those three values, taken from full for CMY, and again where reversed. **White and amber levels aren't mixed.** They move by name, like any other level.
+- Its *wheel* is the one named `color`.
+- An *LED par* has an RGB mixer, no other level and no dimmer. On tour, it's lit unless its mixer is black.
+- Colors are worked out in fine values, which are widened and narrowed as above. *Scaling* A by B gives A × B / 65,535, and each step rounds down.
+
+`--mix` applies only to touring lamps that have a dimmer or are LED pars. In their swaps, neither mixer's levels match by name or are listed singly, and other controls behave as above. An LED par may replace a lamp with a dimmer. It can only be replaced by a lamp with a dimmer or an RGB mixer, and any other swap is refused.
+
+**The color** starts as the touring mixer's, or white if there's none. If an LED par's replacement has a dimmer, that dimmer gets the largest of the three values, and each becomes value × 65,535 / largest. Black stays black. Color never alters a dimmer that a dimmer drives.
+
+To *add the slot*, the color is scaled by that of the touring wheel's slot, if there's a wheel. A slot with no color, or a value in no slot, adds nothing, and is listed as `color is lost` unless the wheel is at rest. That frame has no other line for that wheel.
+
+**A replacement with a mixer** shows the color, and its mixer doesn't hold its resting values.
+- The slot is added, unless the replacement has a wheel too, which behaves as above.
+- If the touring lamp has neither mixer nor wheel, the color is the replacement's resting color, or white if that's black.
+- Lastly, an LED par is scaled by the touring dimmer, if there is one.
+
+**A replacement with no mixer,** where the touring lamp has one:
+- If its wheel has any colored slot, the slot is added and the color narrowed. The wheel gets the middle of the nearest slot, which is the first listed if there's a tie. If the two differ by more than 64 in red, green or blue, that's listed as `Wash on Head: mix becomes amber`. But while the narrowed color is white before the slot is added, a touring wheel drives it as above.
+- Otherwise, `mix is lost` is listed if the narrowed color's red, green or blue is under 191.
+
+`mix` lines come once in a cue, after that pair's other lines, in the order that the venue's slots are listed.
 
 ## Speed
 The moves, widenings and reversals are compiled into shuffles that fill up to 32 channels at a time, and wheels into tables. A frame that's the same as the last isn't translated again. The show is streamed, so its length needs no memory, and each line of the report takes about a byte until it's printed.

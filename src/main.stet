@@ -55,6 +55,7 @@ data Options {
   to: cli.File,     // the venue's rig
   swaps: cli.File,  // which lamp replaces which
   out: cli.File,    // where to write the translated show
+  mix: Bool,        // carry color between wheels, RGB and CMY
 }
 
 Options is cli.Cli {
@@ -81,6 +82,7 @@ fn read_patch(options: Options) -> Patch {
     read_rig(options.from, is_venue: false),
     read_rig(options.to, is_venue: true),
     read_input(options.swaps),
+    is_mixing: options.mix,
   ) catch Mistake(e) {
     fail refusal(options.swaps, e)
   }

@@ -174,7 +174,7 @@ test "the name alone decides if either slot has no color" with scenarios {
 test "any show and its listed cues match the plain version's" (seed: u32) with scenarios {
   var rng = random.new(seed), show = List<u8>(), expected = List<u8>()
   var sheet = "", lossy_cues = List<Text>()
-  tour = plain.any_tour(edit rng)
+  tour = plain.any_tour(edit rng, is_mixing: each(false, true))
   var recorded = plain.any_frame(edit rng, tour.touring)
   for cue in 0..rng.below(10) {
     sheet.add("{show.size / (512 * tour.touring.universes)} Q{cue}\n")
@@ -193,11 +193,196 @@ test "any show and its listed cues match the plain version's" (seed: u32) with s
     write_file("swaps", tour.swaps_text())
     write_file("show", show)
     write_file("cues", sheet)
-    ran = run_command(command)
+    ran = run_command(if tour.is_mixing { "{command} --mix" } else { command })
     expect ran.exit_code == 0 and ran.stderr == ""
     expect read_file_bytes("out") == expected
     headings = ran.stdout.lines().filter(line => line.starts_with("Q"))
     expect headings.map(line => "{line.cut(',').0}") == lossy_cues
+  })
+}
+
+const models = """
+  universes 1
+  model Spot 2
+    dimmer 1
+    wheel color 2
+      slot open 0-9
+      slot amber 10-19 #ff8000
+      slot rainbow 20-29
+  model Profile 5
+    dimmer 1
+    level cyan 2
+    level magenta 3
+    level yellow 4
+    wheel color 5
+      slot open 0-9 #ffffff
+      slot amber 10-19 #ff8000
+  model Head 2
+    dimmer 1
+    wheel color 2
+      slot open 0-9 #ffffff
+      slot red 10-19 #ff0000
+      slot blue 20-29 #0000ff
+      slot amber 30-39 #ffa000
+  model Wash 4
+    dimmer 1
+    level red 2
+    level green 3
+    level blue 4
+  model Led 3
+    level red 1
+    level green 2
+    level blue 3
+  model Warm 3
+    level red 1 rest 255
+    level green 2 rest 200
+    level blue 3 rest 120
+  model Flags 3
+    level cyan 1
+    level magenta 2
+    level yellow 3
+  model Par 1
+    dimmer 1
+  """
+
+// Writes a show for one touring lamp, which the venue's all replace. Each lamp is named for its
+// model, and the venue's are given with their addresses.
+fn write_swap(original: Str, replacements: [(Str, Int)], sheet: Str, frames: [List<u8>]) {
+  lamps = replacements.map(((name, address)) => "\nlamp {name} {name} 1/{address}").join("")
+  write_file("tour", "{models}\nlamp {original} {original} 1/1")
+  write_file("venue", "{models}{lamps}")
+  write_file("swaps", replacements.map(((name, _)) => "{name} replaces {original}\n").join(""))
+  write_file("cues", sheet)
+  write_file("show", frames.flat_map(start => frame(start)))
+}
+
+fn expect_mix(frames: [List<u8>], report: [Str]) {
+  expect run_command("{command} --mix") == CommandResult { stdout: "{report.join("\n")}\n" }
+  expect read_file_bytes("out") == frames.flat_map(start => frame(start))
+}
+
+test "a slot's color goes to a mixer, and one with no color is lost" with scenarios {
+  with_tool(() => {
+    write_swap("Spot", [("Wash", 1)], "0 Dusk\n1 Party", [[100, 15], [100, 25]])
+    expect_mix(
+      [[100, 255, 128, 0], [100, 255, 255, 255]],
+      [
+        "Party, frame 1",
+        "  Spot on Wash: color is lost",
+        "Translated 2 frames. 1 cue loses an effect.",
+      ],
+    )
+  })
+}
+
+test "without --mix, a slot's color doesn't go to a mixer" with scenarios {
+  with_tool(() => {
+    write_swap("Spot", [("Wash", 1)], "0 Dusk", [[100, 15]])
+    expect run_command(command).stdout.lines() == [
+      "Dusk, frame 0",
+      "  Spot on Wash: color is lost",
+      "Translated 1 frame. 1 cue loses an effect.",
+    ]
+    expect read_file_bytes("out") == frame([100, 0, 0, 0])
+  })
+}
+
+test "an LED par is scaled by the dimmer of the lamp that it replaces" with scenarios {
+  with_tool(() => {
+    write_swap("Spot", [("Led", 1)], "0 Dusk\n1 Blackout", [[100, 15], [0, 25]])
+    expect_mix([[100, 50, 0], [0, 0, 0]], ["Translated 2 frames. No cue loses an effect."])
+  })
+}
+
+test "a CMY color and its slot go to an RGB mixer" with scenarios {
+  with_tool(() => {
+    write_swap("Profile", [("Wash", 1)], "0 Dusk", [[100, 55, 127, 0, 15]])
+    expect_mix([[100, 200, 64, 0]], ["Translated 1 frame. No cue loses an effect."])
+  })
+}
+
+test "an LED par drives a dimmer, and the nearest slot if there is one" with scenarios {
+  with_tool(() => {
+    sheet = "0 Dusk\n1 Night\n2 Blackout"
+    write_swap("Led", [("Head", 1), ("Par", 3)], sheet, [[100, 50, 0], [40, 0, 120], [0, 0, 0]])
+    expect_mix(
+      [[100, 34, 100], [120, 24, 120], [0, 14, 0]],
+      [
+        "Dusk, frame 0",
+        "  Led on Par: mix is lost",
+        "Night, frame 1",
+        "  Led on Head: mix becomes blue",
+        "  Led on Par: mix is lost",
+        "Translated 3 frames. 2 cues lose an effect.",
+      ],
+    )
+  })
+}
+
+test "a white mix leaves the wheel alone, and one that's 65 off is listed" with scenarios {
+  with_tool(() => {
+    frames: List<List<u8>> = [[100, 0, 0, 0, 12], [100, 64], [100, 65]]
+    write_swap("Profile", [("Head", 1)], "0 Dusk\n1 Cool\n2 Cooler", frames)
+    expect_mix(
+      [[100, 32], [100, 4], [100, 4]],
+      [
+        "Cooler, frame 2",
+        "  Profile on Head: mix becomes open",
+        "Translated 3 frames. 1 cue loses an effect.",
+      ],
+    )
+  })
+}
+
+test "a lamp with no color gets its replacement's resting color, or white" with scenarios {
+  with_tool(() => {
+    write_swap("Par", [("Led", 1), ("Warm", 4)], "0 Preset", [[102]])
+    expect_mix([[102, 102, 102, 102, 80, 48]], ["Translated 1 frame. No cue loses an effect."])
+  })
+}
+
+test "an LED par can't be replaced by a lamp that can't go out" with scenarios {
+  with_tool(() => {
+    write_swap("Led", [("Flags", 1)], "0 Dusk", [[100, 50, 0]])
+    expect run_command("{command} --mix") == failure(
+      1,
+      "swaps:1: Flags has no dimmer or RGB mixer, so it would stay lit when Led is out",
+    )
+    expect read_file("out") == "last night's show"
+  })
+}
+
+test "mix lines come once in a cue, last for their pair, in the venue's slot order" with scenarios {
+  with_tool(() => {
+    (blue, red): (List<u8>, List<u8>) = ([9, 170, 255, 0], [9, 0, 255, 170, 99])
+    write_swap("Profile", [("Head", 1), ("Par", 3)], "0 Chase", [blue, red, blue, [9, 0, 0, 0, 99]])
+    expect_mix(
+      [[9, 24, 9], [9, 14, 9], [9, 24, 9], [9, 0, 9]],
+      [
+        "Chase, frames 0-3",
+        "  Profile on Head: color is between slots",
+        "  Profile on Head: color is lost",
+        "  Profile on Head: mix becomes red",
+        "  Profile on Head: mix becomes blue",
+        "  Profile on Par: color is lost",
+        "  Profile on Par: mix is lost",
+        "Translated 4 frames. 1 cue loses an effect.",
+      ],
+    )
+  })
+}
+
+test "an LED par with no replacement is listed while it's lit, even at rest" with scenarios {
+  with_tool(() => {
+    write_swap("Warm", [], "0 Preset\n1 Blackout", [[255, 200, 120], [0, 0, 0]])
+    expect_mix(
+      [[], []],
+      [
+        "Preset, frame 0",
+        "  Warm has no replacement",
+        "Translated 2 frames. 1 cue loses an effect.",
+      ],
+    )
   })
 }
 
