@@ -1,9 +1,12 @@
 // README.md's rules for translating a frame and for losing an effect, for claims to use. They work
 // on whole values, a control at a time, and know nothing of routes, shuffles or triggers. None of
 // this is compiled.
+import ./mix { Shade }
 import ./patch { Patch }
-import ./rig { Control, Lamp, Slot }
+import ./rig { Color, Control, Lamp, Mixer, Slot }
 import ./wheel
+
+part by_hand_mix
 
 // Whether `sent` is the venue's frame for the touring frame `recorded`.
 pub spec fn is_translation(swaps: Patch, recorded: [u8], sent: [u8]) -> Bool {
@@ -40,7 +43,13 @@ pub spec fn byte_of(value: Int, control: Control, offset: Int) -> Int {
 pub spec fn wanted(swaps: Patch, lamp: Int, control: Control, recorded: [u8]) -> Int {
   replaced = (swaps.replaced.get(lamp) else none) else return rest(control)
   original = swaps.touring.lamps[replaced]
+  replacement = swaps.venue.lamps[lamp]
+  if is_mixed(swaps, original) and is_set_by_mix(original, replacement, control) {
+    return mixed_value(original, replacement, control, recorded)
+  }
+
   source = counterpart(original, control) else return rest(control)
+  if is_mixed(swaps, original) and is_in_mixer(original, source) { return rest(control) }
   converted(value(original, source, recorded), source, control)
 }
 

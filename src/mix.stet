@@ -1,6 +1,9 @@
 // Carries a touring lamp's color to its replacement, for --mix. README.md gives the rules.
+import ./by_hand { byte_at }
 import ./rig { Color, Control, Lamp, Mixer, Offset, Slot }
 import ./wheel
+
+part proofs/mix
 
 const full = 65_535
 
@@ -22,6 +25,8 @@ fn Shade.narrow(self) -> Color {
 fn Shade.largest(self) -> u16 { max(@red, max(@green, @blue)) }
 
 fn Shade.scale(self, other: Shade) -> Shade {
+  claim result == by_hand.scaled(self, other)
+
   Shade {
     red: scale(@red, other.red),
     green: scale(@green, other.green),
@@ -33,6 +38,8 @@ fn scale(a: u16, b: u16) -> u16 { u16(u32(a) * b / full) }
 
 // The same color at full brightness. Black stays black.
 fn Shade.brighten(self) -> Shade {
+  claim result == by_hand.brightened(self)
+
   largest = @largest()
   if largest == 0 { return black }
   Shade {
@@ -57,6 +64,8 @@ fn is_inverted(control: Control, is_cmy: Bool) -> Bool { (control.kind is :level
 
 // Here and below, `start` is the touring lamp's first channel.
 fn Level.read(self, frame: [u8], start: Size) -> u16 {
+  claim result == level_in(self, frame, start)
+
   join(frame[start + @coarse], frame[start + @fine], @is_inverted)
 }
 
@@ -76,6 +85,8 @@ fn Levels.new(mixer: Mixer) -> Levels {
 }
 
 fn Levels.read(self, frame: [u8], start: Size) -> Shade {
+  claim result == levels_in(self, frame, start)
+
   Shade {
     red: @red.read(frame, start),
     green: @green.read(frame, start),
@@ -96,6 +107,8 @@ pub fn Levels.are_black(self, frame: [u8], start: Size) -> Bool { @read(frame, s
 type Source = fixed(Shade) | mixer(Levels) | brightened(Levels)
 
 fn source(original: Lamp, replacement: Lamp) -> Source {
+  claim is_source_for(result, original, replacement)
+
   if original.mixer() is some(mixer) {
     is_brightened = original.dimmer() is none and replacement.dimmer() is not none
     return if is_brightened { :brightened(Levels(mixer)) } else { :mixer(Levels(mixer)) }
@@ -123,6 +136,8 @@ fn resting_value(control: Control, is_cmy: Bool) -> u16 {
 data Wheel { offset: Offset, colors: List<Color>, values: List<u8> }
 
 fn Wheel.new(touring: Control, venue: Control?) -> Wheel {
+  claim is_wheel_for(result, touring, venue)
+
   slots = touring.slots()
   Wheel {
     offset: touring.coarse.offset,
@@ -137,11 +152,15 @@ fn Wheel.new(touring: Control, venue: Control?) -> Wheel {
 
 // Scaling by white adds nothing.
 fn color_at(slots: [Slot], value: u8) -> Color {
+  claim result == (by_hand.slot_color(slots, value) else white_slot)
+
   slots.first_where(slot => slot.has(value) and slot.color is not none)?.color else white_slot
 }
 
 // Whether the replacement has to show a touring mixer's color with the slots of its wheel.
 pub fn picks_slot(original: Lamp, replacement: Lamp) -> Bool {
+  claim result == by_hand.picks_slot(original, replacement)
+
   venue = replacement.color_wheel() else return false
   original.mixer() is not none
     and replacement.mixer() is none
@@ -160,6 +179,8 @@ pub data Recipe { source: Source, wheel: Wheel?, dimmer: Level?, slots: List<Slo
 
 // The touring lamp has to be one that --mix applies to.
 pub fn Recipe.new(original: Lamp, replacement: Lamp) -> Recipe {
+  claim is_recipe_for(result, original, replacement)
+
   var recipe = Recipe {
     source: source(original, replacement),
     wheel: none,
@@ -182,6 +203,9 @@ pub fn Recipe.new(original: Lamp, replacement: Lamp) -> Recipe {
 
 // Returns the color before the slot is added, and what a dimmer has taken over of its brightness.
 fn Recipe.base(self, frame: [u8], start: Size) -> (Shade, u16) {
+  claim result.0 == base_in(@source, frame, start)
+  claim result.1 == brightness_in(@source, frame, start)
+
   match @source {
     :fixed(shade) => (shade, 0)
     :mixer(levels) => (levels.read(frame, start), 0)
@@ -193,6 +217,8 @@ fn Recipe.base(self, frame: [u8], start: Size) -> (Shade, u16) {
 }
 
 fn Recipe.add_slot(self, base: Shade, frame: [u8], start: Size) -> Shade {
+  claim result == with_slot_in(base, @wheel, frame, start)
+
   touring = @wheel else return base
   base.scale(widen(touring.colors[frame[start + touring.offset]]))
 }
@@ -204,6 +230,8 @@ pub type Part = red | green | blue | dimmer | wheel
 pub type Look = [u16; 5]
 
 pub fn Recipe.look(self, frame: [u8], start: Size) -> Look {
+  claim result == look_in(self, frame, start)
+
   (base, brightness) = @base(frame, start)
   var shade = @add_slot(base, frame, start)
   value = if @slots.is_empty() { 0 } else { @wheel_value(base, shade, frame, start) }
@@ -216,6 +244,10 @@ pub fn Recipe.look(self, frame: [u8], start: Size) -> Look {
 }
 
 fn Recipe.wheel_value(self, base: Shade, shade: Shade, frame: [u8], start: Size) -> u8 {
+  proved require base == base_in(@source, frame, start) and shade == slotted_in(self, frame, start)
+  proved require @slots.size > 0
+  claim result == wheel_in(self, frame, start)
+
   if @wheel is some(touring) and base.narrow() == white_slot {
     return touring.values[frame[start + touring.offset]]
   }
@@ -249,6 +281,11 @@ pub data Pick { part: Part, is_fine: Bool, is_inverted: Bool = false }
 
 // Returns none for a control that --mix leaves alone.
 pub fn pick(original: Lamp, replacement: Lamp, control: Control, is_fine: Bool) -> Pick? {
+  claim (result is not none) == by_hand.is_set_by_mix(original, replacement, control)
+  claim if result is some(chosen) {
+    chosen.is_fine == is_fine and is_pick_for(chosen, original, replacement, control)
+  }
+
   if replacement.mixer() is some(mixer) and mixer.has(control) {
     part: Part = if control.name == mixer.red.name {
       :red
@@ -276,4 +313,9 @@ pub fn Pick.byte(self, look: Look) -> u8 {
   value = look[Int(@part)]
   byte = u8(if @is_fine { value % 256 } else { value / 256 })
   if @is_inverted { 255 - byte } else { byte }
+}
+
+// The byte that a pick takes from a recipe's look.
+pub spec fn picked(recipe: Recipe, pick: Pick, frame: [u8], start: Int) -> u8 {
+  pick.byte(look_in(recipe, frame, start))
 }

@@ -1,4 +1,5 @@
 // A patch is the two rigs, and which of the venue's lamps replaces which touring lamp.
+import ./by_hand
 import ./lines { problem }
 import ./rig { Lamp, Rig, has_dimmer }
 
@@ -17,11 +18,20 @@ pub type Patch {
 
   // A lamp that can be put out is only replaced by lamps that can.
   claim every at, original in @replaced {
-    if original is some(i) { can_replace(@venue.lamps[at], @touring.lamps[i], @is_mixing) }
+    if original is some(i) { may_replace(@venue.lamps[at], @touring.lamps[i], @is_mixing) }
   }
 
+pub spec fn may_replace(replacement: Lamp, original: Lamp, is_mixing: Bool) -> Bool {
+  if has_dimmer(replacement) { return true }
+  if is_mixing and by_hand.is_led_par(original) {
+    return by_hand.mixer(replacement)?.is_cmy == false
+  }
+
+  not has_dimmer(original) or (is_mixing and by_hand.is_led_par(replacement))
+}
+
 fn can_replace(replacement: Lamp, original: Lamp, is_mixing: Bool) -> Bool {
-  claim is_mixing or result == (has_dimmer(replacement) or not has_dimmer(original))
+  claim result == may_replace(replacement, original, is_mixing)
 
   if replacement.dimmer() is not none { return true }
   if original.dimmer() is not none { return is_mixing and replacement.is_led_par() }
@@ -30,6 +40,8 @@ fn can_replace(replacement: Lamp, original: Lamp, is_mixing: Bool) -> Bool {
 
 // Whether --mix applies to this touring lamp.
 pub fn Patch.mixes(self, original: Lamp) -> Bool {
+  claim result == by_hand.is_mixed(self, original)
+
   @is_mixing and (original.dimmer() is not none or original.is_led_par())
 }
 

@@ -1,4 +1,5 @@
 // A rig is a set of lamps, each on its own run of channels in a frame.
+import ./by_hand
 
 pub const universe_size = 512
 pub const max_universes = 63_999  // sACN has no more.
@@ -68,11 +69,15 @@ pub fn Mixer.has(self, control: Control) -> Bool {
 }
 
 pub fn Lamp.mixer(self) -> Mixer? {
+  claim result == by_hand.mixer(self)
+
   @mixer_of("red", "green", "blue", is_cmy: false)
     else @mixer_of("cyan", "magenta", "yellow", is_cmy: true)
 }
 
 fn Lamp.mixer_of(self, red: Str, green: Str, blue: Str, is_cmy: Bool) -> Mixer? {
+  claim result == by_hand.mixer_of(self, red, green, blue, is_cmy)
+
   Mixer { red: try @level(red), green: try @level(green), blue: try @level(blue), is_cmy }
 }
 
@@ -80,14 +85,24 @@ fn Lamp.level(self, name: Str) -> read Control? {
   @controls.first_where(control => control.kind is :level(_) and control.name == name)
 }
 
-pub fn Lamp.mixer_has(self, control: Control) -> Bool { @mixer() is some(m) and m.has(control) }
+pub fn Lamp.mixer_has(self, control: Control) -> Bool {
+  claim result == by_hand.is_in_mixer(self, control)
+
+  @mixer() is some(m) and m.has(control)
+}
 
 pub fn Control.is_color_wheel(self) -> Bool { @kind is :wheel(_) and @name == "color" }
 
-pub fn Lamp.color_wheel(self) -> read Control? { @controls.first_where(c => c.is_color_wheel()) }
+pub fn Lamp.color_wheel(self) -> read Control? {
+  claim result == by_hand.color_wheel(self)
+
+  @controls.first_where(c => c.is_color_wheel())
+}
 
 // An LED par has an RGB mixer, no other level and no dimmer.
 pub fn Lamp.is_led_par(self) -> Bool {
+  claim result == by_hand.is_led_par(self)
+
   mixer = @mixer() else return false
   not mixer.is_cmy and @controls.all(control => control.kind is :wheel(_) or mixer.has(control))
 }

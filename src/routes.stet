@@ -21,7 +21,7 @@ pub spec fn sends(route: Route, frame: [u8]) -> u8 {
     :move(from) => byte_at(frame, from)
     :invert(from) => 255 - byte_at(frame, from)
     :look_up(from, values) => byte_at(values, byte_at(frame, from))
-    :mix(start, recipe, pick) => pick.byte(recipe.look(frame, start))
+    :mix(start, recipe, pick) => mix.picked(recipe, pick, frame, start)
   }
 }
 
@@ -73,7 +73,15 @@ fn route_to(swaps: Patch, channel: Channel) -> Route {
   original = swaps.touring.lamps[swaps.replaced[owner] else return :hold(byte.rest)]
   is_mixed = swaps.mixes(original)
   if is_mixed and mix.pick(original, lamp, target, is_fine: byte != target.coarse) is some(pick) {
-    return :mix(original.start, Recipe(original, lamp), pick)
+    recipe = Recipe(original, lamp)
+    prove every frame: List<u8> {
+      mix.picked(recipe, pick, frame, original.start)
+        == by_hand.byte_of(by_hand.mixed_value(original, lamp, target, frame), target, offset)
+    } by {
+      mix.picked_by_hand(recipe, pick, original, lamp, target, frame)
+    }
+
+    return :mix(original.start, recipe, pick)
   }
 
   source = original.counterpart(target) else return :hold(byte.rest)
@@ -111,8 +119,8 @@ spec fn is_dimmer_byte(lamp: Lamp, channel: Channel) -> Bool {
   }
 }
 
-// A control that no touring control drives holds its resting value, and a channel that belongs to
-// no control holds 0.
+// A control that neither a touring control nor --mix drives holds its resting value, and a channel
+// that belongs to no control holds 0.
 spec fn keeps_rests(swaps: Patch, channel: Channel, route: Route) -> Bool {
   is_used = any lamp in swaps.venue.lamps {
     any control in lamp.controls { control.uses(channel - lamp.start) }
@@ -133,8 +141,12 @@ spec fn keeps_rests(swaps: Patch, channel: Channel, route: Route) -> Bool {
 }
 
 spec fn is_driven(swaps: Patch, lamp: Int, control: Control) -> Bool {
-  original = (swaps.replaced.get(lamp) else none) else return false
-  any other in swaps.touring.lamps[original].controls {
+  replaced = (swaps.replaced.get(lamp) else none) else return false
+  original = swaps.touring.lamps[replaced]
+  is_mixed = by_hand.is_mixed(swaps, original)
+  if is_mixed and by_hand.is_set_by_mix(original, swaps.venue.lamps[lamp], control) { return true }
+  if is_mixed and by_hand.is_in_mixer(original, control) { return false }
+  any other in original.controls {
     match (control.kind, other.kind) {
       (:dimmer, :dimmer) => true
       (:level(_), :level(_)) | (:wheel(_), :wheel(_)) => control.name == other.name

@@ -51,8 +51,9 @@ pub type Program {
   claim every step in @look_ups {
     step.table < @tables.size and is_look_up(@plan, step, @tables[step.table])
   }
+  claim every step in @mixes { is_mix(@plan, step, @recipes) }
   claim every channel, route in @plan {
-    is_served(route, channel, @shuffles, @patterns, @moves, @look_ups)
+    is_served(route, channel, @shuffles, @patterns, @moves, @look_ups, @mixes)
   }
 
 // A program so far. Lamps of one model share their patterns, tables and recipes, so that those stay
@@ -70,13 +71,14 @@ pub type Compiler {
   pub readonly plan: ProofOnly<List<Route>> = proof_only([]),
 }
   claim @input_size >= lanes and @plan.size == @output_size
-  claim is_numbered(@patterns) and is_numbered(@tables)
+  claim is_numbered(@patterns) and is_numbered(@tables) and is_numbered(@recipes)
   claim every step in @moves { is_move(@plan, step) }
   claim every step in @look_ups {
     step.table < @tables.size and is_look_up(@plan, step, @tables.keys()[step.table])
   }
+  claim every step in @mixes { is_mix(@plan, step, @recipes.keys()) }
   claim every channel, route in @plan {
-    is_served(route, channel, @shuffles, @patterns.keys(), @moves, @look_ups)
+    is_served(route, channel, @shuffles, @patterns.keys(), @moves, @look_ups, @mixes)
   }
 
 pub fn Compiler.new(input_size: Size) -> Compiler {
@@ -134,6 +136,8 @@ pub fn Compiler.add(edit self, plan: [Route]) {
   }
 
   for at, route in plan {
+    invariant every step in @mixes { is_mix(whole, step, @recipes.keys()) }
+
     :mix(start, wanted, pick) = route else continue
     recipe = position_in(edit @recipes, wanted)
     @mixes.push(Mix { start: u32(start), recipe, to: u32(@output_size + at), pick })
@@ -144,7 +148,7 @@ pub fn Compiler.add(edit self, plan: [Route]) {
     // A shuffle only spills onto channels that are still to come, or that a later step writes.
     invariant every channel, route in whole {
       if channel < @output_size + at or route is :look_up(_, _) | :mix(_, _, _) {
-        is_served(route, channel, @shuffles, @patterns.keys(), @moves, @look_ups)
+        is_served(route, channel, @shuffles, @patterns.keys(), @moves, @look_ups, @mixes)
       }
     }
 
@@ -258,7 +262,7 @@ pub simd fn Program.run(self, input: [u8], edit output: [u8]) {
 
   for at, move in @moves {
     invariant every channel, route in @plan {
-      if is_served(route, channel, @shuffles, @patterns, @moves[..at], []) {
+      if is_served(route, channel, @shuffles, @patterns, @moves[..at], [], []) {
         output[channel] == sends(route, input)
       }
     }
@@ -268,7 +272,7 @@ pub simd fn Program.run(self, input: [u8], edit output: [u8]) {
 
   for at, look_up in @look_ups {
     invariant every channel, route in @plan {
-      if is_served(route, channel, @shuffles, @patterns, @moves, @look_ups[..at]) {
+      if is_served(route, channel, @shuffles, @patterns, @moves, @look_ups[..at], []) {
         output[channel] == sends(route, input)
       }
     }
@@ -282,9 +286,22 @@ pub simd fn Program.run(self, input: [u8], edit output: [u8]) {
 // A lamp's steps are next to each other, so its color is only worked out once.
 fn Program.run_mixes(self, input: [u8], edit output: [u8]) {
   require output.size >= @output_size
+  claim every channel, route in @plan {
+    is_mixed = any step in @mixes { step.to == channel }
+    output[channel] == if is_mixed { sends(route, input) } else { (old output)[channel] }
+  }
 
   var latest: (u32, u32)? = none, look: Look = [0; 5]
-  for step in @mixes {
+  for at, step in @mixes {
+    invariant if latest is some((start, recipe)) {
+      recipe < @recipes.size and look == mix.look_in(@recipes[recipe], input, start)
+    }
+
+    invariant every channel, route in @plan {
+      is_mixed = any done in @mixes[..at] { done.to == channel }
+      output[channel] == if is_mixed { sends(route, input) } else { (old output)[channel] }
+    }
+
     if latest != (step.start, step.recipe) {
       look = @recipes[step.recipe].look(input, step.start)
       latest = (step.start, step.recipe)

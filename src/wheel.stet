@@ -79,8 +79,23 @@ pub spec fn nearest_slot(wanted: Slot, slots: [Slot]) -> Slot? {
   slots.first_where(slot => is_nearest(slot, wanted.color, slots))
 }
 
-pub spec fn nearest_position(color: Color, slots: [Slot]) -> Size? {
+pub spec fn nearest_position(color: Color, slots: [Slot]) -> Int? {
   slots.find_where(slot => is_nearest(slot, color, slots))
+}
+
+// If any slot has a color, then one of them is the nearest.
+pub proof fn one_is_nearest(color: Color, slots: [Slot]) {
+  claim (nearest_position(color, slots) is none) == every slot in slots { slot.color is none }
+
+  if slots.last() is some(last) {
+    earlier = slots[..slots.size - 1]
+    one_is_nearest(color, earlier)
+    if nearest_position(color, earlier) is some(at) {
+      prove is_nearest(slots[at], color, slots) or is_nearest(last, color, slots)
+    } else {
+      prove last.color is none or is_nearest(last, color, slots)
+    }
+  }
 }
 
 // What the venue's wheel is sent when the touring wheel has this value.

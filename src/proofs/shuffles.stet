@@ -9,8 +9,16 @@ spec fn is_look_up(plan: [Route], step: LookUp, table: [u8]) -> Bool {
   plan.get(step.to) is some(:look_up(from, values)) and from == step.from and values == table
 }
 
-// The last step that writes the channel does what its route says. Moves and look-ups come after
-// all the shuffles.
+spec fn is_mix(plan: [Route], step: Mix, recipes: [Recipe]) -> Bool {
+  plan.get(step.to) is some(:mix(start, recipe, pick))
+    and start == step.start
+    and step.recipe < recipes.size
+    and recipe == recipes[step.recipe]
+    and pick == step.pick
+}
+
+// The last step that writes the channel does what its route says. Moves, look-ups and mixes come
+// after all the shuffles.
 spec fn is_served(
   route: Route,
   channel: Int,
@@ -18,9 +26,11 @@ spec fn is_served(
   patterns: [Pattern],
   moves: [Move],
   look_ups: [LookUp],
+  mixes: [Mix],
 ) -> Bool {
   (any step in moves { step.to == channel })
     or (any step in look_ups { step.to == channel })
+    or (any step in mixes { step.to == channel })
     or (last_over(shuffles, channel) is some(step)
       and step.pattern < patterns.size
       and is_lane(patterns[step.pattern], channel - step.to, step.from, route))

@@ -1,0 +1,235 @@
+// README.md's rules for --mix, in the same way.
+part of by_hand
+
+pub spec fn mixer(lamp: Lamp) -> Mixer? {
+  opaque
+
+  mixer_of(lamp, "red", "green", "blue", false)
+    else mixer_of(lamp, "cyan", "magenta", "yellow", true)
+}
+
+pub spec fn mixer_of(lamp: Lamp, red: Str, green: Str, blue: Str, is_cmy: Bool) -> Mixer? {
+  Mixer {
+    red: try level(lamp, red),
+    green: try level(lamp, green),
+    blue: try level(lamp, blue),
+    is_cmy,
+  }
+}
+
+spec fn level(lamp: Lamp, name: Str) -> Control? {
+  lamp.controls.first_where(control => control.kind is :level(_) and control.name == name)
+}
+
+// Whether a control, of any lamp, is a level that has the name of one in this lamp's mixer.
+pub spec fn is_in_mixer(lamp: Lamp, control: Control) -> Bool {
+  levels = mixer(lamp) else return false
+  control.kind is :level(_)
+    and (control.name == levels.red.name
+      or control.name == levels.green.name
+      or control.name == levels.blue.name)
+}
+
+pub spec fn is_color_wheel(control: Control) -> Bool {
+  control.kind is :wheel(_) and control.name == "color"
+}
+
+pub spec fn color_wheel(lamp: Lamp) -> Control? {
+  lamp.controls.first_where(control => is_color_wheel(control))
+}
+
+pub spec fn slots_of(control: Control) -> [Slot] {
+  if control.kind is :wheel(slots) { slots } else { [] }
+}
+
+pub spec fn is_led_par(lamp: Lamp) -> Bool {
+  mixer(lamp)?.is_cmy == false
+    and every control in lamp.controls { control.kind is :wheel(_) or is_in_mixer(lamp, control) }
+}
+
+// Whether --mix applies to this touring lamp.
+pub spec fn is_mixed(swaps: Patch, lamp: Lamp) -> Bool {
+  swaps.is_mixing and (dimmer(lamp) is not none or is_led_par(lamp))
+}
+
+pub spec fn gray(number: u16) -> Shade { Shade { red: number, green: number, blue: number } }
+
+pub spec fn widened(lamp: Lamp, control: Control, frame: [u8]) -> u16 {
+  number = value(lamp, control, frame)
+  u16(if control.fine is none { number * 257 } else { number })
+}
+
+spec fn widened_rest(control: Control) -> u16 {
+  u16(if control.fine is none { rest(control) * 257 } else { rest(control) })
+}
+
+pub spec fn widened_color(color: Color) -> Shade {
+  Shade { red: u16(color.red * 257), green: u16(color.green * 257), blue: u16(color.blue * 257) }
+}
+
+pub spec fn narrowed_color(shade: Shade) -> Color {
+  Color { red: u8(shade.red / 256), green: u8(shade.green / 256), blue: u8(shade.blue / 256) }
+}
+
+pub spec fn narrowed(number: Int, to: Control) -> Int {
+  if to.fine is none { number / 256 } else { number }
+}
+
+// Goes between the fine value of a mixer's level and the light that it gives, in either direction.
+pub spec fn turned(number: u16, control: Control, is_cmy: Bool) -> u16 {
+  light = if is_cmy { 65_535 - number } else { number }
+  u16(if is_reversed(control) { 65_535 - light } else { light })
+}
+
+pub spec fn scaled(a: Shade, b: Shade) -> Shade {
+  opaque
+
+  Shade {
+    red: share(a.red, b.red, 65_535),
+    green: share(a.green, b.green, 65_535),
+    blue: share(a.blue, b.blue, 65_535),
+  }
+}
+
+pub spec fn brightened(shade: Shade) -> Shade {
+  opaque
+
+  most = largest(shade)
+  if most == 0 { return shade }
+  Shade {
+    red: share(65_535, shade.red, most),
+    green: share(65_535, shade.green, most),
+    blue: share(65_535, shade.blue, most),
+  }
+}
+
+spec fn share(number: u16, part: u16, whole: u16) -> u16 {
+  require part <= whole, whole > 0
+
+  u16(number * part / whole)
+}
+
+pub spec fn largest(shade: Shade) -> u16 { max(max(shade.red, shade.green), shade.blue) }
+
+// It's white if the lamp has no mixer.
+pub spec fn mixer_color(lamp: Lamp, frame: [u8]) -> Shade {
+  levels = mixer(lamp) else return gray(65_535)
+  Shade {
+    red: turned(widened(lamp, levels.red, frame), levels.red, levels.is_cmy),
+    green: turned(widened(lamp, levels.green, frame), levels.green, levels.is_cmy),
+    blue: turned(widened(lamp, levels.blue, frame), levels.blue, levels.is_cmy),
+  }
+}
+
+pub spec fn resting_color(levels: Mixer) -> Shade {
+  Shade {
+    red: turned(widened_rest(levels.red), levels.red, levels.is_cmy),
+    green: turned(widened_rest(levels.green), levels.green, levels.is_cmy),
+    blue: turned(widened_rest(levels.blue), levels.blue, levels.is_cmy),
+  }
+}
+
+// The color before the slot is added. Here and below, --mix applies to `original`, so it's an LED
+// par if it has no dimmer.
+pub spec fn starting_color(original: Lamp, replacement: Lamp, frame: [u8]) -> Shade {
+  if mixer(original) is not none {
+    color = mixer_color(original, frame)
+    is_taken_over = dimmer(original) is none and dimmer(replacement) is not none
+    return if is_taken_over { brightened(color) } else { color }
+  }
+
+  if color_wheel(original) is none and mixer(replacement) is some(levels) {
+    if resting_color(levels) != gray(0) { return resting_color(levels) }
+  }
+
+  gray(65_535)
+}
+
+pub spec fn slot_color(slots: [Slot], number: Int) -> Color? {
+  slots.first_where(slot => slot.low <= number <= slot.high and slot.color is not none)?.color
+}
+
+pub spec fn with_slot(shade: Shade, lamp: Lamp, frame: [u8]) -> Shade {
+  touring = color_wheel(lamp) else return shade
+  color = slot_color(slots_of(touring), value(lamp, touring, frame)) else return shade
+  scaled(shade, widened_color(color))
+}
+
+// What a replacement's mixer shows. If it lacks the touring lamp's dimmer, it's an LED par.
+pub spec fn shown_color(original: Lamp, replacement: Lamp, frame: [u8]) -> Shade {
+  start = starting_color(original, replacement, frame)
+  color = if color_wheel(replacement) is none { with_slot(start, original, frame) } else { start }
+  (some(touring), none) = (dimmer(original), dimmer(replacement)) else return color
+  scaled(color, gray(widened(original, touring, frame)))
+}
+
+// The slots that have to stand in for the touring lamp's mixer, if any.
+pub spec fn slots_to_pick(original: Lamp, replacement: Lamp) -> [Slot] {
+  venue = color_wheel(replacement) else return []
+  has_color = any slot in slots_of(venue) { slot.color is not none }
+  if has_color and mixer(original) is not none and mixer(replacement) is none {
+    slots_of(venue)
+  } else {
+    []
+  }
+}
+
+pub spec fn picks_slot(original: Lamp, replacement: Lamp) -> Bool {
+  slots_to_pick(original, replacement).size > 0
+}
+
+pub spec fn is_white(shade: Shade) -> Bool {
+  narrowed_color(shade) == Color { red: 255, green: 255, blue: 255 }
+}
+
+// This and the next two are about a swap that picks a slot.
+pub spec fn is_left_to_wheel(original: Lamp, replacement: Lamp, frame: [u8]) -> Bool {
+  color_wheel(original) is not none and is_white(starting_color(original, replacement, frame))
+}
+
+pub spec fn color_to_pick(original: Lamp, replacement: Lamp, frame: [u8]) -> Color {
+  narrowed_color(with_slot(starting_color(original, replacement, frame), original, frame))
+}
+
+pub spec fn picked_slot(original: Lamp, replacement: Lamp, frame: [u8]) -> Slot? {
+  slots = slots_to_pick(original, replacement)
+  slots.get(try wheel.nearest_position(color_to_pick(original, replacement, frame), slots))
+}
+
+// Whether --mix sets this control of the replacement's.
+pub spec fn is_set_by_mix(original: Lamp, replacement: Lamp, control: Control) -> Bool {
+  is_in_mixer(replacement, control)
+    or (control.kind is :dimmer and dimmer(original) is none)
+    or (picks_slot(original, replacement) and color_wheel(replacement) == control)
+}
+
+// The value for such a control.
+pub spec fn mixed_value(original: Lamp, replacement: Lamp, control: Control, frame: [u8]) -> Int {
+  if control.kind is :dimmer {
+    return narrowed(largest(mixer_color(original, frame)), control)
+  }
+
+  if mixer(replacement) is some(levels) {
+    color = shown_color(original, replacement, frame)
+    number = if control.name == levels.red.name {
+      color.red
+    } else if control.name == levels.green.name {
+      color.green
+    } else {
+      color.blue
+    }
+
+    return narrowed(turned(number, control, levels.is_cmy), control)
+  }
+
+  wheel_value(original, replacement, control, frame)
+}
+
+pub spec fn wheel_value(original: Lamp, replacement: Lamp, venue: Control, frame: [u8]) -> Int {
+  if is_left_to_wheel(original, replacement, frame) and color_wheel(original) is some(touring) {
+    return converted(value(original, touring, frame), touring, venue)
+  }
+
+  slot = picked_slot(original, replacement, frame) else return rest(venue)
+  (slot.low + slot.high) / 2
+}
