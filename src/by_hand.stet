@@ -6,7 +6,7 @@ import ./patch { Patch }
 import ./rig { Color, Control, Lamp, Mixer, Slot }
 import ./wheel
 
-part by_hand_mix
+part by_hand_mix, proofs/by_hand
 
 // Whether `sent` is the venue's frame for the touring frame `recorded`.
 pub spec fn is_translation(swaps: Patch, recorded: [u8], sent: [u8]) -> Bool {
@@ -99,20 +99,35 @@ pub spec fn dimmer(lamp: Lamp) -> Control? {
 
 // Whether a touring frame has an effect that the venue won't show.
 pub spec fn loses_effect(swaps: Patch, frame: [u8]) -> Bool {
-  any at, lamp in swaps.touring.lamps { is_lit(lamp, frame) and lamp_loses(swaps, at, lamp, frame) }
+  any at, lamp in swaps.touring.lamps {
+    is_lit(swaps, lamp, frame) and lamp_loses(swaps, at, lamp, frame)
+  }
 }
 
-pub spec fn is_lit(lamp: Lamp, frame: [u8]) -> Bool {
+pub spec fn is_lit(swaps: Patch, lamp: Lamp, frame: [u8]) -> Bool {
+  if is_mixed(swaps, lamp) and dimmer(lamp) is none { return mixer_color(lamp, frame) != gray(0) }
+  is_faded_up(lamp, frame)
+}
+
+pub spec fn is_faded_up(lamp: Lamp, frame: [u8]) -> Bool {
   control = dimmer(lamp) else return true
   value(lamp, control, frame) > 0
 }
 
 // This and the rules below are about a touring lamp that's lit.
 pub spec fn lamp_loses(swaps: Patch, at: Int, lamp: Lamp, frame: [u8]) -> Bool {
-  if every replaced in swaps.replaced { replaced != at } { return is_in_use(lamp, frame) }
-  any i, replaced in swaps.replaced {
-    replaced == at and swap_loses(lamp, swaps.venue.lamps[i], frame)
+  if every replaced in swaps.replaced { replaced != at } {
+    return is_mixed(swaps, lamp) or is_in_use(lamp, frame)
   }
+
+  any i, replaced in swaps.replaced {
+    replaced == at and pair_loses(swaps, lamp, swaps.venue.lamps[i], frame)
+  }
+}
+
+pub spec fn pair_loses(swaps: Patch, lamp: Lamp, replacement: Lamp, frame: [u8]) -> Bool {
+  if is_mixed(swaps, lamp) { return mixed_swap_loses(lamp, replacement, frame) }
+  swap_loses(lamp, replacement, frame)
 }
 
 pub spec fn swap_loses(lamp: Lamp, replacement: Lamp, frame: [u8]) -> Bool {
@@ -174,15 +189,15 @@ pub proof fn dimmers_keep_their_ends(swaps: Patch, recorded: [u8], sent: [u8]) {
 
 // If a frame isn't listed, the audience sees each wheel's slot: a lit lamp's replacements are sent
 // to one of the same name or color, and never to one that looks different. This judges the rules
-// for losses by what the venue is sent.
+// for losses by what the venue is sent. A slot that --mix adds to a color has its own claim.
 pub proof fn unlisted_wheels_keep_their_slots(swaps: Patch, recorded: [u8], sent: [u8]) {
   require is_translation(swaps, recorded, sent), not loses_effect(swaps, recorded)
   claim every at, lamp in swaps.venue.lamps {
     if swaps.replaced[at] is some(replaced) {
       original = swaps.touring.lamps[replaced]
       every from in original.controls {
-        if is_lit(original, recorded)
-            and not stays_dark(original, lamp)
+        if is_lit(swaps, original, recorded)
+            and is_shown_as_slot(swaps, original, from, lamp, recorded)
             and counterpart(lamp, from) is some(to)
             and counterpart(original, to) == from {
           keeps_slot(from, value(original, from, recorded), to, value(lamp, to, sent))
@@ -190,18 +205,17 @@ pub proof fn unlisted_wheels_keep_their_slots(swaps: Patch, recorded: [u8], sent
       }
     }
   }
+}
 
-  // It holds for any two wheels, whichever lamps they're on.
-  prove every from: Control {
-    every to: Control {
-      every number: Int {
-        if (from.kind, to.kind) is (:wheel(touring), :wheel(venue))
-            and every slot in touring { not slot_loses(slot, venue, number) } {
-          keeps_slot(from, number, to, converted(number, from, to))
-        }
-      }
-    }
-  }
+spec fn is_shown_as_slot(
+  swaps: Patch,
+  original: Lamp,
+  from: Control,
+  lamp: Lamp,
+  frame: [u8],
+) -> Bool {
+  if not is_mixed(swaps, original) { return not stays_dark(original, lamp) }
+  not (is_color_wheel(from) and adds_slot(original, lamp, frame))
 }
 
 spec fn keeps_slot(from: Control, recorded: Int, to: Control, sent: Int) -> Bool {
@@ -218,6 +232,10 @@ spec fn keeps_slot(from: Control, recorded: Int, to: Control, sent: Int) -> Bool
 // This goes by the colors alone, whatever the slots are named or however they were matched.
 spec fn looks_different(shown: Slot, slot: Slot) -> Bool {
   (some(a), some(b)) = (shown.color, slot.color) else return false
+  are_far_apart(a, b)
+}
+
+pub spec fn are_far_apart(a: Color, b: Color) -> Bool {
   not (-64 <= a.red - b.red <= 64
     and -64 <= a.green - b.green <= 64
     and -64 <= a.blue - b.blue <= 64)

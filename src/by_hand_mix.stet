@@ -233,3 +233,42 @@ pub spec fn wheel_value(original: Lamp, replacement: Lamp, venue: Control, frame
   slot = picked_slot(original, replacement, frame) else return rest(venue)
   (slot.low + slot.high) / 2
 }
+
+// This and the rules below are about a swap that --mix applies to, whose touring lamp is lit.
+pub spec fn mixed_swap_loses(lamp: Lamp, replacement: Lamp, frame: [u8]) -> Bool {
+  mixer_loses(lamp, replacement, frame)
+    or any control in lamp.controls { mixed_control_loses(lamp, control, replacement, frame) }
+}
+
+pub spec fn mixed_control_loses(
+  lamp: Lamp,
+  control: Control,
+  replacement: Lamp,
+  frame: [u8],
+) -> Bool {
+  if control.kind is :dimmer or is_in_mixer(lamp, control) { return false }
+  number = value(lamp, control, frame)
+  if is_in_mixer(replacement, control) { return not is_resting(control, number) }
+  if is_color_wheel(control) and adds_slot(lamp, replacement, frame) {
+    return slot_color(slots_of(control), number) is none and not is_resting(control, number)
+  }
+
+  control_loses(control, replacement, number)
+}
+
+pub spec fn adds_slot(lamp: Lamp, replacement: Lamp, frame: [u8]) -> Bool {
+  if mixer(replacement) is not none { return color_wheel(replacement) is none }
+  picks_slot(lamp, replacement) and not is_left_to_wheel(lamp, replacement, frame)
+}
+
+pub spec fn mixer_loses(lamp: Lamp, replacement: Lamp, frame: [u8]) -> Bool {
+  if mixer(lamp) is none or mixer(replacement) is not none { return false }
+  if not picks_slot(lamp, replacement) {
+    color = narrowed_color(starting_color(lamp, replacement, frame))
+    return color.red < 191 or color.green < 191 or color.blue < 191
+  }
+
+  not is_left_to_wheel(lamp, replacement, frame)
+    and picked_slot(lamp, replacement, frame)?.color is some(shown)
+    and are_far_apart(shown, color_to_pick(lamp, replacement, frame))
+}

@@ -24,7 +24,18 @@ pub spec fn is_met(triggers: [Trigger], lamp: Lamp, frame: [u8]) -> Bool {
 }
 
 pub spec fn any_met(possible: [Loss], lamp: Lamp, frame: [u8]) -> Bool {
-  any one in possible { is_met(one.triggers, lamp, frame) }
+  any one in possible {
+    is_met(one.triggers, lamp, frame) and is_open(one.gate, lamp.start, frame)
+  }
+}
+
+pub spec fn is_open(gate: Gate?, start: Int, frame: [u8]) -> Bool {
+  Gate { recipe, verdict, is_negated } = gate else return true
+  (mix.verdict_in(recipe, frame, start) == verdict) != is_negated
+}
+
+pub spec fn have_no_gates(possible: [Loss]) -> Bool {
+  every one in possible { one.gate is none }
 }
 
 // Whether every trigger is on one of the lamp's own channels.
@@ -71,6 +82,7 @@ pub fn of_lamp(swaps: Patch, pairs: [(Size, Size)], at: Size) -> List<Loss> {
   require at < swaps.touring.lamps.size
   proved require are_replacements(pairs, swaps)
   claim are_within(result, swaps.touring.lamps[at])
+  claim by_hand.is_mixed(swaps, swaps.touring.lamps[at]) or have_no_gates(result)
   claim every frame: List<u8> {
     lamp = swaps.touring.lamps[at]
     any_met(result, lamp, frame) == by_hand.lamp_loses(swaps, at, lamp, frame)
@@ -87,7 +99,7 @@ pub fn of_lamp(swaps: Patch, pairs: [(Size, Size)], at: Size) -> List<Loss> {
   while pairs.get(next) is some((original, replacement)) and original == at {
     invariant every frame: List<u8> {
       any_met(found, lamp, frame) == any i in first..next {
-        by_hand.swap_loses(lamp, swaps.venue.lamps[pairs[i].1], frame)
+        by_hand.pair_loses(swaps, lamp, swaps.venue.lamps[pairs[i].1], frame)
       }
     }
 
@@ -105,7 +117,7 @@ fn loss(subject: Str, take effect: Text, take triggers: List<Trigger>) -> Loss {
 
 fn swap_losses(original: Lamp, replacement: Lamp) -> List<Loss> {
   proved require original.is_sound()
-  claim are_within(result, original)
+  claim are_within(result, original) and have_no_gates(result)
   claim every frame: List<u8> {
     any_met(result, original, frame) == by_hand.swap_loses(original, replacement, frame)
   }
@@ -138,8 +150,8 @@ fn add_control_losses(
   control: Control,
   replacement: Lamp,
 ) {
-  proved require is_fit(control, lamp) and are_within(found, lamp)
-  claim are_within(found, lamp)
+  proved require is_fit(control, lamp) and are_within(found, lamp) and have_no_gates(found)
+  claim are_within(found, lamp) and have_no_gates(found)
   claim every frame: List<u8> {
     any_met(found, lamp, frame)
       == (any_met(old found, lamp, frame)
@@ -177,14 +189,33 @@ fn add_control_losses(
 
 // The losses of a swap that --mix applies to.
 fn mixed_swap_losses(original: Lamp, replacement: Lamp) -> List<Loss> {
+  proved require original.is_sound()
+  claim are_within(result, original)
+  claim every frame: List<u8> {
+    any_met(result, original, frame) == by_hand.mixed_swap_loses(original, replacement, frame)
+  }
+
   pair = "{original.name} on {replacement.name}:"
   recipe = Frozen.of(Recipe(original, replacement))
   var found = List<Loss>()
-  for control in original.controls {
+  for at, control in original.controls {
+    invariant every frame: List<u8> {
+      any_met(found, original, frame) == any done in original.controls[..at] {
+        by_hand.mixed_control_loses(original, done, replacement, frame)
+      }
+    }
+
     found.append(mixed_control_losses(pair, recipe, original, control, replacement))
   }
 
   if original.mixer() is not none and replacement.mixer() is none {
+    prove every frame: List<u8> {
+      is_off(mix.verdict_in(recipe, frame, original.start), recipe)
+        == by_hand.mixer_loses(original, replacement, frame)
+    } by {
+      mix.judged_by_hand(recipe, original, replacement, frame)
+    }
+
     found.append(mixer_losses(pair, recipe))
   }
 
@@ -198,6 +229,13 @@ fn mixed_control_losses(
   control: Control,
   replacement: Lamp,
 ) -> List<Loss> {
+  proved require lamp.is_sound() and lamp.controls.has(control)
+  proved require mix.is_recipe_for(recipe, lamp, replacement)
+  claim are_within(result, lamp)
+  claim every frame: List<u8> {
+    any_met(result, lamp, frame) == by_hand.mixed_control_loses(lamp, control, replacement, frame)
+  }
+
   if control.kind is :dimmer or lamp.mixer_has(control) { return [] }
   if replacement.mixer_has(control) {
     return [loss(pair, "{control.name} is lost", away_from_rest(control, 0, 255))]
@@ -211,22 +249,54 @@ fn mixed_control_losses(
 
   // This wheel drives the replacement's while the mix is white, and otherwise its slot is added.
   gate = Gate { recipe, verdict: :left_to_wheel }
+  prove every frame: List<u8> {
+    is_open(gate, lamp.start, frame) == not by_hand.adds_slot(lamp, replacement, frame)
+  } by {
+    mix.judged_by_hand(recipe, lamp, replacement, frame)
+  }
+
   for edit one in found { one.gate = gate }
   found + [Loss { ..colorless(pair, control), gate: Gate { ..gate, is_negated: true } }]
 }
 
 // The loss of a wheel whose slot is added, at the values that have no color to add.
 fn colorless(pair: Str, control: Control) -> Loss {
+  proved require control.fine is none
+  claim result.gate is none and every trigger in result.triggers { control.uses(trigger.offset) }
+  claim every lamp: Lamp {
+    every frame: List<u8> {
+      number = value(lamp, control, frame)
+      is_met(result.triggers, lamp, frame)
+        == (by_hand.slot_color(by_hand.slots_of(control), number) is none
+          and not is_resting(control, number))
+    }
+  }
+
   colored = control.slots().filter(slot => slot.color is not none)
   loss(pair, "color is lost", between_slots(control, colored))
 }
 
 // The losses of a mixer whose replacement has none.
 fn mixer_losses(pair: Str, recipe: Frozen<Recipe>) -> List<Loss> {
+  claim every one in result { one.triggers == [always] }
+  claim every lamp: Lamp {
+    every frame: List<u8> {
+      any_met(result, lamp, frame) == is_off(mix.verdict_in(recipe, frame, lamp.start), recipe)
+    }
+  }
+
   if recipe.slots.is_empty() { return [judged(pair, "mix is lost", recipe, :lost)] }
   List.filled_by(recipe.slots.size, at => {
     judged(pair, "mix becomes {recipe.slots[at].name}", recipe, :becomes(at))
   })
+}
+
+spec fn is_off(verdict: Verdict, recipe: Recipe) -> Bool {
+  if recipe.slots.size == 0 {
+    verdict is :lost
+  } else {
+    verdict is :becomes(at) and at < recipe.slots.size
+  }
 }
 
 fn judged(subject: Str, take effect: Text, recipe: Frozen<Recipe>, verdict: Verdict) -> Loss {

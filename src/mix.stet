@@ -96,6 +96,17 @@ fn Levels.read(self, frame: [u8], start: Size) -> Shade {
 
 // The levels that are black just when a lamp is out: its dimmer three times, or else its mixer.
 pub fn light(lamp: Lamp) -> Levels? {
+  claim every frame: List<u8> {
+    if result is some(levels) {
+      (levels_in(levels, frame, lamp.start) != black)
+        == if by_hand.dimmer(lamp) is none {
+          by_hand.mixer_color(lamp, frame) != black
+        } else {
+          by_hand.is_faded_up(lamp, frame)
+        }
+    }
+  }
+
   dimmer = lamp.dimmer() else return Levels(try lamp.mixer())
   level = Level(dimmer, is_cmy: false)
   Levels { red: level, green: level, blue: level }
@@ -261,6 +272,8 @@ fn Recipe.wheel_value(self, base: Shade, shade: Shade, frame: [u8], start: Size)
 pub type Verdict = left_to_wheel | close | becomes(Size) | lost
 
 pub fn Recipe.judge(self, frame: [u8], start: Size) -> Verdict {
+  claim result == verdict_in(self, frame, start)
+
   (base, _) = @base(frame, start)
   if @wheel is not none and base.narrow() == white_slot { return :left_to_wheel }
 

@@ -11,7 +11,7 @@ import printf
 import ./by_hand { byte_at }
 import ./losses { Loss, Trigger }
 import ./mix { Levels, Recipe, Verdict }
-import ./numbering { position_in }
+import ./numbering { is_numbered, position_in }
 import ./patch { Patch }
 import ./rig { Lamp }
 
@@ -59,7 +59,8 @@ pub type Checklist {
 
 // Whether a frame has the loss that has this number.
 pub spec fn has_loss(list: Checklist, frame: [u8], loss: Int) -> Bool {
-  any lamp in list.lamps { lamp_has_loss(lamp, list.checks, frame, loss) }
+  has_ranged_loss(list, frame, loss)
+    or any lamp in list.mixed { mixed_has_loss(lamp, list.recipes, frame, loss) }
 }
 
 // A frame has one of its losses just if it loses an effect, by the rules.
@@ -81,6 +82,7 @@ type Builder {
 }
   claim every lamp in @lamps { keeps_within(lamp, @checks) and lamp.size > 0 }
   claim every check in @checks { check.loss < @wordings.size }
+  claim is_numbered(@recipes) and every lamp in @mixed { have_recipes(lamp.checks, @recipes.size) }
 
 pub fn Checklist.new(swaps: Patch) -> Checklist {
   claim is_checklist_of(result, swaps)
@@ -93,8 +95,8 @@ pub fn Checklist.new(swaps: Patch) -> Checklist {
     }
 
     invariant every frame: List<u8> {
-      any_loses(builder.lamps, builder.checks, frame) == any i, done in swaps.touring.lamps[..at] {
-        by_hand.is_lit(done, frame) and by_hand.lamp_loses(swaps, i, done, frame)
+      finds_loss(builder, frame) == any i, done in swaps.touring.lamps[..at] {
+        by_hand.is_lit(swaps, done, frame) and by_hand.lamp_loses(swaps, i, done, frame)
       }
     }
 
@@ -106,8 +108,9 @@ pub fn Checklist.new(swaps: Patch) -> Checklist {
     }
   }
 
+  spec built = builder
   Builder { lamps, checks, mixed, recipes, wordings, subjects, effects } = take builder
-  Checklist {
+  list = Checklist {
     frame_size: swaps.touring.frame_size(),
     lamps: by_address(lamps),
     checks,
@@ -117,6 +120,18 @@ pub fn Checklist.new(swaps: Patch) -> Checklist {
     subjects,
     effects: effects.keys().map(effect => printf.replace_control_chars(effect)),
   }
+
+  prove every frame: List<u8> {
+    finds_loss(built, frame) == by_hand.loses_effect(swaps, frame)
+  }
+
+  prove every frame: List<u8> {
+    finds_loss(built, frame) == any loss: Size { has_loss(list, frame, loss) }
+  } by {
+    has_what_was_built(list, built, frame)
+  }
+
+  list
 }
 
 fn by_address(take lamps: List<Watched>) -> List<Watched> {
@@ -132,12 +147,14 @@ fn by_address(take lamps: List<Watched>) -> List<Watched> {
 
 fn Builder.add(edit self, lamp: Lamp, possible: [Loss]) {
   proved require lamp.is_sound() and losses.are_within(possible, lamp)
+  proved require losses.have_no_gates(possible)
+  claim @mixed == old @mixed and identical(@recipes, old @recipes)
   claim @lamps == old @lamps
     or (@lamps.last() is some(last) and @lamps == old @lamps + [last] and is_at(last, lamp))
   claim every frame: List<u8> {
     any_loses(@lamps, @checks, frame)
       == (any_loses(old @lamps, old @checks, frame)
-        or (by_hand.is_lit(lamp, frame) and losses.any_met(possible, lamp, frame)))
+        or (by_hand.is_faded_up(lamp, frame) and losses.any_met(possible, lamp, frame)))
   }
 
   from = u32(@checks.size)
@@ -158,6 +175,7 @@ fn Builder.add(edit self, lamp: Lamp, possible: [Loss]) {
 }
 
 fn Builder.add_loss(edit self, one: Loss) {
+  claim @mixed == old @mixed and identical(@recipes, old @recipes)
   claim @lamps == old @lamps and (old @checks).is_prefix_of(@checks)
   claim @checks.size == old @checks.size + one.triggers.size
 
@@ -175,21 +193,54 @@ fn check_of(trigger: Trigger, loss: u32) -> Check {
 }
 
 fn Builder.add_mixed(edit self, lamp: Lamp, possible: [Loss]) {
-  var checks = List<(Check, Gate?)>()
-  for one in possible {
-    if one.triggers.is_empty() { continue }
-    loss = @add_wording(one)
-    var gate: Gate? = none
-    if one.gate is some(losses.Gate { recipe, verdict, is_negated }) {
-      gate = Gate { recipe: position_in(edit @recipes, recipe), verdict, is_negated }
+  claim @lamps == old @lamps and @checks == old @checks
+  claim every frame: List<u8> {
+    is_lit = if by_hand.dimmer(lamp) is none {
+      by_hand.mixer_color(lamp, frame) != by_hand.gray(0)
+    } else {
+      by_hand.is_faded_up(lamp, frame)
     }
 
-    for trigger in one.triggers { checks.push((check_of(trigger, loss), gate)) }
+    any_mixed_loses(@mixed, @recipes.keys(), frame)
+      == (any_mixed_loses(old @mixed, (old @recipes).keys(), frame)
+        or (is_lit and losses.any_met(possible, lamp, frame)))
+  }
+
+  var checks = List<(Check, Gate?)>()
+  for at, one in possible {
+    invariant (old @recipes).keys().is_prefix_of(@recipes.keys())
+      and have_recipes(checks, @recipes.size)
+    invariant every frame: List<u8> {
+      passes_any(checks, @recipes.keys(), lamp.start, frame)
+        == losses.any_met(possible[..at], lamp, frame)
+    }
+
+    if not one.triggers.is_empty() { checks.append(@gated_checks(one)) }
   }
 
   if checks.is_empty() { return }
   light = mix.light(lamp) else panic("--mix only applies to a lamp with a dimmer or a mixer")
   @mixed.push(Mixed { start: u32(lamp.start), light, checks })
+}
+
+fn Builder.gated_checks(edit self, one: Loss) -> List<(Check, Gate?)> {
+  claim @lamps == old @lamps and @checks == old @checks and @mixed == old @mixed
+  claim (old @recipes).keys().is_prefix_of(@recipes.keys()) and have_recipes(result, @recipes.size)
+  claim every lamp: Lamp {
+    every frame: List<u8> {
+      passes_any(result, @recipes.keys(), lamp.start, frame)
+        == (losses.is_met(one.triggers, lamp, frame)
+          and losses.is_open(one.gate, lamp.start, frame))
+    }
+  }
+
+  loss = @add_wording(one)
+  var gate: Gate? = none
+  if one.gate is some(losses.Gate { recipe, verdict, is_negated }) {
+    gate = Gate { recipe: position_in(edit @recipes, recipe), verdict, is_negated }
+  }
+
+  one.triggers.map(trigger => (check_of(trigger, loss), gate))
 }
 
 // Returns the loss's number.
@@ -244,16 +295,41 @@ pub fn Watcher.watch(edit self, list: Checklist, frame: [u8]) {
   }
 
   @watch_ranges(list, frame)
-  for lamp in list.mixed { lamp.look_at(list.recipes, frame, edit @seen) }
+  spec ranged = @seen
+  for at, lamp in list.mixed {
+    invariant @seen.size == ranged.size and every loss: Size {
+      (@seen.get(loss) == true)
+        == (ranged.get(loss) == true
+          or any done in list.mixed[..at] { mixed_has_loss(done, list.recipes, frame, loss) })
+    }
+
+    lamp.look_at(list.recipes, frame, edit @seen)
+  }
 }
 
 // Notes the lamp's losses in this frame. A swap's checks are next to each other, so its color is
 // only judged once.
 fn Mixed.look_at(self, recipes: [Recipe], frame: [u8], edit seen: [Bool]) {
+  claim every loss: Size {
+    (seen.get(loss) == true)
+      == ((old seen).get(loss) == true or mixed_has_loss(self, recipes, frame, loss))
+  }
+
   if @light.are_black(frame, @start) { return }
 
   var judged: u32? = none, verdict = Verdict.close
-  for (check, gate) in @checks {
+  for at, (check, gate) in @checks {
+    invariant if judged is some(recipe) {
+      recipe < recipes.size and verdict == mix.verdict_in(recipes[recipe], frame, @start)
+    }
+
+    invariant every loss: Size {
+      (seen.get(loss) == true)
+        == ((old seen).get(loss) == true or any done in @checks[..at] {
+          done.0.loss == loss and passes(done, recipes, @start, frame)
+        })
+    }
+
     if not (check.low <= frame[Int(@start) + check.offset] <= check.high) { continue }
     if gate is some(wanted) {
       if judged != wanted.recipe {
@@ -272,7 +348,7 @@ fn Watcher.watch_ranges(edit self, list: Checklist, frame: [u8]) {
   proved require @list == list
   claim @list == list
   claim every loss: Size {
-    has_seen(self, loss) == (has_seen(old self, loss) or has_loss(list, frame, loss))
+    has_seen(self, loss) == (has_seen(old self, loss) or has_ranged_loss(list, frame, loss))
   }
 
   if not @has_ranges {

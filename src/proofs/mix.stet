@@ -60,6 +60,22 @@ pub spec fn look_in(recipe: Recipe, frame: [u8], start: Int) -> Look {
   [shade.red, shade.green, shade.blue, brightness, u16(wheel_in(recipe, frame, start) * 257)]
 }
 
+pub spec fn verdict_in(recipe: Recipe, frame: [u8], start: Int) -> Verdict {
+  opaque
+
+  if recipe.wheel is not none and by_hand.is_white(base_in(recipe.source, frame, start)) {
+    return :left_to_wheel
+  }
+
+  color = by_hand.narrowed_color(slotted_in(recipe, frame, start))
+  at = wheel.nearest_position(color, recipe.slots) else {
+    return if by_hand.are_far_apart(color, white_slot) { :lost } else { :close }
+  }
+
+  is_close = recipe.slots[at].color is some(shown) and not by_hand.are_far_apart(color, shown)
+  if is_close { :close } else { :becomes(at) }
+}
+
 spec fn is_source_for(source: Source, original: Lamp, replacement: Lamp) -> Bool {
   mixer = by_hand.mixer(original)
     else return source == :fixed(by_hand.starting_color(original, replacement, []))
@@ -212,4 +228,24 @@ pub spec fn is_pick_for(chosen: Pick, original: Lamp, replacement: Lamp, control
   by_hand.is_set_by_mix(original, replacement, control)
     and not chosen.is_inverted
     and chosen.part == if control.kind is :dimmer { :dimmer } else { :wheel }
+}
+
+// A verdict says what the rules do about a mixer whose replacement has none.
+pub proof fn judged_by_hand(recipe: Recipe, original: Lamp, replacement: Lamp, frame: [u8]) {
+  require is_recipe_for(recipe, original, replacement), original.is_sound()
+  require by_hand.mixer(original) is not none, by_hand.mixer(replacement) is none
+
+  spec verdict = verdict_in(recipe, frame, original.start)
+  claim (verdict is :left_to_wheel)
+    == (by_hand.picks_slot(original, replacement)
+      and by_hand.is_left_to_wheel(original, replacement, frame))
+  claim by_hand.mixer_loses(original, replacement, frame)
+    == if recipe.slots.size == 0 {
+      verdict is :lost
+    } else {
+      verdict is :becomes(at) and at < recipe.slots.size
+    }
+
+  adds_slot_by_hand(recipe, original, replacement, frame)
+  wheel.one_is_nearest(by_hand.color_to_pick(original, replacement, frame), recipe.slots)
 }

@@ -1,6 +1,10 @@
 // Why a frame that's within the safe ranges has no loss that hasn't been seen.
 part of watcher
 
+spec fn has_ranged_loss(list: Checklist, frame: [u8], loss: Int) -> Bool {
+  any lamp in list.lamps { lamp_has_loss(lamp, list.checks, frame, loss) }
+}
+
 spec fn lamp_has_loss(lamp: Watched, checks: [Check], frame: [u8], loss: Int) -> Bool {
   is_lit(lamp, frame) and any at, check in checks {
     lamp.from <= at < lamp.to and check.loss == loss and meets(check, lamp.start, frame)
@@ -82,7 +86,7 @@ spec fn is_settled(watcher: Watcher, frame: [u8], channel: Int) -> Bool {
 // Whether it has kept what it had seen, and added only losses that the frame has.
 spec fn adds_no_other(list: Checklist, before: [Bool], after: [Bool], frame: [u8]) -> Bool {
   before.size == after.size and every loss, is_seen in after {
-    is_seen == before[loss] or (is_seen and has_loss(list, frame, loss))
+    is_seen == before[loss] or (is_seen and has_ranged_loss(list, frame, loss))
   }
 }
 
@@ -94,6 +98,69 @@ spec fn are_apart(lamps: [Watched]) -> Bool {
   every i, a in lamps {
     every j, b in lamps {
       i == j or a.start + a.size <= b.start or b.start + b.size <= a.start
+    }
+  }
+}
+
+spec fn finds_loss(builder: Builder, frame: [u8]) -> Bool {
+  any_loses(builder.lamps, builder.checks, frame)
+    or any_mixed_loses(builder.mixed, builder.recipes.keys(), frame)
+}
+
+spec fn any_mixed_loses(lamps: [Mixed], recipes: [Recipe], frame: [u8]) -> Bool {
+  any lamp in lamps {
+    is_mixed_lit(lamp, frame) and passes_any(lamp.checks, recipes, lamp.start, frame)
+  }
+}
+
+spec fn mixed_has_loss(lamp: Mixed, recipes: [Recipe], frame: [u8], loss: Int) -> Bool {
+  is_mixed_lit(lamp, frame) and any gated in lamp.checks {
+    gated.0.loss == loss and passes(gated, recipes, lamp.start, frame)
+  }
+}
+
+spec fn is_mixed_lit(lamp: Mixed, frame: [u8]) -> Bool {
+  mix.levels_in(lamp.light, frame, lamp.start) != by_hand.gray(0)
+}
+
+spec fn passes_any(checks: [(Check, Gate?)], recipes: [Recipe], start: Int, frame: [u8]) -> Bool {
+  any gated in checks { passes(gated, recipes, start, frame) }
+}
+
+// Whether the check's trigger is met and its gate is open.
+spec fn passes(gated: (Check, Gate?), recipes: [Recipe], start: Int, frame: [u8]) -> Bool {
+  if not meets(gated.0, start, frame) { return false }
+  gate = gated.1 else return true
+  gate.recipe < recipes.size
+    and (mix.verdict_in(recipes[gate.recipe], frame, start) == gate.verdict) != gate.is_negated
+}
+
+spec fn have_recipes(checks: [(Check, Gate?)], count: Int) -> Bool {
+  every gated in checks {
+    if gated.1 is some(gate) { gate.recipe < count }
+  }
+}
+
+// A check that's met gives its loss's number, in whatever order the lamps are.
+proof fn has_what_was_built(list: Checklist, built: Builder, frame: [u8]) {
+  require is_permutation(list.lamps, built.lamps), list.checks == built.checks
+  require list.mixed == built.mixed, list.recipes == built.recipes.keys()
+  claim finds_loss(built, frame) == any loss: Size { has_loss(list, frame, loss) }
+
+  prove any_loses(built.lamps, built.checks, frame) == any_loses(list.lamps, list.checks, frame)
+  prove every lamp in list.lamps {
+    every at, check in list.checks {
+      if is_lit(lamp, frame) and lamp.from <= at < lamp.to and meets(check, lamp.start, frame) {
+        has_loss(list, frame, check.loss)
+      }
+    }
+  }
+
+  prove every lamp in list.mixed {
+    every gated in lamp.checks {
+      if is_mixed_lit(lamp, frame) and passes(gated, list.recipes, lamp.start, frame) {
+        has_loss(list, frame, gated.0.loss)
+      }
     }
   }
 }

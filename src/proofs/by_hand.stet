@@ -1,0 +1,61 @@
+// Lemmas for the claims that judge the rules by what the venue is sent.
+part of by_hand
+
+proof fn is_sent_whole(swaps: Patch, at: Int, control: Control, recorded: [u8], sent: [u8]) {
+  require is_translation(swaps, recorded, sent)
+  require 0 <= at < swaps.venue.lamps.size, swaps.venue.lamps[at].controls.has(control)
+  claim value(swaps.venue.lamps[at], control, sent) == wanted(swaps, at, control, recorded)
+
+  lamp = swaps.venue.lamps[at]
+  coarse = lamp.start + control.coarse.offset
+  prove coarse < sent.size and is_right(swaps, recorded, coarse, sent[coarse])
+  if control.fine is some(byte) {
+    fine = lamp.start + byte.offset
+    prove fine < sent.size and is_right(swaps, recorded, fine, sent[fine])
+  }
+}
+
+// It holds for any two wheels, whichever lamps they're on.
+proof fn converting_keeps_slot(from: Control, to: Control, number: Int) {
+  claim if (from.kind, to.kind) is (:wheel(touring), :wheel(venue))
+      and every slot in touring { not slot_loses(slot, venue, number) } {
+    keeps_slot(from, number, to, converted(number, from, to))
+  }
+}
+
+proof fn wheel_keeps_slot(
+  swaps: Patch,
+  at: Int,
+  replaced: Size,
+  from: Control,
+  to: Control,
+  recorded: [u8],
+  sent: [u8],
+) {
+  require is_translation(swaps, recorded, sent), not loses_effect(swaps, recorded)
+  require 0 <= at < swaps.replaced.size, swaps.replaced[at] == replaced
+
+  spec original = swaps.touring.lamps[replaced]
+  spec lamp = swaps.venue.lamps[at]
+
+  require is_lit(swaps, original, recorded), is_shown_as_slot(swaps, original, from, lamp, recorded)
+  require counterpart(lamp, from) == to, counterpart(original, to) == from
+
+  about keeps_slot(
+    from,
+    value(swaps.touring.lamps[replaced], from, recorded),
+    to,
+    value(swaps.venue.lamps[at], to, sent),
+  )
+  claim keeps_slot(from, value(original, from, recorded), to, value(lamp, to, sent))
+
+  if from.kind is :wheel(_) {
+    number = value(original, from, recorded)
+    prove not pair_loses(swaps, original, lamp, recorded)
+    prove not control_loses(from, lamp, number)
+    prove not is_color_wheel(to) or color_wheel(original) == from
+    prove wanted(swaps, at, to, recorded) == converted(number, from, to)
+    is_sent_whole(swaps, at, to, recorded, sent)
+    converting_keeps_slot(from, to, number)
+  }
+}
