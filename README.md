@@ -79,22 +79,26 @@ A show of 16 MB or more is translated on two cores, while a third syncs the outp
 
 slow/load.py writes two hours of 32 universes at 44 frames a second (5 GB), with 2,400 lamps and 600 cues. That takes about 3 seconds and 4.5 MB, and most of the time is the system's, in copying and syncing the files. Setting up takes about 3 µs and 400 bytes for each lamp that's swapped. The slowest kind of show is one whose lamps all go dark and move a lost control in every other frame, at about 12 ns for each lamp in each frame.
 
+With `--mix`, each mixed lamp's color is worked out by itself, in every frame that isn't held. That takes about 25 ns onto a mixer, and 140 ns onto a wheel of eight slots, with its losses. The same load takes 3 to 4 seconds, or 9 if all its 900 color lamps have to use wheels, and setting up takes about 9 µs for each mixed lamp.
+
 ## What's proved
-The proofs start from the rigs, swaps and cues as they've been read. src/by_hand.stet states the rules under "How it translates" for them, and NOTES.md's for a lamp with no dimmer, with those for a wheel's slots in src/wheel.stet.
+The proofs start from the rigs, swaps and cues as they've been read. src/by_hand.stet states the rules under "How it translates" for them, and NOTES.md's for a lamp with no dimmer, with those for a wheel's slots in src/wheel.stet. src/by_hand_mix.stet states those under "Mixing color".
 
 **Rigs**
 - No rig has two lamps that share a channel. Adding a lamp fails for an overlap just when it has one, and then the rigs aren't accepted.
-- A lamp with a dimmer is only replaced by lamps with one.
+- A lamp with a dimmer is only replaced by lamps with one, or with `--mix`, by LED pars. With `--mix`, an LED par is only replaced by lamps with a dimmer or an RGB mixer.
 
 **Frames**
-- For any rigs and any frame, the shuffles make just what those rules give. That covers every level, widening, reversal, wheel and resting value, and each frame of a batch, even if it's held.
-- In such a frame, a dimmer at zero stays at zero, and one at full stays full.
+- For any rigs and any frame, the shuffles make just what those rules give. That covers every level, widening, reversal, wheel, mixed color and resting value, and each frame of a batch, even if it's held.
+- In such a frame, a dimmer at zero stays at zero, and one at full stays full, on each replacement that has a dimmer.
+- With `--mix`, a dimmer at zero or a black LED par puts out each replacement's dimmer, or its mixer if it has none.
 - The slot that's chosen has a name that counts, or else the same color. Otherwise it's the nearest in color, if there are colors to compare, and the first if there's a tie.
 - When several cores translate a show, each batch starts where the last ended. A core writes the translation of every batch that it's dealt, at that batch's place, or else it fails. A read that comes back short is a failure.
 
 **Losses**
 - A loss is found in a frame just when those rules say that the frame loses an effect. The safe ranges and the skipping of held frames hide none and add none.
-- In a frame that has no loss, a lit lamp's wheel that's in a slot sends the replacement's wheel to a slot of the same name or color. If both give a color, they differ by 64 or less in each of red, green and blue. That leaves out a replacement whose dimmer nothing raises, and a model with two wheels of one name, which is refused as it's read.
+- In a frame that has no loss, a lit lamp's wheel that's in a slot sends the replacement's wheel to a slot of the same name or color. If both give a color, they differ by 64 or less in each of red, green and blue. That leaves out a replacement whose dimmer nothing raises, a slot that `--mix` adds to a color, and a model with two wheels of one name, which is refused as it's read.
+- In a frame that has no loss, the color that `--mix` carries from a lit lamp is within 64 in each of red, green and blue. A mixer is sent it exactly, as far as the coarse bytes go. A wheel that picks a slot for it gets one that close, and any other lamp is taken to be white. That doesn't count the tint of a wheel that behaves as it does without `--mix`, which the line above covers if it's driven from a slot. NOTES.md asks about one that rests in a color.
 - A frame's losses go to its own cue, and all that are found are added to the report. It keeps each of a cue's losses once, however many cores found it and in whatever order.
 
 **Saving**
@@ -106,8 +110,8 @@ The proofs rely on Stet's own library, including that the run fails if any core 
 
 ## What's only tested
 - Reading the text files, including that each lamp's line is added at its own address, the message for an overlap, and that any lamp in an accepted venue rig can be named in a swap.
-- That a whole run gives the right file and report. That's tested against a second, plain translation on random rigs and shows, and on a large show with the built program. It's all that checks how a show that's read in order is cut into frames and saved, that the cores share one count of batches, and that the output has the right size.
-- Printing the report, and the words for each loss. The proofs tell that a frame loses an effect, but not that the report names the right lamp and control.
+- That a whole run gives the right file and report. That's tested against a second, plain translation on random rigs and shows, and on a large show with the built program, both with `--mix` and without. It's all that checks how a show that's read in order is cut into frames and saved, that the cores share one count of batches, and that the output has the right size.
+- Printing the report, and the words for each loss. The proofs tell that a frame loses an effect, but not that the report names the right lamp, control and slot, or has its lines in the right order.
 - That a kill, a power cut or a failing disk leaves the old output or the new one, and that no draft is left after a failure that's reported.
 - That Ctrl-C or a plain `kill` stops the run promptly, ends it by that signal, and leaves no draft and no half of a show.
 - Which exit code each failure gets.

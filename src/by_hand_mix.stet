@@ -272,3 +272,81 @@ pub spec fn mixer_loses(lamp: Lamp, replacement: Lamp, frame: [u8]) -> Bool {
     and picked_slot(lamp, replacement, frame)?.color is some(shown)
     and are_far_apart(shown, color_to_pick(lamp, replacement, frame))
 }
+
+// With --mix, blackouts stay black. If a lamp's dimmer is at zero, or it's a black LED par, each of
+// its replacements is sent a dimmer at zero, or if it has none, black on an RGB mixer.
+pub proof fn blackouts_stay_black(swaps: Patch, at: Int, recorded: [u8], sent: [u8]) {
+  require is_translation(swaps, recorded, sent), swaps.is_mixing, 0 <= at < swaps.replaced.size
+
+  spec lamp = swaps.venue.lamps[at]
+  claim if swaps.replaced[at] is some(replaced)
+      and is_blacked_out(swaps.touring.lamps[replaced], recorded) {
+    match dimmer(lamp) {
+      some(control) => value(lamp, control, sent) == 0
+      none => mixer(lamp)?.is_cmy == false and mixer_color(lamp, sent) == gray(0)
+    }
+  }
+
+  if swaps.replaced[at] is some(replaced)
+      and is_blacked_out(swaps.touring.lamps[replaced], recorded) {
+    original = swaps.touring.lamps[replaced]
+    if dimmer(lamp) is some(control) {
+      is_sent_whole(swaps, at, control, recorded, sent)
+    } else {
+      mixer_is_sent(swaps, at, replaced, recorded, sent)
+      black_is_shown(original, lamp, recorded)
+    }
+  }
+}
+
+spec fn is_blacked_out(lamp: Lamp, frame: [u8]) -> Bool {
+  control = dimmer(lamp) else return is_led_par(lamp) and mixer_color(lamp, frame) == gray(0)
+  value(lamp, control, frame) == 0
+}
+
+// If a frame isn't listed, the color that --mix carries from a lit lamp is no more than 64 off.
+// This reads the color back from what the venue is sent.
+pub proof fn unlisted_colors_are_close(
+  swaps: Patch,
+  at: Int,
+  replaced: Size,
+  recorded: [u8],
+  sent: [u8],
+) {
+  require is_translation(swaps, recorded, sent), not loses_effect(swaps, recorded)
+  require 0 <= at < swaps.replaced.size, swaps.replaced[at] == replaced
+
+  spec original = swaps.touring.lamps[replaced]
+  spec lamp = swaps.venue.lamps[at]
+
+  require is_mixed(swaps, original), is_lit(swaps, original, recorded)
+
+  // A mixer shows it exactly, as far as its coarse bytes go.
+  claim if mixer(lamp) is not none {
+    narrowed_color(mixer_color(lamp, sent)) == narrowed_color(shown_color(original, lamp, recorded))
+  }
+
+  // A wheel that stands in for a mixer is in a slot that's close to it.
+  claim if picks_slot(original, lamp) and not is_left_to_wheel(original, lamp, recorded) {
+    color_wheel(lamp) is some(venue) and any slot in slots_of(venue) {
+      slot.low <= value(lamp, venue, sent) <= slot.high
+        and slot.color is some(shown)
+        and not are_far_apart(shown, color_to_pick(original, lamp, recorded))
+    }
+  }
+
+  // Any other lamp is taken to be white.
+  claim if mixer(original) is not none and mixer(lamp) is none and not picks_slot(original, lamp) {
+    not are_far_apart(
+      narrowed_color(starting_color(original, lamp, recorded)),
+      narrowed_color(gray(65_535)),
+    )
+  }
+
+  prove not pair_loses(swaps, original, lamp, recorded)
+  if mixer(lamp) is not none { mixer_is_sent(swaps, at, replaced, recorded, sent) }
+  if color_wheel(lamp) is some(venue) {
+    is_sent_whole(swaps, at, venue, recorded, sent)
+    wheel.one_is_nearest(color_to_pick(original, lamp, recorded), slots_of(venue))
+  }
+}

@@ -59,3 +59,54 @@ proof fn wheel_keeps_slot(
     converting_keeps_slot(from, to, number)
   }
 }
+
+proof fn mixer_has_own_levels(lamp: Lamp) {
+  claim if mixer(lamp) is some(levels) {
+    (every control in [levels.red, levels.green, levels.blue] {
+      lamp.controls.has(control) and control.kind is :level(_)
+    })
+      and levels.red.name != levels.green.name
+      and levels.red.name != levels.blue.name
+      and levels.green.name != levels.blue.name
+  }
+}
+
+// What a level gives back of the light that it's sent.
+spec fn kept(number: u16, control: Control) -> Int {
+  if control.fine is none { number / 256 * 257 } else { number }
+}
+
+proof fn level_is_kept(lamp: Lamp, control: Control, is_cmy: Bool, number: u16, sent: [u8]) {
+  require value(lamp, control, sent) == narrowed(turned(number, control, is_cmy), control)
+  claim turned(widened(lamp, control, sent), control, is_cmy) == kept(number, control)
+}
+
+proof fn mixer_is_sent(swaps: Patch, at: Int, replaced: Size, recorded: [u8], sent: [u8]) {
+  require is_translation(swaps, recorded, sent)
+  require 0 <= at < swaps.replaced.size, swaps.replaced[at] == replaced
+
+  spec lamp = swaps.venue.lamps[at]
+
+  require is_mixed(swaps, swaps.touring.lamps[replaced]), mixer(lamp) is not none
+
+  spec color = shown_color(swaps.touring.lamps[replaced], lamp, recorded)
+  claim mixer(lamp) is some(levels)
+    and mixer_color(lamp, sent).red == kept(color.red, levels.red)
+    and mixer_color(lamp, sent).green == kept(color.green, levels.green)
+    and mixer_color(lamp, sent).blue == kept(color.blue, levels.blue)
+
+  mixer_has_own_levels(lamp)
+  if mixer(lamp) is some(levels) {
+    is_sent_whole(swaps, at, levels.red, recorded, sent)
+    is_sent_whole(swaps, at, levels.green, recorded, sent)
+    is_sent_whole(swaps, at, levels.blue, recorded, sent)
+    level_is_kept(lamp, levels.red, levels.is_cmy, color.red, sent)
+    level_is_kept(lamp, levels.green, levels.is_cmy, color.green, sent)
+    level_is_kept(lamp, levels.blue, levels.is_cmy, color.blue, sent)
+  }
+}
+
+proof fn black_is_shown(original: Lamp, replacement: Lamp, frame: [u8]) {
+  require is_blacked_out(original, frame), dimmer(replacement) is none
+  claim shown_color(original, replacement, frame) == gray(0)
+}
