@@ -289,12 +289,10 @@ pub proof fn blackouts_stay_black(swaps: Patch, at: Int, recorded: [u8], sent: [
 
   if swaps.replaced[at] is some(replaced)
       and is_blacked_out(swaps.touring.lamps[replaced], recorded) {
-    original = swaps.touring.lamps[replaced]
     if dimmer(lamp) is some(control) {
       is_sent_whole(swaps, at, control, recorded, sent)
     } else {
       mixer_is_sent(swaps, at, replaced, recorded, sent)
-      black_is_shown(original, lamp, recorded)
     }
   }
 }

@@ -52,9 +52,6 @@ pub fn replacements(swaps: Patch) -> List<(Size, Size)> {
   var pairs = List<(Size, Size)>()
   for replacement, replaced in swaps.replaced {
     invariant every pair in pairs { pair.1 < replacement and swaps.replaced[pair.1] == pair.0 }
-    invariant every i, earlier in swaps.replaced[..replacement] {
-      if earlier is some(original) { pairs.has((original, i)) }
-    }
 
     if replaced is some(original) { pairs.push((original, replacement)) }
   }

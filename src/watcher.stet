@@ -295,16 +295,7 @@ pub fn Watcher.watch(edit self, list: Checklist, frame: [u8]) {
   }
 
   @watch_ranges(list, frame)
-  spec ranged = @seen
-  for at, lamp in list.mixed {
-    invariant @seen.size == ranged.size and every loss: Size {
-      (@seen.get(loss) == true)
-        == (ranged.get(loss) == true
-          or any done in list.mixed[..at] { mixed_has_loss(done, list.recipes, frame, loss) })
-    }
-
-    lamp.look_at(list.recipes, frame, edit @seen)
-  }
+  for lamp in list.mixed { lamp.look_at(list.recipes, frame, edit @seen) }
 }
 
 // Notes the lamp's losses in this frame. A swap's checks are next to each other, so its color is
@@ -318,16 +309,9 @@ fn Mixed.look_at(self, recipes: [Recipe], frame: [u8], edit seen: [Bool]) {
   if @light.are_black(frame, @start) { return }
 
   var judged: u32? = none, verdict = Verdict.close
-  for at, (check, gate) in @checks {
+  for (check, gate) in @checks {
     invariant if judged is some(recipe) {
       recipe < recipes.size and verdict == mix.verdict_in(recipes[recipe], frame, @start)
-    }
-
-    invariant every loss: Size {
-      (seen.get(loss) == true)
-        == ((old seen).get(loss) == true or any done in @checks[..at] {
-          done.0.loss == loss and passes(done, recipes, @start, frame)
-        })
     }
 
     if not (check.low <= frame[Int(@start) + check.offset] <= check.high) { continue }

@@ -87,15 +87,8 @@ pub spec fn nearest_position(color: Color, slots: [Slot]) -> Int? {
 pub proof fn one_is_nearest(color: Color, slots: [Slot]) {
   claim (nearest_position(color, slots) is none) == every slot in slots { slot.color is none }
 
-  if slots.last() is some(last) {
-    earlier = slots[..slots.size - 1]
-    one_is_nearest(color, earlier)
-    if nearest_position(color, earlier) is some(at) {
-      prove is_nearest(slots[at], color, slots) or is_nearest(last, color, slots)
-    } else {
-      prove last.color is none or is_nearest(last, color, slots)
-    }
-  }
+  // It's either the nearest of the earlier slots, or the last.
+  if slots.size > 0 { one_is_nearest(color, slots[..slots.size - 1]) }
 }
 
 // What the venue's wheel is sent when the touring wheel has this value.

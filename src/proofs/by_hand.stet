@@ -5,14 +5,6 @@ proof fn is_sent_whole(swaps: Patch, at: Int, control: Control, recorded: [u8], 
   require is_translation(swaps, recorded, sent)
   require 0 <= at < swaps.venue.lamps.size, swaps.venue.lamps[at].controls.has(control)
   claim value(swaps.venue.lamps[at], control, sent) == wanted(swaps, at, control, recorded)
-
-  lamp = swaps.venue.lamps[at]
-  coarse = lamp.start + control.coarse.offset
-  prove coarse < sent.size and is_right(swaps, recorded, coarse, sent[coarse])
-  if control.fine is some(byte) {
-    fine = lamp.start + byte.offset
-    prove fine < sent.size and is_right(swaps, recorded, fine, sent[fine])
-  }
 }
 
 // It holds for any two wheels, whichever lamps they're on.
@@ -23,6 +15,7 @@ proof fn converting_keeps_slot(from: Control, to: Control, number: Int) {
   }
 }
 
+// `unlisted_wheels_keep_their_slots` applies this to each wheel, by its `about`.
 proof fn wheel_keeps_slot(
   swaps: Patch,
   at: Int,
@@ -54,7 +47,6 @@ proof fn wheel_keeps_slot(
     prove not pair_loses(swaps, original, lamp, recorded)
     prove not control_loses(from, lamp, number)
     prove not is_color_wheel(to) or color_wheel(original) == from
-    prove wanted(swaps, at, to, recorded) == converted(number, from, to)
     is_sent_whole(swaps, at, to, recorded, sent)
     converting_keeps_slot(from, to, number)
   }
@@ -76,11 +68,6 @@ spec fn kept(number: u16, control: Control) -> Int {
   if control.fine is none { number / 256 * 257 } else { number }
 }
 
-proof fn level_is_kept(lamp: Lamp, control: Control, is_cmy: Bool, number: u16, sent: [u8]) {
-  require value(lamp, control, sent) == narrowed(turned(number, control, is_cmy), control)
-  claim turned(widened(lamp, control, sent), control, is_cmy) == kept(number, control)
-}
-
 proof fn mixer_is_sent(swaps: Patch, at: Int, replaced: Size, recorded: [u8], sent: [u8]) {
   require is_translation(swaps, recorded, sent)
   require 0 <= at < swaps.replaced.size, swaps.replaced[at] == replaced
@@ -100,13 +87,5 @@ proof fn mixer_is_sent(swaps: Patch, at: Int, replaced: Size, recorded: [u8], se
     is_sent_whole(swaps, at, levels.red, recorded, sent)
     is_sent_whole(swaps, at, levels.green, recorded, sent)
     is_sent_whole(swaps, at, levels.blue, recorded, sent)
-    level_is_kept(lamp, levels.red, levels.is_cmy, color.red, sent)
-    level_is_kept(lamp, levels.green, levels.is_cmy, color.green, sent)
-    level_is_kept(lamp, levels.blue, levels.is_cmy, color.blue, sent)
   }
-}
-
-proof fn black_is_shown(original: Lamp, replacement: Lamp, frame: [u8]) {
-  require is_blacked_out(original, frame), dimmer(replacement) is none
-  claim shown_color(original, replacement, frame) == gray(0)
 }

@@ -175,12 +175,7 @@ proof fn picks_by_hand(
     == by_hand.wheel_value(original, replacement, venue, frame)
 
   adds_slot_by_hand(recipe, original, replacement, frame)
-  prove recipe.slots == by_hand.slots_of(venue) and venue.fine is none
   wheel.one_is_nearest(by_hand.color_to_pick(original, replacement, frame), recipe.slots)
-  if by_hand.color_wheel(original) is some(touring) {
-    prove touring.fine is none
-    prove recipe.wheel is some(made) and is_wheel_for(made, touring, venue)
-  }
 }
 
 // A channel that's given a pick gets its byte of what the rules give for its control.
@@ -247,5 +242,4 @@ pub proof fn judged_by_hand(recipe: Recipe, original: Lamp, replacement: Lamp, f
     }
 
   adds_slot_by_hand(recipe, original, replacement, frame)
-  wheel.one_is_nearest(by_hand.color_to_pick(original, replacement, frame), recipe.slots)
 }

@@ -147,7 +147,6 @@ proof fn has_what_was_built(list: Checklist, built: Builder, frame: [u8]) {
   require list.mixed == built.mixed, list.recipes == built.recipes.keys()
   claim finds_loss(built, frame) == any loss: Size { has_loss(list, frame, loss) }
 
-  prove any_loses(built.lamps, built.checks, frame) == any_loses(list.lamps, list.checks, frame)
   prove every lamp in list.lamps {
     every at, check in list.checks {
       if is_lit(lamp, frame) and lamp.from <= at < lamp.to and meets(check, lamp.start, frame) {
