@@ -1,11 +1,12 @@
 # Notes
 
 ## Open questions
-- With `--mix`, a wheel that the ticket leaves "as now" can rest in a colored slot, and so change a lamp's color with no line for it. That happens if a replacement has a mixer and a wheel that nothing drives, if a white mix leaves the replacement's wheel to a touring wheel that rests in no slot, or if the touring wheel rests in a color and the replacement has neither mixer nor wheel. I took rule 12 to be about the color that's carried, and not about such a wheel, since the rig declares where it rests. Should those cues be listed?
+- Should a par's white and amber fade with the touring dimmer? The ticket only gives their value with the dimmer at full. Copied as they are, they'd stay on through a blackout, against rules 3 and 11, so I scale them as the par's red, green and blue are: a white of 200 at a dimmer of 128 gives 100. The other way is to keep 200 until the dimmer reaches zero.
+- What should a par's white or amber do if it rests lit, and the touring lamp has no such level? Rule 2 would hold it there, and rule 11 would put it out. Where the par replaces a lamp with a dimmer, it holds its resting value except while that dimmer is at zero. Where it replaces an LED par, which was already allowed, it still holds it even while that par is black. Should it go out there too?
 
 ## Rules that must always hold
 1. Every frame that I get is what I'd get by translating it by hand, a channel at a time.
-2. A channel that nothing in my show drives holds the resting value that I declared. A mixer that `--mix` sets counts as driven.
+2. A channel that nothing in my show drives holds the resting value that I declared. A mixer that `--mix` sets counts as driven, and so does a white or amber while rule 11 puts it out.
 3. A dimmer at zero stays at zero, and a dimmer at full stays full.
 4. If two lamps share an address, I'm told, and nothing is written.
 5. A color that the venue lacks becomes the nearest one that it has.
@@ -14,12 +15,14 @@
 8. A slot's name never hides a change of color by more than 64 in red, green or blue: if the lamp is lit, that cue is listed.
 9. Every lamp in a venue rig that's accepted can be named in a swap.
 10. Ctrl-C never leaves half a show, hidden or not.
-11. With `--mix`, blackouts stay black: a dimmer at zero or a black LED par puts out its replacement's dimmer, or its mixer if it has none.
-12. A color that `--mix` carries is never more than 64 off in red, green or blue, unless its cue is listed.
+11. With `--mix`, blackouts stay black: a dimmer at zero or a black LED par puts out its replacement's dimmer, or its mixer if it has none. On a par, a dimmer at zero puts out the white and amber too.
+12. A color that `--mix` carries is never more than 64 off in red, green or blue, unless its cue is listed. The tint of a wheel that's left where I declared it to rest doesn't count.
+13. A par's red, green and blue get the same values whether or not it has white or amber.
+14. The rules for `--mix` change no answer without it.
 
 ## Other rules
 - Raw DMX is the only format for a show.
-- A lamp that has a dimmer can't be replaced by one that has none, since nothing could keep that dark. The swap is refused, unless the replacement is an LED par and `--mix` is given.
+- A lamp that has a dimmer can't be replaced by one that has none, since nothing could keep that dark. The swap is refused, unless the replacement is an LED par, with or without white and amber, and `--mix` is given.
 - A fine control that moves to a coarse one loses its fine byte, so a dimmer below 1/256 goes out. That isn't listed.
 - A touring lamp with no dimmer always counts as lit, unless it's an LED par and `--mix` is given. It isn't listed while all its controls rest, even if it has no replacement, or if its replacement stays lit through a blackout. The one exception is a wheel that rests in a slot which its replacement's wheel lacks, and that's listed as for any lit lamp.
 - If such a lamp's replacement has a dimmer that rests at 0, it stays dark, and those cues say "nothing raises the dimmer".
