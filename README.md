@@ -72,6 +72,11 @@ To *add the slot*, the color is scaled by that of the touring wheel's slot, if t
 
 `mix` lines come once in a cue, after that pair's other lines, in the order that the venue's slots are listed.
 
+**Rest each color wheel in its open slot,** in both rigs. A wheel that rests in a colored slot can change a lamp's color by any amount, and those cues aren't listed, since the rig declares where it rests. That happens if:
+- a replacement has a mixer, and a wheel that nothing drives;
+- a white mix leaves the replacement's wheel to a touring wheel that rests in no slot; or
+- the touring wheel rests in a color, and the replacement has neither mixer nor wheel.
+
 ## Speed
 The moves, widenings and reversals are compiled into shuffles that fill up to 32 channels at a time, and wheels into tables. A frame that's the same as the last isn't translated again. The show is streamed, so its length needs no memory, and each line of the report takes about a byte until it's printed.
 
@@ -98,7 +103,7 @@ The proofs start from the rigs, swaps and cues as they've been read. src/by_hand
 **Losses**
 - A loss is found in a frame just when those rules say that the frame loses an effect. The safe ranges and the skipping of held frames hide none and add none.
 - In a frame that has no loss, a lit lamp's wheel that's in a slot sends the replacement's wheel to a slot of the same name or color. If both give a color, they differ by 64 or less in each of red, green and blue. That leaves out a replacement whose dimmer nothing raises, a slot that `--mix` adds to a color, and a model with two wheels of one name, which is refused as it's read.
-- In a frame that has no loss, the color that `--mix` carries from a lit lamp is within 64 in each of red, green and blue. A mixer is sent it exactly, as far as the coarse bytes go. A wheel that picks a slot for it gets one that close, and any other lamp is taken to be white. That doesn't count the tint of a wheel that behaves as it does without `--mix`, which the line above covers if it's driven from a slot. NOTES.md asks about one that rests in a color.
+- In a frame that has no loss, the color that `--mix` carries from a lit lamp is within 64 in each of red, green and blue. A mixer is sent it exactly, as far as the coarse bytes go. A wheel that picks a slot for it gets one that close, and any other lamp is taken to be white. That doesn't count the tint of a wheel that behaves as it does without `--mix`, which the line above covers if it's driven from a slot. One that rests in a color isn't covered, as "Mixing color" warns.
 - A frame's losses go to its own cue, and all that are found are added to the report. It keeps each of a cue's losses once, however many cores found it and in whatever order.
 
 **Saving**
