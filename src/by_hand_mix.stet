@@ -103,7 +103,7 @@ pub spec fn brightened(shade: Shade) -> Shade {
   }
 }
 
-spec fn share(number: u16, part: u16, whole: u16) -> u16 {
+pub spec fn share(number: u16, part: u16, whole: u16) -> u16 {
   require part <= whole, whole > 0
 
   u16(number * part / whole)

@@ -183,10 +183,36 @@ pub fn mixes_slot(replacement: Lamp) -> Bool {
   replacement.mixer() is not none and replacement.color_wheel() is none
 }
 
+// Where an LED par's white or amber gets its light: from a touring level, or else from its own
+// resting value. The par has no dimmer, so the touring dimmer has to be able to put out either.
+type Extra = driven(Level) | resting(u16)
+
+fn extra(original: Lamp, replacement: Lamp, name: Str) -> Extra {
+  own = replacement.level(name) else return :resting(0)
+  touring = original.level(name) else return :resting(resting_value(own, is_cmy: false))
+  :driven(Level(touring, is_cmy: false))
+}
+
+fn Extra.dimmed(self, dimmer: u16, frame: [u8], start: Size) -> u16 {
+  claim result == extra_in(self, dimmer, frame, start)
+
+  match self {
+    :driven(level) => scale(level.read(frame, start), dimmer)
+    :resting(value) => if dimmer == 0 { 0 } else { value }
+  }
+}
+
 // How one swap's color is worked out. It has offsets and not channels, so swaps between the same
 // two models can share one. It has a `dimmer` to scale an LED par by, and `slots` to pick from,
-// only if the replacement needs them.
-pub data Recipe { source: Source, wheel: Wheel?, dimmer: Level?, slots: List<Slot> }
+// only if the replacement needs them. `white` and `amber` only count if there's a `dimmer`.
+pub data Recipe {
+  source: Source,
+  wheel: Wheel?,
+  dimmer: Level?,
+  white: Extra = :resting(0),
+  amber: Extra = :resting(0),
+  slots: List<Slot>,
+}
 
 // The touring lamp has to be one that --mix applies to.
 pub fn Recipe.new(original: Lamp, replacement: Lamp) -> Recipe {
@@ -207,6 +233,8 @@ pub fn Recipe.new(original: Lamp, replacement: Lamp) -> Recipe {
 
   if replacement.dimmer() is none and original.dimmer() is some(dimmer) {
     recipe.dimmer = Level(dimmer, is_cmy: false)
+    recipe.white = extra(original, replacement, "white")
+    recipe.amber = extra(original, replacement, "amber")
   }
 
   recipe
@@ -235,10 +263,10 @@ fn Recipe.add_slot(self, base: Shade, frame: [u8], start: Size) -> Shade {
 }
 
 // A control of the replacement's that a recipe can set.
-pub type Part = red | green | blue | dimmer | wheel
+pub type Part = red | green | blue | dimmer | wheel | white | amber
 
 // A fine value for each Part, in that order.
-pub type Look = [u16; 5]
+pub type Look = [u16; 7]
 
 pub fn Recipe.look(self, frame: [u8], start: Size) -> Look {
   claim result == look_in(self, frame, start)
@@ -246,12 +274,14 @@ pub fn Recipe.look(self, frame: [u8], start: Size) -> Look {
   (base, brightness) = @base(frame, start)
   var shade = @add_slot(base, frame, start)
   value = if @slots.is_empty() { 0 } else { @wheel_value(base, shade, frame, start) }
+  var extras: [u16; 2] = [0, 0]
   if @dimmer is some(dimmer) {
     level = dimmer.read(frame, start)
     shade = shade.scale(Shade { red: level, green: level, blue: level })
+    extras = [@white.dimmed(level, frame, start), @amber.dimmed(level, frame, start)]
   }
 
-  [shade.red, shade.green, shade.blue, brightness, u16(value) * 257]
+  [shade.red, shade.green, shade.blue, brightness, u16(value) * 257, extras[0], extras[1]]
 }
 
 fn Recipe.wheel_value(self, base: Shade, shade: Shade, frame: [u8], start: Size) -> u8 {

@@ -48,6 +48,23 @@ test "a dimmer takes over an LED par's brightness" {
   expect recipe.look([0, 0, 0], 0)[..4] == [0, 0, 0, 0]
 }
 
+const rgbwa = "{led}\nlevel white 5\nlevel amber 6+7 rest 300"
+
+// The light of a par's white and amber.
+fn extras(original: Str, frame: [u8]) -> List<u16> {
+  Recipe(lamp(original), lamp(rgbwa)).look(frame, 0)[Int(Part.white)..]
+}
+
+test extras {
+  "dimmer 1\nlevel white 2", [255, 200]    => [51_400, 300]
+  "dimmer 1\nlevel white 2", [128, 200]    => [25_800, 300]
+  "dimmer 1\nlevel white 2", [0, 200]      => [0, 0]
+  "dimmer 1\nlevel amber 2+3", [255, 1, 2] => [0, 258]
+  "dimmer 1+2\nlevel white 3", [0, 1, 255] => [1, 300]
+  "dimmer 1\nwheel white 2", [255, 200]    => [0, 300]
+  wash, [255, 255, 255, 255]               => [0, 300]
+}
+
 // What a spot's wheel is sent.
 fn picked(original: Str, frame: [u8]) -> u16 {
   Recipe(lamp(original), lamp(spot)).look(frame, 0)[Int(Part.wheel)] / 256

@@ -81,7 +81,7 @@ fn Lamp.mixer_of(self, red: Str, green: Str, blue: Str, is_cmy: Bool) -> Mixer? 
   Mixer { red: try @level(red), green: try @level(green), blue: try @level(blue), is_cmy }
 }
 
-fn Lamp.level(self, name: Str) -> read Control? {
+pub fn Lamp.level(self, name: Str) -> read Control? {
   @controls.first_where(control => control.kind is :level(_) and control.name == name)
 }
 

@@ -291,7 +291,7 @@ fn Program.run_mixes(self, input: [u8], edit output: [u8]) {
     output[channel] == if is_mixed { sends(route, input) } else { (old output)[channel] }
   }
 
-  var latest: (u32, u32)? = none, look: Look = [0; 5]
+  var latest: (u32, u32)? = none, look: Look = [0; 7]
   for at, step in @mixes {
     invariant if latest is some((start, recipe)) {
       recipe < @recipes.size and look == mix.look_in(@recipes[recipe], input, start)

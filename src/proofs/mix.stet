@@ -54,10 +54,26 @@ spec fn wheel_in(recipe: Recipe, frame: [u8], start: Int) -> u8 {
   u8((slot.low + slot.high) / 2)
 }
 
+spec fn extra_in(light: Extra, dimmer: u16, frame: [u8], start: Int) -> u16 {
+  match light {
+    :driven(level) => by_hand.share(level_in(level, frame, start), dimmer, full)
+    :resting(value) => if dimmer == 0 { 0 } else { value }
+  }
+}
+
 pub spec fn look_in(recipe: Recipe, frame: [u8], start: Int) -> Look {
   shade = shown_in(recipe, frame, start)
   brightness = brightness_in(recipe.source, frame, start)
-  [shade.red, shade.green, shade.blue, brightness, u16(wheel_in(recipe, frame, start) * 257)]
+  level: u16 = if recipe.dimmer is some(dimmer) { level_in(dimmer, frame, start) } else { 0 }
+  [
+    shade.red,
+    shade.green,
+    shade.blue,
+    brightness,
+    u16(wheel_in(recipe, frame, start) * 257),
+    extra_in(recipe.white, level, frame, start),
+    extra_in(recipe.amber, level, frame, start),
+  ]
 }
 
 pub spec fn verdict_in(recipe: Recipe, frame: [u8], start: Int) -> Verdict {
@@ -117,6 +133,8 @@ pub spec fn is_recipe_for(recipe: Recipe, original: Lamp, replacement: Lamp) -> 
     })
     and if by_hand.dimmer(replacement) is none and by_hand.dimmer(original) is some(dimmer) {
       recipe.dimmer == Level(dimmer, is_cmy: false)
+        and recipe.white == extra(original, replacement, "white")
+        and recipe.amber == extra(original, replacement, "amber")
     } else {
       recipe.dimmer is none
     }
