@@ -50,9 +50,9 @@ A resting value is 0 unless it's given. It goes up to 255, or 65535 for a contro
 - A cue loses an effect if, in any of its frames, a lit lamp has no replacement, shows a slot that the replacement's wheel lacks (even the one that it rests in), or has moved a control that the replacement lacks away from rest. A wheel that has left rest for a value in no slot counts too.
 
 ## Mixing color
-- A lamp's *mixer* is its levels `red`, `green` and `blue`, or failing any of those, `cyan`, `magenta` and `yellow`. Its color is those three values, taken from full for CMY, and again where reversed. **White and amber levels aren't mixed.** They move by name, like any other level.
+- A lamp's *mixer* is its levels `red`, `green` and `blue`, or failing any of those, `cyan`, `magenta` and `yellow`. Its color is those three values, taken from full for CMY, and again where reversed. **White and amber levels aren't mixed.** They move by name, like any other level, except that a par's go by the touring dimmer too, as described below.
 - Its *wheel* is the one named `color`.
-- An *LED par* has an RGB mixer, no other level and no dimmer. On tour, it's lit unless its mixer is black.
+- An *LED par* has an RGB mixer, no other level and no dimmer. On tour, it's lit unless its mixer is black. A venue lamp counts as one even if it also has a level named `white`, one named `amber`, or both, but any further level, such as `zoom` or `uv`, rules it out. A touring lamp with white or amber doesn't count.
 - Colors are worked out in fine values, which are widened and narrowed as above. *Scaling* A by B gives A × B / 65,535, and each step rounds down.
 
 `--mix` applies only to touring lamps that have a dimmer or are LED pars. In their swaps, neither mixer's levels match by name or are listed singly, and other controls behave as above. An LED par may replace a lamp with a dimmer. It can only be replaced by a lamp with a dimmer or an RGB mixer, and any other swap is refused.
@@ -65,6 +65,11 @@ To *add the slot*, the color is scaled by that of the touring wheel's slot, if t
 - The slot is added, unless the replacement has a wheel too, which behaves as above.
 - If the touring lamp has neither mixer nor wheel, the color is the replacement's resting color, or white if that's black.
 - Lastly, an LED par is scaled by the touring dimmer, if there is one.
+
+**A par's white and amber** aren't mixed into the color or made from it, so its red, green and blue are the same with them or without. Where the par replaces a lamp with a dimmer:
+- Each follows the touring level of the same name, and isn't listed. Either lamp's level may be fine or reversed. It's scaled by the touring dimmer, so that fades and blackouts work: a white of 200 gives 200 at full, 100 at a dimmer of 128, and 0 at zero.
+- If the touring lamp has no such level, the par's holds its resting value, except that it's put out while the dimmer is at zero. A reversed one is dark at full, so give it `rest 255`, or `rest 65535` if it's fine.
+- A touring white or amber that the par lacks is listed as lost.
 
 **A replacement with no mixer,** where the touring lamp has one:
 - If its wheel has any colored slot, the slot is added and the color narrowed. The wheel gets the middle of the nearest slot, which is the first listed if there's a tie. If the two differ by more than 64 in red, green or blue, that's listed as `Wash on Head: mix becomes amber`. But while the narrowed color is white before the slot is added, a touring wheel drives it as above.

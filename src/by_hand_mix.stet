@@ -42,9 +42,20 @@ pub spec fn slots_of(control: Control) -> [Slot] {
   if control.kind is :wheel(slots) { slots } else { [] }
 }
 
+// This is for a touring lamp.
 pub spec fn is_led_par(lamp: Lamp) -> Bool {
   mixer(lamp)?.is_cmy == false
     and every control in lamp.controls { control.kind is :wheel(_) or is_in_mixer(lamp, control) }
+}
+
+pub spec fn is_white_or_amber(control: Control) -> Bool {
+  control.kind is :level(_) and (control.name == "white" or control.name == "amber")
+}
+
+pub spec fn is_venue_par(lamp: Lamp) -> Bool {
+  mixer(lamp)?.is_cmy == false and every control in lamp.controls {
+    control.kind is :wheel(_) or is_in_mixer(lamp, control) or is_white_or_amber(control)
+  }
 }
 
 // Whether --mix applies to this touring lamp.
@@ -163,6 +174,25 @@ pub spec fn shown_color(original: Lamp, replacement: Lamp, frame: [u8]) -> Shade
   scaled(color, gray(widened(original, touring, frame)))
 }
 
+// Whether this is a par's white or amber that goes by the touring dimmer. One that rests dark, and
+// has no touring level to follow, just rests.
+pub spec fn dims_extra(original: Lamp, replacement: Lamp, control: Control) -> Bool {
+  (some(_), none) = (dimmer(original), dimmer(replacement)) else return false
+  is_white_or_amber(control)
+    and (level(original, control.name) is not none or resting_light(control) > 0)
+}
+
+spec fn resting_light(control: Control) -> u16 { turned(widened_rest(control), control, false) }
+
+// The light of such a white or amber.
+pub spec fn extra_light(original: Lamp, replacement: Lamp, name: Str, frame: [u8]) -> u16 {
+  (some(fader), some(own)) = (dimmer(original), level(replacement, name)) else return 0
+  if value(original, fader, frame) == 0 { return 0 }
+  touring = level(original, name) else return resting_light(own)
+  light = turned(widened(original, touring, frame), touring, false)
+  share(light, widened(original, fader, frame), 65_535)
+}
+
 // The slots that have to stand in for the touring lamp's mixer, if any.
 pub spec fn slots_to_pick(original: Lamp, replacement: Lamp) -> [Slot] {
   venue = color_wheel(replacement) else return []
@@ -199,6 +229,7 @@ pub spec fn picked_slot(original: Lamp, replacement: Lamp, frame: [u8]) -> Slot?
 // Whether --mix sets this control of the replacement's.
 pub spec fn is_set_by_mix(original: Lamp, replacement: Lamp, control: Control) -> Bool {
   is_in_mixer(replacement, control)
+    or dims_extra(original, replacement, control)
     or (control.kind is :dimmer and dimmer(original) is none)
     or (picks_slot(original, replacement) and color_wheel(replacement) == control)
 }
@@ -207,6 +238,11 @@ pub spec fn is_set_by_mix(original: Lamp, replacement: Lamp, control: Control) -
 pub spec fn mixed_value(original: Lamp, replacement: Lamp, control: Control, frame: [u8]) -> Int {
   if control.kind is :dimmer {
     return narrowed(largest(mixer_color(original, frame)), control)
+  }
+
+  if is_white_or_amber(control) {
+    light = extra_light(original, replacement, control.name, frame)
+    return narrowed(turned(light, control, false), control)
   }
 
   if mixer(replacement) is some(levels) {

@@ -386,6 +386,89 @@ test "an LED par with no replacement is listed while it's lit, even at rest" wit
   })
 }
 
+const rgbw = "level red 1\nlevel green 2\nlevel blue 3\nlevel white 4"
+const gel_spot = "dimmer 1\nwheel color 2\nslot open 0-9\nslot amber 10-19 #ff8000"
+
+const rgbwa_wash =
+  "dimmer 1\nlevel red 2\nlevel green 3\nlevel blue 4\nlevel white 5\nlevel amber 6"
+
+// Writes a show in which the venue's Par replaces the touring Lamp. They have these controls.
+fn write_par_swap(original: Str, par: Str, sheet: Str, frames: [List<u8>]) {
+  write_file("tour", "universes 1\nmodel M 6\n{original}\nlamp Lamp M 1/1")
+  write_file("venue", "universes 1\nmodel M 6\n{par}\nlamp Par M 1/1")
+  write_file("swaps", "Par replaces Lamp")
+  write_file("cues", sheet)
+  write_file("show", frames.flat_map(start => frame(start)))
+}
+
+test "a par's white isn't made from the color" with scenarios {
+  with_tool(() => {
+    write_par_swap(gel_spot, rgbw, "0 Dusk\n1 Dawn", [[100, 15], [60, 0]])
+    expect_mix([[100, 50, 0, 0], [60, 60, 60, 0]], ["Translated 2 frames. No cue loses an effect."])
+  })
+}
+
+test "a par with white and amber replaces a plain dimmer" with scenarios {
+  with_tool(() => {
+    par = "level amber 1\nlevel white 2\nlevel red 3+4\nlevel green 5\nlevel blue 6"
+    write_par_swap("dimmer 1", par, "0 Preset", [[80]])
+    expect_mix([[0, 0, 80, 80, 80, 80]], ["Translated 1 frame. No cue loses an effect."])
+  })
+}
+
+test "an amber that the par lacks is lost" with scenarios {
+  with_tool(() => {
+    write_par_swap(rgbwa_wash, rgbw, "0 Dusk\n1 Fire", [[100, 127, 64], [100, 127, 64, 0, 0, 60]])
+    expect_mix(
+      [[49, 25, 0, 0], [49, 25, 0, 0]],
+      [
+        "Fire, frame 1",
+        "  Lamp on Par: amber is lost",
+        "Translated 2 frames. 1 cue loses an effect.",
+      ],
+    )
+  })
+}
+
+test "a par with white is refused if it has uv too, or without --mix" with scenarios {
+  (par, option) = each(("{rgbw}\nlevel uv 5", " --mix"), (rgbw, ""))
+  with_tool(() => {
+    write_par_swap(gel_spot, par, "0 Dusk", [[100, 15]])
+    expect run_command("{command}{option}")
+      == failure(1, "swaps:1: Par has no dimmer, so it would stay lit when Lamp is out")
+    expect read_file("out") == "last night's show"
+  })
+}
+
+test "a touring lamp with white still isn't an LED par" with scenarios {
+  with_tool(() => {
+    bar = "level white 1\nlevel red 2\nlevel green 3\nlevel blue 4"
+    par = "{rgbw}\nlamp Par M 1/1\nmodel Fresnel 1\ndimmer 1\nlamp Fresnel Fresnel 1/5"
+    write_par_swap(bar, "", "0 Dusk", [[10, 20, 30, 40]])
+    write_file("venue", "universes 1\nmodel M 4\n{par}")
+    write_file("swaps", "Par replaces Lamp\nFresnel replaces Lamp")
+    expect_mix(
+      [[20, 30, 40, 10, 0]],
+      [
+        "Dusk, frame 0",
+        "  Lamp on Fresnel: nothing raises the dimmer",
+        "Translated 1 frame. 1 cue loses an effect.",
+      ],
+    )
+  })
+}
+
+test "a par's white and amber fade and black out with the touring dimmer" with scenarios {
+  with_tool(() => {
+    fade: List<List<u8>> = [[255, 9, 0, 0, 200, 60], [128, 9, 0, 0, 200, 60], [0, 9, 0, 0, 200, 60]]
+    write_par_swap(rgbwa_wash, "{rgbw}\nlevel amber 5", "0 Fade", fade)
+    expect_mix(
+      [[9, 0, 0, 200, 60], [4, 0, 0, 100, 30], [0, 0, 0, 0, 0]],
+      ["Translated 3 frames. No cue loses an effect."],
+    )
+  })
+}
+
 const pars = "universes 1\nmodel Par 1\ndimmer 1"
 
 test "a venue lamp named #2 is refused, whether or not the swaps mention it" with scenarios {

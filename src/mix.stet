@@ -193,6 +193,16 @@ fn extra(original: Lamp, replacement: Lamp, name: Str) -> Extra {
   :driven(Level(touring, is_cmy: false))
 }
 
+// Whether this is a par's white or amber that would stay lit when the touring dimmer is at zero.
+fn dims_extra(original: Lamp, replacement: Lamp, control: Control) -> Bool {
+  claim result == by_hand.dims_extra(original, replacement, control)
+
+  control.is_white_or_amber()
+    and original.dimmer() is not none
+    and replacement.dimmer() is none
+    and (original.level(control.name) is not none or resting_value(control, is_cmy: false) > 0)
+}
+
 fn Extra.dimmed(self, dimmer: u16, frame: [u8], start: Size) -> u16 {
   claim result == extra_in(self, dimmer, frame, start)
 
@@ -339,6 +349,11 @@ pub fn pick(original: Lamp, replacement: Lamp, control: Control, is_fine: Bool) 
     }
 
     return Pick { part, is_fine, is_inverted: is_inverted(control, mixer.is_cmy) }
+  }
+
+  if dims_extra(original, replacement, control) {
+    part: Part = if control.name == "white" { :white } else { :amber }
+    return Pick { part, is_fine, is_inverted: is_inverted(control, is_cmy: false) }
   }
 
   if control.kind is :dimmer and original.dimmer() is none {

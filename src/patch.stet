@@ -27,14 +27,14 @@ pub spec fn may_replace(replacement: Lamp, original: Lamp, is_mixing: Bool) -> B
     return by_hand.mixer(replacement)?.is_cmy == false
   }
 
-  not has_dimmer(original) or (is_mixing and by_hand.is_led_par(replacement))
+  not has_dimmer(original) or (is_mixing and by_hand.is_venue_par(replacement))
 }
 
 fn can_replace(replacement: Lamp, original: Lamp, is_mixing: Bool) -> Bool {
   claim result == may_replace(replacement, original, is_mixing)
 
   if replacement.dimmer() is not none { return true }
-  if original.dimmer() is not none { return is_mixing and replacement.is_led_par() }
+  if original.dimmer() is not none { return is_mixing and replacement.is_venue_par() }
   not (is_mixing and original.is_led_par()) or replacement.mixer()?.is_cmy == false
 }
 

@@ -40,11 +40,21 @@ fn swap_refusal(original: Str, replacement: Str, is_mixing: Bool) -> Text {
 
 test "an LED par can replace a lamp with a dimmer, but only with --mix" {
   refused = "B has no dimmer, so it would stay lit when A is out"
-  led_par = each("{rgb}", "{rgb}\nwheel strobe 7")
+  led_par =
+    rgb + each("", "\nlevel white 4") + each("", "\nlevel amber 5+6") + each("", "\nwheel strobe 7")
   expect swap_refusal("dimmer 1", led_par, is_mixing: true) == "accepted"
   expect swap_refusal("dimmer 1", led_par, is_mixing: false) == refused
 
-  other = each("{cmy}", "{rgb}\nlevel white 7", "{rgb}\n{cmy}", rgb.replace("level b", "wheel b"))
+  other = each(
+    "{cmy}",
+    "{cmy}\nlevel white 7",
+    "{rgb}\nlevel zoom 7",
+    "{rgb}\nlevel White 7",
+    "{rgb}\nlevel white 4\nlevel amber 5\nlevel uv 6",
+    "{rgb}\n{cmy}",
+    rgb.replace("level b", "wheel b"),
+    rgb.replace("blue", "white"),
+  )
   expect swap_refusal("dimmer 1", other, is_mixing: true) == refused
 }
 

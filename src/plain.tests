@@ -38,7 +38,7 @@ pub fn any_tour(edit rng: random.Rng, is_mixing: Bool = false) -> Tour {
 fn is_allowed(unit: Unit, other: Unit, is_mixing: Bool) -> Bool {
   if other.dimmer() is not none { return true }
   if is_mixing and unit.is_led_par() { return other.levels(rgb_names).size == 3 }
-  unit.dimmer() is none or (is_mixing and other.is_led_par())
+  unit.dimmer() is none or (is_mixing and other.is_venue_par())
 }
 
 // The lamps are mostly packed together, and often at either end of a universe.
@@ -80,15 +80,18 @@ const knob_names: List<(Text, Text)> = [
 
 const rgb_names: List<Text> = ["red", "green", "blue"]
 const cmy_names: List<Text> = ["cyan", "magenta", "yellow"]
+const extra_names: List<Text> = ["white", "amber"]
 
-// These make LED pars, and lamps with either mixer, both, a part of one or none.
+// These make LED pars, and lamps with either mixer, both, a part of one or none. Any of them may
+// have white and amber.
 fn any_names_with_mixer(edit rng: random.Rng) -> List<(Text, Text)> {
   rgb: List<(Text, Text)> = rgb_names.map(name => ("level", name))
   cmy: List<(Text, Text)> = cmy_names.map(name => ("level", name))
   var wheels: List<(Text, Text)> = [("wheel", "color"), ("wheel", "gobo")]
   wheels.truncate(rng.below(3))
   dimmer: List<(Text, Text)> = [("dimmer", "dimmer")]
-  match rng.below(8) {
+  extras: List<(Text, Text)> = extra_names.map(name => ("level", name))
+  names = match rng.below(8) {
     0 | 1 => rgb + wheels
     2 => rgb + dimmer + wheels
     3 => cmy + dimmer + wheels
@@ -96,6 +99,8 @@ fn any_names_with_mixer(edit rng: random.Rng) -> List<(Text, Text)> {
     5 => (if rng.below(2) == 0 { rgb } else { cmy }) + knob_names
     else => knob_names
   }
+
+  if rng.below(2) == 0 { names } else { extras + names }
 }
 
 fn any_knobs(edit rng: random.Rng, start: Int, size: Int, names: [(Text, Text)]) -> List<Knob> {
@@ -280,6 +285,11 @@ fn Unit.is_led_par(self) -> Bool {
   @levels(rgb_names).size == 3 and @knobs.count(knob => knob.keyword != "wheel") == 3
 }
 
+fn Unit.is_venue_par(self) -> Bool {
+  @levels(rgb_names).size == 3
+    and @knobs.count(knob => knob.keyword != "wheel") == 3 + @levels(extra_names).size
+}
+
 fn Tour.mixes(self, unit: Unit) -> Bool {
   @is_mixing and (unit.dimmer() is not none or unit.is_led_par())
 }
@@ -351,8 +361,17 @@ fn write_mix(unit: Unit, other: Unit, frame: [u8], edit out: [u8]) {
     if resting.any(value => value > 0) { color = resting }
   }
 
-  if other.is_led_par() and unit.dimmer() is some(dimmer) {
-    color = color.map(value => value * dimmer.widened(dimmer.read(frame)) / 65_535)
+  if other.is_venue_par() and unit.dimmer() is some(dimmer) {
+    level = dimmer.widened(dimmer.read(frame))
+    color = color.map(value => value * level / 65_535)
+    for to in other.levels(extra_names) {
+      if unit.like(to) is some(from) {
+        light = from.turned(from.widened(from.read(frame))) * level / 65_535
+        to.write(edit out, to.narrowed(to.turned(light)))
+      } else if level == 0 {
+        to.write(edit out, to.narrowed(to.turned(0)))
+      }
+    }
   }
 
   other.write_color(edit out, color)

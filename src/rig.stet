@@ -99,12 +99,26 @@ pub fn Lamp.color_wheel(self) -> read Control? {
   @controls.first_where(c => c.is_color_wheel())
 }
 
-// An LED par has an RGB mixer, no other level and no dimmer.
+// On tour, an LED par has an RGB mixer, no other level and no dimmer.
 pub fn Lamp.is_led_par(self) -> Bool {
   claim result == by_hand.is_led_par(self)
 
   mixer = @mixer() else return false
   not mixer.is_cmy and @controls.all(control => control.kind is :wheel(_) or mixer.has(control))
+}
+
+pub fn Control.is_white_or_amber(self) -> Bool {
+  @kind is :level(_) and (@name == "white" or @name == "amber")
+}
+
+// At the venue, it may have white and amber too.
+pub fn Lamp.is_venue_par(self) -> Bool {
+  claim result == by_hand.is_venue_par(self)
+
+  mixer = @mixer() else return false
+  not mixer.is_cmy and @controls.all(control => {
+    control.kind is :wheel(_) or mixer.has(control) or control.is_white_or_amber()
+  })
 }
 
 // Whether its controls are within its own channels, no two of their bytes share one, and no wheel

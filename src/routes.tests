@@ -39,3 +39,31 @@ test sent {
   "level pan 1", "level tilt 1+2 rest 32769", "reversed tilt", [10, 20] => [128, 1]
   "level color 1", "wheel color 1 rest 5", "", [10, 20]                 => [5, 0]
 }
+
+// What a par's white is sent with --mix. The touring lamp has a dimmer, and then `from`.
+fn white(from: Str, to: Str, reversed: (Bool, Bool), bytes: [u8]) -> List<u8> {
+  options =
+    [reversed.0, reversed.1].map(is_reversed => if is_reversed { "reversed white" } else { "" })
+  rgb = "level red 3\nlevel green 4\nlevel blue 5"
+  routes = routes_for(
+    "universes 1\nmodel M 3\ndimmer 1\n{from}\nlamp A M 1/1 {options[0]}",
+    "universes 1\nmodel M 6\n{rgb}\n{to}\nlamp B M 1/1 {options[1]}",
+    "B replaces A",
+    is_mixing: true,
+  )
+  routes[..2].map(route => route.value(bytes))
+}
+
+test white {
+  "level white 2", "level white 1+2", (false, false), [255, 200]       => [200, 200]
+  "level white 2+3", "level white 1+2", (false, false), [255, 10, 20]  => [10, 20]
+  "level white 2+3", "level white 1", (false, true), [255, 10, 20]     => [245, 0]
+  "level white 2", "level white 1", (true, false), [128, 55]           => [100, 0]
+  "level white 2", "level white 1", (true, true), [128, 55]            => [155, 0]
+  "level white 2", "level white 1+2", (true, true), [0, 55]            => [255, 255]
+  "level white 2", "level white 1\ndimmer 6", (false, false), [0, 200] => [200, 0]
+  "", "level white 1+2 rest 258", (false, false), [1]                  => [1, 2]
+  "", "level white 1+2 rest 258", (false, false), [0]                  => [0, 0]
+  "", "level white 1", (false, true), [1]                              => [0, 0]
+  "", "level white 1", (false, true), [0]                              => [255, 0]
+}

@@ -238,6 +238,11 @@ pub spec fn is_pick_for(chosen: Pick, original: Lamp, replacement: Lamp, control
     return chosen.part == part and chosen.is_inverted == is_inverted(control, mixer.is_cmy)
   }
 
+  if by_hand.dims_extra(original, replacement, control) {
+    part: Part = if control.name == "white" { :white } else { :amber }
+    return chosen.part == part and chosen.is_inverted == is_inverted(control, false)
+  }
+
   by_hand.is_set_by_mix(original, replacement, control)
     and not chosen.is_inverted
     and chosen.part == if control.kind is :dimmer { :dimmer } else { :wheel }
