@@ -18,6 +18,29 @@ test "the routes match a plain translation" (seed: u32) {
   }
 }
 
+test "white and amber don't change a par's red, green or blue" (seed: u32) {
+  var rng = random.new(seed)
+  tour = plain.any_tour(edit rng, is_mixing: true)
+  var bare = copy tour.venue, removed = List<Int>()
+  for edit unit in bare.units {
+    for knob in unit.knobs {
+      if knob.name is "white" | "amber" { removed.extend(knob.bytes) }
+    }
+
+    unit.knobs.retain(knob => knob.name is not "white" | "amber")
+  }
+
+  frame = plain.any_frame(edit rng, tour.touring)
+  var with_extras = mixed_frame(tour, tour.venue, frame)
+  for channel in removed { with_extras[channel] = 0 }
+  expect with_extras == mixed_frame(tour, bare, frame)
+}
+
+fn mixed_frame(tour: plain.Tour, venue: plain.Stage, frame: [u8]) -> List<u8> {
+  routes_for(tour.touring.text(), venue.text(), tour.swaps_text(), is_mixing: true)
+    .map(route => route.value(frame))
+}
+
 // Sends two bytes from a lamp with the control `from` to one with the control `to`.
 fn sent(from: Str, to: Str, options: Str, bytes: [u8]) -> List<u8> {
   routes = routes_for(

@@ -23,19 +23,28 @@ dimmer 4
 level cyan 1
 level magenta 2
 level yellow 3
+level white 6
+level amber 7
 {WHEEL}model Led 8
 level red 1
 level green 2
 level blue 3
+model Par 8
+level red 1
+level green 2
+level blue 3
+level white 4
+level amber 5
 model Head 8
 dimmer 4
 {WHEEL}"""
 
 
-def spot_on_led(look):
+def spot_on_par(look):
     """Returns the replacement's bytes, and any slot that's listed, as the next function does."""
     color = [(255 - value) * 257 * (slot * 257) // FULL for value, slot in zip(look, COLORS[look[4] // 64])]
-    return bytes(value * (look[3] * 257) // FULL // 256 for value in color) + bytes(5), None
+    extras = [value * 257 for value in look[5:7]]
+    return bytes(value * (look[3] * 257) // FULL // 256 for value in color + extras) + bytes(3), None
 
 
 def led_on_head(look):
@@ -59,13 +68,13 @@ def rig(models):
 
 lamps = range(universes * 64)
 write("tour", rig(["Spot", "Led"]))
-write("venue", rig(["Led", "Head"]))
+write("venue", rig(["Par", "Head"]))
 write("swaps", "".join(f"L{n} replaces L{n}\n" for n in lamps))
 write("cues", f"0 Chase\n{frames - 1} Last\n")
 
 # A look has the bytes of a Spot and of the Led after it.
 looks = [bytes(rng.choice([0, 255, rng.randrange(256)]) for _ in range(16)) for _ in range(4000)]
-sent = [spot_on_led(look[:8])[0] + led_on_head(look[8:])[0] for look in looks]
+sent = [spot_on_par(look[:8])[0] + led_on_head(look[8:])[0] for look in looks]
 listed = [led_on_head(look[8:])[1] for look in looks]
 pairs = len(lamps) // 2
 chosen = rng.choices(range(len(looks)), k=frames * pairs)
