@@ -186,6 +186,8 @@ spec fn resting_light(control: Control) -> u16 { turned(widened_rest(control), c
 
 // The light of such a white or amber.
 pub spec fn extra_light(original: Lamp, replacement: Lamp, name: Str, frame: [u8]) -> u16 {
+  opaque
+
   (some(fader), some(own)) = (dimmer(original), level(replacement, name)) else return 0
   if value(original, fader, frame) == 0 { return 0 }
   touring = level(original, name) else return resting_light(own)

@@ -196,6 +196,16 @@ proof fn picks_by_hand(
   wheel.one_is_nearest(by_hand.color_to_pick(original, replacement, frame), recipe.slots)
 }
 
+proof fn dims_by_hand(original: Lamp, replacement: Lamp, name: Str, dimmer: Control, frame: [u8]) {
+  require by_hand.dimmer(original) == dimmer
+
+  spec level = level_in(Level(dimmer, is_cmy: false), frame, original.start)
+  claim extra_in(extra(original, replacement, name), level, frame, original.start)
+    == by_hand.extra_light(original, replacement, name, frame)
+
+  prove level == by_hand.widened(original, dimmer, frame)
+}
+
 // A channel that's given a pick gets its byte of what the rules give for its control.
 pub proof fn picked_by_hand(
   recipe: Recipe,
@@ -223,6 +233,9 @@ pub proof fn picked_by_hand(
   if by_hand.mixer(replacement) is not none { shows_by_hand(recipe, original, replacement, frame) }
   starts_by_hand(recipe.source, original, replacement, frame)
   if chosen.part is :wheel { picks_by_hand(recipe, original, replacement, control, frame) }
+  if chosen.part is :white | :amber and by_hand.dimmer(original) is some(dimmer) {
+    dims_by_hand(original, replacement, control.name, dimmer, frame)
+  }
 }
 
 pub spec fn is_pick_for(chosen: Pick, original: Lamp, replacement: Lamp, control: Control) -> Bool {
