@@ -71,6 +71,8 @@ To *add the slot*, the color is scaled by that of the touring wheel's slot, if t
 - If the touring lamp has no such level, the par's holds its resting value, except that it's put out while the dimmer is at zero. A reversed one is dark at full, so give it `rest 255`, or `rest 65535` if it's fine.
 - A touring white or amber that the par lacks is listed as lost.
 
+Where it replaces a touring LED par, its white and amber always hold their resting values, so rest them dark.
+
 **A replacement with no mixer,** where the touring lamp has one:
 - If its wheel has any colored slot, the slot is added and the color narrowed. The wheel gets the middle of the nearest slot, which is the first listed if there's a tie. If the two differ by more than 64 in red, green or blue, that's listed as `Wash on Head: mix becomes amber`. But while the narrowed color is white before the slot is added, a touring wheel drives it as above.
 - Otherwise, `mix is lost` is listed if the narrowed color's red, green or blue is under 191.
@@ -96,19 +98,21 @@ The proofs start from the rigs, swaps and cues as they've been read. src/by_hand
 
 **Rigs**
 - No rig has two lamps that share a channel. Adding a lamp fails for an overlap just when it has one, and then the rigs aren't accepted.
-- A lamp with a dimmer is only replaced by lamps with one, or with `--mix`, by LED pars. With `--mix`, an LED par is only replaced by lamps with a dimmer or an RGB mixer.
+- A lamp with a dimmer is only replaced by lamps with one, or with `--mix`, by LED pars, which may have white and amber. With `--mix`, an LED par is only replaced by lamps with a dimmer or an RGB mixer.
 
 **Frames**
 - For any rigs and any frame, the shuffles make just what those rules give. That covers every level, widening, reversal, wheel, mixed color and resting value, and each frame of a batch, even if it's held.
 - In such a frame, a dimmer at zero stays at zero, and one at full stays full, on each replacement that has a dimmer.
-- With `--mix`, a dimmer at zero or a black LED par puts out each replacement's dimmer, or its mixer if it has none.
+- With `--mix`, a dimmer at zero or a black LED par puts out each replacement's dimmer, or its mixer if it has none. A dimmer at zero puts out every level of a par, including its white and amber.
+- With the touring dimmer at full, a par's white or amber gets just what the touring level of that name would give any level. If there's no such level, it holds its resting value unless the dimmer is at zero.
+- A par's red, green and blue get the same values whether or not it has white or amber.
 - The slot that's chosen has a name that counts, or else the same color. Otherwise it's the nearest in color, if there are colors to compare, and the first if there's a tie.
 - When several cores translate a show, each batch starts where the last ended. A core writes the translation of every batch that it's dealt, at that batch's place, or else it fails. A read that comes back short is a failure.
 
 **Losses**
 - A loss is found in a frame just when those rules say that the frame loses an effect. The safe ranges and the skipping of held frames hide none and add none.
 - In a frame that has no loss, a lit lamp's wheel that's in a slot sends the replacement's wheel to a slot of the same name or color. If both give a color, they differ by 64 or less in each of red, green and blue. That leaves out a replacement whose dimmer nothing raises, a slot that `--mix` adds to a color, and a model with two wheels of one name, which is refused as it's read.
-- In a frame that has no loss, the color that `--mix` carries from a lit lamp is within 64 in each of red, green and blue. A mixer is sent it exactly, as far as the coarse bytes go. A wheel that picks a slot for it gets one that close, and any other lamp is taken to be white. That doesn't count the tint of a wheel that behaves as it does without `--mix`, which the line above covers if it's driven from a slot. One that rests in a color isn't covered, as "Mixing color" warns.
+- In a frame that has no loss, the color that `--mix` carries from a lit lamp is within 64 in each of red, green and blue. A mixer is sent it exactly, as far as the coarse bytes go. A wheel that picks a slot for it gets one that close, and any other lamp is taken to be white. That doesn't count the light of a white or amber level, or the tint of a wheel that behaves as it does without `--mix`, which the line above covers if it's driven from a slot. A wheel that rests in a color isn't covered, as "Mixing color" warns.
 - A frame's losses go to its own cue, and all that are found are added to the report. It keeps each of a cue's losses once, however many cores found it and in whatever order.
 
 **Saving**

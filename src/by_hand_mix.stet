@@ -386,3 +386,69 @@ pub proof fn unlisted_colors_are_close(
     wheel.one_is_nearest(color_to_pick(original, lamp, recorded), slots_of(venue))
   }
 }
+
+// A lamp with no dimmer can only be put out by its levels. So if it replaces a lamp whose dimmer is
+// at zero, none of its levels gives any light, whatever they're named and wherever they rest.
+pub proof fn pars_go_dark(swaps: Patch, at: Int, control: Control, recorded: [u8], sent: [u8]) {
+  require is_translation(swaps, recorded, sent), 0 <= at < swaps.replaced.size
+
+  spec lamp = swaps.venue.lamps[at]
+
+  require dimmer(lamp) is none, lamp.controls.has(control), control.kind is :level(_)
+
+  claim if swaps.replaced[at] is some(replaced)
+      and not is_faded_up(swaps.touring.lamps[replaced], recorded) {
+    value(lamp, control, sent) == if is_reversed(control) { full(control) } else { 0 }
+  }
+
+  is_sent_whole(swaps, at, control, recorded, sent)
+}
+
+// The touring dimmer takes no more from a par's white or amber than it has to. One that follows a
+// touring level gets all of it at full, and any other holds its resting value while the lamp is
+// lit.
+pub proof fn lit_pars_keep_white_and_amber(
+  swaps: Patch,
+  at: Int,
+  replaced: Size,
+  control: Control,
+  recorded: [u8],
+  sent: [u8],
+) {
+  require is_translation(swaps, recorded, sent)
+  require 0 <= at < swaps.replaced.size, swaps.replaced[at] == replaced
+
+  spec original = swaps.touring.lamps[replaced]
+  spec lamp = swaps.venue.lamps[at]
+
+  require is_white_or_amber(control), level(lamp, control.name) == control
+
+  claim if dimmer(original) is some(fader) and value(original, fader, recorded) == full(fader) {
+    if counterpart(original, control) is some(from) {
+      value(lamp, control, sent) == converted(value(original, from, recorded), from, control)
+    }
+  }
+
+  claim if is_faded_up(original, recorded) and counterpart(original, control) is none {
+    value(lamp, control, sent) == rest(control)
+  }
+
+  is_sent_whole(swaps, at, control, recorded, sent)
+}
+
+// A par's red, green and blue get the same values whether or not it has white or amber. The two
+// lamps may be in different venues.
+pub proof fn white_and_amber_leave_the_color(
+  original: Lamp,
+  par: Lamp,
+  bare: Lamp,
+  control: Control,
+  frame: [u8],
+) {
+  require bare.controls == par.controls.filter(each => not is_white_or_amber(each))
+  require is_in_mixer(bare, control)
+  claim is_set_by_mix(original, par, control)
+  claim mixed_value(original, par, control, frame) == mixed_value(original, bare, control, frame)
+
+  extras_leave_the_rest(par, bare)
+}
