@@ -90,26 +90,12 @@ proof fn mixer_is_sent(swaps: Patch, at: Int, replaced: Size, recorded: [u8], se
   }
 }
 
-// A search that no white or amber could satisfy finds the same control without them.
-proof fn search_skips_extras(controls: [Control], is_wanted: fn(Control) -> Bool) {
-  require every control in controls { not (is_wanted(control) and is_white_or_amber(control)) }
-  decreases controls.size
-  claim controls.filter(each => not is_white_or_amber(each)).first_where(is_wanted)
-    == controls.first_where(is_wanted)
-
-  if controls.size > 0 { search_skips_extras(controls[1..], is_wanted) }
-}
-
 proof fn extras_leave_the_rest(par: Lamp, bare: Lamp) {
   require bare.controls == par.controls.filter(each => not is_white_or_amber(each))
   claim mixer(bare) == mixer(par)
   claim dimmer(bare) == dimmer(par) and color_wheel(bare) == color_wheel(par)
 
-  search_skips_extras(par.controls, control => control.kind is :dimmer)
-  search_skips_extras(par.controls, control => is_color_wheel(control))
   prove every name: Text {
     if name != "white" and name != "amber" { level(bare, name) == level(par, name) }
-  } by {
-    search_skips_extras(par.controls, control => control.kind is :level(_) and control.name == name)
   }
 }

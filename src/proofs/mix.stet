@@ -202,8 +202,6 @@ proof fn dims_by_hand(original: Lamp, replacement: Lamp, name: Str, dimmer: Cont
   spec level = level_in(Level(dimmer, is_cmy: false), frame, original.start)
   claim extra_in(extra(original, replacement, name), level, frame, original.start)
     == by_hand.extra_light(original, replacement, name, frame)
-
-  prove level == by_hand.widened(original, dimmer, frame)
 }
 
 // A channel that's given a pick gets its byte of what the rules give for its control.
