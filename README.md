@@ -94,36 +94,38 @@ slow/load.py writes two hours of 32 universes at 44 frames a second (5 GB), with
 With `--mix`, each mixed lamp's color is worked out by itself, in every frame that isn't held. That takes about 25 ns onto a mixer, and 140 ns onto a wheel of eight slots, with its losses. The same load takes 3 to 4 seconds, or 9 if all its 900 color lamps have to use wheels, and setting up takes about 9 µs for each mixed lamp.
 
 ## What's proved
-The proofs start from the rigs, swaps and cues as they've been read. src/by_hand.stet states the rules under "How it translates" for them, and NOTES.md's for a lamp with no dimmer, with those for a wheel's slots in src/wheel.stet. src/by_hand_mix.stet states those under "Mixing color".
+The proofs start from the rigs, swaps and cues as they've been read. "The rules" are those under "How it translates" and "Mixing color", and NOTES.md's for a lamp with no dimmer. They're stated for the prover in src/by_hand.stet, src/by_hand_mix.stet and src/wheel.stet.
 
 **Rigs**
-- No rig has two lamps that share a channel. Adding a lamp fails for an overlap just when it has one, and then the rigs aren't accepted.
+- No two lamps in an accepted rig share a channel, and a rig is only refused for an overlap if it has one.
 - A lamp with a dimmer is only replaced by lamps with one, or with `--mix`, by LED pars, which may have white and amber. With `--mix`, an LED par is only replaced by lamps with a dimmer or an RGB mixer.
 
 **Frames**
-- For any rigs and any frame, the shuffles make just what those rules give. That covers every level, widening, reversal, wheel, mixed color and resting value, and each frame of a batch, even if it's held.
-- In such a frame, a dimmer at zero stays at zero, and one at full stays full, on each replacement that has a dimmer.
-- With `--mix`, a dimmer at zero or a black LED par puts out each replacement's dimmer, or its mixer if it has none. A dimmer at zero puts out every level of a par, including its white and amber.
-- With the touring dimmer at full, a par's white or amber gets just what the touring level of that name would give any level. If there's no such level, it holds its resting value unless the dimmer is at zero.
+- For any rigs, every frame is translated just as the rules say, even one that repeats the last. That covers every level, widening, reversal, wheel, mixed color and resting value.
+- A dimmer at zero stays at zero, and one at full stays full, on each replacement that has a dimmer.
+- With `--mix`, a dimmer at zero or a black LED par puts out each replacement's dimmer, or its mixer if it has none. A dimmer at zero puts out every level of a par, including its white and amber. But a black LED par leaves its replacement's white and amber at rest, even if they rest lit.
+- With the touring dimmer at full, a par's white or amber gets the touring level of that name, widened, narrowed or reversed as needed. If there's no such level, it holds its resting value unless the dimmer is at zero.
 - A par's red, green and blue get the same values whether or not it has white or amber.
-- The slot that's chosen has a name that counts, or else the same color. Otherwise it's the nearest in color, if there are colors to compare, and the first if there's a tie.
-- When several cores translate a show, each batch starts where the last ended. A core writes the translation of every batch that it's dealt, at that batch's place, or else it fails. A read that comes back short is a failure.
+- A touring slot moves to one whose name counts, or else to one of the same color. Failing that, it gets the nearest in color, if there are colors to compare, and the first if there's a tie.
+- When two cores share a long show, it's dealt out in batches with no gap or overlap. Each batch's translation is written at its own place, or else the run fails, as it does if a read comes back short.
 
 **Losses**
-- A loss is found in a frame just when those rules say that the frame loses an effect. The safe ranges and the skipping of held frames hide none and add none.
-- In a frame that has no loss, a lit lamp's wheel that's in a slot sends the replacement's wheel to a slot of the same name or color. If both give a color, they differ by 64 or less in each of red, green and blue. That leaves out a replacement whose dimmer nothing raises, a slot that `--mix` adds to a color, and a model with two wheels of one name, which is refused as it's read.
-- In a frame that has no loss, the color that `--mix` carries from a lit lamp is within 64 in each of red, green and blue. A mixer is sent it exactly, as far as the coarse bytes go. A wheel that picks a slot for it gets one that close, and any other lamp is taken to be white. That doesn't count the light of a white or amber level, or the tint of a wheel that behaves as it does without `--mix`, which the line above covers if it's driven from a slot. A wheel that rests in a color isn't covered, as "Mixing color" warns.
-- A frame's losses go to its own cue, and all that are found are added to the report. It keeps each of a cue's losses once, however many cores found it and in whatever order.
+- A frame is found to have a loss just when the rules say that it loses an effect. Finding all of its losses, if it has several, is only tested.
+- Each loss that's found is kept for the report once, under its frame's own cue, however many cores found it.
+- In a frame with no loss, if a lit lamp's wheel is in a slot and its replacement has that wheel, it's sent to a slot of the same name or color. If both give a color, they differ by 64 or less in each of red, green and blue. That leaves out a replacement whose dimmer nothing raises, and a slot that `--mix` adds to a color.
+- In a frame with no loss, `--mix` sends a lit lamp's color exactly to a mixer, as far as the coarse bytes go. A wheel that stands in for a mixer gets a slot within 64 in each of red, green and blue. If the replacement has no mixer and no colored slot, the touring mixer is within 64 of white, but nothing shows that the replacement gives white.
+
+So a cue that isn't listed can still look wrong. These proofs don't count the light of a white or amber level, or what a control does while it rests, such as a wheel in a colored slot, a closed shutter or a venue level that nothing drives.
 
 **Saving**
-- Nothing is written until both rigs and the swaps have been accepted, and the output has been checked not to be one of the five inputs.
-- A file is only written by `io.save_with`, which saves it whole or not at all, or as a draft beside the output. Nothing else opens one to write.
+- Nothing is written until both rigs and the swaps have been accepted, and the output has been checked not to be one of the five inputs. That check can't see what feeds a pipe, so a recording that's piped in is overwritten if you also name it as the output.
+- The output is never written in place. It's saved whole or not at all by Stet's `io.save_with`, or for a long show, built as a draft beside it. No other file is written.
 - A draft only replaces the output once the cores have ended without a failure and a last sync has succeeded, and it's never written afterward. A core fails if any of its reads, writes or syncs does.
 
-The proofs rely on Stet's own library, including that the run fails if any core does. They don't rule out a panic, except from the sizes and positions that src/show.stet works out from a show's length.
+The proofs rely on Stet's own library, including that the run fails if any core does. They assume that the recording doesn't change during the run. They don't rule out a panic, except from the sizes and positions that src/show.stet works out from a show's length.
 
 ## What's only tested
-- Reading the text files, including that each lamp's line is added at its own address, the message for an overlap, and that any lamp in an accepted venue rig can be named in a swap.
+- Reading the text files, including that each lamp's line is added at its own address, that a model's controls have different names, the message for an overlap, and that any lamp in an accepted venue rig can be named in a swap.
 - That a whole run gives the right file and report. That's tested against a second, plain translation on random rigs and shows, and on a large show with the built program, both with `--mix` and without. It's all that checks how a show that's read in order is cut into frames and saved, that the cores share one count of batches, and that the output has the right size.
 - Printing the report, and the words for each loss. The proofs tell that a frame loses an effect, but not that the report names the right lamp, control and slot, or has its lines in the right order.
 - That a kill, a power cut or a failing disk leaves the old output or the new one, and that no draft is left after a failure that's reported.
