@@ -37,3 +37,42 @@ These follow the written rules, but the stage looks wrong, and **the cue isn't l
 9. **A fine dimmer below 1/256 goes out** on a coarse one. You've accepted this too.
 
 Setting up is far slower than README.md's 3 µs a lamp if the lamps have very many controls or slots. A pixel bar of 511 controls takes 2 ms, or 6 ms with `--mix`. So 1,000 universes of them take 2 to 6 seconds, and 63,999 hadn't finished after 100. I don't count that as a bug, since no theater has such a rig.
+
+## 2027-01-09, of 1d59a76
+The code is the same as in the review above, so its findings stand. I looked where it didn't:
+- Writes, reads, syncs and renames that were made to fail, and low limits on memory, threads and open files.
+- Odd names for the output, hard and dangling links, and its owner and attributes.
+- Pipes that stall for 70 seconds, runs paused as long, and recordings that grow during a run.
+- 3,000 runs on one to four cores, most of them sent signals at random times, and 3,000 piped runs ended by Ctrl-C or a hang-up on a real terminal.
+- slow/load.py's 5 GB show, with `--mix` and without. It gave the same file and report through a pipe as on two cores.
+- UTF-16 and odd numbers, a run under valgrind, which hides AVX-512, and about 20 small rigs built on the gaps that README.md and NOTES.md name.
+
+I found one small bug, in the list of cues. I saw no frame that breaks the written rules.
+
+### Bug
+**1. A lost resting slot isn't listed if the replacement is dark too.**
+- Input: one frame of zeros, the cue `0 Cue`, the swap `V replaces T` and these rigs, with `--mix` or without.
+
+      universes 1                 universes 1
+      model Scroller 1            model Head 2
+      wheel color 1               dimmer 1
+      slot red 0-9 #ff0000        wheel color 2
+      lamp T Scroller 1/1         slot blue 0-9 #0000ff
+                                  lamp V Head 1/1
+
+- Right answer: the cue is listed. By NOTES.md, a lamp with no dimmer always counts as lit, and a wheel that rests in a slot which its replacement's wheel lacks is "listed as for any lit lamp". README.md says so too. NOTES.md's next line suggests the words `nothing raises the dimmer`.
+- What it did: it sent `0,4` and said "No cue loses an effect". With `dimmer 1 rest 255` at the venue, it lists `color red becomes blue`. So a red that turns blue is listed, and one that goes out isn't.
+
+### For the owner to decide
+Each of these exits with 0 and gives no warning.
+
+1. **A recording that's still growing is cut off.** I started `cp` on a show of 1,200,000 frames, and ran relight on the copy 0.05 s later. It replaced the output with 452,608 frames. Frames that are added during a run are left out too. It's only refused if the part so far ends before the last cue or partway through a frame. Should a run fail if its recording grows, as it does if it shrinks?
+2. **A lamp that's missing from the touring rig vanishes.** With only channel 1 declared, a show with channel 21 at full gets "No cue loses an effect". NOTES.md names this gap. Should undeclared channels that aren't 0 be reported?
+3. **The wrong count of universes gives a flickering show.** Three frames of two universes, with a dimmer held at full, were read with `universes 1`. That gave six frames, with the dimmer at 255, 0, 255, 0, 255, 0. Only the count of frames hints at it. The report in item 2 would usually catch this too.
+4. **A replacement can be dark all night.** A plain dimmer at full, on a head whose shutter has `slot closed 0-9` and no `rest`, is sent `255,0`, with `--mix` or without. Without `--mix`, it's also sent `255,0,0,0` on an RGB wash, and so is a CMY lamp in open white. README.md names this gap, but the default resting value leads straight to it.
+5. **A cue that's blacked out by color comes up lit.** Take an RGB wash with its dimmer at full and its mixer black. Without `--mix`, a CMY lamp is sent `255,0,0,0`, which is full white. With `--mix`, a head whose wheel has `slot uv 20-29 #200040` is sent that slot at full, and the cue isn't listed, since that's within 64 of black. A dim red or green of 64 gets the same slot, also unlisted.
+6. **Two slots can match and still differ.** A gobo `fire #ff0000` becomes `heart #ff0000`, since their colors are the same. A `strobe 10-250` on a `strobe 100` loses its speed.
+
+I don't count these as bugs, since a user is unlikely to meet them:
+- If a long show's cores can't start, the run exits with 102 and leaves a draft as large as the show. I saw that with `ulimit -n 11`, and when starting a thread was made to fail.
+- A recording that has the name of the output's own hidden draft is translated, and then is gone.
