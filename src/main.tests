@@ -737,6 +737,54 @@ test "a show that's cut between two reads in order isn't taken to have ended" wi
   })
 }
 
+const busy = failure(2, "show: it's busy")
+
+// Runs the command, and calls `change` just before the file operation that has this number. It also
+// returns how much of the show had been read by then, or none if the show hadn't been opened.
+fn run_with_change(line: Str, operation: Int, change: concurrent fn()) -> (CommandResult, Int?) {
+  (ran, read) = sim.pause_at_file_operation(
+    operation,
+    1m,
+    () => run_command(line),
+    _ => {
+      change()
+      bytes_read()
+    },
+  )
+
+  if operation == 60 { expect read is none }  // So no operation was left out.
+  (ran, read else bytes_read())
+}
+
+// The show is the only file that's opened and measured, or read a piece at a time.
+fn bytes_read() -> Int? {
+  is_open = Disk.stat_file.calls.any(call => call.result is not none)
+    or Disk.size.calls.any(call => call.result is not none)
+  if not is_open { return none }
+  Disk.read_at.calls.sum(call => if call.result is some(:ok(count)) { count } else { 0 })
+    + Disk.read_at_yielding.calls.sum(call => if call.result is some(:ok(count)) {
+      count
+    } else {
+      0
+    })
+}
+
+// Writes over the show in place, as `cp` does, a second after it was last written.
+fn copy_over_show(contents: [u8]) {
+  _ = tasks.sleep(1s)
+  write_file("show", contents)
+}
+
+test "a show that's copied over, or is still being copied, is busy" with scenarios {
+  with_tool(() => {
+    other = each(translation, concat([recording, recording]))
+    (ran, read) = run_with_change(command, each(1..=60), () => copy_over_show(other))
+    if read is some(count) and count < recording.size {
+      expect ran == busy and read_file("out") == "last night's show"
+    }
+  })
+}
+
 test "a sync that fails just once stops a run on several cores" with scenarios {
   with_sizes(small_batches, () => {
     main_host().edit_disk(disk => { disk.failing_syncs = 1 })
