@@ -623,7 +623,8 @@ test "whatever fails, the output is the old show or the new one" with scenarios 
 }
 
 fn has_draft() -> Bool {
-  main_host().edit_disk(disk => disk.files.any((name, _) => name.contains(".out")))
+  main_host()
+    .edit_disk(disk => disk.files.any((name, _) => name.contains(".out") or name.contains(".new")))
 }
 
 test "whenever a signal comes, it ends the run, and no half of a show is left" with scenarios {
@@ -742,31 +743,31 @@ const busy = failure(2, "show: it's busy")
 // Runs the command, and calls `change` just before the file operation that has this number. It also
 // returns how much of the show had been read by then, or none if the show hadn't been opened.
 fn run_with_change(line: Str, operation: Int, change: concurrent fn()) -> (CommandResult, Int?) {
+  earlier = files_measured()
   (ran, read) = sim.pause_at_file_operation(
     operation,
     1m,
     () => run_command(line),
     _ => {
+      so_far: Int? = if files_measured() > earlier { bytes_read() } else { none }
       change()
-      bytes_read()
+      so_far
     },
   )
 
   if operation == 60 { expect read is none }  // So no operation was left out.
-  (ran, read else bytes_read())
+  (ran, read else some(bytes_read()))
 }
 
-// The show is the only file that's opened and measured, or read a piece at a time.
-fn bytes_read() -> Int? {
-  is_open = Disk.stat_file.calls.any(call => call.result is not none)
-    or Disk.size.calls.any(call => call.result is not none)
-  if not is_open { return none }
-  Disk.read_at.calls.sum(call => if call.result is some(:ok(count)) { count } else { 0 })
-    + Disk.read_at_yielding.calls.sum(call => if call.result is some(:ok(count)) {
-      count
-    } else {
-      0
-    })
+// The show is the only file that the program opens and measures, or reads a piece at a time.
+fn files_measured() -> Int {
+  Disk.stat_file.calls.count(call => call.result is not none)
+    + Disk.size.calls.count(call => call.result is not none)
+}
+
+fn bytes_read() -> Int {
+  Disk.read_at.calls.sum(call => if call.result is some(:ok(n)) { n } else { 0 })
+    + Disk.read_at_yielding.calls.sum(call => if call.result is some(:ok(n)) { n } else { 0 })
 }
 
 // Writes over the show in place, as `cp` does, a second after it was last written.
@@ -782,6 +783,57 @@ test "a show that's copied over, or is still being copied, is busy" with scenari
     if read is some(count) and count < recording.size {
       expect ran == busy and read_file("out") == "last night's show"
     }
+  })
+}
+
+// Gives the show these contents, and moves its time by this much.
+fn edit_show(contents: [u8], seconds: Int) {
+  main_host().run_function(() => {
+    file = io.open_to_write("show")
+    time = system.FileTime.from_seconds(file.stat().modified.seconds + seconds)
+    file.resize(contents.size)
+    file.write_at(0, contents)
+    file_details.set_times("show", time, time)
+  })
+}
+
+// A show may be whole, or end before its last cue or partway through a frame.
+const shows: List<List<u8>> = [recording, translation, recording[..1024], recording[..1025], []]
+
+test "any change to a show's size or time while it's read is busy, whatever the output" (
+  was: u8,
+  is_now: u8,
+  shift: u8,
+  output: u8,
+  is_long: Bool,
+) with scenarios {
+  (before, after) = (shows[was % shows.size], shows[is_now % shows.size])
+  seconds = if before.size == after.size { [-1, 1][shift % 2] } else { [-1, 0, 1][shift % 3] }
+  line = command.replace("-o out", "-o {["out", "new", "link", "/dev/null"][output % 4]}")
+  with_sizes(if is_long { small_batches } else { Sizes {} }, () => {
+    write_file("show", before)
+    main_host().run_function(() => file_details.make_symlink("out", "link"))
+    (ran, read) = run_with_change(line, each(1..=60), () => edit_show(after, seconds))
+    if read is some(count) and count < before.size {
+      expect ran == busy
+      expect read_file("out") == "last night's show" and read_file("new") is none
+      expect not has_draft()
+    }
+
+    // A change that came before the show was opened does no harm.
+    if read is none { expect ran == run_command(line) }
+  })
+}
+
+test "a show that's only renamed over is translated as it was when it was opened" with scenarios {
+  with_tool(() => {
+    write_file("other", concat([translation, recording]))
+    (ran, read) = run_with_change(command, each(1..=60), () => {
+      main_host().run_function(() => io.rename("other", "show"))
+    })
+
+    expect ran.exit_code == 0
+    if read is not none { expect read_file_bytes("out") == translation }
   })
 }
 

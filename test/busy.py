@@ -1,0 +1,77 @@
+#!/usr/bin/env python3
+"""Pauses the built program while it reads a real recording, and changes that meanwhile."""
+import os
+import signal
+import subprocess
+import time
+
+OLD = b"last night's show"
+SIZE = 256 << 20
+
+
+def write(name, contents, mode="wb"):
+    with open(name, mode) as file:
+        file.write(contents)
+
+
+def drafts():
+    return [name for name in os.listdir() if name.startswith(".")]
+
+
+def write_blackout(name):
+    write(name, b"")
+    os.truncate(name, SIZE)
+    os.utime(name, (0, 0))
+
+
+def bytes_read(run):
+    with open(f"/proc/{run.pid}/io") as file:
+        return int(file.readline().split()[1])
+
+
+def run_with(change, out):
+    """Returns the exit code and the errors of a run that was paused partway through the show."""
+    write_blackout("show")
+    write("out", OLD)
+    command = f"show --cues cues --from rig --to rig --swaps swaps -o {out}".split()
+    run = subprocess.Popen([os.environ["PROGRAM"], *command], stdout=subprocess.DEVNULL, stderr=subprocess.PIPE)
+    try:
+        # It only runs for a moment at a time, so that it can't finish unseen.
+        while True:
+            run.send_signal(signal.SIGSTOP)
+            assert os.WIFSTOPPED(os.waitpid(run.pid, os.WUNTRACED)[1]), "it ended too soon"
+            if bytes_read(run) > 1 << 20:
+                break
+            run.send_signal(signal.SIGCONT)
+            time.sleep(0.0002)
+
+        change()
+        run.send_signal(signal.SIGCONT)
+        return run.wait(60), run.stderr.read()
+    finally:
+        run.kill()
+
+
+def rename_over():
+    write("other", b"\xff" * 512)
+    os.rename("other", "show")
+
+
+write("rig", b"universes 1\nmodel Par 1\ndimmer 1\nlamp A Par 1/1\n")
+write("swaps", b"A replaces A")
+write("cues", b"0 Preset")
+os.symlink("out", "link")
+
+# A plain output is written on several cores, and a link in order.
+for out in "out", "link":
+    for change in (
+        lambda: write("show", b"\xff", "r+b"),
+        lambda: write("show", bytes(512), "ab"),
+        lambda: os.truncate("show", SIZE - 512),
+    ):
+        assert run_with(change, out) == (2, b"relight: show: it's busy\n")
+        with open("out", "rb") as file:
+            assert file.read(100) == OLD and not drafts()
+
+    assert run_with(rename_over, out) == (0, b"")
+    assert os.path.getsize("out") == SIZE
