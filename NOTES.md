@@ -19,6 +19,7 @@
 12. A color that `--mix` carries is never more than 64 off in red, green or blue, unless its cue is listed. The tint of a wheel that's left where I declared it to rest doesn't count.
 13. A par's red, green and blue get the same values whether or not it has white or amber.
 14. The rules for `--mix` change no answer without it.
+15. If my recording's size or modification time changes while it's read, my old output stays.
 
 ## Other rules
 - Raw DMX is the only format for a show.
@@ -37,7 +38,7 @@
 - Recorded channels that no touring control declares are dropped, and aren't listed.
 - Frames before the first cue are listed as "(no cue)", so an empty cue sheet treats the show as one cue.
 - A show is refused if it ends partway through a frame or before its last cue. An empty show with no cues is accepted.
-- If a recording gets shorter while it's being read, the run fails, says that the file is busy, and exits with 2.
+- A recording that changed while it was read is reported as busy, even if it also ended partway through a frame or before its last cue. A change just after the last frame was read may be reported too.
 - A venue lamp replaces at most one touring lamp. A lamp can't run past the end of its universe, and a rig has at most 63,999 universes, as in sACN.
 - Names are single words, and case matters. A rig's models, its lamps, a model's controls and a wheel's slots each need different names, and slots can't overlap. A model has at most one dimmer, which can't be reversed.
 - The output has to be a file, and not a pipe, so that it can be replaced whole. The show may come through a pipe.

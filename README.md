@@ -20,6 +20,12 @@ It exits with 0 if the show was translated, even with losses, 1 if an input was 
 
 The new show is written to a hidden draft beside the output. Ctrl-C, a plain `kill` or closing the terminal (SIGINT, SIGTERM or SIGHUP) stops the run promptly and removes the draft, and the run ends by that signal. The output is then as it was, unless the whole new show had already taken its place. `kill -9`, another signal or a power cut may still leave a draft as large as the show, until the next run to that output.
 
+If the recording's size or modification time changes between opening it and reading its last frame, the run says that it's busy, exits with 2 and keeps the old output. One that's only renamed over, or removed, is translated as it was when it was opened. **These changes can't be seen,** so let a copy finish before you start:
+- One that leaves both the size and the time as they were. A tool may put the time back, as `cp -p` or `touch -r` can, and a write through a memory mapping may not move it. Nor does a write within one tick of the disk's clock after the last, which is a few milliseconds, or 2 seconds on FAT.
+- A copy that's stalled for the whole run. The part so far is only refused if it ends partway through a frame or before the last cue.
+- One that another machine makes on a network disk, until this machine hears of it.
+- Any change to a device, or to what feeds a pipe.
+
 ## The files
 **A show** is raw DMX: one frame after another, with 512 bytes for each of its rig's universes. To see the start of each of the demo's frames, run `od -An -v -tu1 -w512 tmp/tonight.dmx | cut -c-44`.
 
@@ -121,8 +127,9 @@ So a cue that isn't listed can still look wrong. These proofs don't count the li
 - Nothing is written until both rigs and the swaps have been accepted, and the output has been checked not to be one of the five inputs. That check can't see what feeds a pipe, so a recording that's piped in is overwritten if you also name it as the output.
 - The output is never written in place. It's saved whole or not at all by Stet's `io.save_with`, or for a long show, built as a draft beside it. No other file is written.
 - A draft only replaces the output once the cores have ended without a failure and a last sync has succeeded, and it's never written afterward. A core fails if any of its reads, writes or syncs does.
+- A show is only saved if, after the last read, the recording has the size and modification time that were noted for it. That they're noted before the first read is only tested.
 
-The proofs rely on Stet's own library, including that the run fails if any core does. They assume that the recording doesn't change during the run. They don't rule out a panic, except from the sizes and positions that src/show.stet works out from a show's length.
+The proofs rely on Stet's own library, including that the run fails if any core does. They assume that a recording which keeps its size and time hasn't changed. They don't rule out a panic, except from the sizes and positions that src/show.stet works out from a show's length.
 
 ## What's only tested
 - Reading the text files, including that each lamp's line is added at its own address, that a model's controls have different names, the message for an overlap, and that any lamp in an accepted venue rig can be named in a swap.
@@ -131,7 +138,8 @@ The proofs rely on Stet's own library, including that the run fails if any core 
 - That a kill, a power cut or a failing disk leaves the old output or the new one, and that no draft is left after a failure that's reported.
 - That Ctrl-C or a plain `kill` stops the run promptly, ends it by that signal, and leaves no draft and no half of a show.
 - Which exit code each failure gets.
-- That a show which is read in order is refused if it ends partway through a frame or before its last cue, and that the run fails if it's cut short meanwhile.
+- That a show which is read in order is refused if it ends partway through a frame or before its last cue.
+- That a recording which changes at any point while it's read is reported as busy, whatever the output, and that one which is renamed over isn't.
 
 ## What's checked at run time
 - As each lamp is added, that its controls keep to its own channels and don't share any, and that no wheel has a fine channel.

@@ -38,6 +38,11 @@ claim never uses Disk.publish except [io.save_with, Draft.publish]
 claim before Draft.publish(_, _) { last show.write_on_cores returned _ }
 claim before show.write_on_cores(_, _, _, _, _) { not Draft.publish called }
 
+// Nor does it unless the recording was still unchanged after the cores had read it.
+claim before Draft.publish(_, _) {
+  after show.write_on_cores(_, _, _, _, _) returned _ { show.Recording.fail_if_changed returned _ }
+}
+
 spec fn may_write(path: Path) -> Bool {
   read_patch returned _ and any cli.read<Options>(_, _, _, _, _) returned options {
     every input in [options.show, options.cues, options.from, options.to, options.swaps] {

@@ -33,6 +33,31 @@ type Frames = Int where 0 <= it <= (1 << 56) / max_frame_size
 
 pub data Outcome { frames: Int, report: Report }
 
+// An open show, and what it was like when it was opened.
+type Recording { file: io.File, opened: io.Stat }
+
+fn Recording.open(show: cli.File) -> Recording {
+  file = io.open(show.path()) catch e { fail Failure.read_failed(e.unquoted()) }
+  opened = file.stat() catch e { fail Failure.read_failed(e.unquoted()) }
+  Recording { file, opened }
+}
+
+// Call this after the last read. What was read of a file that has changed may be part of a show, or
+// parts of two. A pipe's size and time say nothing of that.
+fn Recording.fail_if_changed(self) {
+  claim if succeeds and @opened.kind is :file {
+    any io.File.stat(_) returned now {
+      now.size == @opened.size and now.modified == @opened.modified
+    }
+  }
+
+  if @opened.kind is not :file { return }
+  now = @file.stat() catch e { fail Failure.read_failed(e.unquoted()) }
+  if now.size != @opened.size or now.modified != @opened.modified {
+    fail Failure.read_failed(@file.error(:busy).unquoted())
+  }
+}
+
 // If it's canceled, it soon fails, and leaves no draft.
 pub fn translate(
   job: Job,
@@ -42,13 +67,14 @@ pub fn translate(
   is_signal_pending: fn() -> Bool,
 ) -> Outcome {
   {
-    if open_long_show(job, show, sizes) is some((file, frames)) {
+    opened = open_if_file(show)
+    if opened is some(recording) and long_show_frames(job, recording, sizes) is some(frames) {
       if Draft.start(out, frames * job.program.output_size) is some(output) {
-        return translate_on_cores(job, file, frames, output, out, sizes)
+        return translate_on_cores(job, recording, frames, output, out, sizes)
       }
     }
 
-    translate_in_order(job, show, out, sizes, is_signal_pending)
+    translate_in_order(job, show, opened, out, sizes, is_signal_pending)
   } catch io.Error(e) {
     fail Failure.write_failed(e.unquoted())
   }
@@ -58,13 +84,17 @@ pub fn translate(
 fn translate_in_order(
   job: Job,
   show: cli.File,
+  opened: Recording?,
   out: Path,
   sizes: Sizes,
   is_signal_pending: fn() -> Bool,
 ) -> Outcome {
   var report = Report.new(job.sheet), frames = 0
   io.save_with(out, add => {
-    frames = write_frames(job, show, out, sizes, edit report, add)
+    frames = match opened {
+      some(recording) => write_frames(job, recording, out, sizes, edit report, add)
+      none => write_frames(job, Recording.open(show), out, sizes, edit report, add)
+    }
 
     // Ctrl-C also stops a pipe's writer, and that mustn't be taken for the end of the show.
     if is_signal_pending() { fail io.error(out, :canceled) }
@@ -79,7 +109,7 @@ fn translate_in_order(
 // Returns the count of frames.
 fn write_frames(
   job: Job,
-  show: cli.File,
+  show: Recording,
   out: Path,
   sizes: Sizes,
   edit report: Report,
@@ -93,6 +123,11 @@ fn write_frames(
   claim after Translator.end_cue(_) returned some(found) { Report.add(found: found) called }
   claim if succeeds {
     after Translator.add(_, _, _, _) returned _ { Translator.end_cue called }
+  }
+
+  // The recording is still unchanged after the last read.
+  claim if succeeds {
+    after io.Reader.fill(_, _) returned _ { Recording.fail_if_changed returned _ }
   }
 
   batch_frames = frames_in(sizes.batch_bytes, job.larger_frame())
@@ -123,13 +158,17 @@ fn add_and_report(
 }
 
 // Passes `handle` each frame of the show, in order.
-fn each_frame<E>(show: cli.File, size: Size, handle: fn([u8]) fails E) {
-  var reader = io.reader(show.path()) catch e { fail Failure.read_failed(e.unquoted()) }
+fn each_frame<E>(show: Recording, size: Size, handle: fn([u8]) fails E) {
+  var reader = show.file.reader()
   loop {
     available = reader.fill(size) catch e { fail Failure.read_failed(e.unquoted()) }
-    if available == 0 { return }
     if available < size {
-      fail Failure.refused("{show}: the last frame has only {available} of its {size} bytes")
+      // This comes first, since a show that's still being copied may end anywhere.
+      show.fail_if_changed()
+      if available == 0 { return }
+      fail Failure.refused(
+        "{show.file.name}: the last frame has only {available} of its {size} bytes"
+      )
     }
 
     handle(reader.buffered()[..size])
@@ -137,33 +176,36 @@ fn each_frame<E>(show: cli.File, size: Size, handle: fn([u8]) fails E) {
   }
 }
 
-// Returns the show and its count of frames, if it's a long file of whole frames that has every cue.
-fn open_long_show(job: Job, show: cli.File, sizes: Sizes) -> (io.File, Frames)? {
-  claim if result is some((_, frames)) {
-    (any io.File.size(_) returned size { size == frames * job.program.input_size })
+// This leaves a pipe alone, since opening one and closing it again could stop its writer.
+fn open_if_file(show: cli.File) -> Recording? {
+  {
+    if io.stat(show.path())?.kind != :file { return none }
+    Recording.open(show)
+  } catch _ {
+    none
+  }
+}
+
+// Returns the show's count of frames, if it's long, and has whole frames and every cue.
+fn long_show_frames(job: Job, show: Recording, sizes: Sizes) -> Frames? {
+  claim if result is some(frames) {
+    show.opened.size == frames * job.program.input_size
       and every cue in job.sheet { cue.start < frames }
   }
 
-  {
-    // This looks first, since opening a pipe and closing it again could stop its writer.
-    if io.stat(show.path())?.kind != :file { return none }
-    file = io.open(show.path())
-    size = file.size()
-    frames = try Frames.of(size / job.program.input_size)
-    is_sound = size % job.program.input_size == 0 and cues.unreached(job.sheet, frames) is none
-    if is_sound and frames >= sizes.long_show_bytes.ceil_div(job.larger_frame()) {
-      (file, frames)
-    } else {
-      none
-    }
-  } catch io.Error(_) {
+  size = show.opened.size
+  frames = try Frames.of(size / job.program.input_size)
+  is_sound = size % job.program.input_size == 0 and cues.unreached(job.sheet, frames) is none
+  if is_sound and frames >= sizes.long_show_bytes.ceil_div(job.larger_frame()) {
+    frames
+  } else {
     none
   }
 }
 
 fn translate_on_cores(
   job: Job,
-  show: io.File,
+  show: Recording,
   frames: Frames,
   output: Draft,
   out: Path,
@@ -171,7 +213,11 @@ fn translate_on_cores(
 ) -> Outcome {
   frames_per_sync = sizes.sync_bytes.ceil_div(job.program.output_size)
   with Shared = Progress { frames, frames_per_sync, report: Report.new(job.sheet) } {
-    output.finish(out, () => write_on_cores(job, show, output, out, sizes))
+    output.finish(out, () => {
+      write_on_cores(job, show.file, output, out, sizes)
+      show.fail_if_changed()
+    })
+
     Outcome { frames, report: Shared.take_report() }
   }
 }
