@@ -469,6 +469,33 @@ test "a par's white and amber fade and black out with the touring dimmer" with s
   })
 }
 
+test "a black LED par puts out a white that rests lit, and a reversed amber" with scenarios {
+  with_tool(() => {
+    write_swap("Led", [], "0 Blackout\n1 Glow", [[0, 0, 0], [10, 0, 0]])
+    par = "model Par 5\n{rgbw} rest 90\nlevel amber 5\nlamp Par Par 1/1 reversed amber"
+    write_file("venue", "universes 1\n{par}")
+    write_file("swaps", "Par replaces Led")
+    expect_mix(
+      [[0, 0, 0, 0, 255], [10, 0, 0, 90, 0]],
+      ["Translated 2 frames. No cue loses an effect."],
+    )
+  })
+}
+
+test "a black LED par puts out white beside other levels, but not behind a dimmer" with scenarios {
+  with_tool(() => {
+    write_swap("Led", [], "0 Blackout\n1 Glow", [[0, 0, 0], [100, 0, 0]])
+    zoom = "model Zoom 5\n{rgbw} rest 90\nlevel zoom 5 rest 30\nlamp Zoom Zoom 1/1"
+    wash = "model Wash 5\n{rgbw} rest 90\ndimmer 5\nlamp Wash Wash 1/6"
+    write_file("venue", "universes 1\n{zoom}\n{wash}")
+    write_file("swaps", "Zoom replaces Led\nWash replaces Led")
+    expect_mix(
+      [[0, 0, 0, 0, 30, 0, 0, 0, 90, 0], [100, 0, 0, 90, 30, 255, 0, 0, 90, 100]],
+      ["Translated 2 frames. No cue loses an effect."],
+    )
+  })
+}
+
 const pars = "universes 1\nmodel Par 1\ndimmer 1"
 
 test "a venue lamp named #2 is refused, whether or not the swaps mention it" with scenarios {
