@@ -335,6 +335,28 @@ pub proof fn blackouts_stay_black(swaps: Patch, at: Int, recorded: [u8], sent: [
   }
 }
 
+// Nor does a white or amber light a blackout, on any replacement that has no dimmer to put it out.
+pub proof fn blackouts_put_out_white_and_amber(
+  swaps: Patch,
+  at: Int,
+  control: Control,
+  recorded: [u8],
+  sent: [u8],
+) {
+  require is_translation(swaps, recorded, sent), swaps.is_mixing, 0 <= at < swaps.replaced.size
+
+  spec lamp = swaps.venue.lamps[at]
+
+  require dimmer(lamp) is none, lamp.controls.has(control), is_white_or_amber(control)
+
+  claim if swaps.replaced[at] is some(replaced)
+      and is_blacked_out(swaps.touring.lamps[replaced], recorded) {
+    value(lamp, control, sent) == if is_reversed(control) { full(control) } else { 0 }
+  }
+
+  is_sent_whole(swaps, at, control, recorded, sent)
+}
+
 spec fn is_blacked_out(lamp: Lamp, frame: [u8]) -> Bool {
   control = dimmer(lamp) else return is_led_par(lamp) and mixer_color(lamp, frame) == gray(0)
   value(lamp, control, frame) == 0

@@ -374,6 +374,10 @@ fn write_mix(unit: Unit, other: Unit, frame: [u8], edit out: [u8]) {
     }
   }
 
+  if unit.is_led_par() and unit.color(frame) == [0, 0, 0] and other.dimmer() is none {
+    for to in other.levels(extra_names) { to.write(edit out, to.narrowed(to.turned(0))) }
+  }
+
   other.write_color(edit out, color)
 }
 
