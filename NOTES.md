@@ -1,9 +1,5 @@
 # Notes
 
-## Open questions
-- Should a par's white and amber fade with the touring dimmer? The ticket only gives their value with the dimmer at full. Copied as they are, they'd stay on through a blackout, against rules 3 and 11, so I scale them as the par's red, green and blue are: a white of 200 at a dimmer of 128 gives 100. The other way is to keep 200 until the dimmer reaches zero.
-- What should a par's white or amber do if it rests lit, and the touring lamp has no such level? Rule 2 would hold it there, and rule 11 would put it out. Where the par replaces a lamp with a dimmer, it holds its resting value except while that dimmer is at zero. Where it replaces an LED par, which was already allowed, it still holds it even while that par is black. Should it go out there too?
-
 ## Rules that must always hold
 1. Every frame that I get is what I'd get by translating it by hand, a channel at a time.
 2. A channel that nothing in my show drives holds the resting value that I declared. A mixer that `--mix` sets counts as driven, and so does a white or amber while rule 11 puts it out.
@@ -15,7 +11,7 @@
 8. A slot's name never hides a change of color by more than 64 in red, green or blue: if the lamp is lit, that cue is listed.
 9. Every lamp in a venue rig that's accepted can be named in a swap.
 10. Ctrl-C never leaves half a show, hidden or not.
-11. With `--mix`, blackouts stay black: a dimmer at zero or a black LED par puts out its replacement's dimmer, or its mixer if it has none. On a par, a dimmer at zero puts out the white and amber too.
+11. With `--mix`, blackouts stay black: a dimmer at zero or a black LED par puts out its replacement's dimmer, or if it has none, its red, green, blue, white and amber.
 12. A color that `--mix` carries is never more than 64 off in red, green or blue, unless its cue is listed. The tint of a wheel that's left where I declared it to rest doesn't count.
 13. A par's red, green and blue get the same values whether or not it has white or amber.
 14. The rules for `--mix` change no answer without it.

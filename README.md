@@ -56,7 +56,7 @@ A resting value is 0 unless it's given. It goes up to 255, or 65535 for a contro
 - A cue loses an effect if, in any of its frames, a lit lamp has no replacement, shows a slot that the replacement's wheel lacks (even the one that it rests in), or has moved a control that the replacement lacks away from rest. A wheel that has left rest for a value in no slot counts too.
 
 ## Mixing color
-- A lamp's *mixer* is its levels `red`, `green` and `blue`, or failing any of those, `cyan`, `magenta` and `yellow`. Its color is those three values, taken from full for CMY, and again where reversed. **White and amber levels aren't mixed.** They move by name, like any other level, except that a par's go by the touring dimmer too, as described below.
+- A lamp's *mixer* is its levels `red`, `green` and `blue`, or failing any of those, `cyan`, `magenta` and `yellow`. Its color is those three values, taken from full for CMY, and again where reversed. **White and amber levels aren't mixed.** They move by name, like any other level, except on a replacement with no dimmer, as described below.
 - Its *wheel* is the one named `color`.
 - An *LED par* has an RGB mixer, no other level and no dimmer. On tour, it's lit unless its mixer is black. A venue lamp counts as one even if it also has a level named `white`, one named `amber`, or both, but any further level, such as `zoom` or `uv`, rules it out. A touring lamp with white or amber doesn't count.
 - Colors are worked out in fine values, which are widened and narrowed as above. *Scaling* A by B gives A × B / 65,535, and each step rounds down.
@@ -77,7 +77,7 @@ To *add the slot*, the color is scaled by that of the touring wheel's slot, if t
 - If the touring lamp has no such level, the par's holds its resting value, except that it's put out while the dimmer is at zero. A reversed one is dark at full, so give it `rest 255`, or `rest 65535` if it's fine.
 - A touring white or amber that the par lacks is listed as lost.
 
-Where it replaces a touring LED par, its white and amber always hold their resting values, so rest them dark.
+Where a lamp with no dimmer replaces a touring LED par, whatever other levels it has, its white and amber are put out while that par is black, and hold their resting values while it's lit. Either may be fine or reversed, and neither is listed. Its other levels, such as `uv`, always hold their resting values, so rest them dark.
 
 **A replacement with no mixer,** where the touring lamp has one:
 - If its wheel has any colored slot, the slot is added and the color narrowed. The wheel gets the middle of the nearest slot, which is the first listed if there's a tie. If the two differ by more than 64 in red, green or blue, that's listed as `Wash on Head: mix becomes amber`. But while the narrowed color is white before the slot is added, a touring wheel drives it as above.
@@ -109,8 +109,8 @@ The proofs start from the rigs, swaps and cues as they've been read. "The rules"
 **Frames**
 - For any rigs, every frame is translated just as the rules say, even one that repeats the last. That covers every level, widening, reversal, wheel, mixed color and resting value.
 - A dimmer at zero stays at zero, and one at full stays full, on each replacement that has a dimmer.
-- With `--mix`, a dimmer at zero or a black LED par puts out each replacement's dimmer, or its mixer if it has none. A dimmer at zero puts out every level of a par, including its white and amber. But a black LED par leaves its replacement's white and amber at rest, even if they rest lit.
-- With the touring dimmer at full, a par's white or amber gets the touring level of that name, widened, narrowed or reversed as needed. If there's no such level, it holds its resting value unless the dimmer is at zero.
+- With `--mix`, a dimmer at zero or a black LED par puts out each replacement's dimmer, or if it has none, its red, green, blue, white and amber. A dimmer at zero puts out every level of a par.
+- With the touring dimmer at full, a par's white or amber gets the touring level of that name, widened, narrowed or reversed as needed. If there's no such level, it holds its resting value whenever the touring lamp is lit.
 - A par's red, green and blue get the same values whether or not it has white or amber.
 - A touring slot moves to one whose name counts, or else to one of the same color. Failing that, it gets the nearest in color, if there are colors to compare, and the first if there's a tie.
 - When two cores share a long show, it's dealt out in batches with no gap or overlap. Each batch's translation is written at its own place, or else the run fails, as it does if a read comes back short.

@@ -174,11 +174,11 @@ pub spec fn shown_color(original: Lamp, replacement: Lamp, frame: [u8]) -> Shade
   scaled(color, gray(widened(original, touring, frame)))
 }
 
-// Whether this is a par's white or amber that goes by the touring dimmer. One that rests dark, and
+// Whether this is a white or amber that goes out with the touring lamp. One that rests dark, and
 // has no touring level to follow, just rests.
 pub spec fn dims_extra(original: Lamp, replacement: Lamp, control: Control) -> Bool {
-  (some(_), none) = (dimmer(original), dimmer(replacement)) else return false
-  is_white_or_amber(control)
+  dimmer(replacement) is none
+    and is_white_or_amber(control)
     and (level(original, control.name) is not none or resting_light(control) > 0)
 }
 
@@ -188,11 +188,17 @@ spec fn resting_light(control: Control) -> u16 { turned(widened_rest(control), c
 pub spec fn extra_light(original: Lamp, replacement: Lamp, name: Str, frame: [u8]) -> u16 {
   opaque
 
-  (some(fader), some(own)) = (dimmer(original), level(replacement, name)) else return 0
-  if value(original, fader, frame) == 0 { return 0 }
+  own = level(replacement, name) else return 0
+  if fade(original, frame) == 0 { return 0 }
   touring = level(original, name) else return resting_light(own)
   light = turned(widened(original, touring, frame), touring, false)
-  share(light, widened(original, fader, frame), 65_535)
+  share(light, fade(original, frame), 65_535)
+}
+
+// How far up a touring lamp is: its dimmer, or an LED par's largest level.
+pub spec fn fade(lamp: Lamp, frame: [u8]) -> u16 {
+  fader = dimmer(lamp) else return largest(mixer_color(lamp, frame))
+  widened(lamp, fader, frame)
 }
 
 // The slots that have to stand in for the touring lamp's mixer, if any.
@@ -426,9 +432,8 @@ pub proof fn pars_go_dark(swaps: Patch, at: Int, control: Control, recorded: [u8
   is_sent_whole(swaps, at, control, recorded, sent)
 }
 
-// The touring dimmer takes no more from a par's white or amber than it has to. One that follows a
-// touring level gets all of it at full, and any other holds its resting value while the lamp is
-// lit.
+// No more is taken from a white or amber than has to be. One that follows a touring level gets all
+// of it with the dimmer at full, and any other holds its resting value while the lamp is lit.
 pub proof fn lit_pars_keep_white_and_amber(
   swaps: Patch,
   at: Int,
@@ -451,7 +456,7 @@ pub proof fn lit_pars_keep_white_and_amber(
     }
   }
 
-  claim if is_faded_up(original, recorded) and counterpart(original, control) is none {
+  claim if is_lit(swaps, original, recorded) and counterpart(original, control) is none {
     value(lamp, control, sent) == rest(control)
   }
 

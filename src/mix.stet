@@ -183,8 +183,8 @@ pub fn mixes_slot(replacement: Lamp) -> Bool {
   replacement.mixer() is not none and replacement.color_wheel() is none
 }
 
-// Where an LED par's white or amber gets its light: from a touring level, or else from its own
-// resting value. The par has no dimmer, so the touring dimmer has to be able to put out either.
+// Where the white or amber of a replacement with no dimmer gets its light: from a touring level, or
+// else from its own resting value. A blackout has to put out either.
 type Extra = driven(Level) | resting(u16)
 
 fn extra(original: Lamp, replacement: Lamp, name: Str) -> Extra {
@@ -193,28 +193,28 @@ fn extra(original: Lamp, replacement: Lamp, name: Str) -> Extra {
   :driven(Level(touring, is_cmy: false))
 }
 
-// Whether this is a par's white or amber that would stay lit when the touring dimmer is at zero.
+// Whether this is a white or amber that would stay lit when the touring lamp is out.
 fn dims_extra(original: Lamp, replacement: Lamp, control: Control) -> Bool {
   claim result == by_hand.dims_extra(original, replacement, control)
 
   control.is_white_or_amber()
-    and original.dimmer() is not none
     and replacement.dimmer() is none
     and (original.level(control.name) is not none or resting_value(control, is_cmy: false) > 0)
 }
 
-fn Extra.dimmed(self, dimmer: u16, frame: [u8], start: Size) -> u16 {
-  claim result == extra_in(self, dimmer, frame, start)
+// `fade` is the touring dimmer, or the largest of a touring LED par's levels.
+fn Extra.dimmed(self, fade: u16, frame: [u8], start: Size) -> u16 {
+  claim result == extra_in(self, fade, frame, start)
 
   match self {
-    :driven(level) => scale(level.read(frame, start), dimmer)
-    :resting(value) => if dimmer == 0 { 0 } else { value }
+    :driven(level) => scale(level.read(frame, start), fade)
+    :resting(value) => if fade == 0 { 0 } else { value }
   }
 }
 
 // How one swap's color is worked out. It has offsets and not channels, so swaps between the same
 // two models can share one. It has a `dimmer` to scale an LED par by, and `slots` to pick from,
-// only if the replacement needs them. `white` and `amber` only count if there's a `dimmer`.
+// only if the replacement needs them. `white` and `amber` only count if it has no dimmer.
 pub data Recipe {
   source: Source,
   wheel: Wheel?,
@@ -241,8 +241,8 @@ pub fn Recipe.new(original: Lamp, replacement: Lamp) -> Recipe {
     recipe.wheel = Wheel(touring, replacement.color_wheel())
   }
 
-  if replacement.dimmer() is none and original.dimmer() is some(dimmer) {
-    recipe.dimmer = Level(dimmer, is_cmy: false)
+  if replacement.dimmer() is none {
+    if original.dimmer() is some(dimmer) { recipe.dimmer = Level(dimmer, is_cmy: false) }
     recipe.white = extra(original, replacement, "white")
     recipe.amber = extra(original, replacement, "amber")
   }
@@ -284,13 +284,13 @@ pub fn Recipe.look(self, frame: [u8], start: Size) -> Look {
   (base, brightness) = @base(frame, start)
   var shade = @add_slot(base, frame, start)
   value = if @slots.is_empty() { 0 } else { @wheel_value(base, shade, frame, start) }
-  var extras: [u16; 2] = [0, 0]
+  var fade = base.largest()
   if @dimmer is some(dimmer) {
-    level = dimmer.read(frame, start)
-    shade = shade.scale(Shade { red: level, green: level, blue: level })
-    extras = [@white.dimmed(level, frame, start), @amber.dimmed(level, frame, start)]
+    fade = dimmer.read(frame, start)
+    shade = shade.scale(Shade { red: fade, green: fade, blue: fade })
   }
 
+  extras = [@white.dimmed(fade, frame, start), @amber.dimmed(fade, frame, start)]
   [shade.red, shade.green, shade.blue, brightness, u16(value) * 257, extras[0], extras[1]]
 }
 

@@ -63,6 +63,9 @@ test extras {
   "dimmer 1+2\nlevel white 3", [0, 1, 255] => [1, 300]
   "dimmer 1\nwheel white 2", [255, 200]    => [0, 300]
   wash, [255, 255, 255, 255]               => [0, 300]
+  led, [0, 0, 0]                           => [0, 0]
+  "{led}+4", [0, 0, 0, 1]                  => [0, 300]
+  "{led}\nwheel color 4\nslot blue 0 #0000ff", [9, 0, 0, 0] => [0, 300]
 }
 
 // What a spot's wheel is sent.

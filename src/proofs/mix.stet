@@ -54,25 +54,30 @@ spec fn wheel_in(recipe: Recipe, frame: [u8], start: Int) -> u8 {
   u8((slot.low + slot.high) / 2)
 }
 
-spec fn extra_in(light: Extra, dimmer: u16, frame: [u8], start: Int) -> u16 {
+spec fn extra_in(light: Extra, fade: u16, frame: [u8], start: Int) -> u16 {
   match light {
-    :driven(level) => by_hand.share(level_in(level, frame, start), dimmer, full)
-    :resting(value) => if dimmer == 0 { 0 } else { value }
+    :driven(level) => by_hand.share(level_in(level, frame, start), fade, full)
+    :resting(value) => if fade == 0 { 0 } else { value }
   }
+}
+
+spec fn fade_in(recipe: Recipe, frame: [u8], start: Int) -> u16 {
+  dimmer = recipe.dimmer else return by_hand.largest(base_in(recipe.source, frame, start))
+  level_in(dimmer, frame, start)
 }
 
 pub spec fn look_in(recipe: Recipe, frame: [u8], start: Int) -> Look {
   shade = shown_in(recipe, frame, start)
   brightness = brightness_in(recipe.source, frame, start)
-  level: u16 = if recipe.dimmer is some(dimmer) { level_in(dimmer, frame, start) } else { 0 }
+  fade = fade_in(recipe, frame, start)
   [
     shade.red,
     shade.green,
     shade.blue,
     brightness,
     u16(wheel_in(recipe, frame, start) * 257),
-    extra_in(recipe.white, level, frame, start),
-    extra_in(recipe.amber, level, frame, start),
+    extra_in(recipe.white, fade, frame, start),
+    extra_in(recipe.amber, fade, frame, start),
   ]
 }
 
@@ -131,8 +136,8 @@ pub spec fn is_recipe_for(recipe: Recipe, original: Lamp, replacement: Lamp) -> 
     } else {
       recipe.wheel is none
     })
-    and if by_hand.dimmer(replacement) is none and by_hand.dimmer(original) is some(dimmer) {
-      recipe.dimmer == Level(dimmer, is_cmy: false)
+    and if by_hand.dimmer(replacement) is none {
+      recipe.dimmer == by_hand.dimmer(original).map(dimmer => Level(dimmer, is_cmy: false))
         and recipe.white == extra(original, replacement, "white")
         and recipe.amber == extra(original, replacement, "amber")
     } else {
@@ -196,11 +201,9 @@ proof fn picks_by_hand(
   wheel.one_is_nearest(by_hand.color_to_pick(original, replacement, frame), recipe.slots)
 }
 
-proof fn dims_by_hand(original: Lamp, replacement: Lamp, name: Str, dimmer: Control, frame: [u8]) {
-  require by_hand.dimmer(original) == dimmer
-
-  spec level = level_in(Level(dimmer, is_cmy: false), frame, original.start)
-  claim extra_in(extra(original, replacement, name), level, frame, original.start)
+proof fn dims_by_hand(original: Lamp, replacement: Lamp, name: Str, frame: [u8]) {
+  spec fade = by_hand.fade(original, frame)
+  claim extra_in(extra(original, replacement, name), fade, frame, original.start)
     == by_hand.extra_light(original, replacement, name, frame)
 }
 
@@ -231,8 +234,9 @@ pub proof fn picked_by_hand(
   if by_hand.mixer(replacement) is not none { shows_by_hand(recipe, original, replacement, frame) }
   starts_by_hand(recipe.source, original, replacement, frame)
   if chosen.part is :wheel { picks_by_hand(recipe, original, replacement, control, frame) }
-  if chosen.part is :white | :amber and by_hand.dimmer(original) is some(dimmer) {
-    dims_by_hand(original, replacement, control.name, dimmer, frame)
+  if chosen.part is :white | :amber {
+    prove fade_in(recipe, frame, original.start) == by_hand.fade(original, frame)
+    dims_by_hand(original, replacement, control.name, frame)
   }
 }
 
