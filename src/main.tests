@@ -496,6 +496,24 @@ test "a black LED par puts out white beside other levels, but not behind a dimme
   })
 }
 
+test "a mixer can't be replaced by part of one, but only --mix refuses it" with scenarios {
+  with_tool(() => {
+    wash = "level red 1\nlevel green 2\nlevel blue 3\ndimmer 4"
+    write_par_swap(wash, wash.replace("blue", "indigo"), "0 Day", [[5, 5, 5, 127]])
+    write_file("tour", "universes 1\nmodel M 4\n{wash}\nlamp Lamp M 1/1 reversed red green blue")
+    expect run_command("{command} --mix")
+      == failure(1, "swaps:1: Par has only part of a mixer, so it can't show the colors of Lamp")
+    expect read_file("out") == "last night's show"
+
+    expect run_command(command).stdout.lines() == [
+      "Day, frame 0",
+      "  Lamp on Par: blue is lost",
+      "Translated 1 frame. 1 cue loses an effect.",
+    ]
+    expect read_file_bytes("out") == frame([250, 250, 0, 127])
+  })
+}
+
 const pars = "universes 1\nmodel Par 1\ndimmer 1"
 
 test "a venue lamp named #2 is refused, whether or not the swaps mention it" with scenarios {
