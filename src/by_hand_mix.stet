@@ -399,6 +399,13 @@ pub proof fn unlisted_colors_are_close(
     }
   }
 
+  // Neither that nor white is left to a lamp that needs a red, green or blue level to give light.
+  claim if mixer(original) is not none and mixer(lamp) is none {
+    every control in lamp.controls {
+      control.kind is not :level(_) or control.name is not "red" | "green" | "blue"
+    }
+  }
+
   // Any other lamp is taken to be white.
   claim if mixer(original) is not none and mixer(lamp) is none and not picks_slot(original, lamp) {
     not are_far_apart(

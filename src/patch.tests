@@ -1,3 +1,5 @@
+import random
+import ./plain
 import ./rig_file
 
 const models = "universes 1\nmodel Par 1\ndimmer 1\nmodel Fog 1\nlevel fog 1"
@@ -25,6 +27,25 @@ test refusal {
   "A replaces B"                   => "1: the tour has no lamp named B"
   "A replaces Par\nA replaces Fog" => "2: A already replaces Par"
   "Haze replaces Par"              => "1: Haze has no dimmer, so it would stay lit when Par is out"
+}
+
+test "any swap is refused just if the plain version refuses it" (seed: u32) {
+  var rng = random.new(seed)
+  tour = plain.any_tour(edit rng, is_mixing: each(false, true))
+  (touring, venue) = (rig_file.parse(tour.touring.text()), rig_file.parse(tour.venue.text()))
+  for unit in tour.touring.units {
+    for other in tour.venue.units {
+      line = "{other.name} replaces {unit.name}"
+      is_accepted = {
+        _ = parse(touring, venue, line, tour.is_mixing)
+        true
+      } catch _ {
+        false
+      }
+
+      expect is_accepted == plain.is_allowed(unit, other, tour.is_mixing)
+    }
+  }
 }
 
 const rgb = "level red 1\nlevel green 2\nlevel blue 3"

@@ -35,7 +35,10 @@ pub fn any_tour(edit rng: random.Rng, is_mixing: Bool = false) -> Tour {
   Tour { touring, venue, swaps, is_mixing }
 }
 
-fn is_allowed(unit: Unit, other: Unit, is_mixing: Bool) -> Bool {
+pub fn is_allowed(unit: Unit, other: Unit, is_mixing: Bool) -> Bool {
+  is_mixed = is_mixing and (unit.dimmer() is not none or unit.is_led_par())
+  has_part = other.mixer().is_empty() and not other.levels(rgb_names).is_empty()
+  if is_mixed and not unit.mixer().is_empty() and has_part { return false }
   if other.dimmer() is not none { return true }
   if is_mixing and unit.is_led_par() { return other.levels(rgb_names).size == 3 }
   unit.dimmer() is none or (is_mixing and other.is_venue_par())
