@@ -63,6 +63,8 @@ A resting value is 0 unless it's given. It goes up to 255, or 65535 for a contro
 
 `--mix` applies only to touring lamps that have a dimmer or are LED pars. In their swaps, neither mixer's levels match by name or are listed singly, and other controls behave as above. An LED par may replace a lamp with a dimmer. It can only be replaced by a lamp with a dimmer or an RGB mixer, and any other swap is refused.
 
+Such a swap is also refused if the touring lamp has a mixer, and its replacement has only part of one: no mixer, but a level named `red`, `green` or `blue`. **Name a lamp's three color levels `red`, `green` and `blue`,** even if its manual calls one `indigo` or `lime`.
+
 **The color** starts as the touring mixer's, or white if there's none. If an LED par's replacement has a dimmer, that dimmer gets the largest of the three values, and each becomes value × 65,535 / largest. Black stays black. Color never alters a dimmer that a dimmer drives.
 
 To *add the slot*, the color is scaled by that of the touring wheel's slot, if there's a wheel. A slot with no color, or a value in no slot, adds nothing, and is listed as `color is lost` unless the wheel is at rest. That frame has no other line for that wheel.
@@ -105,6 +107,7 @@ The proofs start from the rigs, swaps and cues as they've been read. "The rules"
 **Rigs**
 - No two lamps in an accepted rig share a channel, and a rig is only refused for an overlap if it has one.
 - A lamp with a dimmer is only replaced by lamps with one, or with `--mix`, by LED pars, which may have white and amber. With `--mix`, an LED par is only replaced by lamps with a dimmer or an RGB mixer.
+- A lamp with a mixer, that `--mix` applies to, is never replaced by one with only part of a mixer. That other swaps aren't refused is only tested.
 
 **Frames**
 - For any rigs, every frame is translated just as the rules say, even one that repeats the last. That covers every level, widening, reversal, wheel, mixed color and resting value.

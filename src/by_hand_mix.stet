@@ -30,6 +30,12 @@ pub spec fn is_in_mixer(lamp: Lamp, control: Control) -> Bool {
       or control.name == levels.blue.name)
 }
 
+pub spec fn has_part_of_mixer(lamp: Lamp) -> Bool {
+  mixer(lamp) is none and any control in lamp.controls {
+    control.kind is :level(_) and control.name is "red" | "green" | "blue"
+  }
+}
+
 pub spec fn is_color_wheel(control: Control) -> Bool {
   control.kind is :wheel(_) and control.name == "color"
 }

@@ -21,6 +21,13 @@ pub type Patch {
     if original is some(i) { may_replace(@venue.lamps[at], @touring.lamps[i], @is_mixing) }
   }
 
+  // A mixer that --mix applies to isn't replaced by part of one.
+  claim every at, original in @replaced {
+    if original is some(i) and by_hand.is_mixed(self, @touring.lamps[i]) {
+      by_hand.mixer(@touring.lamps[i]) is none or not by_hand.has_part_of_mixer(@venue.lamps[at])
+    }
+  }
+
 pub spec fn may_replace(replacement: Lamp, original: Lamp, is_mixing: Bool) -> Bool {
   if has_dimmer(replacement) { return true }
   if is_mixing and by_hand.is_led_par(original) {
@@ -80,7 +87,15 @@ fn Patch.swap(edit self, venue_lamp: Size, touring_lamp: Size) {
     fail problem("{replacement.name} already replaces {@touring.lamps[earlier].name}")
   }
 
-  if not can_replace(replacement, original, @is_mixing) {
+  can_go_out = can_replace(replacement, original, @is_mixing)
+  if @mixes(original) and original.mixer() is not none and replacement.has_part_of_mixer() {
+    also = if can_go_out { "" } else { " and no dimmer" }
+    fail problem(
+      "{replacement.name} has only part of a mixer{also}, so it can't show the colors of {original.name}"
+    )
+  }
+
+  if not can_go_out {
     needed = if original.dimmer() is none { "dimmer or RGB mixer" } else { "dimmer" }
     fail problem(
       "{replacement.name} has no {needed}, so it would stay lit when {original.name} is out"

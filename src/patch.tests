@@ -82,9 +82,29 @@ test "an LED par can replace a lamp with a dimmer, but only with --mix" {
 test "with --mix, an LED par's replacement needs a dimmer or an RGB mixer" {
   expect swap_refusal(rgb, each("dimmer 1", "{rgb}\nlevel white 7"), is_mixing: true) == "accepted"
 
-  other = each("{cmy}", "level red 1\nlevel green 2", "wheel color 1")
-  expect swap_refusal(rgb, other, is_mixing: true)
-    == "B has no dimmer or RGB mixer, so it would stay lit when A is out"
+  stays_lit = "B has no dimmer or RGB mixer, so it would stay lit when A is out"
+  partial = "B has only part of a mixer and no dimmer, so it can't show the colors of A"
+  (other, message) = each(
+    ("{cmy}", stays_lit),
+    ("level red 1\nlevel green 2", partial),
+    ("wheel color 1", stays_lit),
+  )
+  expect swap_refusal(rgb, other, is_mixing: true) == message
   expect swap_refusal(rgb, other, is_mixing: false) == "accepted"
   expect swap_refusal("{rgb}\nlevel white 7", other, is_mixing: true) == "accepted"
+}
+
+test "with --mix, a mixer can't be replaced by part of one" {
+  original = each(rgb, "{rgb}\ndimmer 7", "{cmy}\ndimmer 7")
+  partial = "dimmer 7\nlevel {each("red", "green", "blue")} 1"
+  expect swap_refusal(original, partial, is_mixing: true)
+    == "B has only part of a mixer, so it can't show the colors of A"
+  expect swap_refusal(original, partial, is_mixing: false) == "accepted"
+
+  // --mix leaves a lamp with white and no dimmer alone, and a plain dimmer has no mixer.
+  expect swap_refusal(each("{rgb}\nlevel white 7", "dimmer 1"), partial, is_mixing: true)
+    == "accepted"
+
+  other = each("{partial}\n{cmy}", "dimmer 7\nwheel red 1", "dimmer 7\nlevel cyan 1")
+  expect swap_refusal(original, other, is_mixing: true) == "accepted"
 }

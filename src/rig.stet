@@ -91,6 +91,12 @@ pub fn Lamp.mixer_has(self, control: Control) -> Bool {
   @mixer() is some(m) and m.has(control)
 }
 
+pub fn Lamp.has_part_of_mixer(self) -> Bool {
+  claim result == by_hand.has_part_of_mixer(self)
+
+  @mixer() is none and (@level("red") else @level("green") else @level("blue")) is not none
+}
+
 pub fn Control.is_color_wheel(self) -> Bool { @kind is :wheel(_) and @name == "color" }
 
 pub fn Lamp.color_wheel(self) -> read Control? {
