@@ -566,6 +566,33 @@ test "any lamp in a venue rig that's accepted can be named in a swap" with scena
   })
 }
 
+test "lines may end in a bare CR" with scenarios {
+  with_tool(() => {
+    write_file("tour", "universes 1\rmodel Spot 2\rdimmer 1\rlevel prism 2\rlamp A Spot 1/1\r")
+    write_file(
+      "venue",
+      "universes 1\rmodel Plain 1\rdimmer 1\r# Front of house\rlamp B Plain 1/1\r",
+    )
+    write_file("swaps", "# swaps\rB replaces A\r")
+    write_file("cues", "# Act one\r0 Preset\r1 Storm at sea\r2 Blackout\r")
+    write_file("show", concat([frame([100, 0]), frame([50, 20]), frame([0, 0])]))
+    expect run_command(command).stdout.lines() == [
+      "Storm at sea, frame 1",
+      "  A on B: prism is lost",
+      "Translated 3 frames. 1 cue loses an effect.",
+    ]
+    expect read_file_bytes("out") == concat([frame([100]), frame([50]), frame([0])])
+  })
+}
+
+test "a message counts a CR, an LF and a CR LF as one line each" with scenarios {
+  with_tool(() => {
+    write_file("cues", "# Act one\r\n0 Preset\r\rsoon Storm\n")
+    expect run_command(command)
+      == failure(1, "cues:4: the frame has to be a number from 0 to {Int.max_value()}, not 'soon'")
+  })
+}
+
 test "a refused run leaves the output as it was" with scenarios {
   (name, contents, message) = each(
     ("tour", "{touring_rig}\nlamp Two Spot 1/3", "tour:7: Two overlaps Spot at 1/3"),
