@@ -16,6 +16,7 @@
 13. A par's red, green and blue get the same values whether or not it has white or amber.
 14. The rules for `--mix` change no answer without it.
 15. If my recording's size or modification time changes while it's read, my old output stays.
+16. A rig, swap list or cue sheet means the same whichever line ends it has.
 
 ## Other rules
 - Raw DMX is the only format for a show.

@@ -29,7 +29,7 @@ If the recording's size or modification time changes between opening it and read
 ## The files
 **A show** is raw DMX: one frame after another, with 512 bytes for each of its rig's universes. To see the start of each of the demo's frames, run `od -An -v -tu1 -w512 tmp/tonight.dmx | cut -c-44`.
 
-The others are lines of words, where a line that starts with `#` is a comment. demo/ has one of each.
+The others are lines of words, where a line that starts with `#` is a comment. A CR, an LF or a CR LF each ends one line, in any mixture. demo/ has one of each.
 
 **A cue sheet** has a line `FRAME NAME` for each cue, in order. Frames count from 0, and a cue lasts until the next.
 
@@ -135,7 +135,7 @@ So a cue that isn't listed can still look wrong. These proofs don't count the li
 The proofs rely on Stet's own library, including that the run fails if any core does. They assume that a recording which keeps its size and time hasn't changed. They don't rule out a panic, except from the sizes and positions that src/show.stet works out from a show's length.
 
 ## What's only tested
-- Reading the text files, including that each lamp's line is added at its own address, that a model's controls have different names, the message for an overlap, and that any lamp in an accepted venue rig can be named in a swap.
+- Reading the text files, including their line ends and line numbers, that each lamp's line is added at its own address, that a model's controls have different names, the message for an overlap, and that any lamp in an accepted venue rig can be named in a swap.
 - That a whole run gives the right file and report. That's tested against a second, plain translation on random rigs and shows, and on a large show with the built program, both with `--mix` and without. It's all that checks how a show that's read in order is cut into frames and saved, that the cores share one count of batches, and that the output has the right size.
 - Printing the report, and the words for each loss. The proofs tell that a frame loses an effect, but not that the report names the right lamp, control and slot, or has its lines in the right order.
 - That a kill, a power cut or a failing disk leaves the old output or the new one, and that no draft is left after a failure that's reported.

@@ -11,15 +11,17 @@ pub fn problem(message: Str) -> Problem { Problem { message } }
 // Whether a line that starts with this word is a comment.
 pub fn starts_comment(word: Str) -> Bool { word.starts_with("#") }
 
-// Passes `handle` the words of each line that has any.
+// Passes `handle` the words of each line that has any. A CR, an LF or a CR LF each ends one line.
 pub fn each_line(file: [u8], handle: fn([Str]) fails Problem) {
   var line = 0
-  for bytes in (file.strip_prefix("\u{feff}") else file).split('\n') {
-    line += 1
-    text = bytes.utf8() else fail Mistake { line, message: "the line isn't UTF-8" }
-    words = text.words().list()
-    if words.is_empty() or starts_comment(words[0]) { continue }
-    handle(words) catch e { fail Mistake { line, message: e.message } }
+  for piece in (file.strip_prefix("\u{feff}") else file).split('\n') {
+    for bytes in (piece.strip_suffix("\r") else piece).split('\r') {
+      line += 1
+      text = bytes.utf8() else fail Mistake { line, message: "the line isn't UTF-8" }
+      words = text.words().list()
+      if words.is_empty() or starts_comment(words[0]) { continue }
+      handle(words) catch e { fail Mistake { line, message: e.message } }
+    }
   }
 }
 
