@@ -99,6 +99,25 @@ test "a slot that the venue lacks is listed, even if the touring wheel rests in 
   })
 }
 
+test "a lost resting slot is listed, even if the replacement is dark too" with scenarios {
+  with_tool(() => {
+    scroller = "model Scroller 1\nwheel color 1\nslot red 0-9 #ff0000\nlamp Scroll Scroller 1/1"
+    blue = "model Blue 2\ndimmer 1\nwheel color 2\nslot blue 0-9 #0000ff\nlamp Head1 Blue 1/1"
+    red = "model Red 2\ndimmer 1\nwheel color 2\nslot red 10-19 #ff0000\nlamp Head2 Red 1/3"
+    write_file("tour", "universes 1\n{scroller}")
+    write_file("venue", "universes 1\n{blue}\n{red}")
+    write_file("swaps", "Head1 replaces Scroll\nHead2 replaces Scroll")
+    write_file("cues", "0 Preset")
+    write_file("show", frame([0]))
+    expect run_command("{command}{each("", " --mix")}").stdout.lines() == [
+      "Preset, frame 0",
+      "  Scroll on Head1: nothing raises the dimmer",
+      "Translated 1 frame. 1 cue loses an effect.",
+    ]
+    expect read_file_bytes("out") == frame([0, 4, 0, 10])
+  })
+}
+
 // Runs a show on one lamp with a dimmer and a color wheel, which has these slots in each rig. Each
 // frame is a cue. It returns the report's lines and what the venue's wheel is sent.
 fn run_wheel(touring: Str, venue: Str, frames: [(u8, u8)]) -> (List<Text>, List<u8>) {
