@@ -214,8 +214,7 @@ spec fn is_shown_as_slot(
   lamp: Lamp,
   frame: [u8],
 ) -> Bool {
-  if not is_mixed(swaps, original) { return not stays_dark(original, lamp) }
-  not (is_color_wheel(from) and adds_slot(original, lamp, frame))
+  not (is_mixed(swaps, original) and is_color_wheel(from) and adds_slot(original, lamp, frame))
 }
 
 spec fn keeps_slot(from: Control, recorded: Int, to: Control, sent: Int) -> Bool {

@@ -460,7 +460,13 @@ pub fn Tour.lost(self, frame: [u8]) -> List<Text> {
     for other in replacements {
       pair = "{unit.name} on {other.name}"
       if not is_mixed and unit.dimmer() is none and other.dimmer()?.rest == 0 {
-        if is_in_use { messages.push("{pair}: nothing raises the dimmer") }
+        lacks_slot = unit.knobs.any(knob => {
+          knob.gel_at(knob.rest) is some(gel)
+            and other.like(knob) is some(to)
+            and to.same_gel(gel) is none
+        })
+
+        if is_in_use or lacks_slot { messages.push("{pair}: nothing raises the dimmer") }
         continue
       }
 
