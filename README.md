@@ -121,7 +121,7 @@ The proofs start from the rigs, swaps and cues as they've been read. "The rules"
 **Losses**
 - A frame is found to have a loss just when the rules say that it loses an effect. Finding all of its losses, if it has several, is only tested.
 - Each loss that's found is kept for the report once, under its frame's own cue, however many cores found it.
-- In a frame with no loss, if a lit lamp's wheel is in a slot and its replacement has that wheel, it's sent to a slot of the same name or color. If both give a color, they differ by 64 or less in each of red, green and blue. That leaves out a replacement whose dimmer nothing raises, and a slot that `--mix` adds to a color.
+- In a frame with no loss, if a lit lamp's wheel is in a slot and its replacement has that wheel, it's sent to a slot of the same name or color. If both give a color, they differ by 64 or less in each of red, green and blue. That leaves out a slot that `--mix` adds to a color.
 - In a frame with no loss, `--mix` sends a lit lamp's color exactly to a mixer, as far as the coarse bytes go. A wheel that stands in for a mixer gets a slot within 64 in each of red, green and blue. If the replacement has no mixer and no colored slot, the touring mixer is within 64 of white, but nothing shows that the replacement gives white.
 
 So a cue that isn't listed can still look wrong. These proofs don't count the light of a white or amber level, or what a control does while it rests, such as a wheel in a colored slot, a closed shutter or a venue level that nothing drives.

@@ -131,8 +131,7 @@ pub spec fn pair_loses(swaps: Patch, lamp: Lamp, replacement: Lamp, frame: [u8])
 }
 
 pub spec fn swap_loses(lamp: Lamp, replacement: Lamp, frame: [u8]) -> Bool {
-  if stays_dark(lamp, replacement) { return is_in_use(lamp, frame) }
-  any control in lamp.controls {
+  (stays_dark(lamp, replacement) and is_in_use(lamp, frame)) or any control in lamp.controls {
     control_loses(control, replacement, value(lamp, control, frame))
   }
 }

@@ -120,12 +120,6 @@ fn swap_losses(original: Lamp, replacement: Lamp) -> List<Loss> {
   }
 
   pair = "{original.name} on {replacement.name}:"
-  if original.dimmer() is none and replacement.dimmer() is some(dimmer) {
-    if dimmer.bytes().all(byte => byte.rest == 0) {
-      return [loss(pair, "nothing raises the dimmer", in_use(original))]
-    }
-  }
-
   var found = List<Loss>()
   for at, control in original.controls {
     invariant every frame: List<u8> {
@@ -135,6 +129,15 @@ fn swap_losses(original: Lamp, replacement: Lamp) -> List<Loss> {
     }
 
     add_control_losses(edit found, pair, original, control, replacement)
+  }
+
+  // A replacement that stays dark gets one line for all of those, since even a resting lamp can
+  // lose its slot, and for any other use of the lamp.
+  if original.dimmer() is none and replacement.dimmer() is some(dimmer) {
+    if dimmer.bytes().all(byte => byte.rest == 0) {
+      triggers = in_use(original) + found.flat_map(one => one.triggers)
+      return [loss(pair, "nothing raises the dimmer", triggers)]
+    }
   }
 
   found
