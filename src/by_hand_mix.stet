@@ -420,7 +420,6 @@ pub proof fn unlisted_colors_are_close(
     )
   }
 
-  prove not pair_loses(swaps, original, lamp, recorded)
   if mixer(lamp) is not none { mixer_is_sent(swaps, at, replaced, recorded, sent) }
   if color_wheel(lamp) is some(venue) {
     is_sent_whole(swaps, at, venue, recorded, sent)
