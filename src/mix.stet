@@ -212,17 +212,21 @@ fn Extra.dimmed(self, fade: u16, frame: [u8], start: Size) -> u16 {
   }
 }
 
-// How one swap's color is worked out. It has offsets and not channels, so swaps between the same
-// two models can share one. It has a `dimmer` to scale an LED par by, and `slots` to pick from,
-// only if the replacement needs them. `white` and `amber` only count if it has no dimmer.
-pub data Recipe {
-  source: Source,
-  wheel: Wheel?,
-  dimmer: Level?,
-  white: Extra = :resting(0),
-  amber: Extra = :resting(0),
-  slots: List<Slot>,
+// What it takes to fade a replacement that has no dimmer. `dimmer` is the touring lamp's.
+data Fading { dimmer: Level?, white: Extra, amber: Extra }
+
+fn Fading.new(original: Lamp, replacement: Lamp) -> Fading {
+  Fading {
+    dimmer: original.dimmer().map(dimmer => Level(dimmer, is_cmy: false)),
+    white: extra(original, replacement, "white"),
+    amber: extra(original, replacement, "amber"),
+  }
 }
+
+// How one swap's color is worked out. It has offsets and not channels, so swaps between the same
+// two models can share one. It has `fading`, and `slots` to pick from, only if the replacement
+// needs them.
+pub data Recipe { source: Source, wheel: Wheel?, fading: Fading?, slots: List<Slot> }
 
 // The touring lamp has to be one that --mix applies to.
 pub fn Recipe.new(original: Lamp, replacement: Lamp) -> Recipe {
@@ -231,7 +235,7 @@ pub fn Recipe.new(original: Lamp, replacement: Lamp) -> Recipe {
   var recipe = Recipe {
     source: source(original, replacement),
     wheel: none,
-    dimmer: none,
+    fading: none,
     slots: [],
   }
 
@@ -241,12 +245,7 @@ pub fn Recipe.new(original: Lamp, replacement: Lamp) -> Recipe {
     recipe.wheel = Wheel(touring, replacement.color_wheel())
   }
 
-  if replacement.dimmer() is none {
-    if original.dimmer() is some(dimmer) { recipe.dimmer = Level(dimmer, is_cmy: false) }
-    recipe.white = extra(original, replacement, "white")
-    recipe.amber = extra(original, replacement, "amber")
-  }
-
+  if replacement.dimmer() is none { recipe.fading = Fading(original, replacement) }
   recipe
 }
 
@@ -284,13 +283,16 @@ pub fn Recipe.look(self, frame: [u8], start: Size) -> Look {
   (base, brightness) = @base(frame, start)
   var shade = @add_slot(base, frame, start)
   value = if @slots.is_empty() { 0 } else { @wheel_value(base, shade, frame, start) }
-  var fade = base.largest()
-  if @dimmer is some(dimmer) {
-    fade = dimmer.read(frame, start)
-    shade = shade.scale(Shade { red: fade, green: fade, blue: fade })
+  var extras: [u16; 2] = [0, 0]
+  if @fading is some(fading) {
+    fade = if fading.dimmer is some(dimmer) { dimmer.read(frame, start) } else { base.largest() }
+    if fading.dimmer is not none {
+      shade = shade.scale(Shade { red: fade, green: fade, blue: fade })
+    }
+
+    extras = [fading.white.dimmed(fade, frame, start), fading.amber.dimmed(fade, frame, start)]
   }
 
-  extras = [@white.dimmed(fade, frame, start), @amber.dimmed(fade, frame, start)]
   [shade.red, shade.green, shade.blue, brightness, u16(value) * 257, extras[0], extras[1]]
 }
 

@@ -38,7 +38,7 @@ spec fn slotted_in(recipe: Recipe, frame: [u8], start: Int) -> Shade {
 
 spec fn shown_in(recipe: Recipe, frame: [u8], start: Int) -> Shade {
   shade = slotted_in(recipe, frame, start)
-  dimmer = recipe.dimmer else return shade
+  dimmer = recipe.fading?.dimmer else return shade
   by_hand.scaled(shade, by_hand.gray(level_in(dimmer, frame, start)))
 }
 
@@ -62,7 +62,7 @@ spec fn extra_in(light: Extra, fade: u16, frame: [u8], start: Int) -> u16 {
 }
 
 spec fn fade_in(recipe: Recipe, frame: [u8], start: Int) -> u16 {
-  dimmer = recipe.dimmer else return by_hand.largest(base_in(recipe.source, frame, start))
+  dimmer = recipe.fading?.dimmer else return by_hand.largest(base_in(recipe.source, frame, start))
   level_in(dimmer, frame, start)
 }
 
@@ -76,8 +76,8 @@ pub spec fn look_in(recipe: Recipe, frame: [u8], start: Int) -> Look {
     shade.blue,
     brightness,
     u16(wheel_in(recipe, frame, start) * 257),
-    extra_in(recipe.white, fade, frame, start),
-    extra_in(recipe.amber, fade, frame, start),
+    extra_in(recipe.fading?.white else :resting(0), fade, frame, start),
+    extra_in(recipe.fading?.amber else :resting(0), fade, frame, start),
   ]
 }
 
@@ -137,11 +137,9 @@ pub spec fn is_recipe_for(recipe: Recipe, original: Lamp, replacement: Lamp) -> 
       recipe.wheel is none
     })
     and if by_hand.dimmer(replacement) is none {
-      recipe.dimmer == by_hand.dimmer(original).map(dimmer => Level(dimmer, is_cmy: false))
-        and recipe.white == extra(original, replacement, "white")
-        and recipe.amber == extra(original, replacement, "amber")
+      recipe.fading == Fading(original, replacement)
     } else {
-      recipe.dimmer is none
+      recipe.fading is none
     }
 }
 
