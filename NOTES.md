@@ -24,6 +24,7 @@
 - A fine control that moves to a coarse one loses its fine byte, so a dimmer below 1/256 goes out. That isn't listed.
 - A touring lamp with no dimmer always counts as lit, unless it's an LED par and `--mix` is given. It isn't listed while all its controls rest, even if it has no replacement, or if its replacement stays lit through a blackout. The one exception is a wheel that rests in a slot which its replacement's wheel lacks, and that's listed as for any lit lamp.
 - If such a lamp's replacement has a dimmer that rests at 0, it stays dark. Its cues are listed when the lamp leaves rest, or rests in a slot that the replacement's wheel lacks, with "nothing raises the dimmer" as that pair's only line.
+- With `--mix`, a replacement that has only part of a mixer, and no dimmer either, is refused with one message that names both. Part of a CMY mixer isn't refused, and nor is part of a mixer that replaces a lamp with none.
 - With `--mix`, an LED par is listed as a lamp with a dimmer is: whenever it's lit, even at its resting values, and never while it's black.
 - With `--mix`, a touring level that isn't part of its own lamp's mixer, but has the name of one in the replacement's, drives nothing. It's listed as lost when it leaves rest.
 - `mix is lost` goes by the mixer's color alone, without the slot. The touring wheel is then listed as it is without `--mix`.

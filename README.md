@@ -18,7 +18,7 @@ Add `--mix` to carry color between wheels, RGB and CMY, as described under "Mixi
 
 It exits with 0 if the show was translated, even with losses, 1 if an input was refused, 2 for a wrong option or a file that can't be read, and 3 if output can't be written. The output file is replaced whole or not at all.
 
-The new show is written to a hidden draft beside the output. Ctrl-C, a plain `kill` or closing the terminal (SIGINT, SIGTERM or SIGHUP) stops the run promptly and removes the draft, and the run ends by that signal. The output is then as it was, unless the whole new show had already taken its place. `kill -9`, another signal or a power cut may still leave a draft as large as the show, until the next run to that output.
+The new show is written to a hidden draft beside the output. Ctrl-C, a plain `kill` or closing the terminal (SIGINT, SIGTERM or SIGHUP) stops the run promptly and removes the draft, and the run ends by that signal. The output is then as it was, unless the whole new show had already taken its place. `kill -9`, another signal or a power cut may still leave a draft as large as the show, until the next run to that output. If two runs to it overlapped, you may have to remove the draft yourself.
 
 If the recording's size or modification time changes between opening it and reading its last frame, the run says that it's busy, exits with 2 and keeps the old output. One that's only renamed over, or removed, is translated as it was when it was opened. **These changes can't be seen,** so let a copy finish before you start:
 - One that leaves both the size and the time as they were. A tool may put the time back, as `cp -p` or `touch -r` can, and a write through a memory mapping may not move it. Nor does a write within one tick of the disk's clock after the last, which is a few milliseconds, or 2 seconds on FAT.
@@ -63,7 +63,7 @@ A resting value is 0 unless it's given. It goes up to 255, or 65535 for a contro
 
 `--mix` applies only to touring lamps that have a dimmer or are LED pars. In their swaps, neither mixer's levels match by name or are listed singly, and other controls behave as above. An LED par may replace a lamp with a dimmer. It can only be replaced by a lamp with a dimmer or an RGB mixer, and any other swap is refused.
 
-Such a swap is also refused if the touring lamp has a mixer, and its replacement has only part of one: no mixer, but a level named `red`, `green` or `blue`. **Name a lamp's three color levels `red`, `green` and `blue`,** even if its manual calls one `indigo` or `lime`.
+A swap that `--mix` applies to is also refused if the touring lamp has a mixer, and its replacement has only part of one: no mixer, but a level named `red`, `green` or `blue`. **Name a lamp's three color levels `red`, `green` and `blue`,** even if its manual calls one `indigo` or `lime`.
 
 **The color** starts as the touring mixer's, or white if there's none. If an LED par's replacement has a dimmer, that dimmer gets the largest of the three values, and each becomes value × 65,535 / largest. Black stays black. Color never alters a dimmer that a dimmer drives.
 
@@ -130,7 +130,7 @@ So a cue that isn't listed can still look wrong. These proofs don't count the li
 - Nothing is written until both rigs and the swaps have been accepted, and the output has been checked not to be one of the five inputs. That check can't see what feeds a pipe, so a recording that's piped in is overwritten if you also name it as the output.
 - The output is never written in place. It's saved whole or not at all by Stet's `io.save_with`, or for a long show, built as a draft beside it. No other file is written.
 - A draft only replaces the output once the cores have ended without a failure and a last sync has succeeded, and it's never written afterward. A core fails if any of its reads, writes or syncs does.
-- A show is only saved if, after the last read, the recording has the size and modification time that were noted for it. That they're noted before the first read is only tested.
+- Reading a file in order only succeeds, and a long show's draft only replaces the output, if after the last read the recording has the size and modification time that were noted for it. That they're noted as it's opened is only tested.
 
 The proofs rely on Stet's own library, including that the run fails if any core does. They assume that a recording which keeps its size and time hasn't changed. They don't rule out a panic, except from the sizes and positions that src/show.stet works out from a show's length.
 
