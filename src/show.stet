@@ -176,7 +176,8 @@ fn each_frame<E>(show: Recording, size: Size, handle: fn([u8]) fails E) {
   }
 }
 
-// This leaves a pipe alone, since opening one and closing it again could stop its writer.
+// This leaves a pipe alone, since opening one and closing it again could stop its writer. A file
+// that can't be opened is left for `translate_in_order` to report.
 fn open_if_file(show: cli.File) -> Recording? {
   {
     if io.stat(show.path())?.kind != :file { return none }

@@ -6,7 +6,8 @@ import subprocess
 import time
 
 OLD = b"last night's show"
-SIZE = 256 << 20
+UNIVERSES = 64
+SIZE = 2 << 30  # It's a hole, and takes no space.
 
 
 def write(name, contents, mode="wb"):
@@ -33,7 +34,7 @@ def run_with(change, out):
     """Returns the exit code and the errors of a run that was paused partway through the show."""
     write_blackout("show")
     write("out", OLD)
-    command = f"show --cues cues --from rig --to rig --swaps swaps -o {out}".split()
+    command = f"show --cues cues --from tour --to venue --swaps swaps -o {out}".split()
     run = subprocess.Popen([os.environ["PROGRAM"], *command], stdout=subprocess.DEVNULL, stderr=subprocess.PIPE)
     try:
         # It only runs for a moment at a time, so that it can't finish unseen.
@@ -57,7 +58,8 @@ def rename_over():
     os.rename("other", "show")
 
 
-write("rig", b"universes 1\nmodel Par 1\ndimmer 1\nlamp A Par 1/1\n")
+for name, universes in ("tour", UNIVERSES), ("venue", 1):
+    write(name, f"universes {universes}\nmodel Par 1\ndimmer 1\nlamp A Par 1/1\n".encode())
 write("swaps", b"A replaces A")
 write("cues", b"0 Preset")
 os.symlink("out", "link")
@@ -74,4 +76,4 @@ for out in "out", "link":
             assert file.read(100) == OLD and not drafts()
 
     assert run_with(rename_over, out) == (0, b"")
-    assert os.path.getsize("out") == SIZE
+    assert os.path.getsize("out") == SIZE // UNIVERSES
