@@ -130,7 +130,7 @@ So a cue that isn't listed can still look wrong. These proofs don't count the li
 - Nothing is written until both rigs and the swaps have been accepted, and the output has been checked not to be one of the five inputs. That check can't see what feeds a pipe, so a recording that's piped in is overwritten if you also name it as the output.
 - The output is never written in place. It's saved whole or not at all by Stet's `io.save_with`, or for a long show, built as a draft beside it. No other file is written.
 - A draft only replaces the output once the cores have ended without a failure and a last sync has succeeded, and it's never written afterward. A core fails if any of its reads, writes or syncs does.
-- Reading a file in order only succeeds, and a long show's draft only replaces the output, if after the last read the recording has the size and modification time that were noted for it. That they're noted as it's opened is only tested.
+- Reading a file in order only succeeds, and a long show's draft only replaces the output, if after the last read the recording has the size and modification time that it had when it was opened.
 
 The proofs rely on Stet's own library, including that the run fails if any core does. They assume that a recording which keeps its size and time hasn't changed. They don't rule out a panic, except from the sizes and positions that src/show.stet works out from a show's length.
 

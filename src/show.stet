@@ -37,6 +37,10 @@ pub data Outcome { frames: Int, report: Report }
 type Recording { file: io.File, opened: io.Stat }
 
 fn Recording.open(show: cli.File) -> Recording {
+  claim if succeeds {
+    any io.File.stat(_) returned stat { stat == result.opened }
+  }
+
   file = io.open(show.path()) catch e { fail Failure.read_failed(e.unquoted()) }
   opened = file.stat() catch e { fail Failure.read_failed(e.unquoted()) }
   Recording { file, opened }
