@@ -2,21 +2,16 @@
 
 ## Rules that must always hold
 1. Every frame that I get is what I'd get by translating it by hand, a channel at a time.
-2. A channel that nothing in my show drives holds the resting value that I declared. A mixer that `--mix` sets counts as driven, and so does a white or amber while rule 11 puts it out.
-3. A dimmer at zero stays at zero, and a dimmer at full stays full.
+2. A channel that nothing in my show drives holds the resting value that I declared. A mixer that `--mix` sets counts as driven, and so does a white or amber while rule 3 puts it out.
+3. A dimmer at zero stays at zero, and a dimmer at full stays full. With `--mix`, a dimmer at zero or a black LED par puts out its replacement's dimmer, or if it has none, its red, green, blue, white and amber.
 4. If two lamps share an address, I'm told, and nothing is written.
 5. A color that the venue lacks becomes the nearest one that it has.
 6. Every cue that loses an effect is listed, and no other cue is.
-7. A run that fails never leaves half a show, and no run overwrites my recording.
-8. A slot's name never hides a change of color by more than 64 in red, green or blue: if the lamp is lit, that cue is listed.
+7. No run overwrites my recording, and none that fails or is stopped by Ctrl-C leaves half a show. Ctrl-C doesn't leave a hidden one either. If my recording's size or modification time changes while it's read, my old output stays.
+8. A lit lamp's color is never more than 64 off in red, green or blue unless its cue is listed, whether it goes by a slot's name or `--mix` carries it. With `--mix`, the tint of a wheel that's left where I declared it to rest doesn't count.
 9. Every lamp in a venue rig that's accepted can be named in a swap.
-10. Ctrl-C never leaves half a show, hidden or not.
-11. With `--mix`, blackouts stay black: a dimmer at zero or a black LED par puts out its replacement's dimmer, or if it has none, its red, green, blue, white and amber.
-12. A color that `--mix` carries is never more than 64 off in red, green or blue, unless its cue is listed. The tint of a wheel that's left where I declared it to rest doesn't count.
-13. A par's red, green and blue get the same values whether or not it has white or amber.
-14. The rules for `--mix` change no answer without it.
-15. If my recording's size or modification time changes while it's read, my old output stays.
-16. A rig, swap list or cue sheet means the same whichever line ends it has.
+10. A par's red, green and blue get the same values whether or not it has white or amber.
+11. A rig, swap list or cue sheet means the same whichever line ends it has.
 
 ## Other rules
 - Raw DMX is the only format for a show.
