@@ -1,6 +1,5 @@
 import ./lines { Mistake }
-import ./patch
-import ./rig_file
+import ./samples { patch_of }
 import ./translator { Job, Translator }
 
 test "a cue sheet has rising frames, and names of any words" {
@@ -28,10 +27,7 @@ test "a cue has each loss that was added to it, once and in order" (added: List<
 // The show has a frame for each letter, and an x is a frame that loses the fog.
 fn report_for(sheet: Str, show: Str) -> Text {
   fogger = "universes 1\nmodel Fog 1\nlevel fog 1 rest 46\nlamp Fog Fog 1/1"
-  job = Job.new(
-    patch.parse(rig_file.parse(fogger), rig_file.parse("universes 1"), ""),
-    parse(sheet),
-  )
+  job = Job.new(patch_of(fogger, "universes 1", ""), parse(sheet))
   var report = Report.new(job.sheet), translator = Translator.new(job, 1), text = ""
   for number, byte in show.bytes {
     if translator.add(job, number, [byte; 512]) is some(found) { report.add(found) }

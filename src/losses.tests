@@ -1,7 +1,6 @@
 import random
-import ./patch
 import ./plain
-import ./rig_file
+import ./samples { patch_of, patch_of_pair, patch_of_tour }
 
 // The messages of the losses that a frame has, by what a Loss says of itself.
 fn lost_in(frame: [u8], swaps: Patch) -> List<Text> {
@@ -34,14 +33,10 @@ fn is_open_in(values: [u8], gate: Gate?) -> Bool {
   (recipe.judge(values, 0) == verdict) != is_negated
 }
 
-fn patch_of(touring: Str, venue: Str, swaps: Str, is_mixing: Bool = false) -> Patch {
-  patch.parse(rig_file.parse(touring), rig_file.parse(venue), swaps, is_mixing)
-}
-
 test "a frame's losses are those of the plain version" (seed: u32) {
   var rng = random.new(seed)
   tour = plain.any_tour(edit rng, is_mixing: each(false, true))
-  swaps = patch_of(tour.touring.text(), tour.venue.text(), tour.swaps_text(), tour.is_mixing)
+  swaps = patch_of_tour(tour)
   for _ in 0..8 {
     frame = plain.any_frame(edit rng, tour.touring)
     expect lost_in(frame, swaps) == tour.lost(frame)
@@ -98,9 +93,7 @@ const head = "dimmer 1\nwheel color 2\nslot open 0-9 #ffffff\nslot blue 10-19 #0
 
 // What's lost with --mix between two lamps that have these controls.
 fn lost_in_mix(original: Str, replacement: Str, frame: [u8]) -> List<Text> {
-  touring = "universes 1\nmodel M 5\n{original}\nlamp A M 1/1"
-  venue = "universes 1\nmodel M 5\n{replacement}\nlamp B M 1/1"
-  lost_in(frame, patch_of(touring, venue, "B replaces A", is_mixing: true))
+  lost_in(frame, patch_of_pair(original, replacement, is_mixing: true))
     .map(message => "{message.trim_prefix("A on B: ")}")
 }
 

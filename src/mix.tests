@@ -1,7 +1,8 @@
 import ./rig_file
+import ./samples { SampleLamp, rig_text }
 
-fn lamp(controls: Str, options: Str = "") -> Lamp {
-  rig_file.parse("universes 1\nmodel M 8\n{controls}\nlamp A M 1/1 {options}").lamps[0]
+fn lamp(controls: Str, reversed: Str = "") -> Lamp {
+  rig_file.parse(rig_text([SampleLamp("A", 8, controls, reversed)])).lamps[0]
 }
 
 const led = "level red 1\nlevel green 2\nlevel blue 3"
@@ -34,11 +35,9 @@ test shown {
 }
 
 test "a reversed level is taken from full, and a reversed CMY level twice" {
-  expect Recipe(lamp(wash, "reversed red"), lamp(wash)).look([1, 1, 0, 9], 0)[..3]
-    == [65_278, 257, 0]
-  expect Recipe(lamp(flags, "reversed cyan"), lamp(wash)).look([1, 1, 0, 9], 0)[..3]
-    == [257, 65_278, 65_535]
-  expect Recipe(lamp("dimmer 1"), lamp(wash, "reversed blue")).look([9], 0)[..3] == [0, 0, 65_535]
+  expect Recipe(lamp(wash, "red"), lamp(wash)).look([1, 1, 0, 9], 0)[..3] == [65_278, 257, 0]
+  expect Recipe(lamp(flags, "cyan"), lamp(wash)).look([1, 1, 0, 9], 0)[..3] == [257, 65_278, 65_535]
+  expect Recipe(lamp("dimmer 1"), lamp(wash, "blue")).look([9], 0)[..3] == [0, 0, 65_535]
 }
 
 test "a dimmer takes over an LED par's brightness" {

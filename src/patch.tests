@@ -1,23 +1,22 @@
 import random
 import ./plain
 import ./rig_file
+import ./samples { patch_of, patch_of_pair }
 
 const models = "universes 1\nmodel Par 1\ndimmer 1\nmodel Fog 1\nlevel fog 1"
+const touring_rig = "{models}\nlamp Par Par 1/1\nlamp Fog Fog 1/2"
+const venue_rig = "{models}\nlamp A Par 1/1\nlamp B Par 1/2\nlamp Haze Fog 1/3"
 
-fn patch_of(swaps: Str) -> Patch {
-  touring = rig_file.parse("{models}\nlamp Par Par 1/1\nlamp Fog Fog 1/2")
-  venue = rig_file.parse("{models}\nlamp A Par 1/1\nlamp B Par 1/2\nlamp Haze Fog 1/3")
-  parse(touring, venue, swaps)
-}
+fn replaced_by(swaps: Str) -> List<Size?> { patch_of(touring_rig, venue_rig, swaps).replaced }
 
 test "a touring lamp can have several replacements, or none" {
-  expect patch_of("A replaces Par\nB replaces Par").replaced == [0, 0, none]
-  expect patch_of("Haze replaces Fog\nA replaces Fog").replaced == [1, none, 1]
-  expect patch_of("").replaced == [none, none, none]
+  expect replaced_by("A replaces Par\nB replaces Par") == [0, 0, none]
+  expect replaced_by("Haze replaces Fog\nA replaces Fog") == [1, none, 1]
+  expect replaced_by("") == [none, none, none]
 }
 
 fn refusal(swaps: Str) -> Text {
-  _ = patch_of(swaps) catch e { return "{e.line}: {e.message}" }
+  _ = replaced_by(swaps) catch e { return "{e.line}: {e.message}" }
   "accepted"
 }
 
@@ -53,9 +52,7 @@ const cmy = "level cyan 4\nlevel magenta 5\nlevel yellow 6"
 
 // Swaps two lamps that have these controls.
 fn swap_refusal(original: Str, replacement: Str, is_mixing: Bool) -> Text {
-  touring = rig_file.parse("universes 1\nmodel M 7\n{original}\nlamp A M 1/1")
-  venue = rig_file.parse("universes 1\nmodel M 7\n{replacement}\nlamp B M 1/1")
-  _ = parse(touring, venue, "B replaces A", is_mixing) catch e { return e.message }
+  _ = patch_of_pair(original, replacement, is_mixing) catch e { return e.message }
   "accepted"
 }
 

@@ -1,8 +1,7 @@
 import random
 import ./cues { Report }
-import ./patch
 import ./plain
-import ./rig_file
+import ./samples { patch_of_tour }
 
 test "translators that share out a show's batches match the plain version" (seed: u32) {
   var rng = random.new(seed), sheet = List<Cue>(), show = List<List<u8>>()
@@ -16,9 +15,7 @@ test "translators that share out a show's batches match the plain version" (seed
     }
   }
 
-  touring = rig_file.parse(tour.touring.text())
-  venue = rig_file.parse(tour.venue.text())
-  job = Job.new(patch.parse(touring, venue, tour.swaps_text(), tour.is_mixing), sheet)
+  job = Job.new(patch_of_tour(tour), sheet)
   batch_frames = 1 + rng.below(4)
   var translators = List.filled(1 + rng.below(3), Translator.new(job, batch_frames))
   var report = Report.new(sheet)

@@ -1,7 +1,6 @@
 import random
-import ./patch
 import ./plain
-import ./rig_file
+import ./samples { patch_of, patch_of_tour }
 
 fn Checklist.message(self, loss: Size) -> Text {
   var text = ""
@@ -12,9 +11,7 @@ fn Checklist.message(self, loss: Size) -> Text {
 test "a run of frames has just the losses that the plain version finds in them" (seed: u32) {
   var rng = random.new(seed)
   tour = plain.any_tour(edit rng, is_mixing: each(false, true))
-  touring = rig_file.parse(tour.touring.text())
-  venue = rig_file.parse(tour.venue.text())
-  list = Checklist.new(patch.parse(touring, venue, tour.swaps_text(), tour.is_mixing))
+  list = Checklist.new(patch_of_tour(tour))
   var watcher = Watcher.new(list), frame = plain.any_frame(edit rng, tour.touring)
   for frames in [1, 0, 3, 1, 2, 12] {
     var expected = Set<Text>()
@@ -41,8 +38,7 @@ const spot = """
 
 // Whether the iris is lost in these frames of a lamp that lies across two blocks.
 fn loses_iris(frames: [[u8; 3]]) -> Bool {
-  swaps = "Par replaces Spot\nSpot replaces Par"
-  list = Checklist.new(patch.parse(rig_file.parse(spot), rig_file.parse(spot), swaps))
+  list = Checklist.new(patch_of(spot, spot, "Par replaces Spot\nSpot replaces Par"))
   var watcher = Watcher.new(list), frame = List.filled(512, u8(0))
   for values in frames {
     frame[62..65].copy_from(values)
