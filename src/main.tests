@@ -717,18 +717,30 @@ fn has_draft() -> Bool {
     .edit_disk(disk => disk.files.any((name, _) => name.contains(".out") or name.contains(".new")))
 }
 
+// No run in these tests gets as far as this.
+const max_file_operations = 60
+
+// Tries `work` once for each of its file operations, and calls `meanwhile` while it's paused just
+// before that one. The second result is none in the tries where `work` ends first.
+fn pause_at_each_operation<A, B>(
+  work: concurrent fn() -> A,
+  meanwhile: concurrent fn() -> B,
+) -> (A, B?) {
+  operation = each(1..=max_file_operations)
+  (done, paused) = sim.pause_at_file_operation(operation, 1m, work, _ => meanwhile())
+  if operation == max_file_operations { expect paused is none }  // So no operation was left out.
+  (done, paused)
+}
+
 test "whenever a signal comes, it ends the run, and no half of a show is left" with scenarios {
   kind: unix.SignalKind = each(:int, :term)
   was_absent = each(false, true)
   with_tool(() => {
     if was_absent { remove_file("out") }
-    operation = each(1..=60)
     process = start_command(command)
-    (exit_code, signaled) = sim.pause_at_file_operation(
-      operation,
-      1m,
+    (exit_code, signaled) = pause_at_each_operation(
       () => process.wait_for_exit(1m),
-      _ => {
+      () => {
         // Nothing happens while the disk is stuck, so the user tries again.
         for _ in 0..each(1, 2) {
           process.signal(kind)
@@ -739,7 +751,6 @@ test "whenever a signal comes, it ends the run, and no half of a show is left" w
       },
     )
 
-    if operation == 60 { expect signaled is none }  // So no operation was left out.
     at_signal = signaled else return
     expect exit_code == kind.exit_code()
     expect not has_draft()
@@ -780,72 +791,21 @@ test "whatever fails, a run on several cores that succeeds lists every loss" wit
   })
 }
 
-// Runs the command, and cuts the show to `kept` bytes before each of its file operations in turn.
-fn run_with_show_cut(kept: Size) -> CommandResult {
-  operation = each(1..=60)
-  (ran, cut) = sim.pause_at_file_operation(
-    operation,
-    1m,
-    () => run_command(command),
-    _ => main_host().edit_disk(disk => disk.files["show"].truncate(kept)),
-  )
-
-  if operation == 60 { expect cut is none }  // So no operation was left out.
-  ran
-}
-
-test "a show that's cut short during a run is never saved with stale frames" with scenarios {
-  (kept, refusal) = each(
-    (1024, "show ends before the cue Close-up, at frame 2"),
-    (1025, "show: the last frame has only 1 of its 512 bytes"),
-  )
-  with_tool(() => {
-    ran = run_with_show_cut(kept)
-
-    // The cut came after the last read, before the show was opened, or between the two.
-    if ran.exit_code == 0 {
-      expect read_file_bytes("out") == translation
-    } else {
-      expect ran == failure(1, refusal) or ran == failure(2, "show: it's busy")
-      expect read_file("out") == "last night's show"
-    }
-  })
-}
-
-test "a show that's cut between two reads in order isn't taken to have ended" with scenarios {
-  with_sizes(Sizes {}, () => {
-    write_file("show", concat(List.filled(200, recording)))
-    ran = run_with_show_cut(recording.size)
-
-    // If the cut came before the first read, the short show is the one that was asked for.
-    if ran.exit_code == 0 {
-      expect read_file_bytes("out") == translation
-        or read_file_bytes("out") == concat(List.filled(200, translation))
-    } else {
-      expect ran == failure(2, "show: it's busy")
-      expect read_file("out") == "last night's show"
-    }
-  })
-}
-
 const busy = failure(2, "show: it's busy")
 
-// Runs the command, and calls `change` just before the file operation that has this number. It also
+// Runs the command, and calls `change` just before each of its file operations in turn. It also
 // returns how much of the show had been read by then, or none if the show hadn't been opened.
-fn run_with_change(line: Str, operation: Int, change: concurrent fn()) -> (CommandResult, Int?) {
+fn run_with_change(line: Str, change: concurrent fn()) -> (CommandResult, Int?) {
   earlier = files_measured()
-  (ran, read) = sim.pause_at_file_operation(
-    operation,
-    1m,
+  (ran, read) = pause_at_each_operation(
     () => run_command(line),
-    _ => {
+    () => {
       so_far: Int? = if files_measured() > earlier { bytes_read() } else { none }
       change()
       so_far
     },
   )
 
-  if operation == 60 { expect read is none }  // So no operation was left out.
   (ran, read else some(bytes_read()))
 }
 
@@ -860,6 +820,44 @@ fn bytes_read() -> Int {
     + Disk.read_at_yielding.calls.sum(call => if call.result is some(:ok(n)) { n } else { 0 })
 }
 
+fn cut_show(kept: Size) {
+  main_host().edit_disk(disk => disk.files["show"].truncate(kept))
+}
+
+test "a show that's cut short during a run is never saved with stale frames" with scenarios {
+  (kept, refusal) = each(
+    (1024, "show ends before the cue Close-up, at frame 2"),
+    (1025, "show: the last frame has only 1 of its 512 bytes"),
+  )
+  with_tool(() => {
+    (ran, _) = run_with_change(command, () => cut_show(kept))
+
+    // The cut came after the last read, before the show was opened, or between the two.
+    if ran.exit_code == 0 {
+      expect read_file_bytes("out") == translation
+    } else {
+      expect ran == failure(1, refusal) or ran == busy
+      expect read_file("out") == "last night's show"
+    }
+  })
+}
+
+test "a show that's cut between two reads in order isn't taken to have ended" with scenarios {
+  with_sizes(Sizes {}, () => {
+    write_file("show", concat(List.filled(200, recording)))
+    (ran, _) = run_with_change(command, () => cut_show(recording.size))
+
+    // If the cut came before the first read, the short show is the one that was asked for.
+    if ran.exit_code == 0 {
+      expect read_file_bytes("out") == translation
+        or read_file_bytes("out") == concat(List.filled(200, translation))
+    } else {
+      expect ran == busy
+      expect read_file("out") == "last night's show"
+    }
+  })
+}
+
 // Writes over the show in place, as `cp` does, a second after it was last written.
 fn copy_over_show(contents: [u8]) {
   _ = tasks.sleep(1s)
@@ -869,7 +867,7 @@ fn copy_over_show(contents: [u8]) {
 test "a show that's copied over, or is still being copied, is busy" with scenarios {
   with_tool(() => {
     other = each(translation, concat([recording, recording]))
-    (ran, read) = run_with_change(command, each(1..=60), () => copy_over_show(other))
+    (ran, read) = run_with_change(command, () => copy_over_show(other))
     if read is some(count) and count < recording.size {
       expect ran == busy and read_file("out") == "last night's show"
     }
@@ -903,7 +901,7 @@ test "any change to a show's size or time while it's read is busy, whatever the 
   with_sizes(if is_long { small_batches } else { Sizes {} }, () => {
     write_file("show", before)
     main_host().run_function(() => file_details.make_symlink("out", "link"))
-    (ran, read) = run_with_change(line, each(1..=60), () => edit_show(after, seconds))
+    (ran, read) = run_with_change(line, () => edit_show(after, seconds))
     if read is some(count) and count < before.size {
       expect ran == busy
       expect read_file("out") == "last night's show" and read_file("new") is none
@@ -918,9 +916,8 @@ test "any change to a show's size or time while it's read is busy, whatever the 
 test "a show that's only renamed over is translated as it was when it was opened" with scenarios {
   with_tool(() => {
     write_file("other", concat([translation, recording]))
-    (ran, read) = run_with_change(command, each(1..=60), () => {
-      main_host().run_function(() => io.rename("other", "show"))
-    })
+    (ran, read) =
+      run_with_change(command, () => { main_host().run_function(() => io.rename("other", "show")) })
 
     expect ran.exit_code == 0
     if read is not none { expect read_file_bytes("out") == translation }
@@ -946,9 +943,7 @@ test "a draft that can't be put in place is reported, and removed" with scenario
     Disk.publish.answer_next(each(:failed(:denied), :canceled, :timed_out))
     expect run_command(command).exit_code == 3
     expect read_file("out") == "last night's show"
-    main_host().edit_disk(disk => {
-      expect disk.files.all((name, _) => not name.contains(".out"))
-    })
+    expect not has_draft()
   })
 }
 
@@ -957,9 +952,7 @@ test "a disk that fills up is reported, and no draft is left on it" with scenari
     main_host().edit_disk(disk => { disk.free_bytes = 1100 })
     expect run_command(command) == failure(3, "out: the disk is full")
     expect read_file("out") == "last night's show"
-    main_host().edit_disk(disk => {
-      expect disk.files.all((name, _) => not name.contains(".out"))
-    })
+    expect not has_draft()
   })
 }
 
