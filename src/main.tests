@@ -1,4 +1,5 @@
-// These tests run the real main on a simulated machine.
+// These tests run the real main on a simulated machine. So do those in scenes/, which has a file
+// for each topic, and uses the helpers here.
 import file_details
 import random
 import server/scenarios {
@@ -29,8 +30,8 @@ const venue_rig = """
   lamp Head Head 1/2 reversed pan
   """
 
-const command = "show --cues cues --from tour --to venue --swaps swaps -o out"
-const mix_command = "{command} --mix"
+pub const command = "show --cues cues --from tour --to venue --swaps swaps -o out"
+pub const mix_command = "{command} --mix"
 
 fn frame(start: [u8]) -> List<u8> { concat([start, List.filled(512 - start.size, u8(0))]) }
 
@@ -51,7 +52,7 @@ const small_batches = Sizes {
 }
 
 // Runs the scene with the real sizes, and again with small batches.
-fn with_tool(scene: fn()) { with_sizes(each(Sizes {}, small_batches), scene) }
+pub fn with_tool(scene: fn()) { with_sizes(each(Sizes {}, small_batches), scene) }
 
 fn with_sizes(sizes: Sizes, scene: fn()) {
   scenarios.run(() => relight(sizes), autostart: false, () => {
@@ -65,13 +66,18 @@ fn with_sizes(sizes: Sizes, scene: fn()) {
   })
 }
 
-fn failure(exit_code: u8, message: Str) -> CommandResult {
+pub fn failure(exit_code: u8, message: Str) -> CommandResult {
   CommandResult { exit_code, stderr: "relight: {message}\n" }
 }
 
 // Writes a show for one touring lamp, which the venue's all replace. `starts` has the first bytes
 // of each frame.
-fn write_swap(original: SampleLamp, replacements: [SampleLamp], sheet: Str, starts: [List<u8>]) {
+pub fn write_swap(
+  original: SampleLamp,
+  replacements: [SampleLamp],
+  sheet: Str,
+  starts: [List<u8>],
+) {
   write_file("tour", rig_text([original]))
   write_file("venue", rig_text(replacements))
   write_file("swaps", replacements.map(lamp => "{lamp.name} replaces {original.name}\n").join(""))
@@ -80,7 +86,7 @@ fn write_swap(original: SampleLamp, replacements: [SampleLamp], sheet: Str, star
 }
 
 // The command has to succeed, write frames that start with these bytes, and print these lines.
-fn expect_run(line: Str, starts: [List<u8>], report: [Str]) {
+pub fn expect_run(line: Str, starts: [List<u8>], report: [Str]) {
   expect run_command(line) == CommandResult { stdout: "{report.join("\n")}\n" }
   expect read_file_bytes("out") == starts.flat_map(start => frame(start))
 }
@@ -97,115 +103,6 @@ test "a show is translated, and the cues that lose an effect are listed" with sc
     }
 
     expect read_file_bytes("out") == translation
-  })
-}
-
-test "a slot that the venue lacks is listed, even if the touring wheel rests in it" with scenarios {
-  with_tool(() => {
-    write_swap(
-      SampleLamp("Spot", 2, "dimmer 1\nwheel shutter 2\nslot open 0-9"),
-      [SampleLamp("Head", 2, "dimmer 1\nwheel shutter 2\nslot closed 0-9\nslot on 10-19")],
-      "0 Preset\n1 Blackout\n2 Close-up",
-      [[255, 0], [0, 0], [255, 9]],
-    )
-    expect_run(
-      command,
-      [[255, 0], [0, 0], [255, 0]],
-      [
-        "Preset, frame 0",
-        "  Spot on Head: shutter open is lost",
-        "Close-up, frame 2",
-        "  Spot on Head: shutter open is lost",
-        "Translated 3 frames. 2 cues lose an effect.",
-      ],
-    )
-  })
-}
-
-// A lamp with a dimmer, and a color wheel that has these slots.
-fn wheel_lamp(name: Str, slots: Str) -> SampleLamp {
-  SampleLamp(name, 2, "dimmer 1\nwheel color 2\n{slots}")
-}
-
-test "a lost resting slot is listed, even if the replacement is dark too" with scenarios {
-  with_tool(() => {
-    scroller = SampleLamp("Scroll", 1, "wheel color 1\nslot red 0-9 #ff0000")
-    blue = wheel_lamp("Head1", "slot blue 0-9 #0000ff")
-    red = wheel_lamp("Head2", "slot red 10-19 #ff0000")
-    write_swap(scroller, [blue, red], "0 Preset", [[0]])
-    expect_run(
-      each(command, mix_command),
-      [[0, 4, 0, 10]],
-      [
-        "Preset, frame 0",
-        "  Scroll on Head1: nothing raises the dimmer",
-        "Translated 1 frame. 1 cue loses an effect.",
-      ],
-    )
-  })
-}
-
-test "a numbered slot goes to its color, and not to its number" with scenarios {
-  with_tool(() => {
-    spot = wheel_lamp("Spot", "slot 1 0-9 #ff0000\nslot 2 10-19 #00ff00")
-    head = wheel_lamp("Head", "slot 1 0-9 #00ff00\nslot 2 10-19 #ff0000")
-    write_swap(spot, [head], "0 Murder", [[100, 5]])
-    expect_run(command, [[100, 15]], ["Translated 1 frame. No cue loses an effect."])
-
-    // At the next venue, it's slot 2 that's missed.
-    write_swap(head, [wheel_lamp("Plain", "slot open 0-255")], "0 Murder", [[100, 15]])
-    expect_run(
-      command,
-      [[100, 0]],
-      [
-        "Murder, frame 0",
-        "  Head on Plain: color 2 is lost",
-        "Translated 1 frame. 1 cue loses an effect.",
-      ],
-    )
-  })
-}
-
-test "a numbered slot whose color is missing gets the nearest, and is listed" with scenarios {
-  with_tool(() => {
-    spot = wheel_lamp("Spot", "slot 1 0-9 #ff0000")
-    head = wheel_lamp("Head", "slot 1 0-9 #00ff00\nslot 2 10-19 #ff8000")
-    write_swap(spot, [head], "0 Dusk\n1 Blackout", [[100, 5], [0, 5]])
-    expect_run(
-      command,
-      [[100, 14], [0, 14]],
-      [
-        "Dusk, frame 0",
-        "  Spot on Head: color 1 becomes 2",
-        "Translated 2 frames. 1 cue loses an effect.",
-      ],
-    )
-  })
-}
-
-test "a name counts for colors that are 64 apart, and not for 65" with scenarios {
-  with_tool(() => {
-    spot = wheel_lamp("Spot", "slot red 0-9 #ff0000\nslot blue 10-19 #0000ff")
-    head = wheel_lamp("Head", "slot blue 0-9 #0041ff\nslot red 10-19 #bf4040")
-    write_swap(spot, [head], "0 Dusk\n1 Night", [[100, 5], [100, 15]])
-    expect_run(
-      command,
-      [[100, 15], [100, 4]],
-      [
-        "Night, frame 1",
-        "  Spot on Head: color blue becomes a different blue",
-        "Translated 2 frames. 1 cue loses an effect.",
-      ],
-    )
-  })
-}
-
-test "the name alone decides if either slot has no color" with scenarios {
-  with_tool(() => {
-    spot = wheel_lamp("Spot", "slot red 0-9 #ff0000\nslot blue 10-19")
-    head = wheel_lamp("Head", "slot blue 0-9 #00ff00\nslot red 10-19\nslot pink 20-29 #ff4080")
-    write_swap(spot, [head], "0 Dusk\n1 Night", [[100, 5], [100, 15]])
-    expect_run(command, [[100, 15], [100, 5]], ["Translated 2 frames. No cue loses an effect."])
   })
 }
 
@@ -236,299 +133,6 @@ test "any show and its listed cues match the plain version's" (seed: u32) with s
     expect read_file_bytes("out") == expected
     headings = ran.stdout.lines().filter(line => line.starts_with("Q"))
     expect headings.map(line => "{line.cut(',').0}") == lossy_cues
-  })
-}
-
-const rgb = "level red 1\nlevel green 2\nlevel blue 3"
-const led = SampleLamp("Led", 3, rgb)
-const fresnel = SampleLamp("Fresnel", 1, "dimmer 1")
-const wash = SampleLamp("Wash", 4, "dimmer 1\nlevel red 2\nlevel green 3\nlevel blue 4")
-const flags = SampleLamp("Flags", 3, "level cyan 1\nlevel magenta 2\nlevel yellow 3")
-const gel_spot = wheel_lamp("Spot", "slot open 0-9\nslot amber 10-19 #ff8000\nslot rainbow 20-29")
-
-const warm =
-  SampleLamp("Warm", 3, "level red 1 rest 255\nlevel green 2 rest 200\nlevel blue 3 rest 120")
-
-const profile = SampleLamp("Profile", 5, """
-  dimmer 1
-  level cyan 2
-  level magenta 3
-  level yellow 4
-  wheel color 5
-    slot open 0-9 #ffffff
-    slot amber 10-19 #ff8000
-  """)
-
-const gel_head = wheel_lamp(
-  "Head",
-  """
-    slot open 0-9 #ffffff
-    slot red 10-19 #ff0000
-    slot blue 20-29 #0000ff
-    slot amber 30-39 #ffa000
-    """,
-)
-
-test "a slot's color goes to a mixer, and one with no color is lost" with scenarios {
-  with_tool(() => {
-    write_swap(gel_spot, [wash], "0 Dusk\n1 Party", [[100, 15], [100, 25]])
-    expect_run(
-      mix_command,
-      [[100, 255, 128, 0], [100, 255, 255, 255]],
-      [
-        "Party, frame 1",
-        "  Spot on Wash: color is lost",
-        "Translated 2 frames. 1 cue loses an effect.",
-      ],
-    )
-  })
-}
-
-test "without --mix, a slot's color doesn't go to a mixer" with scenarios {
-  with_tool(() => {
-    write_swap(gel_spot, [wash], "0 Dusk", [[100, 15]])
-    expect_run(
-      command,
-      [[100, 0, 0, 0]],
-      [
-        "Dusk, frame 0",
-        "  Spot on Wash: color is lost",
-        "Translated 1 frame. 1 cue loses an effect.",
-      ],
-    )
-  })
-}
-
-test "an LED par is scaled by the dimmer of the lamp that it replaces" with scenarios {
-  with_tool(() => {
-    write_swap(gel_spot, [led], "0 Dusk\n1 Blackout", [[100, 15], [0, 25]])
-    expect_run(
-      mix_command,
-      [[100, 50, 0], [0, 0, 0]],
-      ["Translated 2 frames. No cue loses an effect."],
-    )
-  })
-}
-
-test "a CMY color and its slot go to an RGB mixer" with scenarios {
-  with_tool(() => {
-    write_swap(profile, [wash], "0 Dusk", [[100, 55, 127, 0, 15]])
-    expect_run(mix_command, [[100, 200, 64, 0]], ["Translated 1 frame. No cue loses an effect."])
-  })
-}
-
-test "an LED par drives a dimmer, and the nearest slot if there is one" with scenarios {
-  with_tool(() => {
-    sheet = "0 Dusk\n1 Night\n2 Blackout"
-    write_swap(led, [gel_head, fresnel], sheet, [[100, 50, 0], [40, 0, 120], [0, 0, 0]])
-    expect_run(
-      mix_command,
-      [[100, 34, 100], [120, 24, 120], [0, 14, 0]],
-      [
-        "Dusk, frame 0",
-        "  Led on Fresnel: mix is lost",
-        "Night, frame 1",
-        "  Led on Head: mix becomes blue",
-        "  Led on Fresnel: mix is lost",
-        "Translated 3 frames. 2 cues lose an effect.",
-      ],
-    )
-  })
-}
-
-test "a white mix leaves the wheel alone, and one that's 65 off is listed" with scenarios {
-  with_tool(() => {
-    frames: List<List<u8>> = [[100, 0, 0, 0, 12], [100, 64], [100, 65]]
-    write_swap(profile, [gel_head], "0 Dusk\n1 Cool\n2 Cooler", frames)
-    expect_run(
-      mix_command,
-      [[100, 32], [100, 4], [100, 4]],
-      [
-        "Cooler, frame 2",
-        "  Profile on Head: mix becomes open",
-        "Translated 3 frames. 1 cue loses an effect.",
-      ],
-    )
-  })
-}
-
-test "a lamp with no color gets its replacement's resting color, or white" with scenarios {
-  with_tool(() => {
-    write_swap(fresnel, [led, warm], "0 Preset", [[102]])
-    expect_run(
-      mix_command,
-      [[102, 102, 102, 102, 80, 48]],
-      ["Translated 1 frame. No cue loses an effect."],
-    )
-  })
-}
-
-test "an LED par can't be replaced by a lamp that can't go out" with scenarios {
-  with_tool(() => {
-    write_swap(led, [flags], "0 Dusk", [[100, 50, 0]])
-    expect run_command(mix_command) == failure(
-      1,
-      "swaps:1: Flags has no dimmer or RGB mixer, so it would stay lit when Led is out",
-    )
-    expect read_file("out") == "last night's show"
-  })
-}
-
-test "mix lines come once in a cue, last for their pair, in the venue's slot order" with scenarios {
-  with_tool(() => {
-    (blue, red): (List<u8>, List<u8>) = ([9, 170, 255, 0], [9, 0, 255, 170, 99])
-    write_swap(profile, [gel_head, fresnel], "0 Chase", [blue, red, blue, [9, 0, 0, 0, 99]])
-    expect_run(
-      mix_command,
-      [[9, 24, 9], [9, 14, 9], [9, 24, 9], [9, 0, 9]],
-      [
-        "Chase, frames 0-3",
-        "  Profile on Head: color is between slots",
-        "  Profile on Head: color is lost",
-        "  Profile on Head: mix becomes red",
-        "  Profile on Head: mix becomes blue",
-        "  Profile on Fresnel: color is lost",
-        "  Profile on Fresnel: mix is lost",
-        "Translated 4 frames. 1 cue loses an effect.",
-      ],
-    )
-  })
-}
-
-test "an LED par with no replacement is listed while it's lit, even at rest" with scenarios {
-  with_tool(() => {
-    write_swap(warm, [], "0 Preset\n1 Blackout", [[255, 200, 120], [0, 0, 0]])
-    expect_run(
-      mix_command,
-      [[], []],
-      [
-        "Preset, frame 0",
-        "  Warm has no replacement",
-        "Translated 2 frames. 1 cue loses an effect.",
-      ],
-    )
-  })
-}
-
-const rgbw = "{rgb}\nlevel white 4"
-const rgbw_par = SampleLamp("Par", 4, rgbw)
-const rgbwa_wash = SampleLamp("Wash", 6, "{wash.controls}\nlevel white 5\nlevel amber 6")
-
-test "a par's white isn't made from the color" with scenarios {
-  with_tool(() => {
-    write_swap(gel_spot, [rgbw_par], "0 Dusk\n1 Dawn", [[100, 15], [60, 0]])
-    expect_run(
-      mix_command,
-      [[100, 50, 0, 0], [60, 60, 60, 0]],
-      ["Translated 2 frames. No cue loses an effect."],
-    )
-  })
-}
-
-test "a par with white and amber replaces a plain dimmer" with scenarios {
-  with_tool(() => {
-    par = "level amber 1\nlevel white 2\nlevel red 3+4\nlevel green 5\nlevel blue 6"
-    write_swap(fresnel, [SampleLamp("Par", 6, par)], "0 Preset", [[80]])
-    expect_run(
-      mix_command,
-      [[0, 0, 80, 80, 80, 80]],
-      ["Translated 1 frame. No cue loses an effect."],
-    )
-  })
-}
-
-test "an amber that the par lacks is lost" with scenarios {
-  with_tool(() => {
-    write_swap(rgbwa_wash, [rgbw_par], "0 Dusk\n1 Fire", [[100, 127, 64], [100, 127, 64, 0, 0, 60]])
-    expect_run(
-      mix_command,
-      [[49, 25, 0, 0], [49, 25, 0, 0]],
-      [
-        "Fire, frame 1",
-        "  Wash on Par: amber is lost",
-        "Translated 2 frames. 1 cue loses an effect.",
-      ],
-    )
-  })
-}
-
-test "a par with white is refused if it has uv too, or without --mix" with scenarios {
-  (par, line) = each((SampleLamp("Par", 5, "{rgbw}\nlevel uv 5"), mix_command), (rgbw_par, command))
-  with_tool(() => {
-    write_swap(gel_spot, [par], "0 Dusk", [[100, 15]])
-    expect run_command(line)
-      == failure(1, "swaps:1: Par has no dimmer, so it would stay lit when Spot is out")
-    expect read_file("out") == "last night's show"
-  })
-}
-
-test "a touring lamp with white still isn't an LED par" with scenarios {
-  with_tool(() => {
-    bar = SampleLamp("Bar", 4, "level white 1\nlevel red 2\nlevel green 3\nlevel blue 4")
-    write_swap(bar, [rgbw_par, fresnel], "0 Dusk", [[10, 20, 30, 40]])
-    expect_run(
-      mix_command,
-      [[20, 30, 40, 10, 0]],
-      [
-        "Dusk, frame 0",
-        "  Bar on Fresnel: nothing raises the dimmer",
-        "Translated 1 frame. 1 cue loses an effect.",
-      ],
-    )
-  })
-}
-
-test "a par's white and amber fade and black out with the touring dimmer" with scenarios {
-  with_tool(() => {
-    fade: List<List<u8>> = [[255, 9, 0, 0, 200, 60], [128, 9, 0, 0, 200, 60], [0, 9, 0, 0, 200, 60]]
-    write_swap(rgbwa_wash, [SampleLamp("Par", 5, "{rgbw}\nlevel amber 5")], "0 Fade", fade)
-    expect_run(
-      mix_command,
-      [[9, 0, 0, 200, 60], [4, 0, 0, 100, 30], [0, 0, 0, 0, 0]],
-      ["Translated 3 frames. No cue loses an effect."],
-    )
-  })
-}
-
-test "a black LED par puts out a white that rests lit, and a reversed amber" with scenarios {
-  with_tool(() => {
-    par = SampleLamp("Par", 5, "{rgbw} rest 90\nlevel amber 5", reversed: "amber")
-    write_swap(led, [par], "0 Blackout\n1 Glow", [[0, 0, 0], [10, 0, 0]])
-    expect_run(
-      mix_command,
-      [[0, 0, 0, 0, 255], [10, 0, 0, 90, 0]],
-      ["Translated 2 frames. No cue loses an effect."],
-    )
-  })
-}
-
-test "a black LED par puts out white beside other levels, but not behind a dimmer" with scenarios {
-  with_tool(() => {
-    zoom = SampleLamp("Zoom", 5, "{rgbw} rest 90\nlevel zoom 5 rest 30")
-    dimmed = SampleLamp("Dimmed", 5, "{rgbw} rest 90\ndimmer 5")
-    write_swap(led, [zoom, dimmed], "0 Blackout\n1 Glow", [[0, 0, 0], [100, 0, 0]])
-    expect_run(
-      mix_command,
-      [[0, 0, 0, 0, 30, 0, 0, 0, 90, 0], [100, 0, 0, 90, 30, 255, 0, 0, 90, 100]],
-      ["Translated 2 frames. No cue loses an effect."],
-    )
-  })
-}
-
-test "a mixer can't be replaced by part of one, but only --mix refuses it" with scenarios {
-  with_tool(() => {
-    whole = SampleLamp("Wash", 4, "{rgb}\ndimmer 4", reversed: "red green blue")
-    partial = SampleLamp("Par", 4, whole.controls.replace("blue", "indigo"))
-    write_swap(whole, [partial], "0 Day", [[5, 5, 5, 127]])
-    expect run_command(mix_command)
-      == failure(1, "swaps:1: Par has only part of a mixer, so it can't show the colors of Wash")
-    expect read_file("out") == "last night's show"
-
-    expect_run(
-      command,
-      [[250, 250, 0, 127]],
-      ["Day, frame 0", "  Wash on Par: blue is lost", "Translated 1 frame. 1 cue loses an effect."],
-    )
   })
 }
 
