@@ -5,18 +5,10 @@ import signal
 import subprocess
 import time
 
-OLD = b"last night's show"
+from helpers import OLD, command, drafts, read, write
+
 UNIVERSES = 64
 SIZE = 2 << 30  # It's a hole, and takes no space.
-
-
-def write(name, contents, mode="wb"):
-    with open(name, mode) as file:
-        file.write(contents)
-
-
-def drafts():
-    return [name for name in os.listdir() if name.startswith(".")]
 
 
 def write_blackout(name):
@@ -34,8 +26,7 @@ def run_with(change, out):
     """Returns the exit code and the errors of a run that was paused partway through the show."""
     write_blackout("show")
     write("out", OLD)
-    command = f"show --cues cues --from tour --to venue --swaps swaps -o {out}".split()
-    run = subprocess.Popen([os.environ["PROGRAM"], *command], stdout=subprocess.DEVNULL, stderr=subprocess.PIPE)
+    run = subprocess.Popen(command(out=out), stdout=subprocess.DEVNULL, stderr=subprocess.PIPE)
     try:
         # It only runs for a moment at a time, so that it can't finish unseen.
         while True:
@@ -59,7 +50,7 @@ def rename_over():
 
 
 for name, universes in ("tour", UNIVERSES), ("venue", 1):
-    write(name, f"universes {universes}\nmodel Par 1\ndimmer 1\nlamp A Par 1/1\n".encode())
+    write(name, f"universes {universes}\nmodel Par 1\ndimmer 1\nlamp A Par 1/1\n")
 write("swaps", b"A replaces A")
 write("cues", b"0 Preset")
 os.symlink("out", "link")
@@ -72,8 +63,7 @@ for out in "out", "link":
         lambda: os.truncate("show", SIZE - 512),
     ):
         assert run_with(change, out) == (2, b"relight: show: it's busy\n")
-        with open("out", "rb") as file:
-            assert file.read(100) == OLD and not drafts()
+        assert read("out") == OLD and not drafts()
 
     assert run_with(rename_over, out) == (0, b"")
     assert os.path.getsize("out") == SIZE // UNIVERSES

@@ -6,22 +6,9 @@ import signal
 import subprocess
 import time
 
-OLD = b"last night's show"
+from helpers import OLD, command, drafts, read, write
+
 STOPS = signal.SIGINT, signal.SIGTERM, signal.SIGHUP
-
-
-def write(name, contents):
-    with open(name, "wb") as file:
-        file.write(contents)
-
-
-def read(name):
-    with open(name, "rb") as file:
-        return file.read()
-
-
-def drafts():
-    return [name for name in os.listdir() if name.startswith(".")]
 
 
 def start(show, out, venue="venue", ignored=None):
@@ -32,9 +19,8 @@ def start(show, out, venue="venue", ignored=None):
         for kind in STOPS:
             signal.signal(kind, signal.SIG_IGN if kind == ignored else signal.SIG_DFL)
 
-    command = f"{show} --cues cues --from tour --to {venue} --swaps swaps -o {out}".split()
     run = subprocess.Popen(
-        [os.environ["PROGRAM"], *command],
+        command(show, out, venue),
         stdin=subprocess.PIPE, stdout=subprocess.PIPE, stderr=subprocess.STDOUT, preexec_fn=prepare,
     )
     deadline = time.monotonic() + 30

@@ -4,11 +4,12 @@
 The expected show is worked out here a channel at a time. To time other sizes by hand, pass
 UNIVERSES and FRAMES. The default is five minutes at 44 frames a second.
 """
-import os
 import random
 import subprocess
 import sys
 import time
+
+from helpers import command, read, write
 
 universes, frames = map(int, sys.argv[1:] or [8, 13_200])
 size = universes * 512
@@ -45,11 +46,6 @@ DRIVEN = {
 }
 
 
-def write(name, contents):
-    with open(name, "wb") as file:
-        file.write(contents.encode() if isinstance(contents, str) else contents)
-
-
 def rig(model, name, starts, options):
     lamps = (f"lamp L{n} {name} {at // 512 + 1}/{at % 512 + 1} {options}\n" for n, at in enumerate(starts))
     return f"universes {universes}\n{model}" + "".join(lamps)
@@ -78,9 +74,8 @@ for spot, head in zip(spots, heads):
     for to, (source, values) in DRIVEN.items():
         expected[head + to - 1::size] = show[spot + source - 1::size].translate(values)
 
-command = "show --cues cues --from tour --to venue --swaps swaps -o out".split()
 began = time.monotonic()
-report = subprocess.check_output([os.environ["PROGRAM"], *command], text=True)
+report = subprocess.check_output(command(), text=True)
 print(f"{len(show) / 1e6:.0f} MB in {time.monotonic() - began:.2f} s")
 
 last = f"L{len(spots) - 1}"
@@ -89,5 +84,4 @@ assert report == f"""Last, frame {frames - 1}
   {last} on {last}: color congo becomes blue
 Translated {frames:,} frames. 1 cue loses an effect.
 """, report
-with open("out", "rb") as file:
-    assert file.read() == expected, "the translated show is wrong"
+assert read("out") == expected, "the translated show is wrong"

@@ -4,11 +4,12 @@
 Every lamp changes in every frame. The expected show is worked out here from README.md's rules. To
 time other sizes by hand, pass UNIVERSES and FRAMES.
 """
-import os
 import random
 import subprocess
 import sys
 import time
+
+from helpers import command, read, write
 
 universes, frames = map(int, sys.argv[1:] or [8, 5_000])
 rng = random.Random(1)
@@ -56,11 +57,6 @@ def led_on_head(look):
     return bytes([0, 0, 0, largest, 64 * at + 31, 0, 0, 0]), at if is_listed else None
 
 
-def write(name, contents):
-    with open(name, "wb") as file:
-        file.write(contents.encode() if isinstance(contents, str) else contents)
-
-
 def rig(models):
     lines = (f"lamp L{n} {models[n % 2]} {n // 64 + 1}/{n % 64 * 8 + 1}\n" for n in lamps)
     return f"universes {universes}\n{MODELS}" + "".join(lines)
@@ -80,9 +76,8 @@ pairs = len(lamps) // 2
 chosen = rng.choices(range(len(looks)), k=frames * pairs)
 write("show", b"".join(looks[n] for n in chosen))
 
-command = "show --cues cues --from tour --to venue --swaps swaps -o out --mix".split()
 began = time.monotonic()
-report = subprocess.check_output([os.environ["PROGRAM"], *command], text=True)
+report = subprocess.check_output([*command(), "--mix"], text=True)
 print(f"{len(chosen) * 16 / 1e6:.0f} MB in {time.monotonic() - began:.2f} s")
 
 
@@ -98,5 +93,4 @@ assert report.splitlines() == [
     f"Last, frame {frames - 1}", *lines(chosen[-pairs:]),
     f"Translated {frames:,} frames. 2 cues lose an effect.",
 ], report
-with open("out", "rb") as file:
-    assert file.read() == b"".join(sent[n] for n in chosen), "the translated show is wrong"
+assert read("out") == b"".join(sent[n] for n in chosen), "the translated show is wrong"
