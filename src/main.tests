@@ -120,6 +120,40 @@ test "a show is translated, and the cues that lose an effect are listed" with sc
   })
 }
 
+test "levels are widened, narrowed and reversed, and one that nothing drives rests" with scenarios {
+  with_tool(() => {
+    spot = SampleLamp("Spot", 4, "dimmer 1\nlevel pan 2+3\nlevel tilt 4")
+    controls = "dimmer 1+2\nlevel pan 3\nlevel tilt 4+5\nlevel focus 7+8 rest 258"
+    head = SampleLamp("Head", 8, controls, reversed: "pan tilt")
+    write_swap(spot, [head], "0 Preset", [[100, 10, 20, 30]])
+    expect_run(
+      command,
+      [[100, 100, 245, 225, 225, 0, 1, 2]],
+      ["Translated 1 frame. No cue loses an effect."],
+    )
+  })
+}
+
+test "a lamp in any universe can have two replacements, or none" with scenarios {
+  with_tool(() => {
+    write_file("tour", "universes 2\nmodel Par 1\ndimmer 1\nlamp Front Par 2/1\nlamp Back Par 1/1")
+    pars = ["Left", "Spare", "Right"].map(name => SampleLamp(name, 1, "dimmer 1 rest 7"))
+    write_file("venue", rig_text(pars))
+    write_file("swaps", "Left replaces Front\nRight replaces Front")
+    write_file("cues", "0 Preset\n1 Silhouette")
+    write_file("show", concat([frame([0]), frame([90]), frame([60]), frame([0])]))
+    expect_run(
+      command,
+      [[90, 7, 90], [0, 7, 0]],
+      [
+        "Silhouette, frame 1",
+        "  Back has no replacement",
+        "Translated 2 frames. 1 cue loses an effect.",
+      ],
+    )
+  })
+}
+
 test "any show and its listed cues match the plain version's" (seed: u32) with scenarios {
   var rng = random.new(seed), show = List<u8>(), expected = List<u8>()
   var sheet = "", lossy_cues = List<Text>()

@@ -1,6 +1,9 @@
 // Inputs that are refused, and what that leaves.
 import server/scenarios { read_file, read_file_bytes, run_command, write_file }
-import ../main { command, failure, recording, touring_rig, venue_rig, with_tool }
+import ../main {
+  command, failure, frame, has_draft, recording, touring_rig, venue_rig, with_tool, write_swap,
+}
+import ../samples { SampleLamp }
 
 test "a refused run leaves the output as it was" with scenarios {
   (name, contents, message) = each(
@@ -34,5 +37,29 @@ test "an input is never overwritten" with scenarios {
     expect run_command(command.replace("-o out", "-o ./{name}"))
       == failure(1, "{name} is an input, so it can't be the output")
     expect read_file_bytes(name) == before
+  })
+}
+
+test "a run that can't go ahead writes nothing, and leaves the recording as it was" with scenarios {
+  with_tool(() => {
+    write_swap(SampleLamp("A", 1, "dimmer 1"), [SampleLamp("B", 1, "dimmer 1")], "0 Preset", [
+      [100],
+    ])
+    write_file("crowded", "universes 1\nmodel Head 3\ndimmer 1\nlamp B Head 1/1\nlamp C Head 1/3")
+    write_file("ragged", concat([frame([100]), "..."]))
+    write_file("more", "0 Preset\n1 Bows")
+
+    // Each case changes one word of the command line.
+    (usual, changed, expected) = each(
+      ("venue", "crowded", failure(1, "crowded:5: C overlaps B at 1/3")),
+      ("show", "ragged", failure(1, "ragged: the last frame has only 3 of its 512 bytes")),
+      (" cues", " more", failure(1, "show ends before the cue Bows, at frame 1")),
+      ("new", "show", failure(1, "show is an input, so it can't be the output")),
+      ("show", "matinee", failure(2, "matinee: no such file or folder")),
+    )
+    expect run_command(command.replace("-o out", "-o new").replace(usual, changed)) == expected
+    expect read_file("new") is none and not has_draft()
+    expect read_file_bytes("show") == frame([100])
+    expect read_file_bytes("ragged") == concat([frame([100]), "..."])
   })
 }

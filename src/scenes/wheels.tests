@@ -4,6 +4,30 @@ import ../main { command, expect_run, mix_command, with_tool, write_swap }
 import ../samples { SampleLamp }
 import ./lamps { wheel_lamp }
 
+test "a spin keeps its speed, and the wheel rests for a lost slot or for none" with scenarios {
+  with_tool(() => {
+    gobos = "dimmer 1\nwheel gobo 2\nslot open 0-9\nslot stars 10-19\nslot spin 100-110"
+    fewer = "dimmer 1\nwheel gobo 2 rest 3\nslot open 0-9\nslot spin 200-250"
+    write_swap(
+      SampleLamp("Spot", 2, gobos),
+      [SampleLamp("Head", 2, fewer)],
+      "1 Whirl\n2 Night sky",
+      [[100, 50], [100, 105], [100, 15]],
+    )
+    expect_run(
+      command,
+      [[100, 3], [100, 225], [100, 3]],
+      [
+        "(no cue), frame 0",
+        "  Spot on Head: gobo is between slots",
+        "Night sky, frame 2",
+        "  Spot on Head: gobo stars is lost",
+        "Translated 3 frames. 2 cues lose an effect.",
+      ],
+    )
+  })
+}
+
 test "a slot that the venue lacks is listed, even if the touring wheel rests in it" with scenarios {
   with_tool(() => {
     write_swap(
