@@ -6,10 +6,12 @@ import ./cues
 import ./draft { Draft }
 import ./interrupt
 import ./lines { Mistake }
+import ./outcome { Failure }
 import ./patch { Patch }
+import ./recording { Recording }
 import ./rig { Rig }
 import ./rig_file
-import ./show { Failure, Sizes }
+import ./show { Sizes }
 import ./translator { Job }
 
 // A file is only written by `io.save_with`, or as a draft. Nothing else can open one to write, so
@@ -40,7 +42,7 @@ claim before show.write_on_cores(_, _, _, _, _) { not Draft.publish called }
 
 // Nor does it unless the recording was still unchanged after the cores had read it.
 claim before Draft.publish(_, _) {
-  after show.write_on_cores(_, _, _, _, _) returned _ { show.Recording.fail_if_changed returned _ }
+  after show.write_on_cores(_, _, _, _, _) returned _ { Recording.fail_if_changed returned _ }
 }
 
 spec fn may_write(path: Path) -> Bool {

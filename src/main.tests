@@ -29,7 +29,7 @@ pub const mix_command = "{command} --mix"
 
 pub fn frame(start: [u8]) -> List<u8> { concat([start, List.filled(512 - start.size, u8(0))]) }
 
-pub const recording = concat([frame([255, 10, 0]), frame([0, 0, 9]), frame([1, 255, 9])])
+pub const sample_show = concat([frame([255, 10, 0]), frame([0, 0, 9]), frame([1, 255, 9])])
 
 pub const translation = concat([
   frame([0, 245, 245, 255, 255, 77]),
@@ -53,7 +53,7 @@ pub fn with_sizes(sizes: Sizes, scene: fn()) {
     write_file("tour", touring_rig)
     write_file("venue", venue_rig)
     write_file("swaps", "Head replaces Spot")
-    write_file("show", recording)
+    write_file("show", sample_show)
     write_file("cues", "0 Preset\n1 Blackout\n2 Close-up")
     write_file("out", "last night's show")
     scene()

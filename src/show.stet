@@ -7,16 +7,14 @@ must only panic explicitly
 import cli
 import cores
 import io
-import system { FsError }
 import tasks
 import ./cues { Found, Report }
 import ./draft { Draft }
+import ./outcome { Failure, Outcome }
+import ./recording { Recording }
 import ./rig { max_frame_size }
 import ./shuffles { Program, made }
 import ./translator { Job, Translator, batch_of }
-
-// Each holds the message for the user.
-pub type Failure = refused(Text) | read_failed(Text) | write_failed(Text)
 
 // How the work is cut up. Tests use smaller sizes.
 pub data Sizes {
@@ -31,37 +29,6 @@ pub data Sizes {
 // longer show is translated in order, which needs no positions.
 type Frames = Int where 0 <= it <= (1 << 56) / max_frame_size
 
-pub data Outcome { frames: Int, report: Report }
-
-// An open show, and what it was like when it was opened.
-type Recording { file: io.File, opened: io.Stat }
-
-fn Recording.open(show: cli.File) -> Recording {
-  claim if succeeds {
-    any io.File.stat(_) returned stat { stat == result.opened }
-  }
-
-  file = io.open(show.path()) catch e { fail Failure.read_failed(e.unquoted()) }
-  opened = file.stat() catch e { fail Failure.read_failed(e.unquoted()) }
-  Recording { file, opened }
-}
-
-// Call this after the last read. What was read of a file that has changed may be part of a show, or
-// parts of two. A pipe's size and time say nothing of that.
-fn Recording.fail_if_changed(self) {
-  claim if succeeds and @opened.kind is :file {
-    any io.File.stat(_) returned now {
-      now.size == @opened.size and now.modified == @opened.modified
-    }
-  }
-
-  if @opened.kind is not :file { return }
-  now = @file.stat() catch e { fail Failure.read_failed(e.unquoted()) }
-  if now.size != @opened.size or now.modified != @opened.modified {
-    fail Failure.read_failed(@file.error(:busy).unquoted())
-  }
-}
-
 // If it's canceled, it soon fails, and leaves no draft.
 pub fn translate(
   job: Job,
@@ -71,10 +38,10 @@ pub fn translate(
   is_signal_pending: fn() -> Bool,
 ) -> Outcome {
   {
-    opened = open_if_file(show)
-    if opened is some(recording) and long_show_frames(job, recording, sizes) is some(frames) {
+    opened = Recording.open_if_file(show)
+    if opened is some(file) and long_show_frames(job, file, sizes) is some(frames) {
       if Draft.start(out, frames * job.program.output_size) is some(output) {
-        return translate_on_cores(job, recording, frames, output, out, sizes)
+        return translate_on_cores(job, file, frames, output, out, sizes)
       }
     }
 
@@ -96,7 +63,7 @@ fn translate_in_order(
   var report = Report.new(job.sheet), frames = 0
   io.save_with(out, add => {
     frames = match opened {
-      some(recording) => write_frames(job, recording, out, sizes, edit report, add)
+      some(file) => write_frames(job, file, out, sizes, edit report, add)
       none => write_frames(job, Recording.open(show), out, sizes, edit report, add)
     }
 
@@ -136,7 +103,7 @@ fn write_frames(
 
   batch_frames = frames_in(sizes.batch_bytes, job.larger_frame())
   var translator = Translator.new(job, 1), frames = 0
-  each_frame(show, job.program.input_size, frame => {
+  show.each_frame(job.program.input_size, frame => {
     if frames % batch_frames == 0 { draft.stop_if_canceled(out) }
     add_and_report(edit translator, job, frames, frame, edit report)
     add(translator.batch(job))
@@ -159,36 +126,6 @@ fn add_and_report(
   claim after Translator.add(_, _, _, _) returned some(found) { Report.add(found: found) called }
 
   if translator.add(job, number, frame) is some(found) { report.add(found) }
-}
-
-// Passes `handle` each frame of the show, in order.
-fn each_frame<E>(show: Recording, size: Size, handle: fn([u8]) fails E) {
-  var reader = show.file.reader()
-  loop {
-    available = reader.fill(size) catch e { fail Failure.read_failed(e.unquoted()) }
-    if available < size {
-      // This comes first, since a show that's still being copied may end anywhere.
-      show.fail_if_changed()
-      if available == 0 { return }
-      fail Failure.refused(
-        "{show.file.name}: the last frame has only {available} of its {size} bytes"
-      )
-    }
-
-    handle(reader.buffered()[..size])
-    reader.skip(size)
-  }
-}
-
-// This leaves a pipe alone, since opening one and closing it again could stop its writer. A file
-// that can't be opened is left for `translate_in_order` to report.
-fn open_if_file(show: cli.File) -> Recording? {
-  {
-    if io.stat(show.path())?.kind != :file { return none }
-    Recording.open(show)
-  } catch _ {
-    none
-  }
 }
 
 // Returns the show's count of frames, if it's long, and has whole frames and every cue.
@@ -219,7 +156,7 @@ fn translate_on_cores(
   frames_per_sync = sizes.sync_bytes.ceil_div(job.program.output_size)
   with Shared = Progress { frames, frames_per_sync, report: Report.new(job.sheet) } {
     output.finish(out, () => {
-      write_on_cores(job, show.file, output, out, sizes)
+      write_on_cores(job, show, output, out, sizes)
       show.fail_if_changed()
     })
 
@@ -227,12 +164,12 @@ fn translate_on_cores(
   }
 }
 
-fn write_on_cores(job: Job, show: io.File, output: Draft, out: Path, sizes: Sizes) {
+fn write_on_cores(job: Job, show: Recording, output: Draft, out: Path, sizes: Sizes) {
   writers = min(cores.count(), sizes.max_writers)
   cores.each(writers + 1, core => {
     // A core fails if any of its reads, writes or syncs does.
     claim if succeeds {
-      read_exactly never failed and Draft.write_at never failed and draft.no_sync_failed()
+      Recording.read_exactly never failed and Draft.write_at never failed and draft.no_sync_failed()
     }
 
     // Only a failure stops the dealing before the end of the show.
@@ -251,7 +188,7 @@ fn write_on_cores(job: Job, show: io.File, output: Draft, out: Path, sizes: Size
   })
 }
 
-fn write_batches(job: Job, show: io.File, output: Draft, out: Path, sizes: Sizes) {
+fn write_batches(job: Job, show: Recording, output: Draft, out: Path, sizes: Sizes) {
   // Each write is the translation of the batch that was dealt, and goes to that batch's place.
   claim before Draft.write_at(_, _, at, data) {
     last Shared.deal(_) returned some((first, end))
@@ -302,7 +239,7 @@ fn write_batches(job: Job, show: io.File, output: Draft, out: Path, sizes: Sizes
 // Reads `read_frames` at a time into `input`.
 fn translate_batch(
   job: Job,
-  show: io.File,
+  show: Recording,
   first: Frames,
   end: Frames,
   read_frames: Size,
@@ -331,7 +268,7 @@ fn translate_batch(
 
     count = min(read_frames, end - start)
     edit piece = input[..count * size]
-    read_exactly(show, start * size, edit piece)
+    show.read_exactly(start * size, edit piece)
     for at in 0..count {
       invariant has_added(translator, old translator, start + at - first)
       invariant every contents: List<u8> {
@@ -360,7 +297,7 @@ spec fn has_added(now: Translator, before: Translator, frames: Int) -> Bool {
 
 // Whether every read so far has agreed with these contents of the show.
 spec fn was_read_from(contents: [u8]) -> Bool {
-  every read_exactly(_, at, into) returned _ { appears_at(contents, into, at) }
+  every Recording.read_exactly(_, at, into) returned _ { appears_at(contents, into, at) }
 }
 
 // What the program makes of a show's frames from `first` up to `end`.
@@ -385,24 +322,6 @@ fn frames_in(bytes: Size, frame_size: Size) -> Size {
   var frames = 1
   while frames <= bytes / frame_size / 2 { frames *= 2 }
   frames
-}
-
-// This blocks its core, which has nothing else to do. As when a show is read in order, it's `busy`
-// if it has become shorter.
-fn read_exactly(show: io.File, at: Size, edit into: [u8]) {
-  // It only succeeds if every byte is new. Any other would be left from an earlier frame.
-  claim if succeeds {
-    any Disk.read_at(_, from, read) returned :ok(count) {
-      from == at and count == into.size and read == into
-    }
-  }
-
-  reason: FsError = match Disk.read_at(show.handle, at, edit into) {
-    :ok(count) => if count == into.size { return } else { :busy }
-    :failed(why) => why
-  }
-
-  fail Failure.read_failed(show.error(reason).unquoted())
 }
 
 // Keeps the disk busy from the start, so that little is left for the last sync.

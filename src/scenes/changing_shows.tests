@@ -7,7 +7,7 @@ import server/scenarios {
   CommandResult, main_host, read_file, read_file_bytes, run_command, write_file,
 }
 import ../main {
-  command, failure, has_draft, pause_at_each_operation, recording, small_batches, translation,
+  command, failure, has_draft, pause_at_each_operation, sample_show, small_batches, translation,
   with_sizes, with_tool,
 }
 import ../show { Sizes }
@@ -65,8 +65,8 @@ test "a show that's cut short during a run is never saved with stale frames" wit
 
 test "a show that's cut between two reads in order isn't taken to have ended" with scenarios {
   with_sizes(Sizes {}, () => {
-    write_file("show", concat(List.filled(200, recording)))
-    (ran, _) = run_with_change(command, () => cut_show(recording.size))
+    write_file("show", concat(List.filled(200, sample_show)))
+    (ran, _) = run_with_change(command, () => cut_show(sample_show.size))
 
     // If the cut came before the first read, the short show is the one that was asked for.
     if ran.exit_code == 0 {
@@ -87,9 +87,9 @@ fn copy_over_show(contents: [u8]) {
 
 test "a show that's copied over, or is still being copied, is busy" with scenarios {
   with_tool(() => {
-    other = each(translation, concat([recording, recording]))
+    other = each(translation, concat([sample_show, sample_show]))
     (ran, read) = run_with_change(command, () => copy_over_show(other))
-    if read is some(count) and count < recording.size {
+    if read is some(count) and count < sample_show.size {
       expect ran == busy and read_file("out") == "last night's show"
     }
   })
@@ -107,7 +107,13 @@ fn edit_show(contents: [u8], seconds: Int) {
 }
 
 // A show may be whole, or end before its last cue or partway through a frame.
-const shows: List<List<u8>> = [recording, translation, recording[..1024], recording[..1025], []]
+const shows: List<List<u8>> = [
+  sample_show,
+  translation,
+  sample_show[..1024],
+  sample_show[..1025],
+  [],
+]
 
 test "any change to a show's size or time while it's read is busy, whatever the output" (
   was: u8,
@@ -136,7 +142,7 @@ test "any change to a show's size or time while it's read is busy, whatever the 
 
 test "a show that's only renamed over is translated as it was when it was opened" with scenarios {
   with_tool(() => {
-    write_file("other", concat([translation, recording]))
+    write_file("other", concat([translation, sample_show]))
     (ran, read) =
       run_with_change(command, () => { main_host().run_function(() => io.rename("other", "show")) })
 

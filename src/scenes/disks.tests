@@ -1,7 +1,7 @@
 // Files that can't be read or written, and disks that fail.
 import file_details
 import server/scenarios { check_all_or_nothing, main_host, read_file, run_command, write_file }
-import ../main { command, failure, has_draft, recording, small_batches, with_sizes, with_tool }
+import ../main { command, failure, has_draft, sample_show, small_batches, with_sizes, with_tool }
 
 test "an output that's read-only isn't replaced" with scenarios {
   with_tool(() => {
@@ -25,7 +25,7 @@ test "files that can't be read or written have their own exit codes" with scenar
 
 test "a show in a folder that can't be entered isn't blamed on the output" with scenarios {
   with_tool(() => {
-    write_file("locked/show", recording)
+    write_file("locked/show", sample_show)
     main_host().edit_disk(disk => { disk.denied = ["locked/show"] })
     expect run_command(command.replace("show", "locked/show"))
       == failure(2, "locked/show: access is denied")

@@ -1,7 +1,7 @@
 // Inputs that are refused, and what that leaves.
 import server/scenarios { read_file, read_file_bytes, run_command, write_file }
 import ../main {
-  command, failure, frame, has_draft, recording, touring_rig, venue_rig, with_tool, write_swap,
+  command, failure, frame, has_draft, sample_show, touring_rig, venue_rig, with_tool, write_swap,
 }
 import ../samples { SampleLamp }
 
@@ -24,7 +24,7 @@ test "a refused run leaves the output as it was" with scenarios {
 test "a show that has every cue is still refused if it ends partway through a frame"
     with scenarios {
   with_tool(() => {
-    write_file("show", concat([recording, "xyz"]))
+    write_file("show", concat([sample_show, "xyz"]))
     expect run_command(command) == failure(1, "show: the last frame has only 3 of its 512 bytes")
     expect read_file("out") == "last night's show"
   })

@@ -1,0 +1,82 @@
+// Reads the recorded show, and checks that it hasn't changed meanwhile.
+must only panic explicitly
+
+import cli
+import io
+import system { FsError }
+import ./outcome { Failure }
+
+// An open show, and what it was like when it was opened.
+pub type Recording { file: io.File, pub readonly opened: io.Stat }
+
+pub fn Recording.open(show: cli.File) -> Recording {
+  claim if succeeds {
+    any io.File.stat(_) returned stat { stat == result.opened }
+  }
+
+  file = io.open(show.path()) catch e { fail Failure.read_failed(e.unquoted()) }
+  opened = file.stat() catch e { fail Failure.read_failed(e.unquoted()) }
+  Recording { file, opened }
+}
+
+// This leaves a pipe alone, since opening one and closing it again could stop its writer. A file
+// that can't be opened is left for `translate_in_order` to report.
+pub fn Recording.open_if_file(show: cli.File) -> Recording? {
+  {
+    if io.stat(show.path())?.kind != :file { return none }
+    Recording.open(show)
+  } catch _ {
+    none
+  }
+}
+
+// Passes `handle` each frame of the show, in order.
+pub fn Recording.each_frame<E>(self, size: Size, handle: fn([u8]) fails E) {
+  var reader = @file.reader()
+  loop {
+    available = reader.fill(size) catch e { fail Failure.read_failed(e.unquoted()) }
+    if available < size {
+      // This comes first, since a show that's still being copied may end anywhere.
+      @fail_if_changed()
+      if available == 0 { return }
+      fail Failure.refused("{@file.name}: the last frame has only {available} of its {size} bytes")
+    }
+
+    handle(reader.buffered()[..size])
+    reader.skip(size)
+  }
+}
+
+// This blocks its core, which has nothing else to do. As when a show is read in order, it's `busy`
+// if it has become shorter.
+pub fn Recording.read_exactly(self, at: Size, edit into: [u8]) {
+  // It only succeeds if every byte is new. Any other would be left from an earlier frame.
+  claim if succeeds {
+    any Disk.read_at(_, from, read) returned :ok(count) {
+      from == at and count == into.size and read == into
+    }
+  }
+
+  reason: FsError = match Disk.read_at(@file.handle, at, edit into) {
+    :ok(count) => if count == into.size { return } else { :busy }
+    :failed(why) => why
+  }
+
+  fail Failure.read_failed(@file.error(reason).unquoted())
+}
+
+// Call this after the last read. What was read of a file that has changed may be part of a show, or
+// parts of two. A pipe's size and time say nothing of that.
+pub fn Recording.fail_if_changed(self) {
+  claim if succeeds and @opened.kind is :file {
+    any io.File.stat(_) returned now {
+      now.size == @opened.size and now.modified == @opened.modified
+    }
+  }
+
+  if @opened.kind is not :file { return }
+  now = @file.stat() catch e { fail Failure.read_failed(e.unquoted()) }
+  if now.size != @opened.size or now.modified != @opened.modified {
+    fail Failure.read_failed(@file.error(:busy).unquoted())
+  }
+}
