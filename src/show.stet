@@ -7,12 +7,11 @@ must only panic explicitly
 import cli
 import cores
 import io
-import tasks
-import ./cues { Found, Report }
+import ./cues { Report }
 import ./draft { Draft }
 import ./outcome { Failure, Outcome }
+import ./progress { Frames, Progress, Shared }
 import ./recording { Recording }
-import ./rig { max_frame_size }
 import ./shuffles { Program, made }
 import ./translator { Job, Translator, batch_of }
 
@@ -24,10 +23,6 @@ pub data Sizes {
   sync_bytes: Size = 16 << 20,
   max_writers: Size = 2,  // a file takes one write at a time, so more would only wait
 } where long_show_bytes > 0, sync_bytes > 0, 0 < max_writers < 256
-
-// A count of frames whose bytes fit in a Size on any rig. That's over a year at 44 a second. A
-// longer show is translated in order, which needs no positions.
-type Frames = Int where 0 <= it <= (1 << 56) / max_frame_size
 
 // If it's canceled, it soon fails, and leaves no draft.
 pub fn translate(
@@ -154,7 +149,7 @@ fn translate_on_cores(
   sizes: Sizes,
 ) -> Outcome {
   frames_per_sync = sizes.sync_bytes.ceil_div(job.program.output_size)
-  with Shared = Progress { frames, frames_per_sync, report: Report.new(job.sheet) } {
+  with Shared = Progress(frames, frames_per_sync, Report.new(job.sheet)) {
     output.finish(out, () => {
       write_on_cores(job, show, output, out, sizes)
       show.fail_if_changed()
@@ -328,70 +323,5 @@ fn frames_in(bytes: Size, frame_size: Size) -> Size {
 fn keep_synced(output: Draft, out: Path) {
   claim if succeeds { draft.no_sync_failed() }
 
-  while written.wait_until(forever, () => Shared.is_done() or Shared.is_sync_due()) {
-    if Shared.is_done() { return }
-    Shared.start_sync()
-    output.sync(out)
-  }
+  while progress.wait_for_sync() { output.sync(out) }
 }
-
-// What the cores share. It counts the frames that have been dealt out, written and sent to a sync.
-type Progress {
-  frames: Frames,
-  frames_per_sync: Size,
-  report: Report,
-  dealt: Frames = 0,
-  written: Size = 0,
-  synced: Size = 0,
-}
-  claim @dealt <= @frames
-
-locked port Shared = Progress {
-  deal,
-  stop_dealing,
-  add_written,
-  is_done,
-  is_sync_due,
-  start_sync,
-  add_losses,
-  take_report,
-}
-
-const written = tasks.Notify.new()
-
-// Returns where the next batch starts and ends.
-fn Progress.deal(edit self, batch_frames: Size) -> (Frames, Frames)? {
-  // Each batch starts where the last ended, and they stop at the end of the show.
-  claim match result {
-    some((first, end)) =>
-      first == old @dealt and end == @dealt and end == min(first + batch_frames, @frames)
-    none => old @dealt == @frames and @dealt == @frames
-  }
-
-  if @dealt == @frames { return none }
-  first = replace(edit @dealt, min(@dealt + batch_frames, @frames))
-  (first, @dealt)
-}
-
-// Stops the other writers at their next batch.
-fn Progress.stop_dealing(edit self) { @dealt = @frames }
-
-fn Progress.add_written(edit self, frames: Size) {
-  was_due = @is_sync_due()
-  @written = Size.of(@written + frames) else panic("no frame is written twice")
-  if @is_done() or (@is_sync_due() and not was_due) { written.wake_all() }
-}
-
-fn Progress.is_done(self) -> Bool { @written == @frames }
-
-fn Progress.is_sync_due(self) -> Bool { @written - @synced >= @frames_per_sync }
-
-fn Progress.start_sync(edit self) { @synced = @written }
-
-fn Progress.add_losses(edit self, found: Found) {
-  claim Report.add(found: found) called
-
-  @report.add(found)
-}
-
-fn Progress.take_report(edit self) -> Report { replace(edit @report, Report.new([])) }
