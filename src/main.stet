@@ -6,12 +6,14 @@ import ./cues
 import ./draft { Draft }
 import ./interrupt
 import ./lines { Mistake }
+import ./on_cores
 import ./outcome { Failure }
 import ./patch { Patch }
 import ./recording { Recording }
 import ./rig { Rig }
 import ./rig_file
-import ./show { Sizes }
+import ./show
+import ./sizes { Sizes }
 import ./translator { Job }
 
 // A file is only written by `io.save_with`, or as a draft. Nothing else can open one to write, so
@@ -35,14 +37,14 @@ claim before Draft.start(path, _) { may_write(path) }
 claim never uses Disk.draft except [io.save_with, Draft.start]
 
 // A draft only replaces the output once all of its writes have succeeded, and none comes later.
-claim never uses Disk.write_at except [io.save_with, show.write_on_cores]
+claim never uses Disk.write_at except [io.save_with, on_cores.write_draft]
 claim never uses Disk.publish except [io.save_with, Draft.publish]
-claim before Draft.publish(_, _) { last show.write_on_cores returned _ }
-claim before show.write_on_cores(_, _, _, _, _) { not Draft.publish called }
+claim before Draft.publish(_, _) { last on_cores.write_draft returned _ }
+claim before on_cores.write_draft(_, _, _, _, _) { not Draft.publish called }
 
 // Nor does it unless the recording was still unchanged after the cores had read it.
 claim before Draft.publish(_, _) {
-  after show.write_on_cores(_, _, _, _, _) returned _ { Recording.fail_if_changed returned _ }
+  after on_cores.write_draft(_, _, _, _, _) returned _ { Recording.fail_if_changed returned _ }
 }
 
 spec fn may_write(path: Path) -> Bool {

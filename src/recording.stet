@@ -20,7 +20,7 @@ pub fn Recording.open(show: cli.File) -> Recording {
 }
 
 // This leaves a pipe alone, since opening one and closing it again could stop its writer. A file
-// that can't be opened is left for `translate_in_order` to report.
+// that can't be opened is left for `in_order.translate` to report.
 pub fn Recording.open_if_file(show: cli.File) -> Recording? {
   {
     if io.stat(show.path())?.kind != :file { return none }

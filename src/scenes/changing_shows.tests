@@ -10,7 +10,7 @@ import ../main {
   command, failure, has_draft, pause_at_each_operation, sample_show, small_batches, translation,
   with_sizes, with_tool,
 }
-import ../show { Sizes }
+import ../sizes { Sizes }
 
 const busy = failure(2, "show: it's busy")
 

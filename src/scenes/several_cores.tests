@@ -1,7 +1,7 @@
 // The report of a show that several cores share.
 import server/scenarios { CommandResult, read_file_bytes, run_command, write_file }
 import ../main { command, frame, small_batches, touring_rig, with_sizes }
-import ../show { Sizes }
+import ../sizes { Sizes }
 
 test "cores that each see a part of a cue list all of its losses, once" with scenarios {
   with_sizes(Sizes { ..small_batches, batch_bytes: 512, max_writers: 3 }, () => {

@@ -1,7 +1,7 @@
 // The names and the line ends that rigs, swaps and cue sheets can have.
 import server/scenarios { read_file, read_file_bytes, run_command, write_file }
 import ../main { command, failure, frame, touring_rig, with_sizes, with_tool }
-import ../show { Sizes }
+import ../sizes { Sizes }
 
 const pars = "universes 1\nmodel Par 1\ndimmer 1"
 
