@@ -1,35 +1,30 @@
 // Translates a show a frame at a time, on one core.
 must only panic explicitly
 
-import cli
 import io
 import ./cues { Report }
 import ./draft
 import ./outcome { Failure, Outcome }
-import ./recording { Recording }
+import ./recording { Recording, Source }
 import ./sizes { Sizes, frames_in }
 import ./translator { Job, Translator }
 
 // This takes any show and any output, and is what reports a show that's wrong or can't be opened.
 pub fn translate(
   job: Job,
-  show: cli.File,
-  opened: Recording?,
+  take source: Source,
   out: Path,
   sizes: Sizes,
   is_signal_pending: fn() -> Bool,
 ) -> Outcome {
   var report = Report.new(job.sheet), frames = 0
   io.save_with(out, add => {
-    frames = match opened {
-      some(file) => write_frames(job, file, out, sizes, edit report, add)
-      none => write_frames(job, Recording.open(show), out, sizes, edit report, add)
-    }
+    frames = write_frames(job, source.open(), out, sizes, edit report, add)
 
     // Ctrl-C also stops a pipe's writer, and that mustn't be taken for the end of the show.
     if is_signal_pending() { fail io.error(out, :canceled) }
     if cues.unreached(job.sheet, frames) is some(cue) {
-      fail Failure.refused("{show} ends before the cue {cue.name}, at frame {cue.start}")
+      fail Failure.refused("{source.name} ends before the cue {cue.name}, at frame {cue.start}")
     }
   })
 

@@ -6,10 +6,28 @@ import io
 import system { FsError }
 import ./outcome { Failure }
 
+// The show that the user named. A plain file is opened at once, since its size decides how it's
+// translated. A pipe is left until it's read, since opening one and closing it again could stop its
+// writer. So is a file that can't be opened, which is reported then.
+pub type Source { pub readonly name: cli.File, pub readonly plain_file: Recording? }
+
+pub fn Source.new(name: cli.File) -> Source {
+  plain_file: Recording? = {
+    if io.stat(name.path())?.kind == :file { Recording.open(name) } else { none }
+  } catch _ {
+    none
+  }
+
+  Source { name, plain_file }
+}
+
+// Hands over the recording, and opens it first if that hasn't been done.
+pub fn Source.open(edit self) -> Recording { @plain_file.take() else Recording.open(@name) }
+
 // An open show, and what it was like when it was opened.
 pub type Recording { file: io.File, pub readonly opened: io.Stat }
 
-pub fn Recording.open(show: cli.File) -> Recording {
+fn Recording.open(show: cli.File) -> Recording {
   claim if succeeds {
     any io.File.stat(_) returned stat { stat == result.opened }
   }
@@ -17,17 +35,6 @@ pub fn Recording.open(show: cli.File) -> Recording {
   file = io.open(show.path()) catch e { fail Failure.read_failed(e.unquoted()) }
   opened = file.stat() catch e { fail Failure.read_failed(e.unquoted()) }
   Recording { file, opened }
-}
-
-// This leaves a pipe alone, since opening one and closing it again could stop its writer. A file
-// that can't be opened is left for `in_order.translate` to report.
-pub fn Recording.open_if_file(show: cli.File) -> Recording? {
-  {
-    if io.stat(show.path())?.kind != :file { return none }
-    Recording.open(show)
-  } catch _ {
-    none
-  }
 }
 
 // Passes `handle` each frame of the show, in order.

@@ -7,7 +7,7 @@ import ./draft { Draft }
 import ./in_order
 import ./on_cores
 import ./outcome { Failure, Outcome }
-import ./recording { Recording }
+import ./recording { Source }
 import ./sizes { Sizes }
 import ./translator { Job }
 
@@ -20,14 +20,15 @@ pub fn translate(
   is_signal_pending: fn() -> Bool,
 ) -> Outcome {
   {
-    opened = Recording.open_if_file(show)
-    if opened is some(file) and on_cores.long_show_frames(job, file, sizes) is some(frames) {
+    source = Source(show)
+    if source.plain_file is some(recording)
+        and on_cores.long_show_frames(job, recording, sizes) is some(frames) {
       if Draft.start(out, frames * job.program.output_size) is some(output) {
-        return on_cores.translate(job, file, frames, output, out, sizes)
+        return on_cores.translate(job, recording, frames, output, out, sizes)
       }
     }
 
-    in_order.translate(job, show, opened, out, sizes, is_signal_pending)
+    in_order.translate(job, source, out, sizes, is_signal_pending)
   } catch io.Error(e) {
     fail Failure.write_failed(e.unquoted())
   }
