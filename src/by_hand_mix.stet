@@ -208,7 +208,7 @@ pub spec fn fade(lamp: Lamp, frame: [u8]) -> u16 {
 }
 
 // The slots that have to stand in for the touring lamp's mixer, if any.
-pub spec fn slots_to_pick(original: Lamp, replacement: Lamp) -> [Slot] {
+pub spec fn stand_in_slots(original: Lamp, replacement: Lamp) -> [Slot] {
   venue = color_wheel(replacement) else return []
   has_color = any slot in slots_of(venue) { slot.color is not none }
   if has_color and mixer(original) is not none and mixer(replacement) is none {
@@ -218,26 +218,26 @@ pub spec fn slots_to_pick(original: Lamp, replacement: Lamp) -> [Slot] {
   }
 }
 
-pub spec fn picks_slot(original: Lamp, replacement: Lamp) -> Bool {
-  slots_to_pick(original, replacement).size > 0
+pub spec fn wheel_stands_in(original: Lamp, replacement: Lamp) -> Bool {
+  stand_in_slots(original, replacement).size > 0
 }
 
 pub spec fn is_white(shade: Shade) -> Bool {
   narrowed_color(shade) == Color { red: 255, green: 255, blue: 255 }
 }
 
-// This and the next two are about a swap that picks a slot.
+// This and the next two are about a swap whose wheel stands in for a mixer.
 pub spec fn is_left_to_wheel(original: Lamp, replacement: Lamp, frame: [u8]) -> Bool {
   color_wheel(original) is not none and is_white(starting_color(original, replacement, frame))
 }
 
-pub spec fn color_to_pick(original: Lamp, replacement: Lamp, frame: [u8]) -> Color {
+pub spec fn color_to_match(original: Lamp, replacement: Lamp, frame: [u8]) -> Color {
   narrowed_color(with_slot(starting_color(original, replacement, frame), original, frame))
 }
 
-pub spec fn picked_slot(original: Lamp, replacement: Lamp, frame: [u8]) -> Slot? {
-  slots = slots_to_pick(original, replacement)
-  slots.get(try wheel.nearest_position(color_to_pick(original, replacement, frame), slots))
+pub spec fn stand_in_slot(original: Lamp, replacement: Lamp, frame: [u8]) -> Slot? {
+  slots = stand_in_slots(original, replacement)
+  slots.get(try wheel.nearest_position(color_to_match(original, replacement, frame), slots))
 }
 
 // Whether --mix sets this control of the replacement's.
@@ -245,7 +245,7 @@ pub spec fn is_set_by_mix(original: Lamp, replacement: Lamp, control: Control) -
   is_in_mixer(replacement, control)
     or dims_extra(original, replacement, control)
     or (control.kind is :dimmer and dimmer(original) is none)
-    or (picks_slot(original, replacement) and color_wheel(replacement) == control)
+    or (wheel_stands_in(original, replacement) and color_wheel(replacement) == control)
 }
 
 // The value for such a control.
@@ -280,7 +280,7 @@ pub spec fn wheel_value(original: Lamp, replacement: Lamp, venue: Control, frame
     return converted(value(original, touring, frame), touring, venue)
   }
 
-  slot = picked_slot(original, replacement, frame) else return rest(venue)
+  slot = stand_in_slot(original, replacement, frame) else return rest(venue)
   (slot.low + slot.high) / 2
 }
 
@@ -306,21 +306,22 @@ pub spec fn mixed_control_loses(
   control_loses(control, replacement, number)
 }
 
+// Whether the touring wheel's slot is added to the color in this frame.
 pub spec fn adds_slot(lamp: Lamp, replacement: Lamp, frame: [u8]) -> Bool {
   if mixer(replacement) is not none { return color_wheel(replacement) is none }
-  picks_slot(lamp, replacement) and not is_left_to_wheel(lamp, replacement, frame)
+  wheel_stands_in(lamp, replacement) and not is_left_to_wheel(lamp, replacement, frame)
 }
 
 pub spec fn mixer_loses(lamp: Lamp, replacement: Lamp, frame: [u8]) -> Bool {
   if mixer(lamp) is none or mixer(replacement) is not none { return false }
-  if not picks_slot(lamp, replacement) {
+  if not wheel_stands_in(lamp, replacement) {
     color = narrowed_color(starting_color(lamp, replacement, frame))
     return color.red < 191 or color.green < 191 or color.blue < 191
   }
 
   not is_left_to_wheel(lamp, replacement, frame)
-    and picked_slot(lamp, replacement, frame)?.color is some(shown)
-    and are_far_apart(shown, color_to_pick(lamp, replacement, frame))
+    and stand_in_slot(lamp, replacement, frame)?.color is some(shown)
+    and are_far_apart(shown, color_to_match(lamp, replacement, frame))
 }
 
 // With --mix, blackouts stay black. If a lamp's dimmer is at zero, or it's a black LED par, each of
@@ -397,11 +398,11 @@ pub proof fn unlisted_colors_are_close(
   }
 
   // A wheel that stands in for a mixer is in a slot that's close to it.
-  claim if picks_slot(original, lamp) and not is_left_to_wheel(original, lamp, recorded) {
+  claim if wheel_stands_in(original, lamp) and not is_left_to_wheel(original, lamp, recorded) {
     color_wheel(lamp) is some(venue) and any slot in slots_of(venue) {
       slot.low <= value(lamp, venue, sent) <= slot.high
         and slot.color is some(shown)
-        and not are_far_apart(shown, color_to_pick(original, lamp, recorded))
+        and not are_far_apart(shown, color_to_match(original, lamp, recorded))
     }
   }
 
@@ -413,7 +414,9 @@ pub proof fn unlisted_colors_are_close(
   }
 
   // Any other lamp is taken to be white.
-  claim if mixer(original) is not none and mixer(lamp) is none and not picks_slot(original, lamp) {
+  claim if mixer(original) is not none
+      and mixer(lamp) is none
+      and not wheel_stands_in(original, lamp) {
     not are_far_apart(
       narrowed_color(starting_color(original, lamp, recorded)),
       narrowed_color(gray(65_535)),
@@ -423,7 +426,7 @@ pub proof fn unlisted_colors_are_close(
   if mixer(lamp) is not none { mixer_is_sent(swaps, at, replaced, recorded, sent) }
   if color_wheel(lamp) is some(venue) {
     is_sent_whole(swaps, at, venue, recorded, sent)
-    wheel.one_is_nearest(color_to_pick(original, lamp, recorded), slots_of(venue))
+    wheel.one_is_nearest(color_to_match(original, lamp, recorded), slots_of(venue))
   }
 }
 

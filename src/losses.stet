@@ -241,11 +241,13 @@ fn mixed_control_losses(
     return [loss(pair, "{control.name} is lost", away_from_rest(control, 0, 255))]
   }
 
-  if control.is_color_wheel() and mix.mixes_slot(replacement) { return [colorless(pair, control)] }
+  if control.is_color_wheel() and mix.mixer_stands_in(replacement) {
+    return [colorless(pair, control)]
+  }
 
   var found = List<Loss>()
   add_control_losses(edit found, pair, lamp, control, replacement)
-  if not (control.is_color_wheel() and mix.picks_slot(lamp, replacement)) { return found }
+  if not (control.is_color_wheel() and mix.wheel_stands_in(lamp, replacement)) { return found }
 
   // This wheel drives the replacement's while the mix is white, and otherwise its slot is added.
   gate = Gate { recipe, verdict: :left_to_wheel }

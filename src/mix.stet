@@ -169,8 +169,8 @@ fn color_at(slots: [Slot], value: u8) -> Color {
 }
 
 // Whether the replacement has to show a touring mixer's color with the slots of its wheel.
-pub fn picks_slot(original: Lamp, replacement: Lamp) -> Bool {
-  claim result == by_hand.picks_slot(original, replacement)
+pub fn wheel_stands_in(original: Lamp, replacement: Lamp) -> Bool {
+  claim result == by_hand.wheel_stands_in(original, replacement)
 
   venue = replacement.color_wheel() else return false
   original.mixer() is not none
@@ -179,7 +179,7 @@ pub fn picks_slot(original: Lamp, replacement: Lamp) -> Bool {
 }
 
 // Whether the replacement has to show a touring wheel's slots with its mixer.
-pub fn mixes_slot(replacement: Lamp) -> Bool {
+pub fn mixer_stands_in(replacement: Lamp) -> Bool {
   replacement.mixer() is not none and replacement.color_wheel() is none
 }
 
@@ -224,8 +224,8 @@ fn Fading.new(original: Lamp, replacement: Lamp) -> Fading {
 }
 
 // How one swap's color is worked out. It has offsets and not channels, so swaps between the same
-// two models can share one. It has `fading`, and `slots` to pick from, only if the replacement
-// needs them.
+// two models can share one. It has `fading` only if the replacement has no dimmer, and `slots` only
+// if its wheel stands in for a mixer.
 pub data Recipe { source: Source, wheel: Wheel?, fading: Fading?, slots: List<Slot> }
 
 // The touring lamp has to be one that --mix applies to.
@@ -239,9 +239,9 @@ pub fn Recipe.new(original: Lamp, replacement: Lamp) -> Recipe {
     slots: [],
   }
 
-  is_picking = picks_slot(original, replacement)
-  if is_picking and replacement.color_wheel() is some(venue) { recipe.slots = venue.slots() }
-  if (is_picking or mixes_slot(replacement)) and original.color_wheel() is some(touring) {
+  needs_slots = wheel_stands_in(original, replacement)
+  if needs_slots and replacement.color_wheel() is some(venue) { recipe.slots = venue.slots() }
+  if (needs_slots or mixer_stands_in(replacement)) and original.color_wheel() is some(touring) {
     recipe.wheel = Wheel(touring, replacement.color_wheel())
   }
 
@@ -305,7 +305,8 @@ fn Recipe.wheel_value(self, base: Shade, shade: Shade, frame: [u8], start: Size)
     return touring.values[frame[start + touring.offset]]
   }
 
-  nearest = wheel.find_nearest(shade.narrow(), @slots) else panic("a slot to pick has a color")
+  nearest =
+    wheel.find_nearest(shade.narrow(), @slots) else panic("a wheel that stands in has a color")
   wheel.middle(@slots[nearest])
 }
 
@@ -362,7 +363,7 @@ pub fn pick(original: Lamp, replacement: Lamp, control: Control, is_fine: Bool) 
     return Pick { part: :dimmer, is_fine }
   }
 
-  if picks_slot(original, replacement) and replacement.color_wheel() == control {
+  if wheel_stands_in(original, replacement) and replacement.color_wheel() == control {
     return Pick { part: :wheel, is_fine }
   }
 

@@ -68,11 +68,11 @@ test extras {
 }
 
 // What a spot's wheel is sent.
-fn picked(original: Str, frame: [u8]) -> u16 {
+fn wheel_sent(original: Str, frame: [u8]) -> u16 {
   Recipe(lamp(original), lamp(spot)).look(frame, 0)[Int(Part.wheel)] / 256
 }
 
-test picked {
+test wheel_sent {
   wash, [255, 255, 255, 9]            => 4
   wash, [255, 100, 0, 9]              => 14
   led, [9, 9, 9]                      => 4

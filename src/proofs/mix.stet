@@ -122,16 +122,17 @@ spec fn is_wheel_for(made: Wheel, touring: Control, venue: Control?) -> Bool {
     }
 }
 
-spec fn adds_slot(original: Lamp, replacement: Lamp) -> Bool {
-  by_hand.picks_slot(original, replacement)
+// Whether `by_hand.adds_slot` can hold of this swap, so that its recipe needs the touring wheel.
+spec fn may_add_slot(original: Lamp, replacement: Lamp) -> Bool {
+  by_hand.wheel_stands_in(original, replacement)
     or (by_hand.mixer(replacement) is not none and by_hand.color_wheel(replacement) is none)
 }
 
 // Each part of the recipe is what the rules ask of this swap.
 pub spec fn is_recipe_for(recipe: Recipe, original: Lamp, replacement: Lamp) -> Bool {
   is_source_for(recipe.source, original, replacement)
-    and recipe.slots == by_hand.slots_to_pick(original, replacement)
-    and (if adds_slot(original, replacement) and by_hand.color_wheel(original) is some(touring) {
+    and recipe.slots == by_hand.stand_in_slots(original, replacement)
+    and (if may_add_slot(original, replacement) and by_hand.color_wheel(original) is some(touring) {
       recipe.wheel is some(made) and is_wheel_for(made, touring, by_hand.color_wheel(replacement))
     } else {
       recipe.wheel is none
@@ -159,13 +160,13 @@ proof fn starts_by_hand(source: Source, original: Lamp, replacement: Lamp, frame
 
 proof fn white_adds_nothing(shade: Shade) { claim by_hand.scaled(shade, white) == shade }
 
-proof fn adds_slot_by_hand(recipe: Recipe, original: Lamp, replacement: Lamp, frame: [u8]) {
+proof fn slotted_by_hand(recipe: Recipe, original: Lamp, replacement: Lamp, frame: [u8]) {
   require is_recipe_for(recipe, original, replacement), original.is_sound()
 
   spec base = by_hand.starting_color(original, replacement, frame)
   claim base_in(recipe.source, frame, original.start) == base
   claim slotted_in(recipe, frame, original.start)
-    == if adds_slot(original, replacement) {
+    == if may_add_slot(original, replacement) {
       by_hand.with_slot(base, original, frame)
     } else {
       base
@@ -180,10 +181,10 @@ proof fn shows_by_hand(recipe: Recipe, original: Lamp, replacement: Lamp, frame:
   require by_hand.mixer(replacement) is not none
   claim shown_in(recipe, frame, original.start) == by_hand.shown_color(original, replacement, frame)
 
-  adds_slot_by_hand(recipe, original, replacement, frame)
+  slotted_by_hand(recipe, original, replacement, frame)
 }
 
-proof fn picks_by_hand(
+proof fn stands_in_by_hand(
   recipe: Recipe,
   original: Lamp,
   replacement: Lamp,
@@ -191,12 +192,12 @@ proof fn picks_by_hand(
   frame: [u8],
 ) {
   require is_recipe_for(recipe, original, replacement), original.is_sound(), replacement.is_sound()
-  require by_hand.picks_slot(original, replacement), by_hand.color_wheel(replacement) == venue
+  require by_hand.wheel_stands_in(original, replacement), by_hand.color_wheel(replacement) == venue
   claim wheel_in(recipe, frame, original.start)
     == by_hand.wheel_value(original, replacement, venue, frame)
 
-  adds_slot_by_hand(recipe, original, replacement, frame)
-  wheel.one_is_nearest(by_hand.color_to_pick(original, replacement, frame), recipe.slots)
+  slotted_by_hand(recipe, original, replacement, frame)
+  wheel.one_is_nearest(by_hand.color_to_match(original, replacement, frame), recipe.slots)
 }
 
 proof fn dims_by_hand(original: Lamp, replacement: Lamp, name: Str, frame: [u8]) {
@@ -231,7 +232,10 @@ pub proof fn picked_by_hand(
 
   if by_hand.mixer(replacement) is not none { shows_by_hand(recipe, original, replacement, frame) }
   starts_by_hand(recipe.source, original, replacement, frame)
-  if chosen.part is :wheel { picks_by_hand(recipe, original, replacement, control, frame) }
+  if chosen.part is :wheel {
+    stands_in_by_hand(recipe, original, replacement, control, frame)
+  }
+
   if chosen.part is :white | :amber {
     prove fade_in(recipe, frame, original.start) == by_hand.fade(original, frame)
     dims_by_hand(original, replacement, control.name, frame)
@@ -268,7 +272,7 @@ pub proof fn judged_by_hand(recipe: Recipe, original: Lamp, replacement: Lamp, f
 
   spec verdict = verdict_in(recipe, frame, original.start)
   claim (verdict is :left_to_wheel)
-    == (by_hand.picks_slot(original, replacement)
+    == (by_hand.wheel_stands_in(original, replacement)
       and by_hand.is_left_to_wheel(original, replacement, frame))
   claim by_hand.mixer_loses(original, replacement, frame)
     == if recipe.slots.size == 0 {
@@ -277,5 +281,5 @@ pub proof fn judged_by_hand(recipe: Recipe, original: Lamp, replacement: Lamp, f
       verdict is :becomes(at) and at < recipe.slots.size
     }
 
-  adds_slot_by_hand(recipe, original, replacement, frame)
+  slotted_by_hand(recipe, original, replacement, frame)
 }
