@@ -182,7 +182,7 @@ pub spec fn shown_color(original: Lamp, replacement: Lamp, frame: [u8]) -> Shade
 
 // Whether this is a white or amber that goes out with the touring lamp. One that rests dark, and
 // has no touring level to follow, just rests.
-pub spec fn dims_extra(original: Lamp, replacement: Lamp, control: Control) -> Bool {
+pub spec fn is_faded_white_or_amber(original: Lamp, replacement: Lamp, control: Control) -> Bool {
   dimmer(replacement) is none
     and is_white_or_amber(control)
     and (level(original, control.name) is not none or resting_light(control) > 0)
@@ -191,7 +191,7 @@ pub spec fn dims_extra(original: Lamp, replacement: Lamp, control: Control) -> B
 spec fn resting_light(control: Control) -> u16 { turned(widened_rest(control), control, false) }
 
 // The light of such a white or amber.
-pub spec fn extra_light(original: Lamp, replacement: Lamp, name: Str, frame: [u8]) -> u16 {
+pub spec fn white_or_amber_light(original: Lamp, replacement: Lamp, name: Str, frame: [u8]) -> u16 {
   opaque
 
   own = level(replacement, name) else return 0
@@ -243,7 +243,7 @@ pub spec fn stand_in_slot(original: Lamp, replacement: Lamp, frame: [u8]) -> Slo
 // Whether --mix sets this control of the replacement's.
 pub spec fn is_set_by_mix(original: Lamp, replacement: Lamp, control: Control) -> Bool {
   is_in_mixer(replacement, control)
-    or dims_extra(original, replacement, control)
+    or is_faded_white_or_amber(original, replacement, control)
     or (control.kind is :dimmer and dimmer(original) is none)
     or (wheel_stands_in(original, replacement) and color_wheel(replacement) == control)
 }
@@ -255,7 +255,7 @@ pub spec fn mixed_value(original: Lamp, replacement: Lamp, control: Control, fra
   }
 
   if is_white_or_amber(control) {
-    light = extra_light(original, replacement, control.name, frame)
+    light = white_or_amber_light(original, replacement, control.name, frame)
     return narrowed(turned(light, control, false), control)
   }
 
@@ -492,5 +492,5 @@ pub proof fn white_and_amber_leave_the_color(
   claim is_set_by_mix(original, par, control)
   claim mixed_value(original, par, control, frame) == mixed_value(original, bare, control, frame)
 
-  extras_leave_the_rest(par, bare)
+  white_and_amber_leave_the_rest(par, bare)
 }

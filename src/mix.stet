@@ -185,17 +185,17 @@ pub fn mixer_stands_in(replacement: Lamp) -> Bool {
 
 // Where the white or amber of a replacement with no dimmer gets its light: from a touring level, or
 // else from its own resting value. A blackout has to put out either.
-type Extra = driven(Level) | resting(u16)
+type WhiteOrAmber = driven(Level) | resting(u16)
 
-fn extra(original: Lamp, replacement: Lamp, name: Str) -> Extra {
+fn WhiteOrAmber.new(original: Lamp, replacement: Lamp, name: Str) -> WhiteOrAmber {
   own = replacement.level(name) else return :resting(0)
   touring = original.level(name) else return :resting(resting_value(own, is_cmy: false))
   :driven(Level(touring, is_cmy: false))
 }
 
 // Whether this is a white or amber that would stay lit when the touring lamp is out.
-fn dims_extra(original: Lamp, replacement: Lamp, control: Control) -> Bool {
-  claim result == by_hand.dims_extra(original, replacement, control)
+fn is_faded_white_or_amber(original: Lamp, replacement: Lamp, control: Control) -> Bool {
+  claim result == by_hand.is_faded_white_or_amber(original, replacement, control)
 
   control.is_white_or_amber()
     and replacement.dimmer() is none
@@ -203,8 +203,8 @@ fn dims_extra(original: Lamp, replacement: Lamp, control: Control) -> Bool {
 }
 
 // `fade` is the touring dimmer, or the largest of a touring LED par's levels.
-fn Extra.dimmed(self, fade: u16, frame: [u8], start: Size) -> u16 {
-  claim result == extra_in(self, fade, frame, start)
+fn WhiteOrAmber.dimmed(self, fade: u16, frame: [u8], start: Size) -> u16 {
+  claim result == white_or_amber_in(self, fade, frame, start)
 
   match self {
     :driven(level) => scale(level.read(frame, start), fade)
@@ -213,13 +213,13 @@ fn Extra.dimmed(self, fade: u16, frame: [u8], start: Size) -> u16 {
 }
 
 // What it takes to fade a replacement that has no dimmer. `dimmer` is the touring lamp's.
-data Fading { dimmer: Level?, white: Extra, amber: Extra }
+data Fading { dimmer: Level?, white: WhiteOrAmber, amber: WhiteOrAmber }
 
 fn Fading.new(original: Lamp, replacement: Lamp) -> Fading {
   Fading {
     dimmer: original.dimmer().map(dimmer => Level(dimmer, is_cmy: false)),
-    white: extra(original, replacement, "white"),
-    amber: extra(original, replacement, "amber"),
+    white: WhiteOrAmber(original, replacement, "white"),
+    amber: WhiteOrAmber(original, replacement, "amber"),
   }
 }
 
@@ -283,17 +283,28 @@ pub fn Recipe.look(self, frame: [u8], start: Size) -> Look {
   (base, brightness) = @base(frame, start)
   var shade = @add_slot(base, frame, start)
   value = if @slots.is_empty() { 0 } else { @wheel_value(base, shade, frame, start) }
-  var extras: [u16; 2] = [0, 0]
+  var white_and_amber: [u16; 2] = [0, 0]
   if @fading is some(fading) {
     fade = if fading.dimmer is some(dimmer) { dimmer.read(frame, start) } else { base.largest() }
     if fading.dimmer is not none {
       shade = shade.scale(Shade { red: fade, green: fade, blue: fade })
     }
 
-    extras = [fading.white.dimmed(fade, frame, start), fading.amber.dimmed(fade, frame, start)]
+    white_and_amber = [
+      fading.white.dimmed(fade, frame, start),
+      fading.amber.dimmed(fade, frame, start),
+    ]
   }
 
-  [shade.red, shade.green, shade.blue, brightness, u16(value) * 257, extras[0], extras[1]]
+  [
+    shade.red,
+    shade.green,
+    shade.blue,
+    brightness,
+    u16(value) * 257,
+    white_and_amber[0],
+    white_and_amber[1],
+  ]
 }
 
 fn Recipe.wheel_value(self, base: Shade, shade: Shade, frame: [u8], start: Size) -> u8 {
@@ -354,7 +365,7 @@ pub fn pick(original: Lamp, replacement: Lamp, control: Control, is_fine: Bool) 
     return Pick { part, is_fine, is_inverted: is_inverted(control, mixer.is_cmy) }
   }
 
-  if dims_extra(original, replacement, control) {
+  if is_faded_white_or_amber(original, replacement, control) {
     part: Part = if control.name == "white" { :white } else { :amber }
     return Pick { part, is_fine, is_inverted: is_inverted(control, is_cmy: false) }
   }

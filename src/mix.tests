@@ -50,11 +50,11 @@ test "a dimmer takes over an LED par's brightness" {
 const rgbwa = "{led}\nlevel white 5\nlevel amber 6+7 rest 300"
 
 // The light of a par's white and amber.
-fn extras(original: Str, frame: [u8]) -> List<u16> {
+fn white_and_amber(original: Str, frame: [u8]) -> List<u16> {
   Recipe(lamp(original), lamp(rgbwa)).look(frame, 0)[Int(Part.white)..]
 }
 
-test extras {
+test white_and_amber {
   "dimmer 1\nlevel white 2", [255, 200]    => [51_400, 300]
   "dimmer 1\nlevel white 2", [128, 200]    => [25_800, 300]
   "dimmer 1\nlevel white 2", [0, 200]      => [0, 0]

@@ -52,8 +52,8 @@ fn any_stage(edit rng: random.Rng, prefix: Str, has_mixers: Bool) -> Stage {
     var at = [0, 0, rng.below(512), 470][rng.below(4)]
     for _ in 0..rng.below(7) {
       names = if has_mixers { any_names_with_mixer(edit rng) } else { knob_names }
-      extra = if has_mixers and rng.below(4) > 0 { 6 } else { 0 }
-      size = min(1 + extra + rng.below([4, 14, 40][rng.below(3)]), 512 - at)
+      spare = if has_mixers and rng.below(4) > 0 { 6 } else { 0 }
+      size = min(1 + spare + rng.below([4, 14, 40][rng.below(3)]), 512 - at)
       if size <= 0 { break }
       start = universe * 512 + at
       units.push(Unit {
@@ -83,7 +83,7 @@ const knob_names: List<(Text, Text)> = [
 
 const rgb_names: List<Text> = ["red", "green", "blue"]
 const cmy_names: List<Text> = ["cyan", "magenta", "yellow"]
-const extra_names: List<Text> = ["white", "amber"]
+const white_and_amber: List<Text> = ["white", "amber"]
 
 // These make LED pars, and lamps with either mixer, both, a part of one or none. Any of them may
 // have white and amber.
@@ -93,7 +93,7 @@ fn any_names_with_mixer(edit rng: random.Rng) -> List<(Text, Text)> {
   var wheels: List<(Text, Text)> = [("wheel", "color"), ("wheel", "gobo")]
   wheels.truncate(rng.below(3))
   dimmer: List<(Text, Text)> = [("dimmer", "dimmer")]
-  extras: List<(Text, Text)> = extra_names.map(name => ("level", name))
+  more: List<(Text, Text)> = white_and_amber.map(name => ("level", name))
   names = match rng.below(8) {
     0 | 1 => rgb + wheels
     2 => rgb + dimmer + wheels
@@ -103,7 +103,7 @@ fn any_names_with_mixer(edit rng: random.Rng) -> List<(Text, Text)> {
     else => knob_names
   }
 
-  if rng.below(2) == 0 { names } else { extras + names }
+  if rng.below(2) == 0 { names } else { more + names }
 }
 
 fn any_knobs(edit rng: random.Rng, start: Int, size: Int, names: [(Text, Text)]) -> List<Knob> {
@@ -290,7 +290,7 @@ fn Unit.is_led_par(self) -> Bool {
 
 fn Unit.is_venue_par(self) -> Bool {
   @levels(rgb_names).size == 3
-    and @knobs.count(knob => knob.keyword != "wheel") == 3 + @levels(extra_names).size
+    and @knobs.count(knob => knob.keyword != "wheel") == 3 + @levels(white_and_amber).size
 }
 
 fn Tour.mixes(self, unit: Unit) -> Bool {
@@ -367,7 +367,7 @@ fn write_mix(unit: Unit, other: Unit, frame: [u8], edit out: [u8]) {
   if other.is_venue_par() and unit.dimmer() is some(dimmer) {
     level = dimmer.widened(dimmer.read(frame))
     color = color.map(value => value * level / 65_535)
-    for to in other.levels(extra_names) {
+    for to in other.levels(white_and_amber) {
       if unit.like(to) is some(from) {
         light = from.turned(from.widened(from.read(frame))) * level / 65_535
         to.write(edit out, to.narrowed(to.turned(light)))
@@ -378,7 +378,7 @@ fn write_mix(unit: Unit, other: Unit, frame: [u8], edit out: [u8]) {
   }
 
   if unit.is_led_par() and unit.color(frame) == [0, 0, 0] and other.dimmer() is none {
-    for to in other.levels(extra_names) { to.write(edit out, to.narrowed(to.turned(0))) }
+    for to in other.levels(white_and_amber) { to.write(edit out, to.narrowed(to.turned(0))) }
   }
 
   other.write_color(edit out, color)

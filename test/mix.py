@@ -44,8 +44,8 @@ dimmer 4
 def spot_on_par(look):
     """Returns the replacement's bytes, and any slot that's listed, as the next function does."""
     color = [(255 - value) * 257 * (slot * 257) // FULL for value, slot in zip(look, COLORS[look[4] // 64])]
-    extras = [value * 257 for value in look[5:7]]
-    return bytes(value * (look[3] * 257) // FULL // 256 for value in color + extras) + bytes(3), None
+    white_and_amber = [value * 257 for value in look[5:7]]
+    return bytes(value * (look[3] * 257) // FULL // 256 for value in color + white_and_amber) + bytes(3), None
 
 
 def led_on_head(look):

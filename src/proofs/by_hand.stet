@@ -90,7 +90,7 @@ proof fn mixer_is_sent(swaps: Patch, at: Int, replaced: Size, recorded: [u8], se
   }
 }
 
-proof fn extras_leave_the_rest(par: Lamp, bare: Lamp) {
+proof fn white_and_amber_leave_the_rest(par: Lamp, bare: Lamp) {
   require bare.controls == par.controls.filter(each => not is_white_or_amber(each))
   claim mixer(bare) == mixer(par)
   claim dimmer(bare) == dimmer(par) and color_wheel(bare) == color_wheel(par)

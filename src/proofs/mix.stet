@@ -54,7 +54,7 @@ spec fn wheel_in(recipe: Recipe, frame: [u8], start: Int) -> u8 {
   u8((slot.low + slot.high) / 2)
 }
 
-spec fn extra_in(light: Extra, fade: u16, frame: [u8], start: Int) -> u16 {
+spec fn white_or_amber_in(light: WhiteOrAmber, fade: u16, frame: [u8], start: Int) -> u16 {
   match light {
     :driven(level) => by_hand.share(level_in(level, frame, start), fade, full)
     :resting(value) => if fade == 0 { 0 } else { value }
@@ -76,8 +76,8 @@ pub spec fn look_in(recipe: Recipe, frame: [u8], start: Int) -> Look {
     shade.blue,
     brightness,
     u16(wheel_in(recipe, frame, start) * 257),
-    extra_in(recipe.fading?.white else :resting(0), fade, frame, start),
-    extra_in(recipe.fading?.amber else :resting(0), fade, frame, start),
+    white_or_amber_in(recipe.fading?.white else :resting(0), fade, frame, start),
+    white_or_amber_in(recipe.fading?.amber else :resting(0), fade, frame, start),
   ]
 }
 
@@ -200,10 +200,10 @@ proof fn stands_in_by_hand(
   wheel.one_is_nearest(by_hand.color_to_match(original, replacement, frame), recipe.slots)
 }
 
-proof fn dims_by_hand(original: Lamp, replacement: Lamp, name: Str, frame: [u8]) {
+proof fn white_or_amber_by_hand(original: Lamp, replacement: Lamp, name: Str, frame: [u8]) {
   spec fade = by_hand.fade(original, frame)
-  claim extra_in(extra(original, replacement, name), fade, frame, original.start)
-    == by_hand.extra_light(original, replacement, name, frame)
+  claim white_or_amber_in(WhiteOrAmber(original, replacement, name), fade, frame, original.start)
+    == by_hand.white_or_amber_light(original, replacement, name, frame)
 }
 
 // A channel that's given a pick gets its byte of what the rules give for its control.
@@ -238,7 +238,7 @@ pub proof fn picked_by_hand(
 
   if chosen.part is :white | :amber {
     prove fade_in(recipe, frame, original.start) == by_hand.fade(original, frame)
-    dims_by_hand(original, replacement, control.name, frame)
+    white_or_amber_by_hand(original, replacement, control.name, frame)
   }
 }
 
@@ -255,7 +255,7 @@ pub spec fn is_pick_for(chosen: Pick, original: Lamp, replacement: Lamp, control
     return chosen.part == part and chosen.is_inverted == is_inverted(control, mixer.is_cmy)
   }
 
-  if by_hand.dims_extra(original, replacement, control) {
+  if by_hand.is_faded_white_or_amber(original, replacement, control) {
     part: Part = if control.name == "white" { :white } else { :amber }
     return chosen.part == part and chosen.is_inverted == is_inverted(control, false)
   }
