@@ -12,11 +12,7 @@ fn lost_in(frame: [u8], swaps: Patch) -> List<Text> {
       continue
     }
 
-    if swaps.is_mixing
-        and lamp.is_led_par()
-        and Recipe(lamp, lamp).look(values, 0)[..3] == [0, 0, 0] {
-      continue
-    }
+    if swaps.is_mixing and lamp.is_led_par() and is_black(lamp, values) { continue }
 
     met = possible.filter(one => {
       one.triggers.any(t => t.low <= values[t.offset] <= t.high) and is_open_in(values, one.gate)
@@ -26,6 +22,11 @@ fn lost_in(frame: [u8], swaps: Patch) -> List<Text> {
   }
 
   messages
+}
+
+fn is_black(par: Lamp, values: [u8]) -> Bool {
+  look = Recipe(par, par).look(values, 0)
+  [mix.Part.red, :green, :blue].all(part => look.value(part) == 0)
 }
 
 fn is_open_in(values: [u8], gate: Gate?) -> Bool {

@@ -223,6 +223,14 @@ fn Fading.new(original: Lamp, replacement: Lamp) -> Fading {
   }
 }
 
+// Returns the color once it's faded, and how far up the touring lamp is. An LED par is faded by its
+// own levels, which are `base`, so its color is left as it is.
+fn Fading.apply(self, color: Shade, base: Shade, frame: [u8], start: Size) -> (Shade, u16) {
+  dimmer = @dimmer else return (color, base.largest())
+  fade = dimmer.read(frame, start)
+  (color.scale(Shade { red: fade, green: fade, blue: fade }), fade)
+}
+
 // How one swap's color is worked out. It has offsets and not channels, so swaps between the same
 // two models can share one. It has `fading` only if the replacement has no dimmer, and `slots` only
 // if its wheel stands in for a mixer.
@@ -274,37 +282,37 @@ fn Recipe.add_slot(self, base: Shade, frame: [u8], start: Size) -> Shade {
 // A control of the replacement's that a recipe can set.
 pub type Part = red | green | blue | dimmer | wheel | white | amber
 
-// A fine value for each Part, in that order.
-pub type Look = [u16; 7]
+// A fine value for each Part. It's an array because each mixed channel looks its own part up, and
+// doing that by a `match` on a record's fields made --mix about 5% slower.
+pub type Look { values: [u16; Part.all.size] }
+
+pub fn Look.new() -> Look { Look { values: [0; Part.all.size] } }
+
+pub fn Look.value(self, part: Part) -> u16 { @values[Int(part)] }
+
+fn Look.set(edit self, part: Part, value: u16) { @values[Int(part)] = value }
 
 pub fn Recipe.look(self, frame: [u8], start: Size) -> Look {
-  claim result == look_in(self, frame, start)
+  claim is_look_of(result, self, frame, start)
 
   (base, brightness) = @base(frame, start)
-  var shade = @add_slot(base, frame, start)
-  value = if @slots.is_empty() { 0 } else { @wheel_value(base, shade, frame, start) }
-  var white_and_amber: [u16; 2] = [0, 0]
-  if @fading is some(fading) {
-    fade = if fading.dimmer is some(dimmer) { dimmer.read(frame, start) } else { base.largest() }
-    if fading.dimmer is not none {
-      shade = shade.scale(Shade { red: fade, green: fade, blue: fade })
-    }
-
-    white_and_amber = [
-      fading.white.dimmed(fade, frame, start),
-      fading.amber.dimmed(fade, frame, start),
-    ]
+  var look = Look(), color = @add_slot(base, frame, start)
+  look.set(:dimmer, brightness)
+  if not @slots.is_empty() {
+    look.set(:wheel, u16(@wheel_value(base, color, frame, start)) * 257)
   }
 
-  [
-    shade.red,
-    shade.green,
-    shade.blue,
-    brightness,
-    u16(value) * 257,
-    white_and_amber[0],
-    white_and_amber[1],
-  ]
+  if @fading is some(fading) {
+    (faded, fade) = fading.apply(color, base, frame, start)
+    color = faded
+    look.set(:white, fading.white.dimmed(fade, frame, start))
+    look.set(:amber, fading.amber.dimmed(fade, frame, start))
+  }
+
+  look.set(:red, color.red)
+  look.set(:green, color.green)
+  look.set(:blue, color.blue)
+  look
 }
 
 fn Recipe.wheel_value(self, base: Shade, shade: Shade, frame: [u8], start: Size) -> u8 {
@@ -382,12 +390,14 @@ pub fn pick(original: Lamp, replacement: Lamp, control: Control, is_fine: Bool) 
 }
 
 pub fn Pick.byte(self, look: Look) -> u8 {
-  value = look[Int(@part)]
+  value = look.value(@part)
   byte = u8(if @is_fine { value % 256 } else { value / 256 })
   if @is_inverted { 255 - byte } else { byte }
 }
 
 // The byte that a pick takes from a recipe's look.
 pub spec fn picked(recipe: Recipe, pick: Pick, frame: [u8], start: Int) -> u8 {
-  pick.byte(look_in(recipe, frame, start))
+  value = part_in(recipe, pick.part, frame, start)
+  byte = if pick.is_fine { value % 256 } else { value / 256 }
+  u8(if pick.is_inverted { 255 - byte } else { byte })
 }

@@ -12,9 +12,13 @@ const gels = "wheel color 5\nslot open 0-9 #ffffff\nslot amber 10-19 #ff8000\nsl
 const spot = "dimmer 4\n{gels}"
 const warm = "level red 1 rest 255\nlevel green 2+4 rest 51200\nlevel blue 3 rest 120"
 
+fn Look.of(self, parts: [Part]) -> List<u16> { parts.map(part => @value(part)) }
+
+fn Look.color(self) -> List<u16> { @of([:red, :green, :blue]) }
+
 // The color that a replacement's mixer shows.
 fn shown(original: Str, replacement: Str, frame: [u8]) -> List<u16> {
-  Recipe(lamp(original), lamp(replacement)).look(frame, 0)[..3]
+  Recipe(lamp(original), lamp(replacement)).look(frame, 0).color()
 }
 
 test shown {
@@ -35,23 +39,25 @@ test shown {
 }
 
 test "a reversed level is taken from full, and a reversed CMY level twice" {
-  expect Recipe(lamp(wash, "red"), lamp(wash)).look([1, 1, 0, 9], 0)[..3] == [65_278, 257, 0]
-  expect Recipe(lamp(flags, "cyan"), lamp(wash)).look([1, 1, 0, 9], 0)[..3] == [257, 65_278, 65_535]
-  expect Recipe(lamp("dimmer 1"), lamp(wash, "blue")).look([9], 0)[..3] == [0, 0, 65_535]
+  expect Recipe(lamp(wash, "red"), lamp(wash)).look([1, 1, 0, 9], 0).color() == [65_278, 257, 0]
+  expect Recipe(lamp(flags, "cyan"), lamp(wash)).look([1, 1, 0, 9], 0).color()
+    == [257, 65_278, 65_535]
+  expect Recipe(lamp("dimmer 1"), lamp(wash, "blue")).look([9], 0).color() == [0, 0, 65_535]
 }
 
 test "a dimmer takes over an LED par's brightness" {
   recipe = Recipe(lamp(led), lamp(wash))
-  expect recipe.look([100, 50, 0], 0)[..4] == [65_535, 32_767, 0, 25_700]
-  expect recipe.look([9, 1, 1, 1], 1)[..4] == [65_535, 65_535, 65_535, 257]
-  expect recipe.look([0, 0, 0], 0)[..4] == [0, 0, 0, 0]
+  parts: List<Part> = [:red, :green, :blue, :dimmer]
+  expect recipe.look([100, 50, 0], 0).of(parts) == [65_535, 32_767, 0, 25_700]
+  expect recipe.look([9, 1, 1, 1], 1).of(parts) == [65_535, 65_535, 65_535, 257]
+  expect recipe.look([0, 0, 0], 0).of(parts) == [0, 0, 0, 0]
 }
 
 const rgbwa = "{led}\nlevel white 5\nlevel amber 6+7 rest 300"
 
 // The light of a par's white and amber.
 fn white_and_amber(original: Str, frame: [u8]) -> List<u16> {
-  Recipe(lamp(original), lamp(rgbwa)).look(frame, 0)[Int(Part.white)..]
+  Recipe(lamp(original), lamp(rgbwa)).look(frame, 0).of([:white, :amber])
 }
 
 test white_and_amber {
@@ -69,7 +75,7 @@ test white_and_amber {
 
 // What a spot's wheel is sent.
 fn wheel_sent(original: Str, frame: [u8]) -> u16 {
-  Recipe(lamp(original), lamp(spot)).look(frame, 0)[Int(Part.wheel)] / 256
+  Recipe(lamp(original), lamp(spot)).look(frame, 0).value(:wheel) / 256
 }
 
 test wheel_sent {

@@ -291,10 +291,10 @@ fn Program.run_mixes(self, input: [u8], edit output: [u8]) {
     output[channel] == if is_mixed { sends(route, input) } else { (old output)[channel] }
   }
 
-  var latest: (u32, u32)? = none, look: Look = [0; 7]
+  var latest: (u32, u32)? = none, look = Look()
   for at, step in @mixes {
     invariant if latest is some((start, recipe)) {
-      recipe < @recipes.size and look == mix.look_in(@recipes[recipe], input, start)
+      recipe < @recipes.size and mix.is_look_of(look, @recipes[recipe], input, start)
     }
 
     invariant every channel, route in @plan {

@@ -66,19 +66,21 @@ spec fn fade_in(recipe: Recipe, frame: [u8], start: Int) -> u16 {
   level_in(dimmer, frame, start)
 }
 
-pub spec fn look_in(recipe: Recipe, frame: [u8], start: Int) -> Look {
-  shade = shown_in(recipe, frame, start)
-  brightness = brightness_in(recipe.source, frame, start)
+spec fn part_in(recipe: Recipe, part: Part, frame: [u8], start: Int) -> u16 {
   fade = fade_in(recipe, frame, start)
-  [
-    shade.red,
-    shade.green,
-    shade.blue,
-    brightness,
-    u16(wheel_in(recipe, frame, start) * 257),
-    white_or_amber_in(recipe.fading?.white else :resting(0), fade, frame, start),
-    white_or_amber_in(recipe.fading?.amber else :resting(0), fade, frame, start),
-  ]
+  match part {
+    :red => shown_in(recipe, frame, start).red
+    :green => shown_in(recipe, frame, start).green
+    :blue => shown_in(recipe, frame, start).blue
+    :dimmer => brightness_in(recipe.source, frame, start)
+    :wheel => u16(wheel_in(recipe, frame, start) * 257)
+    :white => white_or_amber_in(recipe.fading?.white else :resting(0), fade, frame, start)
+    :amber => white_or_amber_in(recipe.fading?.amber else :resting(0), fade, frame, start)
+  }
+}
+
+pub spec fn is_look_of(look: Look, recipe: Recipe, frame: [u8], start: Int) -> Bool {
+  every part: Part { look.value(part) == part_in(recipe, part, frame, start) }
 }
 
 pub spec fn verdict_in(recipe: Recipe, frame: [u8], start: Int) -> Verdict {
