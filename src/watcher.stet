@@ -23,17 +23,19 @@ const block = 64
 // One trigger of the loss that has this number.
 data Check { loss: u32, offset: u16, low: u8, high: u8 }
 
-// A lamp that can have a loss. `dimmer` has the offsets of its dimmer's first and last bytes, and
-// its triggers are `checks[from..to]`.
-data Watched { start: u32, size: u16, dimmer: (u16, u16)?, from: u32, to: u32 }
+// A lamp whose losses each depend on one channel, so that it can be watched by safe ranges.
+// `dimmer` has the offsets of its dimmer's first and last bytes, and its triggers are
+// `checks[from..to]`.
+data RangedLamp { start: u32, size: u16, dimmer: (u16, u16)?, from: u32, to: u32 }
 
-fn Watched.end(self) -> Size { Int(@start) + @size }
+fn RangedLamp.end(self) -> Size { Int(@start) + @size }
 
-// A loss's Gate, with the position of its recipe.
-data Gate { recipe: u32, verdict: Verdict, is_negated: Bool }
+// A `losses.Gate`, with its recipe's position in place of the recipe.
+data NumberedGate { recipe: u32, verdict: Verdict, is_negated: Bool }
 
-// A lamp that's an LED par, or has a loss with a gate. It's out when `light` is black.
-data Mixed { start: u32, light: Levels, checks: List<(Check, Gate?)> }
+// A lamp that --mix applies to, and that's an LED par or has a loss with a gate. It's out when
+// `light` is black.
+data MixedLamp { start: u32, light: Levels, checks: List<(Check, NumberedGate?)> }
 
 // The positions of a loss's words in `subjects` and `effects`.
 data Wording { subject: u32, effect: u32 }
@@ -41,20 +43,20 @@ data Wording { subject: u32, effect: u32 }
 // The losses that a patch can have, numbered in the order that they're reported.
 pub type Checklist {
   frame_size: Size,
-  lamps: List<Watched>,
+  ranged: List<RangedLamp>,
   checks: List<Check>,
-  mixed: List<Mixed>,
+  mixed: List<MixedLamp>,
   recipes: List<Recipe>,
   wordings: List<Wording>,
   subjects: List<Text>,
   effects: List<Text>,
 }
-  claim every lamp in @lamps { keeps_within(lamp, @checks) and lamp.end() <= @frame_size }
+  claim every lamp in @ranged { keeps_within(lamp, @checks) and lamp.end() <= @frame_size }
   claim every check in @checks { check.loss < @wordings.size }
 
-  // The lamps are in the order of their addresses.
-  claim every j, later in @lamps {
-    every i in 0..j { @lamps[i].end() <= later.start }
+  // The ranged lamps are in the order of their addresses.
+  claim every j, later in @ranged {
+    every i in 0..j { @ranged[i].end() <= later.start }
   }
 
 // Whether a frame has the loss that has this number.
@@ -72,15 +74,15 @@ pub spec fn is_checklist_of(list: Checklist, swaps: Patch) -> Bool {
 
 // A checklist so far. Its lamps are in the rig's order.
 type Builder {
-  lamps: List<Watched> = [],
+  ranged: List<RangedLamp> = [],
   checks: List<Check> = [],
-  mixed: List<Mixed> = [],
+  mixed: List<MixedLamp> = [],
   recipes: Map<Recipe, u32> = Map(),
   wordings: List<Wording> = [],
   subjects: List<Text> = [],
   effects: Map<Text, u32> = Map(),
 }
-  claim every lamp in @lamps { keeps_within(lamp, @checks) and lamp.size > 0 }
+  claim every lamp in @ranged { keeps_within(lamp, @checks) and lamp.size > 0 }
   claim every check in @checks { check.loss < @wordings.size }
   claim is_numbered(@recipes) and every lamp in @mixed { have_recipes(lamp.checks, @recipes.size) }
 
@@ -90,8 +92,8 @@ pub fn Checklist.new(swaps: Patch) -> Checklist {
   var builder = Builder {}
   pairs = losses.replacements(swaps)
   for at, lamp in swaps.touring.lamps {
-    invariant every watched in builder.lamps {
-      any earlier in swaps.touring.lamps[..at] { is_at(watched, earlier) }
+    invariant every added in builder.ranged {
+      any earlier in swaps.touring.lamps[..at] { is_at(added, earlier) }
     }
 
     invariant every frame: List<u8> {
@@ -104,15 +106,15 @@ pub fn Checklist.new(swaps: Patch) -> Checklist {
     if swaps.mixes(lamp) and (lamp.dimmer() is none or possible.any(one => one.gate is not none)) {
       builder.add_mixed(lamp, possible)
     } else {
-      builder.add(lamp, possible)
+      builder.add_ranged(lamp, possible)
     }
   }
 
   spec built = builder
-  Builder { lamps, checks, mixed, recipes, wordings, subjects, effects } = take builder
+  Builder { ranged, checks, mixed, recipes, wordings, subjects, effects } = take builder
   list = Checklist {
     frame_size: swaps.touring.frame_size(),
-    lamps: by_address(lamps),
+    ranged: by_address(ranged),
     checks,
     mixed,
     recipes: recipes.keys(),
@@ -134,7 +136,7 @@ pub fn Checklist.new(swaps: Patch) -> Checklist {
   list
 }
 
-fn by_address(take lamps: List<Watched>) -> List<Watched> {
+fn by_address(take lamps: List<RangedLamp>) -> List<RangedLamp> {
   proved require are_apart(lamps) and every lamp in lamps { lamp.size > 0 }
   claim is_permutation(result, old lamps)
   claim every j, later in result {
@@ -145,15 +147,15 @@ fn by_address(take lamps: List<Watched>) -> List<Watched> {
   lamps
 }
 
-fn Builder.add(edit self, lamp: Lamp, possible: [Loss]) {
+fn Builder.add_ranged(edit self, lamp: Lamp, possible: [Loss]) {
   proved require lamp.is_sound() and losses.are_within(possible, lamp)
   proved require losses.have_no_gates(possible)
   claim @mixed == old @mixed and identical(@recipes, old @recipes)
-  claim @lamps == old @lamps
-    or (@lamps.last() is some(last) and @lamps == old @lamps + [last] and is_at(last, lamp))
+  claim @ranged == old @ranged
+    or (@ranged.last() is some(last) and @ranged == old @ranged + [last] and is_at(last, lamp))
   claim every frame: List<u8> {
-    any_loses(@lamps, @checks, frame)
-      == (any_loses(old @lamps, old @checks, frame)
+    any_ranged_loses(@ranged, @checks, frame)
+      == (any_ranged_loses(old @ranged, old @checks, frame)
         or (by_hand.is_faded_up(lamp, frame) and losses.any_met(possible, lamp, frame)))
   }
 
@@ -165,18 +167,18 @@ fn Builder.add(edit self, lamp: Lamp, possible: [Loss]) {
         == losses.any_met(possible[..at], lamp, frame)
     }
 
-    if not one.triggers.is_empty() { @add_loss(one) }
+    if not one.triggers.is_empty() { @add_ranged_loss(one) }
   }
 
   to = u32(@checks.size)
   if from == to { return }
   dimmer = lamp.dimmer().map(d => (u16(d.coarse.offset), u16((d.fine else d.coarse).offset)))
-  @lamps.push(Watched { start: u32(lamp.start), size: u16(lamp.size), dimmer, from, to })
+  @ranged.push(RangedLamp { start: u32(lamp.start), size: u16(lamp.size), dimmer, from, to })
 }
 
-fn Builder.add_loss(edit self, one: Loss) {
+fn Builder.add_ranged_loss(edit self, one: Loss) {
   claim @mixed == old @mixed and identical(@recipes, old @recipes)
-  claim @lamps == old @lamps and (old @checks).is_prefix_of(@checks)
+  claim @ranged == old @ranged and (old @checks).is_prefix_of(@checks)
   claim @checks.size == old @checks.size + one.triggers.size
 
   // Its checks are its triggers, under a number that no other loss has.
@@ -193,7 +195,7 @@ fn check_of(trigger: Trigger, loss: u32) -> Check {
 }
 
 fn Builder.add_mixed(edit self, lamp: Lamp, possible: [Loss]) {
-  claim @lamps == old @lamps and @checks == old @checks
+  claim @ranged == old @ranged and @checks == old @checks
   claim every frame: List<u8> {
     is_lit = if by_hand.dimmer(lamp) is none {
       by_hand.mixer_color(lamp, frame) != by_hand.gray(0)
@@ -206,7 +208,7 @@ fn Builder.add_mixed(edit self, lamp: Lamp, possible: [Loss]) {
         or (is_lit and losses.any_met(possible, lamp, frame)))
   }
 
-  var checks = List<(Check, Gate?)>()
+  var checks = List<(Check, NumberedGate?)>()
   for at, one in possible {
     invariant (old @recipes).keys().is_prefix_of(@recipes.keys())
       and have_recipes(checks, @recipes.size)
@@ -220,11 +222,11 @@ fn Builder.add_mixed(edit self, lamp: Lamp, possible: [Loss]) {
 
   if checks.is_empty() { return }
   light = mix.light(lamp) else panic("--mix only applies to a lamp with a dimmer or a mixer")
-  @mixed.push(Mixed { start: u32(lamp.start), light, checks })
+  @mixed.push(MixedLamp { start: u32(lamp.start), light, checks })
 }
 
-fn Builder.gated_checks(edit self, one: Loss) -> List<(Check, Gate?)> {
-  claim @lamps == old @lamps and @checks == old @checks and @mixed == old @mixed
+fn Builder.gated_checks(edit self, one: Loss) -> List<(Check, NumberedGate?)> {
+  claim @ranged == old @ranged and @checks == old @checks and @mixed == old @mixed
   claim (old @recipes).keys().is_prefix_of(@recipes.keys()) and have_recipes(result, @recipes.size)
   claim every lamp: Lamp {
     every frame: List<u8> {
@@ -235,9 +237,9 @@ fn Builder.gated_checks(edit self, one: Loss) -> List<(Check, Gate?)> {
   }
 
   loss = @add_wording(one)
-  var gate: Gate? = none
+  var gate: NumberedGate? = none
   if one.gate is some(losses.Gate { recipe, verdict, is_negated }) {
-    gate = Gate { recipe: position_in(edit @recipes, recipe), verdict, is_negated }
+    gate = NumberedGate { recipe: position_in(edit @recipes, recipe), verdict, is_negated }
   }
 
   one.triggers.map(trigger => (check_of(trigger, loss), gate))
@@ -270,7 +272,7 @@ pub type Watcher {
   claim @lows.size == @list.frame_size and @highs.size == @list.frame_size
   claim @seen.size == @list.wordings.size
   claim if @has_ranges {
-    every lamp in @list.lamps { is_guarded(lamp, @list.checks, @lows, @highs, @seen) }
+    every lamp in @list.ranged { is_guarded(lamp, @list.checks, @lows, @highs, @seen) }
   }
 
 pub spec fn has_seen(watcher: Watcher, loss: Int) -> Bool { watcher.seen.get(loss) == true }
@@ -300,7 +302,7 @@ pub fn Watcher.watch(edit self, list: Checklist, frame: [u8]) {
 
 // Notes the lamp's losses in this frame. A swap's checks are next to each other, so its color is
 // only judged once.
-fn Mixed.look_at(self, recipes: [Recipe], frame: [u8], edit seen: [Bool]) {
+fn MixedLamp.look_at(self, recipes: [Recipe], frame: [u8], edit seen: [Bool]) {
   claim every loss: Size {
     (seen.get(loss) == true)
       == ((old seen).get(loss) == true or mixed_has_loss(self, recipes, frame, loss))
@@ -336,7 +338,7 @@ fn Watcher.watch_ranges(edit self, list: Checklist, frame: [u8]) {
   }
 
   if not @has_ranges {
-    for at in 0..list.lamps.size {
+    for at in 0..list.ranged.size {
       invariant @list == list and not @has_ranges and adds_no_other(list, old @seen, @seen, frame)
 
       @look_at(list, at, frame)
@@ -351,7 +353,7 @@ fn Watcher.watch_ranges(edit self, list: Checklist, frame: [u8]) {
     invariant @list == list and @has_ranges and adds_no_other(list, old @seen, @seen, frame)
     invariant from % block == 0 and every channel in 0..from { is_settled(self, frame, channel) }
 
-    var left = unsafe, at = list.lamps.partition_point(lamp => lamp.end() <= start), done = 0
+    var left = unsafe, at = list.ranged.partition_point(lamp => lamp.end() <= start), done = 0
     while left != 0 {
       invariant every channel in 0..start + block {
         is_settled(self, frame, channel)
@@ -361,14 +363,15 @@ fn Watcher.watch_ranges(edit self, list: Checklist, frame: [u8]) {
       channel = start + masks.first_set_bit(left)
       left = masks.clear_first_set_bit(left)
       if channel < done { continue }
-      while list.lamps[at].end() <= channel {
-        invariant 0 <= at <= list.lamps.size and every i in 0..at { list.lamps[i].end() <= channel }
+      while list.ranged[at].end() <= channel {
+        invariant 0 <= at <= list.ranged.size
+          and every i in 0..at { list.ranged[i].end() <= channel }
 
         at += 1
       }
 
       @look_at(list, at, frame)
-      done = list.lamps[at].end()
+      done = list.ranged[at].end()
     }
 
     from = start + block
@@ -399,21 +402,21 @@ simd fn next_unsafe(frame: [u8], lows: [u8], highs: [u8], from: Size) -> (Size, 
 // Notes the lamp's losses in this frame, and gives its channels ranges that hold their values.
 fn Watcher.look_at(edit self, list: Checklist, at: Size, frame: [u8]) {
   proved require @list == list
-  claim at < list.lamps.size and @list == list and @has_ranges == old @has_ranges
+  claim at < list.ranged.size and @list == list and @has_ranges == old @has_ranges
   claim adds_no_other(list, old @seen, @seen, frame)
-  claim every i, lamp in list.lamps {
+  claim every i, lamp in list.ranged {
     if i == at or is_guarded(lamp, list.checks, old @lows, old @highs, old @seen) {
       is_guarded(lamp, list.checks, @lows, @highs, @seen)
     }
   }
 
   claim every channel in 0..frame.size {
-    if has_channel(list.lamps[at], channel) or is_safe(frame, old @lows, old @highs, channel) {
+    if has_channel(list.ranged[at], channel) or is_safe(frame, old @lows, old @highs, channel) {
       is_safe(frame, @lows, @highs, channel)
     }
   }
 
-  lamp = list.lamps[at]
+  lamp = list.ranged[at]
   start = Int(lamp.start)
   values = frame[start..lamp.end()]
   edit lows = @lows[start..lamp.end()]

@@ -2,16 +2,16 @@
 part of watcher
 
 spec fn has_ranged_loss(list: Checklist, frame: [u8], loss: Int) -> Bool {
-  any lamp in list.lamps { lamp_has_loss(lamp, list.checks, frame, loss) }
+  any lamp in list.ranged { ranged_has_loss(lamp, list.checks, frame, loss) }
 }
 
-spec fn lamp_has_loss(lamp: Watched, checks: [Check], frame: [u8], loss: Int) -> Bool {
-  is_lit(lamp, frame) and any at, check in checks {
+spec fn ranged_has_loss(lamp: RangedLamp, checks: [Check], frame: [u8], loss: Int) -> Bool {
+  is_ranged_lit(lamp, frame) and any at, check in checks {
     lamp.from <= at < lamp.to and check.loss == loss and meets(check, lamp.start, frame)
   }
 }
 
-spec fn is_lit(lamp: Watched, frame: [u8]) -> Bool {
+spec fn is_ranged_lit(lamp: RangedLamp, frame: [u8]) -> Bool {
   (coarse, fine) = lamp.dimmer else return true
   byte_at(frame, lamp.start + coarse) > 0 or byte_at(frame, lamp.start + fine) > 0
 }
@@ -24,9 +24,9 @@ spec fn meets_any(checks: [Check], from: Int, to: Int, start: Int, frame: [u8]) 
   any at, check in checks { from <= at < to and meets(check, start, frame) }
 }
 
-spec fn any_loses(lamps: [Watched], checks: [Check], frame: [u8]) -> Bool {
+spec fn any_ranged_loses(lamps: [RangedLamp], checks: [Check], frame: [u8]) -> Bool {
   any lamp in lamps {
-    is_lit(lamp, frame) and meets_any(checks, lamp.from, lamp.to, lamp.start, frame)
+    is_ranged_lit(lamp, frame) and meets_any(checks, lamp.from, lamp.to, lamp.start, frame)
   }
 }
 
@@ -38,7 +38,7 @@ spec fn is_check(check: Check, trigger: Trigger, loss: Int) -> Bool {
 }
 
 // Whether all that's watched is on the lamp's own channels.
-spec fn keeps_within(lamp: Watched, checks: [Check]) -> Bool {
+spec fn keeps_within(lamp: RangedLamp, checks: [Check]) -> Bool {
   lamp.to <= checks.size
     and (if lamp.dimmer is some((coarse, fine)) {
       coarse < lamp.size and fine < lamp.size
@@ -49,7 +49,13 @@ spec fn keeps_within(lamp: Watched, checks: [Check]) -> Bool {
 }
 
 // Whether the ranges keep the lamp dark, or leave out every trigger of a loss that's still unseen.
-spec fn is_guarded(lamp: Watched, checks: [Check], lows: [u8], highs: [u8], seen: [Bool]) -> Bool {
+spec fn is_guarded(
+  lamp: RangedLamp,
+  checks: [Check],
+  lows: [u8],
+  highs: [u8],
+  seen: [Bool],
+) -> Bool {
   (lamp.dimmer is some((coarse, fine))
       and byte_at(highs, lamp.start + coarse) == 0
       and byte_at(highs, lamp.start + fine) == 0)
@@ -73,14 +79,14 @@ spec fn is_safe(frame: [u8], lows: [u8], highs: [u8], channel: Int) -> Bool {
   byte_at(lows, channel) <= byte_at(frame, channel) <= byte_at(highs, channel)
 }
 
-spec fn has_channel(lamp: Watched, channel: Int) -> Bool {
+spec fn has_channel(lamp: RangedLamp, channel: Int) -> Bool {
   lamp.start <= channel < lamp.start + lamp.size
 }
 
 // Whether a channel needs no more attention in this frame.
 spec fn is_settled(watcher: Watcher, frame: [u8], channel: Int) -> Bool {
   is_safe(frame, watcher.lows, watcher.highs, channel)
-    or every lamp in watcher.list.lamps { not has_channel(lamp, channel) }
+    or every lamp in watcher.list.ranged { not has_channel(lamp, channel) }
 }
 
 // Whether it has kept what it had seen, and added only losses that the frame has.
@@ -90,11 +96,11 @@ spec fn adds_no_other(list: Checklist, before: [Bool], after: [Bool], frame: [u8
   }
 }
 
-spec fn is_at(watched: Watched, lamp: Lamp) -> Bool {
-  watched.start == lamp.start and watched.size == lamp.size
+spec fn is_at(ranged: RangedLamp, lamp: Lamp) -> Bool {
+  ranged.start == lamp.start and ranged.size == lamp.size
 }
 
-spec fn are_apart(lamps: [Watched]) -> Bool {
+spec fn are_apart(lamps: [RangedLamp]) -> Bool {
   every i, a in lamps {
     every j, b in lamps {
       i == j or a.start + a.size <= b.start or b.start + b.size <= a.start
@@ -103,39 +109,44 @@ spec fn are_apart(lamps: [Watched]) -> Bool {
 }
 
 spec fn finds_loss(builder: Builder, frame: [u8]) -> Bool {
-  any_loses(builder.lamps, builder.checks, frame)
+  any_ranged_loses(builder.ranged, builder.checks, frame)
     or any_mixed_loses(builder.mixed, builder.recipes.keys(), frame)
 }
 
-spec fn any_mixed_loses(lamps: [Mixed], recipes: [Recipe], frame: [u8]) -> Bool {
+spec fn any_mixed_loses(lamps: [MixedLamp], recipes: [Recipe], frame: [u8]) -> Bool {
   any lamp in lamps {
     is_mixed_lit(lamp, frame) and passes_any(lamp.checks, recipes, lamp.start, frame)
   }
 }
 
-spec fn mixed_has_loss(lamp: Mixed, recipes: [Recipe], frame: [u8], loss: Int) -> Bool {
+spec fn mixed_has_loss(lamp: MixedLamp, recipes: [Recipe], frame: [u8], loss: Int) -> Bool {
   is_mixed_lit(lamp, frame) and any gated in lamp.checks {
     gated.0.loss == loss and passes(gated, recipes, lamp.start, frame)
   }
 }
 
-spec fn is_mixed_lit(lamp: Mixed, frame: [u8]) -> Bool {
+spec fn is_mixed_lit(lamp: MixedLamp, frame: [u8]) -> Bool {
   mix.levels_in(lamp.light, frame, lamp.start) != by_hand.gray(0)
 }
 
-spec fn passes_any(checks: [(Check, Gate?)], recipes: [Recipe], start: Int, frame: [u8]) -> Bool {
+spec fn passes_any(
+  checks: [(Check, NumberedGate?)],
+  recipes: [Recipe],
+  start: Int,
+  frame: [u8],
+) -> Bool {
   any gated in checks { passes(gated, recipes, start, frame) }
 }
 
 // Whether the check's trigger is met and its gate is open.
-spec fn passes(gated: (Check, Gate?), recipes: [Recipe], start: Int, frame: [u8]) -> Bool {
+spec fn passes(gated: (Check, NumberedGate?), recipes: [Recipe], start: Int, frame: [u8]) -> Bool {
   if not meets(gated.0, start, frame) { return false }
   gate = gated.1 else return true
   gate.recipe < recipes.size
     and (mix.verdict_in(recipes[gate.recipe], frame, start) == gate.verdict) != gate.is_negated
 }
 
-spec fn have_recipes(checks: [(Check, Gate?)], count: Int) -> Bool {
+spec fn have_recipes(checks: [(Check, NumberedGate?)], count: Int) -> Bool {
   every gated in checks {
     if gated.1 is some(gate) { gate.recipe < count }
   }
@@ -143,13 +154,15 @@ spec fn have_recipes(checks: [(Check, Gate?)], count: Int) -> Bool {
 
 // A check that's met gives its loss's number, in whatever order the lamps are.
 proof fn has_what_was_built(list: Checklist, built: Builder, frame: [u8]) {
-  require is_permutation(list.lamps, built.lamps), list.checks == built.checks
+  require is_permutation(list.ranged, built.ranged), list.checks == built.checks
   require list.mixed == built.mixed, list.recipes == built.recipes.keys()
   claim finds_loss(built, frame) == any loss: Size { has_loss(list, frame, loss) }
 
-  prove every lamp in list.lamps {
+  prove every lamp in list.ranged {
     every at, check in list.checks {
-      if is_lit(lamp, frame) and lamp.from <= at < lamp.to and meets(check, lamp.start, frame) {
+      if is_ranged_lit(lamp, frame)
+          and lamp.from <= at < lamp.to
+          and meets(check, lamp.start, frame) {
         has_loss(list, frame, check.loss)
       }
     }
