@@ -1,8 +1,9 @@
 // Reads the cue sheet, and reports which of its cues lose an effect.
 import leb128
 import printf
+import ./checklist { Checklist }
 import ./lines { number, problem }
-import ./watcher { Checklist, is_rising }
+import ./watcher { is_rising }
 
 // A cue lasts from the frame `start`, counted from 0, until the next cue's.
 pub data Cue { start: Int, name: Text }

@@ -1,12 +1,13 @@
 // Translates a show's frames, and finds each cue's losses. A frame that's the same as the one
 // before, as in a held look, isn't translated or watched again.
 import ./by_hand
+import ./checklist { Checklist, has_loss }
 import ./cues { Cue, Found, has_started, is_in_cue }
 import ./patch { Patch }
 import ./rig { universe_size }
 import ./routes
 import ./shuffles { Compiler, Program, made }
-import ./watcher { Checklist, Watcher, has_loss, has_seen }
+import ./watcher { Watcher, has_seen }
 
 // All that has to be known before the first frame.
 pub type Job {
@@ -16,7 +17,7 @@ pub type Job {
   pub readonly sheet: List<Cue>,
 }
   claim is_compiled(@program, @swaps) and 0 < @program.output_size <= rig.max_frame_size
-  claim watcher.is_checklist_of(@list, @swaps)
+  claim checklist.is_checklist_of(@list, @swaps)
   claim cues.is_in_order(@sheet)
 
 pub fn Job.new(swaps: Patch, take sheet: List<Cue>) -> Job {
