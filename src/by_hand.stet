@@ -1,12 +1,19 @@
-// README.md's rules for translating a frame and for losing an effect, for claims to use. They work
-// on whole values, a control at a time, and know nothing of routes, shuffles or triggers. None of
-// this is compiled.
+// README.md's rules for allowing a swap, translating a frame and losing an effect, for claims to
+// use. They work on whole values, a control at a time, and know nothing of routes, shuffles or
+// triggers. None of this is compiled.
 import ./mix { Shade }
 import ./patch { Patch }
-import ./rig { Color, Control, Lamp, Mixer, Slot }
+import ./rig { Color, Control, Lamp, Mixer, Slot, has_dimmer }
 import ./wheel
 
 part by_hand_mix, proofs/by_hand
+
+// Whether a replacement can be put out whenever the touring lamp can. No other swap is allowed.
+pub spec fn can_go_out_with(replacement: Lamp, original: Lamp, is_mixing: Bool) -> Bool {
+  if has_dimmer(replacement) { return true }
+  if is_mixing and is_led_par(original) { return mixer(replacement)?.is_cmy == false }
+  not has_dimmer(original) or (is_mixing and is_venue_par(replacement))
+}
 
 // Whether `sent` is the venue's frame for the touring frame `recorded`.
 pub spec fn is_translation(swaps: Patch, recorded: [u8], sent: [u8]) -> Bool {

@@ -36,6 +36,11 @@ pub spec fn has_part_of_mixer(lamp: Lamp) -> Bool {
   }
 }
 
+// Whether a swap leaves the color of a mixer that --mix applies to with only part of one.
+pub spec fn leaves_part_of_mixer(swaps: Patch, replacement: Lamp, original: Lamp) -> Bool {
+  is_mixed(swaps, original) and mixer(original) is not none and has_part_of_mixer(replacement)
+}
+
 pub spec fn is_color_wheel(control: Control) -> Bool {
   control.kind is :wheel(_) and control.name == "color"
 }

@@ -1,7 +1,7 @@
 // A patch is the two rigs, and which of the venue's lamps replaces which touring lamp.
 import ./by_hand
 import ./lines { problem }
-import ./rig { Lamp, Rig, has_dimmer }
+import ./rig { Lamp, Rig }
 
 // For each of the venue's lamps, `replaced` has the position of the touring lamp that it replaces.
 // `is_mixing` is the option --mix.
@@ -18,32 +18,17 @@ pub type Patch {
 
   // A lamp that can be put out is only replaced by lamps that can.
   claim every at, original in @replaced {
-    if original is some(i) { may_replace(@venue.lamps[at], @touring.lamps[i], @is_mixing) }
+    if original is some(i) {
+      by_hand.can_go_out_with(@venue.lamps[at], @touring.lamps[i], @is_mixing)
+    }
   }
 
   // A mixer that --mix applies to isn't replaced by part of one.
   claim every at, original in @replaced {
-    if original is some(i) and by_hand.is_mixed(self, @touring.lamps[i]) {
-      by_hand.mixer(@touring.lamps[i]) is none or not by_hand.has_part_of_mixer(@venue.lamps[at])
+    if original is some(i) {
+      not by_hand.leaves_part_of_mixer(self, @venue.lamps[at], @touring.lamps[i])
     }
   }
-
-pub spec fn may_replace(replacement: Lamp, original: Lamp, is_mixing: Bool) -> Bool {
-  if has_dimmer(replacement) { return true }
-  if is_mixing and by_hand.is_led_par(original) {
-    return by_hand.mixer(replacement)?.is_cmy == false
-  }
-
-  not has_dimmer(original) or (is_mixing and by_hand.is_venue_par(replacement))
-}
-
-fn can_replace(replacement: Lamp, original: Lamp, is_mixing: Bool) -> Bool {
-  claim result == may_replace(replacement, original, is_mixing)
-
-  if replacement.dimmer() is not none { return true }
-  if original.dimmer() is not none { return is_mixing and replacement.is_venue_par() }
-  not (is_mixing and original.is_led_par()) or replacement.mixer()?.is_cmy == false
-}
 
 // Whether --mix applies to this touring lamp.
 pub fn Patch.mixes(self, original: Lamp) -> Bool {
@@ -87,20 +72,50 @@ fn Patch.swap(edit self, venue_lamp: Size, touring_lamp: Size) {
     fail problem("{replacement.name} already replaces {@touring.lamps[earlier].name}")
   }
 
-  can_go_out = can_replace(replacement, original, @is_mixing)
-  if @mixes(original) and original.mixer() is not none and replacement.has_part_of_mixer() {
-    also = if can_go_out { "" } else { " and no dimmer" }
-    fail problem(
-      "{replacement.name} has only part of a mixer{also}, so it can't show the colors of {original.name}"
-    )
-  }
-
-  if not can_go_out {
-    needed = if original.dimmer() is none { "dimmer or RGB mixer" } else { "dimmer" }
-    fail problem(
-      "{replacement.name} has no {needed}, so it would stay lit when {original.name} is out"
-    )
+  if @refusal(replacement, original) is some(why) {
+    fail problem(why.message(replacement.name, original.name))
   }
 
   @replaced[venue_lamp] = touring_lamp
+}
+
+// Why a venue lamp can't replace a touring lamp.
+type Refusal = part_of_mixer(has_dimmer: Bool) | no_dimmer | no_dimmer_or_rgb_mixer
+
+// Returns none if the swap is allowed.
+fn Patch.refusal(self, replacement: Lamp, original: Lamp) -> Refusal? {
+  claim (result is some(:part_of_mixer(_)))
+    == by_hand.leaves_part_of_mixer(self, replacement, original)
+  claim (result is none | some(:part_of_mixer(true)))
+    == by_hand.can_go_out_with(replacement, original, @is_mixing)
+
+  has_dimmer = replacement.dimmer() is not none
+  if @mixes(original) and original.mixer() is not none and replacement.has_part_of_mixer() {
+    return :part_of_mixer(has_dimmer)
+  }
+
+  if has_dimmer { return none }
+
+  // With --mix, a par's levels can do a dimmer's job.
+  if original.dimmer() is not none and not (@is_mixing and replacement.is_venue_par()) {
+    return :no_dimmer
+  }
+
+  // With --mix, an LED par goes out by its mixer, which only an RGB mixer can follow.
+  if @is_mixing and original.is_led_par() and replacement.mixer()?.is_cmy != false {
+    return :no_dimmer_or_rgb_mixer
+  }
+
+  none
+}
+
+fn Refusal.message(self, replacement: Str, original: Str) -> Text {
+  no_colors = "so it can't show the colors of {original}"
+  stays_lit = "so it would stay lit when {original} is out"
+  match self {
+    :part_of_mixer(true) => "{replacement} has only part of a mixer, {no_colors}"
+    :part_of_mixer(false) => "{replacement} has only part of a mixer and no dimmer, {no_colors}"
+    :no_dimmer => "{replacement} has no dimmer, {stays_lit}"
+    :no_dimmer_or_rgb_mixer => "{replacement} has no dimmer or RGB mixer, {stays_lit}"
+  }
 }
