@@ -2,7 +2,7 @@
 import ./by_hand { byte_at }
 import ./mix { Pick, Recipe }
 import ./patch { Patch }
-import ./rig { Byte, Channel, Control, Lamp, has_dimmer, universe_size }
+import ./rig { Channel, Control, universe_size }
 import ./wheel
 
 // Only a mix reads more than one byte of the touring frame. Widening sends the coarse byte to both
@@ -51,8 +51,6 @@ pub fn plan(swaps: Patch, universe: Size) -> List<Route> {
   claim result.size == universe_size
   claim every route in result { reads_within(route, swaps.touring.frame_size()) }
   claim every at, route in result { is_right(swaps, universe * universe_size + at, route) }
-  claim every at, route in result { keeps_dimmers(swaps, universe * universe_size + at, route) }
-
   claim every at, route in result { keeps_rests(swaps, universe * universe_size + at, route) }
 
   List.filled_by(universe_size, at => route_to(swaps, universe * universe_size + at))
@@ -62,7 +60,6 @@ fn route_to(swaps: Patch, channel: Channel) -> Route {
   require channel < swaps.venue.frame_size()
   claim reads_within(result, swaps.touring.frame_size())
   claim is_right(swaps, channel, result)
-  claim keeps_dimmers(swaps, channel, result)
   claim keeps_rests(swaps, channel, result)
 
   owner = swaps.venue.owner(channel) else return :hold(0)
@@ -101,26 +98,13 @@ pub spec fn is_right(swaps: Patch, channel: Int, route: Route) -> Bool {
   every frame: List<u8> { by_hand.is_right(swaps, frame, channel, sends(route, frame)) }
 }
 
-// Each byte of a replacement's dimmer is an unchanged byte of the touring lamp's dimmer. Zero is 0
-// in every byte and full is 255 in every byte, so at any width they stay zero and full.
-spec fn keeps_dimmers(swaps: Patch, channel: Channel, route: Route) -> Bool {
-  every at, lamp in swaps.venue.lamps {
-    if is_dimmer_byte(lamp, channel) and swaps.replaced[at] is some(original) {
-      if has_dimmer(swaps.touring.lamps[original]) {
-        route is :move(from) and is_dimmer_byte(swaps.touring.lamps[original], from)
-      }
-    }
-  }
-}
-
-spec fn is_dimmer_byte(lamp: Lamp, channel: Channel) -> Bool {
-  any control in lamp.controls {
-    control.kind is :dimmer and control.uses(channel - lamp.start)
-  }
-}
-
 // A control that neither a touring control nor --mix drives holds its resting value, and a channel
 // that belongs to no control holds 0.
+//
+// `is_right` trusts `by_hand.wanted` to say which controls rest, and none of by_hand's lemmas
+// checks that in general. This says it again without calling `wanted`, so a slip that's made both
+// there and in `route_to` is still caught. `by_hand.dimmers_keep_their_ends` does the same for
+// dimmers.
 spec fn keeps_rests(swaps: Patch, channel: Channel, route: Route) -> Bool {
   is_used = any lamp in swaps.venue.lamps {
     any control in lamp.controls { control.uses(channel - lamp.start) }
