@@ -25,14 +25,8 @@ pub spec fn sends(route: Route, frame: [u8]) -> u8 {
   }
 }
 
-pub spec fn reads_within(route: Route, frame_size: Int) -> Bool {
-  match route {
-    :hold(_) | :mix(_, _, _) => true
-    :move(from) | :invert(from) | :look_up(from, _) => from < frame_size
-  }
-}
-
-// The same, as code that tests can run.
+// What `sends` says, as code that can run. Only tests call it, to compare the routes with the plain
+// version and with the shuffles. It's here because a claim in a .tests file wouldn't be proved.
 pub fn Route.value(self, frame: [u8]) -> u8 {
   claim result == sends(self, frame)
 
@@ -42,6 +36,13 @@ pub fn Route.value(self, frame: [u8]) -> u8 {
     :invert(from) => 255 - frame[from]
     :look_up(from, values) => values[frame[from]]
     :mix(start, recipe, pick) => pick.byte(recipe.look(frame, start))
+  }
+}
+
+pub spec fn reads_within(route: Route, frame_size: Int) -> Bool {
+  match route {
+    :hold(_) | :mix(_, _, _) => true
+    :move(from) | :invert(from) | :look_up(from, _) => from < frame_size
   }
 }
 
