@@ -57,7 +57,7 @@ fn write_frames(
 
   batch_frames = frames_in(sizes.batch_bytes, job.larger_frame())
   var translator = Translator.new(job, 1), frames = 0
-  show.each_frame(job.program.input_size, frame => {
+  each_frame(show, job.program.input_size, frame => {
     if frames % batch_frames == 0 { draft.stop_if_canceled(out) }
     add_and_report(edit translator, job, frames, frame, edit report)
     add(translator.batch(job))
@@ -80,4 +80,23 @@ fn add_and_report(
   claim after Translator.add(_, _, _, _) returned some(found) { Report.add(found: found) called }
 
   if translator.add(job, number, frame) is some(found) { report.add(found) }
+}
+
+// Passes `handle` each frame of the show, in order.
+fn each_frame<E>(show: Recording, size: Size, handle: fn([u8]) fails E) {
+  var reader = show.file.reader()
+  loop {
+    available = reader.fill(size) catch e { fail Failure.read_failed(e.unquoted()) }
+    if available < size {
+      // This comes first, since a show that's still being copied may end anywhere.
+      show.fail_if_changed()
+      if available == 0 { return }
+      fail Failure.refused(
+        "{show.file.name}: the last frame has only {available} of its {size} bytes"
+      )
+    }
+
+    handle(reader.buffered()[..size])
+    reader.skip(size)
+  }
 }

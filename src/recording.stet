@@ -1,4 +1,4 @@
-// Reads the recorded show, and checks that it hasn't changed meanwhile.
+// Opens the recorded show, and checks that it hasn't changed meanwhile.
 must only panic explicitly
 
 import cli
@@ -25,7 +25,7 @@ pub fn Source.new(name: cli.File) -> Source {
 pub fn Source.open(edit self) -> Recording { @plain_file.take() else Recording.open(@name) }
 
 // An open show, and what it was like when it was opened.
-pub type Recording { file: io.File, pub readonly opened: io.Stat }
+pub type Recording { pub readonly file: io.File, pub readonly opened: io.Stat }
 
 fn Recording.open(show: cli.File) -> Recording {
   claim if succeeds {
@@ -35,23 +35,6 @@ fn Recording.open(show: cli.File) -> Recording {
   file = io.open(show.path()) catch e { fail Failure.read_failed(e.unquoted()) }
   opened = file.stat() catch e { fail Failure.read_failed(e.unquoted()) }
   Recording { file, opened }
-}
-
-// Passes `handle` each frame of the show, in order.
-pub fn Recording.each_frame<E>(self, size: Size, handle: fn([u8]) fails E) {
-  var reader = @file.reader()
-  loop {
-    available = reader.fill(size) catch e { fail Failure.read_failed(e.unquoted()) }
-    if available < size {
-      // This comes first, since a show that's still being copied may end anywhere.
-      @fail_if_changed()
-      if available == 0 { return }
-      fail Failure.refused("{@file.name}: the last frame has only {available} of its {size} bytes")
-    }
-
-    handle(reader.buffered()[..size])
-    reader.skip(size)
-  }
 }
 
 // This blocks its core, which has nothing else to do. As when a show is read in order, it's `busy`
