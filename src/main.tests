@@ -196,6 +196,13 @@ test "losses before the first cue are listed too" with scenarios {
 }
 
 const demo = embed "../demo/"
+const readme: [u8] = embed "../README.md"
+
+test "README.md shows the demo's text files as they are" {
+  for (name, contents) in demo {
+    if name != "show.dmx" { expect readme.contains(concat(["```\n", contents, "```"])) }
+  }
+}
 
 test "the demo gives what README.md shows" with scenarios {
   with_tool(() => {
@@ -210,6 +217,7 @@ test "the demo gives what README.md shows" with scenarios {
       "  Haze has no replacement",
       "Translated 6 frames. 1 cue loses an effect.",
     ]
+    expect ran.stdout.lines().all(line => readme.contains("\n    {line}\n"))
     expect read_file_bytes("out") == concat([
       frame([64, 64, 127, 128, 128, 0, 100, 0, 0, 0]),
       frame([128, 128, 191, 100, 100, 32, 100, 0, 128, 128]),
