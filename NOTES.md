@@ -1,6 +1,8 @@
 # Notes
 
 ## Rules that must always hold
+README.md's limits say where the program is known to fall short of these.
+
 1. Every frame that I get is what I'd get by translating it by hand, a channel at a time.
 2. A channel that nothing in my show drives holds the resting value that I declared. A mixer that `--mix` sets counts as driven, and so does a white or amber while rule 3 puts it out.
 3. A dimmer at zero stays at zero, and a dimmer at full stays full. With `--mix`, a dimmer at zero or a black LED par puts out its replacement's dimmer, or if it has none, its red, green, blue, white and amber.
@@ -14,27 +16,20 @@
 11. A rig, swap list or cue sheet means the same whichever line ends it has.
 
 ## Other rules
-- Raw DMX is the only format for a show.
-- A lamp that has a dimmer can't be replaced by one that has none, since nothing could keep that dark. The swap is refused, unless the replacement is an LED par, with or without white and amber, and `--mix` is given.
-- A fine control that moves to a coarse one loses its fine byte, so a dimmer below 1/256 goes out. That isn't listed.
-- A touring lamp with no dimmer always counts as lit, unless it's an LED par and `--mix` is given. It isn't listed while all its controls rest, even if it has no replacement, or if its replacement stays lit through a blackout. The one exception is a wheel that rests in a slot which its replacement's wheel lacks, and that's listed as for any lit lamp.
+- A touring lamp with no dimmer always counts as lit, unless it's an LED par and `--mix` is given, when it's listed just as a lamp with a dimmer is. Any other such lamp isn't listed while all its controls rest, even if it has no replacement, or if its replacement stays lit through a blackout. The one exception is a wheel that rests in a slot which its replacement's wheel lacks, and that's listed as for any lit lamp.
 - If such a lamp's replacement has a dimmer that rests at 0, it stays dark. Its cues are listed when the lamp leaves rest, or rests in a slot that the replacement's wheel lacks, with "nothing raises the dimmer" as that pair's only line.
-- With `--mix`, a replacement that has only part of a mixer, and no dimmer either, is refused with one message that names both. Part of a CMY mixer isn't refused, and nor is part of a mixer that replaces a lamp with none.
-- With `--mix`, an LED par is listed as a lamp with a dimmer is: whenever it's lit, even at its resting values, and never while it's black.
+- With `--mix`, a replacement that has only part of a mixer, and no dimmer either, is refused with one message that names both.
 - With `--mix`, a touring level that isn't part of its own lamp's mixer, but has the name of one in the replacement's, drives nothing. It's listed as lost when it leaves rest.
 - `mix is lost` goes by the mixer's color alone, without the slot. The touring wheel is then listed as it is without `--mix`.
 - If a cue has `color is lost` and other lines for the same wheel, from other frames, `color is lost` comes last of them.
 - A wheel is at rest anywhere in the slot that has its resting value.
 - A slot of a single value moves to the middle of the venue's slot. Values within a slot are rounded down.
 - A resting value is sent as it's written, even on a reversed level.
-- Levels keep their share of full. Pan and tilt aren't rescaled for lamps that turn through different angles, and without `--mix` a wheel's colors aren't mixed on a lamp's red, green and blue levels.
-- Recorded channels that no touring control declares are dropped, and aren't listed.
 - Frames before the first cue are listed as "(no cue)", so an empty cue sheet treats the show as one cue.
-- A show is refused if it ends partway through a frame or before its last cue. An empty show with no cues is accepted.
+- An empty show with no cues is accepted.
 - A recording that changed while it was read is reported as busy, even if it also ended partway through a frame or before its last cue. A change just after the last frame was read may be reported too.
 - A venue lamp replaces at most one touring lamp. A lamp can't run past the end of its universe, and a rig has at most 63,999 universes, as in sACN.
 - Names are single words, and case matters. A rig's models, its lamps, a model's controls and a wheel's slots each need different names, and slots can't overlap. A model has at most one dimmer, which can't be reversed.
-- The output has to be a file, and not a pipe, so that it can be replaced whole. The show may come through a pipe.
 - An interrupted run prints no message, and may not list its cues even if the new show is in place. A second Ctrl-C doesn't end it before the draft is gone, even if the disk is stuck.
 - A signal that's ignored when the run starts, as under `nohup` or after a script's `&`, stays ignored.
 - Only the first mistake is reported.
