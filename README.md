@@ -205,7 +205,8 @@ slow/load.py writes a two-hour show of 2,400 lamps, which is 5 GB. Translating i
 ## More about the proofs
 The rules are stated for the prover in src/by_hand.stet, src/by_hand_mix.stet and src/wheel.stet, along with NOTES.md's for a lamp with no dimmer. These are proved too:
 - Each replacement has the dimmer or mixer that the rules require.
-- A dimmer at zero puts out every level of a par, and at full it gives a white or amber all of the touring level. If there's no such level, it rests whenever the touring lamp is lit. Neither changes the par's red, green or blue.
+- A dimmer at zero puts out every level of a par.
+- A par's white or amber gets all of the touring level when the dimmer is at full. With no such level, it rests while the touring lamp is lit. Neither changes the par's red, green or blue.
 - In a frame with no loss, a lit lamp's slot goes to one of the same name or color, if the replacement has that wheel and `--mix` doesn't add the slot. Where both give a color, they differ by 64 or less in each of red, green and blue.
 - In a frame with no loss, `--mix` sends a lit lamp's color exactly to a mixer's coarse bytes, or to a slot within 64. If the replacement has no mixer and no colored slot, the touring mixer is within 64 of white, but nothing shows that the replacement gives white.
 - A long show is dealt to the cores with no gap or overlap, and each batch's translation is written at its own place. The draft only replaces the output once every read, write and sync has succeeded. Other shows are saved by Stet's `io.save_with`, and no other file is written.
